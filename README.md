@@ -1,0 +1,3 @@
+# amend
+
+Combines successive amendments to a numbered proposal into one. So far it only reads the proposal.

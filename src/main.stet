@@ -1,0 +1,43 @@
+// amend PROPOSAL
+//
+// Reads the files that the command line names, and prints the result. No other module uses a port.
+import cli
+import io
+import system
+import ./proposal
+import ./source
+
+// Prints a numbered proposal.
+data Options { proposal: cli.File }
+
+Options is cli.Cli { proposal as "PROPOSAL" }
+
+data Failure { exit_code: u8, message: Text }
+
+const rejected: u8 = 1
+const unreadable: u8 = 2
+const output_lost: u8 = 3
+
+// Passes a file's text to `use`, and adds the file's name to any rejection.
+fn with_file<T: Owned>(file: cli.File, use: fn(Str) -> T fails source.Rejection) -> T {
+  bytes = io.read(file.path()) catch e { fail Failure { exit_code: unreadable, message: "{e}" } }
+  use(source.decode(bytes)) catch e {
+    fail Failure { exit_code: rejected, message: "{file.text()}:{e.line}: {e.message}" }
+  }
+}
+
+fn run(options: Options) {
+  output = with_file(options.proposal, text => proposal.parse(text)).text()
+  io.with_stdout(add => add(output)) catch e {
+    fail Failure { exit_code: output_lost, message: "the output is incomplete: {e.text()}" }
+  }
+}
+
+fn main() -> u8 {
+  options = cli.read<Options>("amend") catch e { return cli.report(e) }
+  run(options) catch failure {
+    return io.report(failure.exit_code, "amend: {system.unquoted_line(failure.message)}")
+  }
+
+  0
+}

@@ -1,0 +1,32 @@
+// These tests run the real main on a simulated machine.
+import server/scenarios { CommandResult, run_command, write_file }
+
+const market =
+  "Market\n\n1. Stalls open at 8 am.\n2. Traders pay under clause 3.\n3. The fee is £5.\n"
+
+fn with_tool(scene: fn()) {
+  scenarios.run(main, autostart: false, files: [("market", market)], scene)
+}
+
+test "prints a proposal" with scenarios {
+  with_tool(() => {
+    expect run_command("market") == CommandResult { stdout: market }
+  })
+}
+
+test "a mistake in the proposal is reported with its file and line" with scenarios {
+  with_tool(() => {
+    write_file("bad", "1. Fees.\n2.\n")
+    expect run_command("bad")
+      == CommandResult { exit_code: 1, stderr: "amend: bad:2: this clause has no words\n" }
+  })
+}
+
+test "a missing file or operand exits with 2" with scenarios {
+  with_tool(() => {
+    expect run_command("x")
+      == CommandResult { exit_code: 2, stderr: "amend: \"x\": no such file or folder\n" }
+    expect run_command("").exit_code == 2
+    expect run_command("--help").stdout.contains("usage")
+  })
+}

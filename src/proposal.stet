@@ -1,0 +1,80 @@
+// A numbered proposal, and its file format.
+import unicode
+import ./source { Rejection }
+import ./words
+
+// `heading` has the paragraphs before clause 1. Clause n is `clauses[n - 1]`.
+pub data Proposal { heading: List<Text>, clauses: List<Text> }
+
+// A paragraph of the heading, or a clause, and the line where it starts.
+data Passage { line: Int, text: Text }
+
+pub fn parse(text: Str) -> Proposal {
+  var heading = List<Passage>(), clauses = List<Passage>(), is_in_paragraph = false
+  for index, row in text.lines() {
+    line = index + 1
+    content = unicode.trim(row)
+    if content.is_empty() {
+      is_in_paragraph = false
+      continue
+    }
+
+    is_indented = not row.starts_with(content)
+    if is_indented and not clauses.is_empty() {
+      if is_subclause_of(content, clauses.size) {
+        fail Rejection { line, message: "sub-clauses can't be numbered; use (a), (b) and so on" }
+      }
+
+      clauses[clauses.size - 1].text.add(" {content}")
+    } else if is_numbered(content) or not clauses.is_empty() {
+      clauses.push(start_clause(row, clauses.size + 1, line))
+    } else if is_in_paragraph {
+      heading[heading.size - 1].text.add(" {content}")
+    } else {
+      heading.push(Passage { line, text: content })
+      is_in_paragraph = true
+    }
+  }
+
+  Proposal { heading: heading.map(p => finish(p)), clauses: clauses.map(p => finish(p)) }
+}
+
+// Whether a line looks like a first clause, even a misnumbered one. A date such as 7.1.2027
+// doesn't.
+fn is_numbered(content: Str) -> Bool {
+  (digits, some(rest)) = content.cut('.') else return false
+  if digits.is_empty() or not digits.bytes.all(b => b.is_digit()) { return false }
+  digits == "1" or rest.is_empty() or not rest.starts_with(unicode.trim(rest))
+}
+
+fn is_subclause_of(content: Str, clause: Int) -> Bool {
+  content.strip_prefix("{clause}.") is some(rest) and rest.get(0) is some(b) and b.is_digit()
+}
+
+fn start_clause(row: Str, number: Int, line: Int) -> Passage {
+  if row.strip_prefix("{number}.") is some(rest) and not is_subclause_of(row, number) {
+    return Passage { line, text: rest }
+  }
+
+  fail Rejection {
+    line,
+    message: "expected \"{number}.\" at the margin; a clause's further lines must be indented",
+  }
+}
+
+fn finish(passage: Passage) -> Text {
+  text = words.tidy(passage.text)
+  if text.is_empty() {
+    fail Rejection { line: passage.line, message: "this clause has no words" }
+  }
+
+  text
+}
+
+// Writes the proposal so that `parse` reads it back.
+pub fn Proposal.text(self) -> Text {
+  var paragraphs = @heading.map(paragraph => "{paragraph}\n"), body = ""
+  for index, clause in @clauses { body.add("{index + 1}. {clause}\n") }
+  if not body.is_empty() { paragraphs.push(body) }
+  paragraphs.join("\n")
+}

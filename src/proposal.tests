@@ -1,0 +1,45 @@
+test "reads a heading and clauses, however they're wrapped" {
+  proposal =
+    parse("Market\n Street\n\n7.1.2027\n1. Stalls  open\n   at 8.\n\n   Daily.\r\n2.\n\tFees.")
+  expect proposal.heading == ["Market Street", "7.1.2027"]
+  expect proposal.clauses == ["Stalls open at 8. Daily.", "Fees."]
+  expect proposal.text() == "Market Street\n\n7.1.2027\n\n1. Stalls open at 8. Daily.\n2. Fees.\n"
+}
+
+test "an indented number is part of its clause" {
+  expect parse("1. Open until\n   2027. Pay\n   2.50 a day.").clauses
+    == ["Open until 2027. Pay 2.50 a day."]
+}
+
+test "a proposal may have no heading, or no clauses" {
+  text = each("1. Fees.\n", "Market\n", "")
+  expect parse(text).text() == text
+}
+
+test "rejects a second line that would make the numbering unclear" {
+  second =
+    each("3. Gap", "1. Again", "02. Zero", "2) Bracket", "2.1 Sub", "  1.1 Sub", "Loose", "2.")
+  expect parse("1. Fees.\n{second}\n") fails Rejection { line: 2, .. }
+}
+
+test "rejects a first clause that's indented or isn't clause 1" {
+  expect parse("Market\n{each(" 1. Fees.", "2. Fees.", "1.1 Fees.")}") fails Rejection {
+    line: 2,
+    ..,
+  }
+}
+
+table Row  | text: Str {
+  title    | "Market"
+  blank    | ""
+  indented | "  more"
+  year     | "  2027. So"
+  first    | "1. a"
+  second   | "2.b"
+  bare     | "1."
+}
+
+test "whatever is read is written so that it reads back the same" (rows: List<Row>) {
+  proposal = parse(rows.map(row => row.text).join("\n")) catch _ { return }
+  expect parse(proposal.text()) == proposal
+}
