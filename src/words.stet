@@ -6,3 +6,88 @@ import unicode
 pub fn tidy(text: Str) -> Text { unicode.words(text).join(" ") }
 
 expect tidy(" see\r\n\tclause\u{a0}3. ") == "see clause 3."
+
+// Splits text into tokens. Each is a whole word, or one other character, such as a space or a
+// comma. Quotations are matched by tokens, so "fee" isn't found in "coffee", nor "5" in "5.50".
+pub fn tokens(text: Str) -> List<Str> {
+  chars = text.char_list()
+  var found = List<Str>(), start = 0, end = 0
+  for at, c in chars {
+    end += c.utf8_size()
+    if not (is_in_word(chars, at) and is_in_word(chars, at + 1)) {
+      found.push(text[start..end])
+      start = end
+    }
+  }
+
+  found
+}
+
+// No rule here may tell a letter from a digit on a mark's left. Renumbering turns "2A" into "3",
+// and the tokens around it have to stay the same.
+fn is_in_word(chars: [Char], at: Int) -> Bool {
+  c = chars.get(at) else return false
+  if is_word_char(c) { return true }
+  if not (is_word_char_at(chars, at - 1) and is_word_char_at(chars, at + 1)) { return false }
+
+  next = chars[at + 1]
+  match c {
+    '-' | '\u{2010}' | '\u{2011}' | '\u{ad}' => true
+    '.' | ',' | ':' => next.is_digit()
+    // A possessive stands apart, so that "clause 3's fee" refers to clause 3.
+    '\'' | '’' => next.lower_ascii() != 's' or is_word_char_at(chars, at + 2)
+    else => false
+  }
+}
+
+fn is_word_char_at(chars: [Char], at: Int) -> Bool { chars.get(at) is some(c) and is_word_char(c) }
+
+fn is_word_char(c: Char) -> Bool {
+  unicode.is_letter(c)
+    or unicode.is_digit(c)
+    or unicode.category(c) is :nonspacing_mark | :spacing_mark | :enclosing_mark
+}
+
+pub type Occurrence = absent | once(at: Size) | ambiguous
+
+pub spec fn occurs_at(text: [Str], quoted: [Str], at: Int) -> Bool {
+  0 <= at <= text.size - quoted.size and text[at..at + quoted.size] == quoted
+}
+
+// Looks for quoted tokens in a text's. Occurrences that overlap each count.
+pub fn locate(text: [Str], quoted: [Str]) -> Occurrence {
+  claim if result is :absent {
+    every at: Int { not occurs_at(text, quoted, at) }
+  }
+
+  claim if result is :once(place) {
+    every at: Int { occurs_at(text, quoted, at) == (at == place) }
+  }
+
+  claim if result is :ambiguous {
+    any a: Int {
+      any b: Int {
+        a < b and occurs_at(text, quoted, a) and occurs_at(text, quoted, b)
+      }
+    }
+  }
+
+  var first: Size? = none
+  for at in 0..text.size - quoted.size + 1 {
+    invariant if first is some(place) { place < at and occurs_at(text, quoted, place) }
+    invariant every earlier in 0..at {
+      if occurs_at(text, quoted, earlier) { first == earlier }
+    }
+
+    if text[at..at + quoted.size] == quoted {
+      if first is some(place) {
+        prove occurs_at(text, quoted, place) and occurs_at(text, quoted, at)
+        return :ambiguous
+      }
+
+      first = at
+    }
+  }
+
+  if first is some(place) { :once(place) } else { :absent }
+}

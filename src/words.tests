@@ -1,0 +1,20 @@
+fn split(text: Str) -> Text { tokens(text).join("|") }
+
+expect split("Pay £5.50, or 1,500 (at 8:30).") == "Pay| |£|5.50|,| |or| |1,500| |(|at| |8:30|)|."
+expect split("non-residents can't - O'Shea") == "non-residents| |can't| |-| |O'Shea"
+expect split("3's 2A’s cafe\u{301}s") == "3|'|s| |2A|’|s| |cafe\u{301}s"
+
+test "the tokens make up the text" (text: Text) { expect tokens(text).join("") == text }
+
+fn look(text: Str, quoted: Str) -> Occurrence { locate(tokens(text), tokens(quoted)) }
+
+expect look("the fee for coffee", "fee") == :once(2)
+expect look("the fee", "the fee") == :once(0)
+expect look("the fee and the fee", "the fee") == :ambiguous
+expect look("no no no", "no no") == :ambiguous
+expect look("fee", "the fee") == :absent
+
+test "a part of a word isn't found, and nor is a word in another case" {
+  quoted = each("resident", "residents", "5", "50", "can", "Pay")
+  expect look("non-residents can't pay 5.50", quoted) == :absent
+}
