@@ -1,0 +1,163 @@
+// Finds the cross-references in a text, as in "clause 3" and "clauses 2, 4(a) and 5".
+//
+// Any word that starts with a digit counts as a clause's name here. So renumbering never changes
+// which words are references, and one like "3.1" is rejected later because it names no clause.
+import unicode
+import ./words
+
+// A text is its pieces, joined. A reference holds only the clause's name, such as "3" or "2A".
+pub type Piece = plain(Text) | reference(Text)
+
+// Words that may or may not be cross-references. We ask, since a wrong guess changes the proposal.
+pub data Unclear { phrase: Text, doubt: Doubt }
+
+pub table Doubt | advice: Str {
+  range         | "a range of clauses can't be followed, so list them"
+  list          | "write a list as in \"clauses 2, 3 and 5\", and spell out any other number"
+  document      | "write \"of this proposal\", or start the other document's name with a capital"
+}
+
+pub fn Unclear.message(self) -> Text { "\"{@phrase}\" is unclear: {@doubt.advice}" }
+
+pub fn pieces(text: Str) -> List<Piece> {
+  tokens = words.tokens(text)
+  var is_reference = List.filled(tokens.size, false)
+  for at, token in tokens {
+    if token.equals_no_case_ascii("clause") or token.equals_no_case_ascii("clauses") {
+      for name in cited_names(tokens, at) { is_reference[name] = true }
+    }
+  }
+
+  var found = List<Piece>(), plain = ""
+  for at, token in tokens {
+    if is_reference[at] {
+      found.push(:plain(replace(edit plain, "")))
+      found.push(:reference(token))
+    } else {
+      plain.add(token)
+    }
+  }
+
+  found.push(:plain(plain))
+  found
+}
+
+pub fn join(parts: [Piece]) -> Text {
+  var text = ""
+  for part in parts {
+    match part {
+      :plain(content) | :reference(content) => text.add(content)
+    }
+  }
+
+  text
+}
+
+// What stands between two numbers of a list.
+type Link = comma | conjunction | range
+
+// Returns the positions of the names that follow the word "clause" or "clauses" at `head`.
+fn cited_names(tokens: [Str], head: Size) -> List<Int> {
+  first = skip_space(tokens, head + 1)
+  if not is_name(tokens, first) { return [] }
+
+  var names: List<Int> = [first], links = List<Link>()
+  while link_at(tokens, skip_brackets(tokens, names[links.size] + 1)) is some((link, next)) {
+    if not is_name(tokens, next) { break }
+    names.push(next)
+    links.push(link)
+  }
+
+  // The numbers after the list's end are quantities, as in "under clause 2, 30 stalls may open".
+  is_plural = tokens[head].equals_no_case_ascii("clauses")
+  if links.find_last_where(link => link != :comma) is some(last) {
+    names.truncate(last + 2)
+  } else if not is_plural {
+    names.truncate(1)
+  }
+
+  end = skip_brackets(tokens, names[names.size - 1] + 1)
+  doubt: Doubt = match owner_at(tokens, end) {
+    :another_document => return []
+    :unknown => :document
+    :this_proposal if links.has(:range) or is_range_to_clause(tokens, end) => :range
+    :this_proposal if is_plural != (names.size > 1) => :list
+    :this_proposal if links.count(link => link == :conjunction) > 1 => :list
+    :this_proposal => return names
+  }
+
+  shown = if doubt is :document {
+    tokens[head..].first_items(end - head + 5)
+  } else {
+    tokens[head..end]
+  }
+
+  fail Unclear { phrase: shown.join("").trim(), doubt }
+}
+
+// Reads a link, and returns it with the position of what follows.
+fn link_at(tokens: [Str], start: Int) -> (Link, Int)? {
+  var link: Link? = none, at = start
+  loop {
+    found: Link = match word_at(tokens, at) {
+      "," | ";" => link else :comma
+      "and" | "or" | "nor" | "&" | "/" => :conjunction
+      "to" | "through" | "-" | "–" | "—" => :range
+      else => return (try link, at)
+    }
+
+    link = found
+    at = skip_space(tokens, at + 1)
+  }
+}
+
+// Whether the words go on as in "clause 2 to clause 4".
+fn is_range_to_clause(tokens: [Str], at: Int) -> Bool {
+  (link, next) = link_at(tokens, at) else return false
+  link is :range and word_at(tokens, next) == "clause" and is_name(tokens, next + 2)
+}
+
+type Owner = this_proposal | another_document | unknown
+
+// Says whose clauses a list names, from the words after it, such as "of the Roads Act".
+fn owner_at(tokens: [Str], start: Int) -> Owner {
+  if word_at(tokens, start) != "of" { return :this_proposal }
+
+  var at = skip_space(tokens, start + 1)
+  if word_at(tokens, at) is "the" | "that" { at = skip_space(tokens, at + 1) }
+  if word_at(tokens, at) is "this" | "proposal" { return :this_proposal }
+  is_title = tokens.get(at) is some(word) and unicode.is_upper(word.char_list()[0])
+  if is_title { :another_document } else { :unknown }
+}
+
+// Skips what may follow a clause's number, as in "3(a) and (b)" or "3 (Fees)".
+fn skip_brackets(tokens: [Str], start: Int) -> Int {
+  var end = skip_space(tokens, start)
+  loop {
+    open = if link_at(tokens, end) is some((_, next)) { next } else { end }
+    close = closing_bracket(tokens, open) else return end
+    end = skip_space(tokens, close + 1)
+  }
+}
+
+fn closing_bracket(tokens: [Str], open: Int) -> Int? {
+  if word_at(tokens, open) != "(" { return none }
+
+  var depth = 0
+  for at in open..tokens.size {
+    if tokens[at] == "(" { depth += 1 }
+    if tokens[at] == ")" { depth -= 1 }
+    if depth == 0 { return at }
+  }
+
+  none
+}
+
+fn skip_space(tokens: [Str], at: Int) -> Int {
+  if tokens.get(at) == " " { at + 1 } else { at }
+}
+
+fn is_name(tokens: [Str], at: Int) -> Bool { tokens.get(at) is some(word) and word[0].is_digit() }
+
+// Returns a token in lower case, or "" past the end of the text.
+fn word_at(tokens: [Str], at: Int) -> Text { (tokens.get(at) else "").lower_ascii() }

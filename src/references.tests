@@ -1,0 +1,86 @@
+// Puts each reference in angle brackets.
+fn mark(text: Str) -> Text {
+  pieces(text)
+    .map(piece => match piece {
+      :plain(plain) => plain
+      :reference(name) => "<{name}>"
+    })
+    .join("")
+}
+
+fn unmark(marked: Str) -> Text { marked.replace("<", "").replace(">", "") }
+
+test "finds each reference, and no other number" {
+  marked = each(
+    "Clause <3> applies to 3 stalls. See CLAUSE <12A>.",
+    "clause <3>'s fee, (clause <4>) and clause <5>(a)",
+    "clauses <2>, <3> and <5>",
+    "clauses <2>, <3>, or <5>",
+    "clauses <2> and/or <3>",
+    "clauses <2>, <3>",
+    "clauses <1>, <2>(a) and (b) and <5>",
+    "clauses <2> (Fees (see clause <7>)) and <3> (Hours)",
+    "Under clause <2>, 30 stalls open",
+    "Under clauses <2> and <3>, 30 stalls open",
+    "clause <2> or clause <3> and the fee",
+    "clause <2> of this proposal, clause <3> of the Proposal",
+    "clause <3.1> and clauses <2-4> and <6>",
+    "clause <2> (unclosed and 3",
+    "this clause, 3 clauses, sub-clause 2, clause no. 4 and the last clause",
+  )
+
+  expect mark(unmark(marked)) == marked
+}
+
+test "leaves another document's clauses alone" {
+  text = each(
+    "clause 12 of the Roads Act",
+    "clause 2(a) of Schedule 1",
+    "clauses 2 to 4 of that Act",
+    "clause 2 or 3 of the Lease",
+  )
+
+  expect mark(text) == text
+}
+
+test "refuses to guess" {
+  range = each("clauses 2 to 4", "clauses 2–4", "clauses 1, 2 through 4", "clause 2 to clause 4")
+  expect pieces("See {range} now") fails Unclear { doubt: :range, .. }
+
+  list = each("clause 2 or 5 pounds", "clauses 2 as well as 3", "clauses 2 and 3, 4 and 5")
+  expect pieces(list) fails Unclear { doubt: :list, .. }
+
+  expect pieces("in clause 4 of the lease, or") fails Unclear {
+    phrase: "clause 4 of the lease",
+    doubt: :document,
+  }
+}
+
+table Fragment | text: Str {
+  clause       | " clause "
+  clauses      | " clauses "
+  number       | "3"
+  space        | " "
+  comma        | ", "
+  point        | "."
+  hyphen       | "-"
+  possessive   | "'s"
+  conjunction  | " and "
+  owner        | " of "
+  title        | "Act"
+  open         | "("
+  close        | ")"
+}
+
+fn renamed(parts: [Piece], name: Str) -> List<Piece> {
+  parts.map(part => if part is :reference(_) { Piece.reference(name) } else { part })
+}
+
+test "renumbering never changes which words are references" (fragments: List<Fragment>) {
+  text = words.tidy("clause " + fragments.map(fragment => fragment.text).join(""))
+  parts = pieces(text) catch _ { return }
+  expect join(parts) == text
+
+  changed = renamed(parts, each("7", "2A"))
+  expect pieces(join(changed)) == changed
+}
