@@ -1,5 +1,7 @@
 // A numbered proposal, and its file format.
 import unicode
+import ./numbering
+import ./references
 import ./source { Rejection }
 import ./words
 
@@ -36,7 +38,11 @@ pub fn parse(text: Str) -> Proposal {
     }
   }
 
-  Proposal { heading: heading.map(p => finish(p)), clauses: clauses.map(p => finish(p)) }
+  numbers = numbering.unchanged(clauses.size)
+  Proposal {
+    heading: heading.map(passage => finish(passage, numbers)),
+    clauses: clauses.map(passage => finish(passage, numbers)),
+  }
 }
 
 // Whether a line looks like a first clause, even a misnumbered one. A date such as 7.1.2027
@@ -62,13 +68,20 @@ fn start_clause(row: Str, number: Int, line: Int) -> Passage {
   }
 }
 
-fn finish(passage: Passage) -> Text {
+// Tidies a passage, and checks that its references can be followed.
+fn finish(passage: Passage, numbers: Map<Text, Int>) -> Text {
+  line = passage.line
   text = words.tidy(passage.text)
-  if text.is_empty() {
-    fail Rejection { line: passage.line, message: "this clause has no words" }
-  }
+  if text.is_empty() { fail Rejection { line, message: "this clause has no words" } }
 
-  text
+  numbering.renumber_text(text, numbers) catch e {
+    message = match e {
+      references.Unclear(unclear) => unclear.message()
+      numbering.Dangling(dangling) => "this refers to clause {dangling.name}, which doesn't exist"
+    }
+
+    fail Rejection { line, message }
+  }
 }
 
 // Writes the proposal so that `parse` reads it back.

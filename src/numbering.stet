@@ -1,0 +1,55 @@
+// Rewrites cross-references from one set of clause names to another.
+import ./references { Piece }
+
+// A reference to a name that no clause has.
+pub data Dangling { name: Text }
+
+// Maps each clause's name to its number, given the names in the clauses' order.
+pub fn numbers_by_name(names: [Text]) -> Map<Text, Int> {
+  claim every name in names { result.has(name) }
+  claim every name, number in result { 1 <= number <= names.size and names[number - 1] == name }
+
+  var numbers = Map<Text, Int>()
+  for index, name in names { numbers[name] = index + 1 }
+  numbers
+}
+
+// Maps "1" to 1, and so on.
+pub fn unchanged(clause_count: Size) -> Map<Text, Int> {
+  numbers_by_name(List.filled_by(clause_count, index => "{index + 1}"))
+}
+
+// Gives each reference the number that its clause now has.
+pub fn renumber(parts: [Piece], numbers: Map<Text, Int>) -> List<Piece> {
+  claim fails == parts.any(part => part is :reference(name) and not numbers.has(name))
+  claim if succeeds {
+    result.size == parts.size and every at in 0..parts.size {
+      match parts[at] {
+        :plain(_) => result[at] == parts[at]
+        :reference(name) => numbers.get(name) is some(n) and result[at] == :reference("{n}")
+      }
+    }
+  }
+
+  var renumbered = List<Piece>()
+  for part in parts {
+    if part is :reference(name) {
+      number = numbers.get(name) else fail Dangling { name }
+      renumbered.push(:reference("{number}"))
+    } else {
+      renumbered.push(part)
+    }
+  }
+
+  renumbered
+}
+
+pub fn renumber_text(text: Str, numbers: Map<Text, Int>) -> Text {
+  references.join(renumber(references.pieces(text), numbers))
+}
+
+test "each reference is renumbered once, and other numbers stay" {
+  numbers = numbers_by_name(["2", "1A", "1"])
+  expect renumber_text("1 stall: clauses 1, 2 and 1A", numbers) == "1 stall: clauses 3, 1 and 2"
+  expect renumber_text("clause 3", numbers) fails Dangling { name: "3" }
+}
