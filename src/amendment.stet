@@ -1,0 +1,161 @@
+// An amendment's instructions, and their file format.
+import scan
+import ./source { Rejection }
+import ./words
+
+// Clause numbers, here and in any new words, are those in force before the amendment.
+pub type Action =
+  | insert(label: Text?, place: Place, wording: Text)
+  | move(clause: Int, place: Place)
+  | strike(clause: Int)
+  | reword(clause: Int, wording: Text)
+  | replace(clause: Int, quoted: Text, replacement: Text)
+
+pub type Place = start | end | before(clause: Int) | after(clause: Int)
+
+pub data Instruction { line: Int, action: Action }
+
+pub fn parse(text: Str) -> List<Instruction> {
+  var parser = Parser {
+    scanner: scan.new(text, scan.Comments { line: "#" }),
+    lines: scan.LineIndex.new(text),
+  }
+
+  var instructions = List<Instruction>()
+  while parser.scanner.skip_to_token() is not none {
+    instructions.push(Instruction { line: parser.line(), action: parser.action() })
+    _ = parser.scanner.eat_token(".")
+  }
+
+  instructions
+}
+
+type Parser { scanner: scan.Scanner, lines: scan.LineIndex }
+
+const letters_and_digits = ascii_set_where(c => c is 'a'..='z' | 'A'..='Z' | '0'..='9')
+const digits = ascii_set("0123456789")
+
+fn Parser.action(edit self) -> Action {
+  match @keyword(["insert", "move", "strike", "reword", "in"]) {
+    "insert" => @insertion()
+    "move" => {
+      clause = @clause()
+      :move(clause, @place(@keyword(["before", "after", "to"])))
+    }
+    "strike" => :strike(@clause())
+    "reword" => :reword(@clause(), @wording())
+    else => @replacement()
+  }
+}
+
+fn Parser.insertion(edit self) -> Action {
+  next = @keyword(["clause", "before", "after", "at"])
+  if next != "clause" { return :insert(none, @place(next), @wording()) }
+
+  label = @word()
+  letters = label[label.skip(0, digits)..]
+  if letters.size == label.size
+      or letters.is_empty()
+      or not letters.bytes.all(b => b is 'A'..='Z') {
+    fail @mistake("a new clause's label is a number and capital letters, such as 2A")
+  }
+
+  :insert(label, @place(@keyword(["before", "after", "at"])), @wording())
+}
+
+fn Parser.replacement(edit self) -> Action {
+  clause = @clause()
+  _ = @scanner.eat_token(",")
+  _ = @keyword(["replace"])
+  quoted = @quotation()
+  if quoted.is_empty() {
+    fail @mistake("there are no words to replace between the quotes")
+  }
+
+  _ = @keyword(["with"])
+  :replace(clause, quoted, @quotation())
+}
+
+// Reads the rest of a place, after its first word.
+fn Parser.place(edit self, preposition: Str) -> Place {
+  if preposition == "before" { return :before(@clause()) }
+  if preposition == "after" { return :after(@clause()) }
+
+  _ = @keyword(["the"])
+  if @keyword(["start", "end"]) == "start" { :start } else { :end }
+}
+
+fn Parser.clause(edit self) -> Int {
+  _ = @keyword(["clause"])
+  @word().to_int() else fail @mistake("expected the number of a clause in the text in force")
+}
+
+fn Parser.wording(edit self) -> Text {
+  _ = @scanner.eat_token(":")
+  wording = @quotation()
+  if wording.is_empty() { fail @mistake("a clause needs some words") }
+  wording
+}
+
+fn Parser.quotation(edit self) -> Text {
+  is_curly = @scanner.eat_token("“")
+  if not is_curly and not @scanner.eat_token("\"") { fail @mistake("expected words in quotes") }
+
+  unclosed = @mistake("these quotes are never closed")
+  var text = ""
+  while not @scanner.eat(if is_curly { "”" } else { "\"" }) {
+    is_escaped = @scanner.eat("\\")
+    c = @scanner.next() else fail unclosed
+    if is_escaped and c is not '"' | '”' | '\\' {
+      fail @mistake("a backslash must come before a closing quote or another backslash")
+    }
+
+    text.push_char(c)
+  }
+
+  words.tidy(text)
+}
+
+// Reads one of `choices`, in any case, and returns it in lower case.
+fn Parser.keyword(edit self, choices: [Str]) -> Text {
+  word = @word().lower_ascii()
+  if not choices.has(word) {
+    fail @mistake("expected {choices.map(choice => quote(choice)).join(" or ")}")
+  }
+
+  word
+}
+
+fn Parser.word(edit self) -> Text { @scanner.eat_word(letters_and_digits) }
+
+fn Parser.line(self) -> Int { @lines.line_at(@scanner.offset()) }
+
+fn Parser.mistake(self, message: Str) -> Rejection { Rejection { line: @line(), message } }
+
+pub fn quote(text: Str) -> Text {
+  escaped = text.replace("\\", "\\\\").replace("\"", "\\\"")
+  "\"{escaped}\""
+}
+
+// Writes actions, one on each line, so that `parse` reads them back.
+pub fn write(actions: [Action]) -> Text { actions.map(action => "{action.sentence()}\n").join("") }
+
+fn Action.sentence(self) -> Text {
+  match self {
+    :insert(some(label), place, text) => "Insert clause {label} {place.phrase("at")}: {quote(text)}"
+    :insert(none, place, text) => "Insert {place.phrase("at")}: {quote(text)}"
+    :move(clause, place) => "Move clause {clause} {place.phrase("to")}"
+    :strike(clause) => "Strike clause {clause}"
+    :reword(clause, text) => "Reword clause {clause}: {quote(text)}"
+    :replace(clause, from, to) => "In clause {clause}, replace {quote(from)} with {quote(to)}"
+  }
+}
+
+fn Place.phrase(self, preposition: Str) -> Text {
+  match self {
+    :start => "{preposition} the start"
+    :end => "{preposition} the end"
+    :before(clause) => "before clause {clause}"
+    :after(clause) => "after clause {clause}"
+  }
+}

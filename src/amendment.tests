@@ -1,0 +1,63 @@
+fn actions(text: Str) -> List<Action> { parse(text).map(instruction => instruction.action) }
+
+const every_form = """
+  Insert clause 2A after clause 2: "Dogs are welcome."
+  Insert before clause 1: "A"
+  Insert at the end: "Z"
+  Move clause 4 to the start
+  Strike clause 3
+  Reword clause 5: "Closed."
+  In clause 1, replace "8 am" with ""
+  """
+
+test "reads and writes every form of instruction" {
+  expected: List<Action> = [
+    :insert("2A", :after(2), "Dogs are welcome."),
+    :insert(none, :before(1), "A"),
+    :insert(none, :end, "Z"),
+    :move(4, :start),
+    :strike(3),
+    :reword(5, "Closed."),
+    :replace(1, "8 am", ""),
+  ]
+
+  expect actions(every_form) == expected
+  expect write(expected) == "{every_form}\n"
+}
+
+test "allows comments, any case, full stops, curly quotes and wrapped lines" {
+  text = "# Second reading\nSTRIKE Clause 3.\n\nin clause 1 replace “the \"#1\"\n  fee” with\n \"b\". # x"
+  expect parse(text) == [
+    Instruction { line: 2, action: :strike(3) },
+    Instruction { line: 4, action: :replace(1, "the \"#1\" fee", "b") },
+  ]
+  expect parse("# Nothing yet").is_empty()
+}
+
+test "rejects a malformed instruction, with its line" {
+  bad = each(
+    "Delete clause 1",
+    "Strike clause 2A",
+    "Strike clause 2.1",
+    "Strike clause -1",
+    "Strike clause 99999999999999999999",
+    "Strike clause 1 and 2",
+    "Move clause 1",
+    "Move clause 1 to the middle",
+    "Insert clause 3 at the end: \"a\"",
+    "Insert clause A at the end: \"a\"",
+    "Insert clause 2a at the end: \"a\"",
+    "Insert at the end: \" \"",
+    "Reword clause 1: a",
+    "Reword clause 1: \"a\n\nb",
+    "Reword clause 1: \"a\\n\"",
+    "In clause 1, replace \"\" with \"a\"",
+  )
+
+  expect parse("Strike clause 9\n{bad}") fails Rejection { line: 2, .. }
+}
+
+test "any words are written so that they read back the same" (text: Text) {
+  action = Action.replace(1, words.tidy("\"“\\” {text}"), words.tidy(text))
+  expect actions(write([action])) == [action]
+}
