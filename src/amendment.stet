@@ -67,11 +67,13 @@ fn Parser.replacement(edit self) -> Action {
   clause = @clause()
   _ = @scanner.eat_token(",")
   _ = @keyword(["replace"])
-  quoted = @quotation()
+  quoted = words.tidy(@quotation())
   if quoted.is_empty() {
     fail @mistake("there are no words to replace between the quotes")
   }
 
+  // The new words aren't tidied until they're in the clause, since a space at their edge may
+  // matter.
   _ = @keyword(["with"])
   :replace(clause, quoted, @quotation())
 }
@@ -92,7 +94,7 @@ fn Parser.clause(edit self) -> Int {
 
 fn Parser.wording(edit self) -> Text {
   _ = @scanner.eat_token(":")
-  wording = @quotation()
+  wording = words.tidy(@quotation())
   if wording.is_empty() { fail @mistake("a clause needs some words") }
   wording
 }
@@ -113,7 +115,7 @@ fn Parser.quotation(edit self) -> Text {
     text.push_char(c)
   }
 
-  words.tidy(text)
+  text
 }
 
 // Reads one of `choices`, in any case, and returns it in lower case.

@@ -40,6 +40,15 @@ fn is_in_word(chars: [Char], at: Int) -> Bool {
   }
 }
 
+// Whether the last word of `left` and the first of `right` would become one if they were joined.
+pub fn would_merge(left: Str, right: Str) -> Bool {
+  last = left.last_bytes(max_char_bytes).char_list().last() else return false
+  first = right.first_bytes(max_char_bytes).char_list().first() else return false
+  is_word_char(last) and is_word_char(first)
+}
+
+const max_char_bytes = 4
+
 fn is_word_char_at(chars: [Char], at: Int) -> Bool { chars.get(at) is some(c) and is_word_char(c) }
 
 fn is_word_char(c: Char) -> Bool {
