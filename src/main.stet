@@ -1,16 +1,21 @@
-// amend PROPOSAL
+// amend PROPOSAL AMENDMENT...
 //
 // Reads the files that the command line names, and prints the result. No other module uses a port.
 import cli
 import io
 import system
+import ./amendment
 import ./proposal
+import ./revision
 import ./source
 
-// Prints a numbered proposal.
-data Options { proposal: cli.File }
+// Applies successive amendments to a numbered proposal.
+data Options {
+  proposal: cli.File,          // the original text
+  amendments: List<cli.File>,  // the amendments, oldest first
+}
 
-Options is cli.Cli { proposal as "PROPOSAL" }
+Options is cli.Cli { proposal as "PROPOSAL", amendments as "AMENDMENT" }
 
 data Failure { exit_code: u8, message: Text }
 
@@ -27,7 +32,12 @@ fn with_file<T: Owned>(file: cli.File, use: fn(Str) -> T fails source.Rejection)
 }
 
 fn run(options: Options) {
-  output = with_file(options.proposal, text => proposal.parse(text)).text()
+  var in_force = with_file(options.proposal, text => proposal.parse(text))
+  for file in options.amendments {
+    in_force = with_file(file, text => revision.apply(in_force, amendment.parse(text))).proposal
+  }
+
+  output = in_force.text()
   io.with_stdout(add => add(output)) catch e {
     fail Failure { exit_code: output_lost, message: "the output is incomplete: {e.text()}" }
   }

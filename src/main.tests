@@ -14,6 +14,24 @@ test "prints a proposal" with scenarios {
   })
 }
 
+test "each amendment uses the numbering that the one before it left" with scenarios {
+  with_tool(() => {
+    write_file("first", "Move clause 3 to the start")
+    write_file("second", "Strike clause 2")
+    expect run_command("market first second")
+      == CommandResult { stdout: "Market\n\n1. The fee is £5.\n2. Traders pay under clause 1.\n" }
+  })
+}
+
+test "a rejected instruction is reported, and no result is printed" with scenarios {
+  with_tool(() => {
+    write_file("later", `In clause 1, replace "8 am" with "9 am"`)
+    write_file("again", "\n" + `In clause 1, replace "8 am" with "7 am"`)
+    expect run_command("market later again")
+      == CommandResult { exit_code: 1, stderr: "amend: again:2: \"8 am\" isn't in this clause\n" }
+  })
+}
+
 test "a mistake in the proposal is reported with its file and line" with scenarios {
   with_tool(() => {
     write_file("bad", "1. Fees.\n2.\n")

@@ -5,6 +5,10 @@ import ./source { Rejection }
 // A clause of the text in force, by its number, or a new one, by the index of its instruction.
 pub type Source = existing(clause: Int) | inserted(instruction: Size)
 
+pub fn Source.old_number(self) -> Int? {
+  if self is :existing(clause) { clause } else { none }
+}
+
 // Returns where each clause of the amended text comes from.
 pub fn arrange(clause_count: Size, instructions: [Instruction]) -> List<Source> {
   // Each clause is there once unless it's struck, and so is each new one.
