@@ -1,21 +1,25 @@
-// amend PROPOSAL AMENDMENT...
+// amend PROPOSAL AMENDMENT... [--only PART]
 //
 // Reads the files that the command line names, and prints the result. No other module uses a port.
 import cli
 import io
 import system
 import ./amendment
+import ./history { History }
 import ./proposal
-import ./revision
+import ./report
 import ./source
 
 // Applies successive amendments to a numbered proposal.
 data Options {
   proposal: cli.File,          // the original text
   amendments: List<cli.File>,  // the amendments, oldest first
+  only: report.Part?,          // print just this part, without its title
 }
 
-Options is cli.Cli { proposal as "PROPOSAL", amendments as "AMENDMENT" }
+Options is cli.Cli {
+  proposal as "PROPOSAL", amendments as "AMENDMENT", only as "--only"
+}
 
 data Failure { exit_code: u8, message: Text }
 
@@ -32,12 +36,10 @@ fn with_file<T: Owned>(file: cli.File, use: fn(Str) -> T fails source.Rejection)
 }
 
 fn run(options: Options) {
-  var in_force = with_file(options.proposal, text => proposal.parse(text))
-  for file in options.amendments {
-    in_force = with_file(file, text => revision.apply(in_force, amendment.parse(text))).proposal
-  }
+  var past = History(with_file(options.proposal, text => proposal.parse(text)))
+  for file in options.amendments { with_file(file, text => past.amend(amendment.parse(text))) }
 
-  output = in_force.text()
+  output = report.write(past, options.only)
   io.with_stdout(add => add(output)) catch e {
     fail Failure { exit_code: output_lost, message: "the output is incomplete: {e.text()}" }
   }

@@ -10,7 +10,7 @@ fn with_tool(scene: fn()) {
 
 test "prints a proposal" with scenarios {
   with_tool(() => {
-    expect run_command("market") == CommandResult { stdout: market }
+    expect run_command("market --only text") == CommandResult { stdout: market }
   })
 }
 
@@ -18,8 +18,33 @@ test "each amendment uses the numbering that the one before it left" with scenar
   with_tool(() => {
     write_file("first", "Move clause 3 to the start")
     write_file("second", "Strike clause 2")
-    expect run_command("market first second")
+    expect run_command("market first second --only text")
       == CommandResult { stdout: "Market\n\n1. The fee is £5.\n2. Traders pay under clause 1.\n" }
+  })
+}
+
+test "prints every part under its title" with scenarios {
+  with_tool(() => {
+    write_file("first", `Move clause 3 to the start. Insert at the start: "No dogs."`)
+    write_file("second", "Strike clause 3")
+    expected = """
+      Final text
+      ==========
+      Market
+
+      1. The fee is £5.
+      2. No dogs.
+      3. Traders pay under clause 1.
+
+      Old and new numbers
+      ===================
+      Old       New
+      1         struck
+      2         3
+      3         1
+      inserted  2
+      """
+    expect run_command("market first second") == CommandResult { stdout: "{expected}\n" }
   })
 }
 

@@ -3,5 +3,5 @@
 set -eu
 
 printf '1. Stalls open at 8 am.\n2. The fee is £5.\n' > proposal
-"$PROGRAM" proposal > out
+"$PROGRAM" proposal --only text > out
 diff proposal out

@@ -1,0 +1,40 @@
+// Follows the original's clauses through successive amendments.
+import ./amendment { Instruction }
+import ./proposal { Proposal }
+import ./revision
+
+pub type History {
+  pub readonly original: Proposal,
+  pub readonly current: Proposal,
+  pub readonly origins: List<Int?>,  // each current clause's original number, or none if it's new
+}
+
+pub fn History.new(original: Proposal) -> History {
+  origins: List<Int?> = List.filled_by(original.clauses.size, index => index + 1)
+  History { original, current: original, origins }
+}
+
+pub fn History.amend(edit self, instructions: [Instruction]) {
+  revised = revision.apply(@current, instructions)
+  @origins = revised.old_numbers.map(number => @origins[(try number) - 1])
+  @current = revised.proposal
+}
+
+// Returns each original clause's current number, or none if it was struck.
+pub fn History.current_numbers(self) -> List<Int?> {
+  claim result.size == @original.clauses.size
+  claim every index in 0..result.size {
+    if result[index] is some(number) {
+      1 <= number <= @origins.size and @origins[number - 1] == index + 1
+    } else {
+      every origin in @origins { origin != index + 1 }
+    }
+  }
+
+  var numbers: List<Int?> = List.filled(@original.clauses.size, none)
+  for index, origin in @origins {
+    if origin is some(clause) { numbers[clause - 1] = index + 1 }
+  }
+
+  numbers
+}
