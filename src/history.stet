@@ -1,5 +1,7 @@
 // Follows the original's clauses through successive amendments.
 import ./amendment { Instruction }
+import ./moves
+import ./order
 import ./proposal { Proposal }
 import ./revision
 
@@ -7,17 +9,23 @@ pub type History {
   pub readonly original: Proposal,
   pub readonly current: Proposal,
   pub readonly origins: List<Int?>,  // each current clause's original number, or none if it's new
+  pub readonly moved: Set<Int>,      // the original numbers of the clauses that are out of place
 }
 
 pub fn History.new(original: Proposal) -> History {
   origins: List<Int?> = List.filled_by(original.clauses.size, index => index + 1)
-  History { original, current: original, origins }
+  History { original, current: original, origins, moved: Set() }
 }
 
 pub fn History.amend(edit self, instructions: [Instruction]) {
   revised = revision.apply(@current, instructions)
+  for number in order.moved_clauses(instructions) {
+    if @origins[number - 1] is some(clause) { @moved.add(clause) }
+  }
+
   @origins = revised.old_numbers.map(number => @origins[(try number) - 1])
   @current = revised.proposal
+  @moved = moves.still_needed(@origins.filter_map(origin => origin), @moved)
 }
 
 // Returns each original clause's current number, or none if it was struck.

@@ -10,7 +10,7 @@ import ./proposal
 import ./report
 import ./source
 
-// Applies successive amendments to a numbered proposal.
+// Combines successive amendments to a numbered proposal into one.
 data Options {
   proposal: cli.File,          // the original text
   amendments: List<cli.File>,  // the amendments, oldest first

@@ -28,6 +28,12 @@ test "prints every part under its title" with scenarios {
     write_file("first", `Move clause 3 to the start. Insert at the start: "No dogs."`)
     write_file("second", "Strike clause 3")
     expected = """
+      Combined amendment
+      ==================
+      Move clause 3 to the start
+      Insert clause 0A at the start: "No dogs."
+      Strike clause 1
+
       Final text
       ==========
       Market

@@ -48,6 +48,16 @@ pub fn renumber_text(text: Str, numbers: Map<Text, Int>) -> Text {
   references.join(renumber(references.pieces(text), numbers))
 }
 
+// The reverse of `renumber_text`: a reference to clause n becomes one to `names[n - 1]`.
+pub fn rename_text(text: Str, names: [Text]) -> Text {
+  parts = references.pieces(text) catch _ { panic("the text in force has no unclear references") }
+  references.join(parts.map(part => {
+    :reference(name) = part else return part
+    number = name.to_int() else panic("the text in force refers to clauses by their numbers")
+    Piece.reference(names[number - 1])
+  }))
+}
+
 test "each reference is renumbered once, and other numbers stay" {
   numbers = numbers_by_name(["2", "1A", "1"])
   expect renumber_text("1 stall: clauses 1, 2 and 1A", numbers) == "1 stall: clauses 3, 1 and 2"

@@ -1,8 +1,10 @@
 // Lays out what the command prints.
 import unicode
+import ./combine
 import ./history { History }
 
 pub table Part | title: Str {
+  amendment    | "Combined amendment"
   text         | "Final text"
   numbers      | "Old and new numbers"
 }
@@ -15,6 +17,7 @@ pub fn write(past: History, only: Part?) -> Text {
 
 fn body(past: History, part: Part) -> Text {
   match part {
+    :amendment => combine.combined_text(past)
     :text => past.current.text()
     :numbers => number_table(past)
   }

@@ -1,0 +1,88 @@
+// Writes the single amendment that turns the original into the current text.
+//
+// It compares the two texts clause by clause, and doesn't look at the instructions that led from
+// one to the other. So successive edits merge, and those that were undone leave no trace.
+import ./amendment { Action, Place }
+import ./history { History }
+import ./numbering
+import ./revision
+
+// Returns the combined amendment, as it's printed.
+pub fn combined_text(past: History) -> Text {
+  claim is_equivalent(result, past)
+
+  changes = actions(past)
+  text = if changes.is_empty() { "# No changes.\n" } else { amendment.write(changes) }
+  if not is_equivalent(text, past) { panic("the combined amendment doesn't give the final text") }
+  text
+}
+
+// Whether one amendment gives the same text and the same table of numbers as the whole history.
+pub fn is_equivalent(text: Str, past: History) -> Bool {
+  revised = revision.apply(past.original, amendment.parse(text)) catch _ { return false }
+  revised.proposal == past.current and revised.old_numbers == past.origins
+}
+
+// An action, and the original clause at or after which a reader will come to its effect.
+data Entry { position: Int, action: Action }
+
+fn actions(past: History) -> List<Action> {
+  names = clause_names(past)
+  var entries = List<Entry>(), anchor = 0
+  for index, origin in past.origins {
+    text = numbering.rename_text(past.current.clauses[index], names)
+    place: Place = if anchor == 0 { :start } else { :after(anchor) }
+    some(clause) = origin else {
+      entries.push(Entry { position: anchor, action: :insert(names[index], place, text) })
+      continue
+    }
+
+    if past.moved.has(clause) {
+      entries.push(Entry { position: anchor, action: :move(clause, place) })
+    } else {
+      anchor = clause
+    }
+
+    if text != past.original.clauses[clause - 1] {
+      entries.push(Entry { position: anchor, action: :reword(clause, text) })
+    }
+  }
+
+  for index, number in past.current_numbers() {
+    if number is none {
+      entries.push(Entry { position: index + 1, action: :strike(index + 1) })
+    }
+  }
+
+  entries.sort_by_int(entry => entry.position)
+  entries.map(entry => entry.action)
+}
+
+// What the combined amendment calls each current clause: its original number, or a label such as
+// 2A for the first new clause after clause 2.
+fn clause_names(past: History) -> List<Text> {
+  var names = List<Text>(), anchor = 0, inserted = 0
+  for origin in past.origins {
+    if origin is some(clause) {
+      names.push("{clause}")
+      if not past.moved.has(clause) {
+        anchor = clause
+        inserted = 0
+      }
+    } else {
+      names.push("{anchor}{letters(inserted)}")
+      inserted += 1
+    }
+  }
+
+  names
+}
+
+const alphabet = "ABCDEFGHIJKLMNOPQRSTUVWXYZ"
+
+fn letters(index: Int) -> Text {
+  prefix = if index < alphabet.size { "" } else { letters(index / alphabet.size - 1) }
+  "{prefix}{Char(alphabet[index % alphabet.size])}"
+}
+
+expect [0, 25, 26, 701, 702].map(index => letters(index)) == ["A", "Z", "AA", "ZZ", "AAA"]

@@ -1,0 +1,71 @@
+import ./proposal
+
+const market = """
+  1. Stalls open at 8 am.
+  2. Traders pay under clause 3.
+  3. The fee is £5.
+  4. No dogs.
+  """
+
+fn history_of(amendments: [Str]) -> History {
+  var past = History(proposal.parse(market))
+  for text in amendments { past.amend(amendment.parse(text)) }
+  past
+}
+
+fn combined(amendments: [Str]) -> List<Text> {
+  combined_text(history_of(amendments)).lines().map(line => "{line}")
+}
+
+test "addresses are resolved to the original's numbers" {
+  expect combined(["Strike clause 1", "Strike clause 3"]) == ["Strike clause 1", "Strike clause 4"]
+}
+
+test "a reference that only followed its clause isn't a change" {
+  expect combined(["Move clause 3 to the start", "Move clause 1 to the end"])
+    == ["Move clause 3 after clause 4"]
+}
+
+test "a new clause is inserted once, with its last words and in its last place" {
+  expect combined([
+    `Insert at the start: "Clause 4 is not for cats."`,
+    `In clause 1, replace "cats" with "guide dogs". Move clause 1 to the end`,
+    `Reword clause 4: "See clause 5."`,
+  ])
+    == [
+      `Reword clause 4: "See clause 4A."`,
+      `Insert clause 4A after clause 4: "Clause 4 is not for guide dogs."`,
+    ]
+}
+
+test "changes that were undone cancel out" {
+  (change, undoing) = each(
+    (`Insert at the start: "Welcome."`, "Strike clause 1"),
+    ("Move clause 3 to the start", "Move clause 1 before clause 4"),
+    ("Move clause 1 after clause 2", "Move clause 1 after clause 2"),
+    (`Reword clause 3: "The fee is £6."`, `In clause 3, replace "6" with "5"`),
+  )
+
+  expect combined([change, undoing]) == ["# No changes."]
+}
+
+test "a move that was undone isn't blamed for a later one" {
+  expect combined([
+    "Move clause 4 to the start",
+    "Move clause 1 to the end",
+    "Move clause 3 to the end",
+  ]) == ["Move clause 3 after clause 4"]
+}
+
+test "the final check refuses an amendment with other words, other numbers or a mistake" {
+  past = history_of(["Strike clause 1"])
+  expect is_equivalent("Strike clause 1", past)
+
+  extra = each(
+    `Reword clause 4: "No cats."`,
+    "Move clause 4 to the start",
+    `Strike clause 4. Insert at the end: "No dogs."`,
+    "Strike clause 9",
+  )
+  expect not is_equivalent("Strike clause 1. {extra}", past)
+}
