@@ -3,6 +3,7 @@
 // It compares the two texts clause by clause, and doesn't look at the instructions that led from
 // one to the other. So successive edits merge, and those that were undone leave no trace.
 import ./amendment { Action, Place }
+import ./differences
 import ./history { History }
 import ./numbering
 import ./revision
@@ -43,8 +44,8 @@ fn actions(past: History) -> List<Action> {
       anchor = clause
     }
 
-    if text != past.original.clauses[clause - 1] {
-      entries.push(Entry { position: anchor, action: :reword(clause, text) })
+    for action in differences.describe(clause, past.original.clauses[clause - 1], text) {
+      entries.push(Entry { position: anchor, action })
     }
   }
 

@@ -38,6 +38,18 @@ test "a new clause is inserted once, with its last words and in its last place" 
     ]
 }
 
+test "successive edits become one, which quotes the original's words and numbers" {
+  expect combined([
+    `Insert at the start: "Welcome." In clause 3, replace "£5" with "£6"`,
+    `In clause 4, replace "£6" with "£7". In clause 3, replace "clause 4" with "clause 2"`,
+    "Strike clause 1",
+  ])
+    == [
+      `In clause 2, replace "clause 3." with "clause 1."`,
+      `In clause 3, replace "£5." with "£7."`,
+    ]
+}
+
 test "changes that were undone cancel out" {
   (change, undoing) = each(
     (`Insert at the start: "Welcome."`, "Strike clause 1"),
