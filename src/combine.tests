@@ -56,9 +56,49 @@ test "changes that were undone cancel out" {
     ("Move clause 3 to the start", "Move clause 1 before clause 4"),
     ("Move clause 1 after clause 2", "Move clause 1 after clause 2"),
     (`Reword clause 3: "The fee is £6."`, `In clause 3, replace "6" with "5"`),
+    ("Strike clause 2", `Insert after clause 1: "Traders pay under clause 2."`),
+    (
+      "Strike clause 2. Strike clause 3",
+      `Insert after clause 1: "Traders pay under clause 1B."`
+        + `Insert clause 1B after clause 1: "The fee is £5."`,
+    ),
   )
 
   expect combined([change, undoing]) == ["# No changes."]
+
+  lasting = `In clause 1, replace "Stalls" with "Shops"`
+  expect combined([lasting, change, undoing]) == [lasting]
+}
+
+test "nothing is reported if the text comes back to the original by a roundabout way" {
+  expect combined([
+    `Reword clause 3: "No dogs." Strike clause 4`,
+    `Insert clause 2A after clause 2: "The fee is £5." In clause 2, replace "3" with "2A"`,
+  ]) == ["# No changes."]
+}
+
+test "a clause that's put back is the same clause from then on" {
+  expect combined(["Strike clause 4", `Insert at the start: "No dogs."`])
+    == ["Move clause 4 to the start"]
+
+  (reword, strike) = (`Reword clause 4: "No cats."`, "Strike clause 4")
+  (dogs, cats) = (`Insert at the end: "No dogs."`, `Insert at the end: "No cats."`)
+  expect combined([reword, strike, dogs]) == ["# No changes."]
+  expect combined(each([strike, dogs, reword], [reword, strike, cats]))
+    == [`In clause 4, replace "dogs." with "cats."`]
+}
+
+test "the same words about another clause make another clause" {
+  expect combined(["Strike clause 2", `Insert after clause 1: "Traders pay under clause 3."`])
+    == [`Insert clause 1A after clause 1: "Traders pay under clause 4."`, "Strike clause 2"]
+}
+
+test "of two struck clauses that are alike, the one in that place is put back" {
+  (place, still_struck) = each(("start", 3), ("end", 1))
+  var past = History(proposal.parse("1. Reserved.\n2. No dogs.\n3. Reserved."))
+  past.amend(amendment.parse("Strike clause 1. Strike clause 3"))
+  past.amend(amendment.parse("Insert at the {place}: \"Reserved.\""))
+  expect combined_text(past) == "Strike clause {still_struck}\n"
 }
 
 test "a move that was undone isn't blamed for a later one" {

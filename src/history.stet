@@ -4,27 +4,40 @@ import ./moves
 import ./order
 import ./proposal { Proposal }
 import ./revision
+import ./struck { Archive }
 
 pub type History {
   pub readonly original: Proposal,
   pub readonly current: Proposal,
   pub readonly origins: List<Int?>,  // each current clause's original number, or none if it's new
   pub readonly moved: Set<Int>,      // the original numbers of the clauses that are out of place
+  archive: Archive,
 }
 
 pub fn History.new(original: Proposal) -> History {
   origins: List<Int?> = List.filled_by(original.clauses.size, index => index + 1)
-  History { original, current: original, origins, moved: Set() }
+  History { original, current: original, origins, moved: Set(), archive: Archive(original.clauses) }
 }
 
 pub fn History.amend(edit self, instructions: [Instruction]) {
   revised = revision.apply(@current, instructions)
+
+  // However the text came back to the original, there's nothing left to report.
+  if revised.proposal == @original {
+    self = History(revised.proposal)
+    return
+  }
+
   for number in order.moved_clauses(instructions) {
     if @origins[number - 1] is some(clause) { @moved.add(clause) }
   }
 
+  @archive.record(order.struck_clauses(instructions), @current.clauses, @origins)
   @origins = revised.old_numbers.map(number => @origins[(try number) - 1])
   @current = revised.proposal
+
+  // A clause that's put back may be in another place.
+  @moved.extend(@archive.reinstate(@current.clauses, edit @origins))
   @moved = moves.still_needed(@origins.filter_map(origin => origin), @moved)
 }
 
