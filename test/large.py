@@ -1,0 +1,61 @@
+#!/usr/bin/env python3
+"""Runs the built program on inputs far larger than any real proposal."""
+import os
+import random
+import subprocess
+from pathlib import Path
+
+
+def amend(*arguments):
+    return subprocess.check_output([os.environ["PROGRAM"], *arguments], encoding="utf-8")
+
+
+def check(original, amendments, expected):
+    Path("proposal").write_text(original)
+    names = [f"amendment{index}" for index in range(len(amendments))]
+    for name, lines in zip(names, amendments):
+        Path(name).write_text("\n".join(lines))
+
+    Path("combined").write_text(amend("proposal", *names, "--only", "amendment"))
+    assert amend("proposal", "combined", "--only", "text") == expected
+
+
+def many_clauses(count, rounds):
+    """Each round shuffles every clause, and raises the fee in a tenth of them."""
+    order = list(range(count))
+    fees = [1] * count
+    cited = [random.randrange(count) for _ in order]
+
+    def numbers():
+        return {stall: index + 1 for index, stall in enumerate(order)}
+
+    def text():
+        number = numbers()
+        return "".join(
+            f"{number[stall]}. Stall S{stall} pays ${fees[stall]} under clause {number[cited[stall]]}.\n"
+            for stall in order
+        )
+
+    original, amendments = text(), []
+    for _ in range(rounds):
+        number = numbers()
+        random.shuffle(order)
+        lines = [f"Move clause {number[stall]} to the end" for stall in order]
+        for stall in random.sample(order, count // 10):
+            fee = fees[stall]
+            lines.append(f'In clause {number[stall]}, replace "${fee}" with "${fee + 1}"')
+            fees[stall] += 1
+        amendments.append(lines)
+
+    check(original, amendments, text())
+
+
+def long_clause(words, step):
+    changed = " ".join("new" if at % step == step // 2 else word for at, word in enumerate(words))
+    check(f"1. {' '.join(words)}\n", [[f'Reword clause 1: "{changed}"']], f"1. {changed}\n")
+
+
+random.seed(1)
+many_clauses(count=20_000, rounds=10)
+long_clause([f"w{at}" for at in range(50_000)], step=100)
+long_clause(["same"] * 10_000, step=2_000)
