@@ -84,15 +84,14 @@ pub fn locate(text: [Str], quoted: [Str]) -> Occurrence {
   var first: Size? = none
   for at in 0..text.size - quoted.size + 1 {
     invariant if first is some(place) { place < at and occurs_at(text, quoted, place) }
+
+    // There's been no other occurrence so far.
     invariant every earlier in 0..at {
       if occurs_at(text, quoted, earlier) { first == earlier }
     }
 
     if text[at..at + quoted.size] == quoted {
-      if first is some(place) {
-        prove occurs_at(text, quoted, place) and occurs_at(text, quoted, at)
-        return :ambiguous
-      }
+      if first is not none { return :ambiguous }
 
       first = at
     }
