@@ -28,8 +28,8 @@ test "prints every part under its title" with scenarios {
     write_file("first", `Move clause 3 to the start. Insert at the start: "No dogs."`)
     write_file("second", "Strike clause 3")
     expected = """
-      Combined amendment
-      ==================
+      Combined amendment, in the original numbering
+      =============================================
       Move clause 3 to the start
       Insert clause 0A at the start: "No dogs."
       Strike clause 1

@@ -4,7 +4,7 @@ import ./combine
 import ./history { History }
 
 pub table Part | title: Str {
-  amendment    | "Combined amendment"
+  amendment    | "Combined amendment, in the original numbering"
   text         | "Final text"
   numbers      | "Old and new numbers"
 }
