@@ -11,6 +11,10 @@ SPEC.md gives no file formats, so they are ours. These choices are the ones most
   or strikes the clause that refers. A later amendment can't mend it.
 - **What about a range, as in "clauses 2 to 4"?** A move or an insertion can change what it covers,
   so we reject it and ask for a list.
+- **Is a struck clause that's inserted again the same clause?** We assume so, if it has its original
+  words or those it had when it was struck. It then counts as unchanged or moved, in the table too.
+- **Can the heading be amended?** We assume not. Its references are renumbered, so a clause that it
+  refers to can't be struck.
 
 ## Rules that must always hold
 1. Applying the combined amendment to the original gives exactly the text that the separate
@@ -21,3 +25,26 @@ SPEC.md gives no file formats, so they are ours. These choices are the ones most
 5. A change that was later undone doesn't appear in the combined amendment.
 6. The table gives each original clause's real number in the final text, or says that it was struck.
 7. If any instruction is rejected, nothing is printed that could be taken for a result.
+
+## Other rules
+- Clauses that one amendment sends to the same place land in the order they're written. Those sent
+  after clause 2 come ahead of those sent before clause 3.
+- A place may be beside a clause that the same amendment strikes, but not beside one that it moves.
+- One amendment may move a clause and change its words. It may not move, strike or reword a clause
+  twice, strike one that it also moves or changes, replace words in one that it rewords, or replace
+  words that overlap.
+- A clause can't be left with no words.
+- A label is a number and capital letters. It's used once in its amendment, and means nothing after.
+- Hyphenated words, contractions and numbers such as 5.50 and 8:30 are each one word in a quotation.
+- A replacement never runs two words together, and leaves no space after "(" or before closing
+  punctuation where it joins the old words.
+- Words that may or may not be a reference are rejected, as in "clause 2 or 5 pounds" and "clause 4
+  of the lease". In "clause 2, 30 stalls", only the 2 is a reference.
+- A reference that only followed its clause isn't listed as a change.
+- The combined amendment moves only clauses that somebody moved or put back, even if moving others
+  would be shorter.
+- It rewords a clause whole if fewer than half of its words remain, or if replacing can't give its
+  exact spacing. Otherwise it quotes the changed words.
+- If the text comes back to the original, every clause counts as unchanged, and the combined
+  amendment is the comment "# No changes."
+- A file with control characters, other than white space, is rejected.
