@@ -1,6 +1,6 @@
 import ./amendment
 import ./combine
-import ./model { Draft, Spot, Step }
+import ./model { Draft, Extras, Phrase, Spot, Step }
 import ./proposal
 import ./source { Rejection }
 
@@ -8,8 +8,8 @@ import ./source { Rejection }
 data Steps { first: Step, more: [Step?; 2] }
 
 // Gives each amendment to the model and to the program, which have to agree.
-fn run_both(amendments: [Steps]) -> (Draft, History) {
-  var draft = model.original(), past = History(proposal.parse(draft.text()))
+fn run_both(original: Draft, amendments: [Steps]) -> (Draft, History) {
+  var draft = original, past = History(proposal.parse(draft.text()))
   for steps in amendments {
     outcome = draft.amend([steps.first] + steps.more.filter_map(step => step))
     instructions = amendment.parse(outcome.instructions)
@@ -21,14 +21,14 @@ fn run_both(amendments: [Steps]) -> (Draft, History) {
     }
 
     expect past.current.text() == draft.text()
-    if draft.text() == model.original().text() { draft = model.original() }
+    if draft.text() == original.text() { draft = original }
   }
 
   (draft, past)
 }
 
-test "the combined amendment and the table agree with a plain model" (amendments: List<Steps>) {
-  (draft, past) = run_both(amendments)
+fn expect_agreement(original: Draft, amendments: [Steps]) {
+  (draft, past) = run_both(original, amendments)
   combined = amendment.parse(combine.combined_text(past))
   expect revision.apply(past.original, combined).proposal.text() == draft.text()
 
@@ -37,9 +37,16 @@ test "the combined amendment and the table agree with a plain model" (amendments
       expect number == expected
     } else if number is some(put_back) {
       // The model counts a clause that's put back as a new one.
-      expect draft.clauses[put_back - 1].id >= model.original().next_id
+      expect draft.clauses[put_back - 1].id >= original.next_id
     }
   }
+}
+
+test "the combined amendment and the table agree with a plain model" (
+  extras: Extras,
+  amendments: List<Steps>,
+) {
+  expect_agreement(model.original(extras), amendments)
 }
 
 fn each_spot() -> Spot {
@@ -49,18 +56,41 @@ fn each_spot() -> Spot {
 
 // Random steps seldom send two clauses to the same gap.
 test "an insertion and a move agree with the model, for every pair of places" {
-  phrase = model.Phrase { first: :citation(3), more: [none; 3] }
-  _ = run_both([
+  phrase = Phrase { first: :citation(3), more: [none; 3] }
+  expect_agreement(model.original(Extras { heading: phrase }), [
     Steps { first: :insert(each_spot(), phrase), more: [Step.move(1, each_spot()), none] },
   ])
 }
 
-test "whatever was done, undoing it leaves only the change that lasts" (amendments: List<Steps>) {
-  var past = run_both(amendments).1
+fn each_change(clause: model.Pick) -> Step {
+  phrase = Phrase { first: :list(0, 2, 3), more: [model.Term.mark(:stop), none, none] }
+  kind = each(0..5)
+  if kind == 0 { return :move(clause, :end) }
+  if kind == 1 { return :strike(clause) }
+  if kind == 2 { return :reword(clause, phrase) }
+
+  at = each(0..4)
+  :replace(clause, each(model.Quotation.one(at), :two(at)), if kind == 3 { phrase } else { none })
+}
+
+// Nor do they often change one clause twice in a way that's accepted.
+test "two changes to one clause agree with the model, for every pair" {
+  clause = each(0..3)
+  expect_agreement(model.original(Extras {}), [
+    Steps { first: each_change(clause), more: [each_change(clause), none] },
+  ])
+}
+
+test "whatever was done, undoing it leaves only the change that lasts" (
+  extras: Extras,
+  amendments: List<Steps>,
+) {
+  original = model.original(extras)
+  var past = run_both(original, amendments).1
 
   // This draft has the current numbering, and only serves to name the original clauses.
   in_force = Draft {
-    ..model.original(),
+    ..original,
     clauses: past.origins.map(origin => model.Clause { id: origin else 0, items: [] }),
   }
 
@@ -69,7 +99,7 @@ test "whatever was done, undoing it leaves only the change that lasts" (amendmen
     if origin is none { undoing.push("Strike clause {index + 1}") }
   }
 
-  for clause in model.original().clauses {
+  for clause in original.clauses {
     (name, text) = (in_force.name_of(clause.id), in_force.spell(clause.items))
     if past.origins.has(clause.id) {
       undoing.push("Move {name} to the end. Reword {name}: \"{text}\"")
@@ -80,5 +110,6 @@ test "whatever was done, undoing it leaves only the change that lasts" (amendmen
 
   undoing.push(`Insert at the end: "Lasting."`)
   past.amend(amendment.parse(undoing.join("\n")))
-  expect combine.combined_text(past) == "Insert clause 5A after clause 5: \"Lasting.\"\n"
+  last = original.clauses.size
+  expect combine.combined_text(past) == "Insert clause {last}A after clause {last}: \"Lasting.\"\n"
 }
