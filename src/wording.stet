@@ -50,12 +50,9 @@ fn Replacement.rejection(self, problem: Str) -> Rejection {
   Rejection { line: @line, message: "{quote(@quoted)} {problem}" }
 }
 
-const closing_marks = ascii_set(".,;:!?)")
-
 // Joins text at a cut, without running two words together or stranding a mark after a space.
 fn append(edit text: Text, next: Str) {
-  (first_word, _) = next.cut(' ')
-  if not first_word.is_empty() and first_word.skip(0, closing_marks) == first_word.size {
+  if words.starts_with_closing_mark(next) {
     text.truncate(text.trim_end().size)
   } else if words.would_merge(text, next) {
     text.push(' ')

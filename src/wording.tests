@@ -45,3 +45,11 @@ test "new words are spaced as a typist would" {
   expect replaced("tea and cake", [("and", ",")]) == "tea, cake"
   expect replaced("is 5", [("5", ".5")]) == "is .5"
 }
+
+test "a closing mark joins the word before it, whatever follows the mark" {
+  closing = each(`."`, ".”", "”", "’.", "]", ").", ",— and", ";(b)")
+  expect replaced("open daily{closing}", [("daily", "")]) == "open{closing}"
+
+  space = each(" ", "\n  ", "\t")
+  expect replaced("tea and cake", [("and", ",{space}or")]) == "tea, or cake"
+}

@@ -49,6 +49,21 @@ pub fn would_merge(left: Str, right: Str) -> Bool {
 
 const max_char_bytes = 4
 
+// Whether a text starts with punctuation that belongs to the word before it. The point in ".5"
+// belongs to the word after.
+pub fn starts_with_closing_mark(text: Str) -> Bool {
+  var has_mark = false
+  for c in text.chars {
+    if c is not '.' | ',' | ';' | ':' | '!' | '?' | ')' | ']' | '”' | '’' {
+      return has_mark and not is_word_char(c)
+    }
+
+    has_mark = true
+  }
+
+  has_mark
+}
+
 fn is_word_char_at(chars: [Char], at: Int) -> Bool { chars.get(at) is some(c) and is_word_char(c) }
 
 fn is_word_char(c: Char) -> Bool {
