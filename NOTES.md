@@ -13,6 +13,7 @@ SPEC.md gives no file formats, so they are ours. These choices are the ones most
   so we reject it and ask for a list.
 - **Is a struck clause that's inserted again the same clause?** We assume so, if it has its original
   words or those it had when it was struck. It then counts as unchanged or moved, in the table too.
+  So does any new clause that has those words while it's struck, even one that was inserted earlier.
 - **Can the heading be amended?** We assume not. Its references are renumbered, so a clause that it
   refers to can't be struck.
 
@@ -44,6 +45,9 @@ SPEC.md gives no file formats, so they are ours. These choices are the ones most
 - A reference that only followed its clause isn't listed as a change.
 - The combined amendment moves only clauses that somebody moved or put back, even if moving others
   would be shorter.
+- A clause that goes back to its original place no longer counts as moved, so the others' moves are
+  listed as if it had never gone. If neighbors change places and then come back into order, by
+  whichever moves, none of them counts as moved.
 - It rewords a clause whole if fewer than half of its words remain, or if replacing can't give its
   exact spacing. Otherwise it quotes the changed words.
 - If the text comes back to the original, every clause counts as unchanged, and the combined

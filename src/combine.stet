@@ -28,7 +28,8 @@ pub fn is_equivalent(text: Str, past: History) -> Bool {
 data Entry { position: Int, action: Action }
 
 fn actions(past: History) -> List<Action> {
-  names = clause_names(past)
+  moved = past.moved()
+  names = clause_names(past.origins, moved)
   var entries = List<Entry>(), anchor = 0
   for index, origin in past.origins {
     text = numbering.rename_text(past.current.clauses[index], names)
@@ -38,7 +39,7 @@ fn actions(past: History) -> List<Action> {
       continue
     }
 
-    if past.moved.has(clause) {
+    if moved.has(clause) {
       entries.push(Entry { position: anchor, action: :move(clause, place) })
     } else {
       anchor = clause
@@ -61,12 +62,12 @@ fn actions(past: History) -> List<Action> {
 
 // What the combined amendment calls each current clause: its original number, or a label such as
 // 2A for the first new clause after clause 2.
-fn clause_names(past: History) -> List<Text> {
+fn clause_names(origins: [Int?], moved: Set<Int>) -> List<Text> {
   var names = List<Text>(), anchor = 0, inserted = 0
-  for origin in past.origins {
+  for origin in origins {
     if origin is some(clause) {
       names.push("{clause}")
-      if not past.moved.has(clause) {
+      if not moved.has(clause) {
         anchor = clause
         inserted = 0
       }

@@ -109,6 +109,29 @@ test "a move that was undone isn't blamed for a later one" {
   ]) == ["Move clause 3 after clause 4"]
 }
 
+test "clauses that went and came back aren't blamed for a move that lasts" {
+  (change, undoing) = each(
+    (
+      "Strike clause 1. Strike clause 2",
+      `Insert at the start: "Traders pay under clause 0B."`
+        + `Insert clause 0B at the start: "The fee is £5."`,
+    ),
+    (
+      "Move clause 1 to the end. Move clause 2 to the end",
+      "Move clause 3 to the start. Move clause 4 to the start",
+    ),
+  )
+
+  lasting = "Move clause 1 after clause 3"
+  expect combined([lasting, change, undoing]) == [lasting]
+}
+
+test "a swap that was undone by moving the other clause isn't blamed for a later move" {
+  (lasting, swap) = (`Reword clause 4: "No cats allowed here."`, "Move clause 2 after clause 3")
+  later = each("Move clause 1 after clause 2", "Move clause 4 after clause 2")
+  expect combined([lasting, swap, swap, later]) == combined([lasting, later])
+}
+
 test "the final check refuses an amendment with other words, other numbers or a mistake" {
   past = history_of(["Strike clause 1"])
   expect is_equivalent("Strike clause 1", past)

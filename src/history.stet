@@ -1,6 +1,6 @@
 // Follows the original's clauses through successive amendments.
 import ./amendment { Instruction }
-import ./moves
+import ./moves { Places }
 import ./order
 import ./proposal { Proposal }
 import ./revision
@@ -10,13 +10,19 @@ pub type History {
   pub readonly original: Proposal,
   pub readonly current: Proposal,
   pub readonly origins: List<Int?>,  // each current clause's original number, or none if it's new
-  pub readonly moved: Set<Int>,      // the original numbers of the clauses that are out of place
+  places: Places,
   archive: Archive,
 }
 
 pub fn History.new(original: Proposal) -> History {
   origins: List<Int?> = List.filled_by(original.clauses.size, index => index + 1)
-  History { original, current: original, origins, moved: Set(), archive: Archive(original.clauses) }
+  History {
+    original,
+    current: original,
+    origins,
+    places: Places(),
+    archive: Archive(original.clauses),
+  }
 }
 
 pub fn History.amend(edit self, instructions: [Instruction]) {
@@ -28,18 +34,18 @@ pub fn History.amend(edit self, instructions: [Instruction]) {
     return
   }
 
-  for number in order.moved_clauses(instructions) {
-    if @origins[number - 1] is some(clause) { @moved.add(clause) }
-  }
-
+  var arrivals = order.moved_clauses(instructions).filter_map(number => @origins[number - 1])
   @archive.record(order.struck_clauses(instructions), @current.clauses, @origins)
   @origins = revised.old_numbers.map(number => @origins[(try number) - 1])
   @current = revised.proposal
 
   // A clause that's put back may be in another place.
-  @moved.extend(@archive.reinstate(@current.clauses, edit @origins))
-  @moved = moves.still_needed(@origins.filter_map(origin => origin), @moved)
+  arrivals += @archive.reinstate(@current.clauses, edit @origins)
+  @places.update(@origins.filter_map(origin => origin), Set.of(arrivals))
 }
+
+// Returns the original numbers of the clauses that are out of place.
+pub fn History.moved(self) -> Set<Int> { @places.moved(@origins.filter_map(origin => origin)) }
 
 // Returns each original clause's current number, or none if it was struck.
 pub fn History.current_numbers(self) -> List<Int?> {

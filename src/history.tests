@@ -1,17 +1,14 @@
 import ./amendment
 import ./combine
-import ./model { Draft, Extras, Phrase, Spot, Step }
+import ./model { Draft, Extras, Phrase, Spot, Step, Steps }
 import ./proposal
 import ./source { Rejection }
-
-// An amendment is kept short, since a long random one is nearly always rejected.
-data Steps { first: Step, more: [Step?; 2] }
 
 // Gives each amendment to the model and to the program, which have to agree.
 fn run_both(original: Draft, amendments: [Steps]) -> (Draft, History) {
   var draft = original, past = History(proposal.parse(draft.text()))
   for steps in amendments {
-    outcome = draft.amend([steps.first] + steps.more.filter_map(step => step))
+    outcome = draft.amend(steps.list())
     instructions = amendment.parse(outcome.instructions)
     if outcome.draft is some(next) {
       past.amend(instructions)

@@ -29,6 +29,11 @@ pub type Step =
   | reword(Pick, Phrase)
   | replace(Pick, Quotation, Phrase?)
 
+// An amendment is kept short, since a long random one is nearly always rejected.
+pub data Steps { first: Step, more: [Step?; 2] }
+
+pub fn Steps.list(self) -> List<Step> { [@first] + @more.filter_map(step => step) }
+
 pub type Item = word(Word) | mark(Mark) | citation(ids: List<Int>)
 pub data Clause { id: Int, items: List<Item> }
 pub data Draft { heading: List<Item>, clauses: List<Clause>, next_id: Int }
@@ -68,6 +73,10 @@ fn Phrase.items(self, ids: [Int]) -> List<Item> {
 pub fn Draft.ids(self) -> List<Int> { @clauses.map(clause => clause.id) }
 
 pub fn Draft.number_of(self, id: Int) -> Int? { (try @ids().find(id)) + 1 }
+
+pub fn Draft.clause(self, id: Int) -> Clause {
+  @clauses.first_where(clause => clause.id == id) else panic("the clause is in this draft")
+}
 
 // A clause that isn't in this draft goes by a label.
 fn Draft.bare_name_of(self, id: Int) -> Text {
@@ -112,6 +121,7 @@ data Patch { id: Int, start: Int, end: Int, items: List<Item> }
 // Takes one step after another, all in the numbering of `in_force`.
 type Sitting {
   in_force: Draft,
+  choices: List<Int>,  // the ids of the clauses that a step may pick
   next_id: Int,
   wordings: Map<Int, List<Item>>,
   patches: List<Patch> = [],
@@ -122,17 +132,20 @@ type Sitting {
   is_misquoted: Bool = false,
 }
 
+pub fn Draft.amend(self, steps: [Step]) -> Outcome { @amend_among(@ids(), steps) }
+
 // With no clause to choose, the amendment is empty.
-pub fn Draft.amend(self, steps: [Step]) -> Outcome {
-  if @clauses.is_empty() { return Outcome { instructions: "", draft: self } }
+pub fn Draft.amend_among(self, choices: [Int], steps: [Step]) -> Outcome {
+  if choices.is_empty() { return Outcome { instructions: "", draft: self } }
 
   wordings = Map.of(@clauses, clause => (clause.id, clause.items))
-  var sitting = Sitting { in_force: self, wordings, next_id: @next_id }, lines = List<Text>()
+  var sitting = Sitting { in_force: self, choices, wordings, next_id: @next_id }
+  var lines = List<Text>()
   for step in steps { lines.push(sitting.perform(step)) }
   Outcome { instructions: lines.join("\n"), draft: sitting.finish() }
 }
 
-fn Sitting.clause(self, pick: Pick) -> Clause { @in_force.clauses[pick % @in_force.clauses.size] }
+fn Sitting.clause(self, pick: Pick) -> Clause { @in_force.clause(@choices[pick % @choices.size]) }
 
 fn Sitting.name(self, pick: Pick) -> Text { @in_force.name_of(@clause(pick).id) }
 
@@ -191,7 +204,10 @@ fn Sitting.patch(edit self, clause: Clause, quotation: Quotation, items: [Item])
 }
 
 // A citation may choose a clause that this amendment has inserted.
-fn Sitting.items(self, phrase: Phrase) -> List<Item> { phrase.items(@wordings.keys().reversed()) }
+fn Sitting.items(self, phrase: Phrase) -> List<Item> {
+  inserted = @wordings.keys()[@in_force.clauses.size..].reversed()
+  phrase.items(inserted + @choices.reversed())
+}
 
 fn Sitting.send(edit self, id: Int, spot: Spot, preposition: Str) -> Text {
   place: Text = match spot {

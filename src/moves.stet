@@ -1,10 +1,61 @@
 // Decides which moves still matter.
 import diff
 
-// `order` has the original numbers of the clauses that remain, in their current order, and only
-// the `suspects` may be out of place. Returns as few of those as it takes to explain the order.
-// So a clause that nobody moved is never said to have moved, even if that would be shorter.
-pub fn still_needed(order: [Int], suspects: Set<Int>) -> Set<Int> {
+// Where the original's clauses stand, on a scale that no amendment changes. Clause n is at home at
+// 2n, and one that's been moved stands at the odd number between two homes. A home stays where it
+// is while its clause is away or struck, so a clause that goes and comes back leaves no trace.
+//
+// Each `order` here has the original numbers of the clauses that remain, in their current order.
+pub type Places { away: Map<Int, Int> = Map() }
+
+pub fn Places.new() -> Places { Places {} }
+
+fn home(clause: Int) -> Int { 2 * clause }
+
+fn Places.of(self, clause: Int) -> Int { @away.get(clause) else home(clause) }
+
+// Records an amendment, which moved or put back the `arrivals`.
+pub fn Places.update(edit self, order: [Int], arrivals: Set<Int>) {
+  wanted = order.map(clause => if arrivals.has(clause) { home(clause) } else { @of(clause) })
+  strays = still_needed(wanted, Set.of(arrivals.map(clause => home(clause))))
+
+  @away.clear()
+  var place = 0
+  for at, clause in order {
+    // A clause that didn't land at home stands just after the one before it.
+    place = if strays.has(wanted[at]) { place | 1 } else { wanted[at] }
+    if place != home(clause) { @away[clause] = place }
+  }
+
+  @settle(order)
+}
+
+// Sends home each run of clauses, such as 3, 4 and 5, that only changed places with each other and
+// are in order again.
+fn Places.settle(edit self, order: [Int]) {
+  var start = 0
+  for at, last in order {
+    if order.get(at + 1) == last + 1 { continue }
+
+    first = order[start]
+    is_among_its_homes = home(first) - 1 <= @of(first) and @of(last) <= home(last) + 1
+    has_no_intruder = (start == 0 or @of(order[start - 1]) < home(first))
+      and (at + 1 == order.size or home(last) < @of(order[at + 1]))
+    if is_among_its_homes and has_no_intruder {
+      for clause in order[start..at + 1] { _ = @away.swap_remove(clause) }
+    }
+
+    start = at + 1
+  }
+}
+
+// Returns the clauses that the combined amendment has to move.
+pub fn Places.moved(self, order: [Int]) -> Set<Int> { still_needed(order, Set.of(@away.keys())) }
+
+// Only the `suspects` in `order` may be out of place. Returns as few of those as it takes to
+// explain the order. So a clause that nobody moved is never said to have moved, even if that would
+// be shorter.
+fn still_needed(order: [Int], suspects: Set<Int>) -> Set<Int> {
   // A suspect can only be back in place if it's between the same two unmoved clauses as before.
   unmoved = order.filter(clause => not suspects.has(clause))
   var near_home = List<Int>(), unmoved_before = 0
