@@ -11,6 +11,13 @@ pub fn Source.old_number(self) -> Int? {
 
 // Returns where each clause of the amended text comes from.
 pub fn arrange(clause_count: Size, instructions: [Instruction]) -> List<Source> {
+  claim succeeds == (has_clear_addresses(clause_count, instructions) and has_no_clash(instructions))
+
+  // No clause comes from nowhere.
+  claim if succeeds {
+    every origin in result { is_real(origin, clause_count, instructions) }
+  }
+
   // Each clause is there once unless it's struck, and so is each new one.
   claim if succeeds {
     every clause in 1..=clause_count {
@@ -37,11 +44,26 @@ pub fn arrange(clause_count: Size, instructions: [Instruction]) -> List<Source> 
     }
   }
 
+  // A moved or new clause lands where it was sent.
+  claim if succeeds {
+    every i in 0..result.size {
+      every j in i + 1..result.size { belongs_ahead(result[i], result[j], instructions) }
+    }
+  }
+
   check_addresses(clause_count, instructions)
 
   // The sort is stable, so clauses that are sent to one place stay in the order they're written.
   var seats = assign_seats(clause_count, instructions)
   seats.sort_by_int(seat => seat.rank)
+  prove every j in 0..seats.size {
+    every i in 0..j {
+      if seats[i].rank == seats[j].rank {
+        turn(seats[i], instructions) <= turn(seats[j], instructions)
+      }
+    }
+  }
+
   seats.map(seat => seat.source)
 }
 
@@ -53,14 +75,147 @@ spec fn is_moved(clause: Int, instructions: [Instruction]) -> Bool {
   instructions.any(each => each.action is :move(moved, _) and moved == clause)
 }
 
+// Every number is that of a clause in force, and nothing is put beside a clause that moves.
+pub spec fn has_clear_addresses(clause_count: Int, instructions: [Instruction]) -> Bool {
+  every each in instructions { is_clear(each.action, clause_count, instructions) }
+}
+
+spec fn is_clear(action: Action, clause_count: Int, instructions: [Instruction]) -> Bool {
+  match action {
+    :insert(_, place, _) => is_fixed(place, clause_count, instructions)
+    :move(clause, place) =>
+      1 <= clause <= clause_count and is_fixed(place, clause_count, instructions)
+    :strike(clause) | :reword(clause, _) | :replace(clause, _, _) => 1 <= clause <= clause_count
+  }
+}
+
+spec fn is_fixed(place: Place, clause_count: Int, instructions: [Instruction]) -> Bool {
+  :before(clause) | :after(clause) = place else return true
+  1 <= clause <= clause_count and not is_moved(clause, instructions)
+}
+
+// No two instructions move or strike the same clause.
+pub spec fn has_no_clash(instructions: [Instruction]) -> Bool {
+  every j in 0..instructions.size {
+    every i in 0..j { not clash(instructions[i].action, instructions[j].action) }
+  }
+}
+
+spec fn clash(first: Action, second: Action) -> Bool {
+  :move(a, _) | :strike(a) = first else return false
+  :move(b, _) | :strike(b) = second else return false
+  a == b
+}
+
+pub spec fn is_real(origin: Source, clause_count: Int, instructions: [Instruction]) -> Bool {
+  match origin {
+    :existing(clause) => 1 <= clause <= clause_count
+    :inserted(index) => index < instructions.size and instructions[index].action is :insert(_, _, _)
+  }
+}
+
+// What decides a clause's position: its old number, or else where an instruction sent it.
+spec type Posting = stays(clause: Int) | sent(place: Place, instruction: Int)
+
+spec fn posting(origin: Source, instructions: [Instruction]) -> Posting {
+  sender: Int? = match origin {
+    :inserted(index) => index
+    :existing(clause) => instructions.find_where(each => each.action is :move(n, _) and n == clause)
+  }
+
+  if sender is some(index)
+      and 0 <= index < instructions.size
+      and instructions[index].action is :insert(_, place, _) | :move(_, place) {
+    :sent(place, index)
+  } else {
+    :stays(origin.old_number() else 0)
+  }
+}
+
+spec fn belongs_ahead(first: Source, second: Source, instructions: [Instruction]) -> Bool {
+  match (posting(first, instructions), posting(second, instructions)) {
+    (:stays(a), :stays(b)) => a <= b
+    (:sent(place, _), :stays(clause)) => is_ahead_of_clause(place, clause)
+    (:stays(clause), :sent(place, _)) => not is_ahead_of_clause(place, clause)
+    (:sent(a, i), :sent(b, j)) => if a == b { i <= j } else { is_ahead_of_place(a, b) }
+  }
+}
+
+spec fn is_ahead_of_clause(place: Place, clause: Int) -> Bool {
+  match place {
+    :start => true
+    :before(landmark) => landmark <= clause
+    :after(landmark) => landmark < clause
+    :end => false
+  }
+}
+
+spec fn is_ahead_of_place(first: Place, second: Place) -> Bool {
+  match second {
+    :start => false
+    :before(clause) => first != second and is_ahead_of_clause(first, clause)
+    :after(clause) => is_ahead_of_clause(first, clause)
+    :end => first != second
+  }
+}
+
 // Clauses are put in order of their ranks. Clause n has rank 3n + 1 unless it's moved, which leaves
 // a rank on each side for what's put before and after it.
 data Seat { rank: Int, source: Source }
 
+spec fn is_seated(seat: Seat, clause_count: Int, instructions: [Instruction]) -> Bool {
+  is_real(seat.source, clause_count, instructions) and match posting(seat.source, instructions) {
+    :stays(clause) => seat.rank == 3 * clause + 1
+    :sent(:start, _) => seat.rank == 0
+    :sent(:before(clause), _) => seat.rank == 3 * clause and 1 <= clause <= clause_count
+    :sent(:after(clause), _) => seat.rank == 3 * clause + 2 and 1 <= clause <= clause_count
+    :sent(:end, _) => seat.rank == 3 * clause_count + 3
+  }
+}
+
+// The clauses that stay take their turn after every instruction.
+spec fn turn(seat: Seat, instructions: [Instruction]) -> Int {
+  if posting(seat.source, instructions) is :sent(_, index) { index } else { instructions.size }
+}
+
+spec fn are_in_turn(seats: [Seat], instructions: [Instruction]) -> Bool {
+  every j in 0..seats.size {
+    every i in 0..j { turn(seats[i], instructions) <= turn(seats[j], instructions) }
+  }
+}
+
 fn assign_seats(clause_count: Size, instructions: [Instruction]) -> List<Seat> {
+  proved require has_clear_addresses(clause_count, instructions)
+  claim succeeds == has_no_clash(instructions)
+  claim if succeeds {
+    every seat in result { is_seated(seat, clause_count, instructions) }
+  }
+
+  claim if succeeds { are_in_turn(result, instructions) }
+  claim if succeeds {
+    every n in 1..=clause_count {
+      result.count(seat => seat.source == :existing(n))
+        == if is_struck(n, instructions) { 0 } else { 1 }
+    }
+  }
+
+  claim if succeeds {
+    every at in 0..instructions.size {
+      result.count(seat => seat.source == :inserted(at))
+        == if instructions[at].action is :insert(_, _, _) { 1 } else { 0 }
+    }
+  }
+
   var seats = List<Seat>(), moved = Set<Int>(), struck = Set<Int>()
   for index, instruction in instructions {
     invariant every n: Int { struck.has(n) == is_struck(n, instructions[..index]) }
+    invariant every n: Int { moved.has(n) == is_moved(n, instructions[..index]) }
+    invariant has_no_clash(instructions[..index])
+    invariant every seat in seats {
+      is_seated(seat, clause_count, instructions) and turn(seat, instructions) < index
+    }
+
+    invariant are_in_turn(seats, instructions)
     invariant every n: Int { not (moved.has(n) and struck.has(n)) }
     invariant every n in 1..=clause_count {
       seats.count(seat => seat.source == :existing(n)) == if moved.has(n) { 1 } else { 0 }
@@ -96,6 +251,8 @@ fn assign_seats(clause_count: Size, instructions: [Instruction]) -> List<Seat> {
   }
 
   for clause in 1..clause_count + 1 {
+    invariant every seat in seats { is_seated(seat, clause_count, instructions) }
+    invariant are_in_turn(seats, instructions)
     invariant every n in 1..=clause_count {
       seats.count(seat => seat.source == :existing(n))
         == if moved.has(n) or (n < clause and not struck.has(n)) { 1 } else { 0 }
@@ -128,6 +285,8 @@ fn rank_of(place: Place, clause_count: Size) -> Int {
 }
 
 fn check_addresses(clause_count: Size, instructions: [Instruction]) {
+  claim succeeds == has_clear_addresses(clause_count, instructions)
+
   moved = moved_clauses(instructions)
   for instruction in instructions {
     line = instruction.line
@@ -151,6 +310,8 @@ fn check_addresses(clause_count: Size, instructions: [Instruction]) {
 }
 
 pub fn moved_clauses(instructions: [Instruction]) -> Set<Int> {
+  claim every clause: Int { result.has(clause) == is_moved(clause, instructions) }
+
   var moved = Set<Int>()
   for instruction in instructions {
     if instruction.action is :move(clause, _) { moved.add(clause) }
