@@ -10,9 +10,16 @@ expect tidy(" see\r\n\tclause\u{a0}3. ") == "see clause 3."
 // Splits text into tokens. Each is a whole word, or one other character, such as a space or a
 // comma. Quotations are matched by tokens, so "fee" isn't found in "coffee", nor "5" in "5.50".
 pub fn tokens(text: Str) -> List<Str> {
+  claim result.join("") == text
+
   chars = text.char_list()
   var found = List<Str>(), start = 0, end = 0
   for at, c in chars {
+    invariant start <= end <= text.size and found.join("") == text.bytes[..start]
+    invariant is_utf8(text.bytes[end..])
+      and utf8_chars(text.bytes[end..]) == chars[at..].map(each => Int(u32(each)))
+    invariant start == end or at < chars.size
+
     end += c.utf8_size()
     if not (is_in_word(chars, at) and is_in_word(chars, at + 1)) {
       found.push(text[start..end])

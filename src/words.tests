@@ -18,3 +18,16 @@ test "a part of a word isn't found, and nor is a word in another case" {
   quoted = each("resident", "residents", "5", "50", "can", "Pay")
   expect look("non-residents can't pay 5.50", quoted) == :absent
 }
+
+fn visible(text: Str) -> List<Char> { text.char_list().filter(c => not c.is_space()) }
+
+test "tidying leaves one space wherever there were any, and changes nothing else" (
+  parts: List<Text>,
+) {
+  (text, solid) =
+    (parts.join(" \n"), parts.map(part => visible(part)).filter(part => part.size > 0))
+  expect visible(tidy(text)) == visible(text)
+
+  spelled = solid.map(part => part.map(c => "{c}").join(""))
+  expect tidy(" {spelled.join(each(" ", "\t\r\n", "\u{a0} "))}\n") == spelled.join(" ")
+}
