@@ -5,11 +5,14 @@ import ./words
 
 // Clause numbers, here and in any new words, are those in force before the amendment.
 pub type Action =
-  | insert(label: Text?, place: Place, wording: Text)
+  | insert(label: Label?, place: Place, wording: Text)
   | move(clause: Int, place: Place)
   | strike(clause: Int)
   | reword(clause: Int, wording: Text)
   | replace(clause: Int, quoted: Text, replacement: Text)
+
+// A new clause's name, such as 2A. It ends in a letter, so it can't be taken for a clause's number.
+pub type Label = Text where it.size > 0 and it[it.size - 1] is 'A'..='Z'
 
 pub type Place = start | end | before(clause: Int) | after(clause: Int)
 

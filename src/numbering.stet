@@ -44,8 +44,32 @@ pub fn renumber(parts: [Piece], numbers: Map<Text, Int>) -> List<Piece> {
   renumbered
 }
 
+// Whether `after` is `before`, with each reference's name replaced by its number.
+pub spec fn is_renumbered(after: Str, before: Str, numbers: Map<Text, Int>) -> Bool {
+  references.pieces(before) returns parts
+    and (every part in parts {
+      if part is :reference(name) { numbers.has(name) }
+    })
+    and after == parts.flat_map(part => respelled(part, numbers))
+}
+
+spec fn respelled(part: Piece, numbers: Map<Text, Int>) -> [u8] {
+  match part {
+    :plain(content) => content.bytes
+    :reference(name) => signed_decimal(numbers.get(name) else 0)
+  }
+}
+
 pub fn renumber_text(text: Str, numbers: Map<Text, Int>) -> Text {
-  references.join(renumber(references.pieces(text), numbers))
+  claim if succeeds { is_renumbered(result, text, numbers) }
+
+  parts = references.pieces(text)
+  renumbered = renumber(parts, numbers)
+  prove every n in 0..=parts.size {
+    references.spelled(renumbered[..n]) == parts[..n].flat_map(part => respelled(part, numbers))
+  }
+
+  references.join(renumbered)
 }
 
 // The reverse of `renumber_text`: a reference to clause n becomes one to `names[n - 1]`.

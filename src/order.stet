@@ -13,9 +13,15 @@ pub fn Source.old_number(self) -> Int? {
 pub fn arrange(clause_count: Size, instructions: [Instruction]) -> List<Source> {
   claim succeeds == (has_clear_addresses(clause_count, instructions) and has_no_clash(instructions))
 
-  // No clause comes from nowhere.
+  // No clause comes from nowhere, or comes twice.
   claim if succeeds {
     every origin in result { is_real(origin, clause_count, instructions) }
+  }
+
+  claim if succeeds {
+    every j in 0..result.size {
+      every i in 0..j { result[i] != result[j] }
+    }
   }
 
   // Each clause is there once unless it's struck, and so is each new one.
@@ -59,7 +65,7 @@ pub fn arrange(clause_count: Size, instructions: [Instruction]) -> List<Source> 
   prove every j in 0..seats.size {
     every i in 0..j {
       if seats[i].rank == seats[j].rank {
-        turn(seats[i], instructions) <= turn(seats[j], instructions)
+        turn(seats[i], instructions) < turn(seats[j], instructions)
       }
     }
   }
@@ -67,11 +73,11 @@ pub fn arrange(clause_count: Size, instructions: [Instruction]) -> List<Source> 
   seats.map(seat => seat.source)
 }
 
-spec fn is_struck(clause: Int, instructions: [Instruction]) -> Bool {
+pub spec fn is_struck(clause: Int, instructions: [Instruction]) -> Bool {
   instructions.any(each => each.action == :strike(clause))
 }
 
-spec fn is_moved(clause: Int, instructions: [Instruction]) -> Bool {
+pub spec fn is_moved(clause: Int, instructions: [Instruction]) -> Bool {
   instructions.any(each => each.action is :move(moved, _) and moved == clause)
 }
 
@@ -134,10 +140,10 @@ spec fn posting(origin: Source, instructions: [Instruction]) -> Posting {
 
 spec fn belongs_ahead(first: Source, second: Source, instructions: [Instruction]) -> Bool {
   match (posting(first, instructions), posting(second, instructions)) {
-    (:stays(a), :stays(b)) => a <= b
+    (:stays(a), :stays(b)) => a < b
     (:sent(place, _), :stays(clause)) => is_ahead_of_clause(place, clause)
     (:stays(clause), :sent(place, _)) => not is_ahead_of_clause(place, clause)
-    (:sent(a, i), :sent(b, j)) => if a == b { i <= j } else { is_ahead_of_place(a, b) }
+    (:sent(a, i), :sent(b, j)) => if a == b { i < j } else { is_ahead_of_place(a, b) }
   }
 }
 
@@ -175,12 +181,15 @@ spec fn is_seated(seat: Seat, clause_count: Int, instructions: [Instruction]) ->
 
 // The clauses that stay take their turn after every instruction.
 spec fn turn(seat: Seat, instructions: [Instruction]) -> Int {
-  if posting(seat.source, instructions) is :sent(_, index) { index } else { instructions.size }
+  match posting(seat.source, instructions) {
+    :sent(_, index) => index
+    :stays(clause) => instructions.size + clause
+  }
 }
 
 spec fn are_in_turn(seats: [Seat], instructions: [Instruction]) -> Bool {
   every j in 0..seats.size {
-    every i in 0..j { turn(seats[i], instructions) <= turn(seats[j], instructions) }
+    every i in 0..j { turn(seats[i], instructions) < turn(seats[j], instructions) }
   }
 }
 
@@ -251,7 +260,11 @@ fn assign_seats(clause_count: Size, instructions: [Instruction]) -> List<Seat> {
   }
 
   for clause in 1..clause_count + 1 {
-    invariant every seat in seats { is_seated(seat, clause_count, instructions) }
+    invariant every seat in seats {
+      is_seated(seat, clause_count, instructions)
+        and turn(seat, instructions) < instructions.size + clause
+    }
+
     invariant are_in_turn(seats, instructions)
     invariant every n in 1..=clause_count {
       seats.count(seat => seat.source == :existing(n))

@@ -20,6 +20,8 @@ pub table Doubt | advice: Str {
 pub fn Unclear.message(self) -> Text { "\"{@phrase}\" is unclear: {@doubt.advice}" }
 
 pub fn pieces(text: Str) -> List<Piece> {
+  claim if succeeds { spelled(result) == text }
+
   tokens = words.tokens(text)
   var is_reference = List.filled(tokens.size, false)
   for at, token in tokens {
@@ -30,6 +32,8 @@ pub fn pieces(text: Str) -> List<Piece> {
 
   var found = List<Piece>(), plain = ""
   for at, token in tokens {
+    invariant spelled(found) + plain == tokens[..at].join("")
+
     if is_reference[at] {
       found.push(:plain(replace(edit plain, "")))
       found.push(:reference(token))
@@ -42,7 +46,15 @@ pub fn pieces(text: Str) -> List<Piece> {
   found
 }
 
+pub spec fn spelled(parts: [Piece]) -> [u8] {
+  parts.flat_map(part => match part {
+    :plain(content) | :reference(content) => content.bytes
+  })
+}
+
 pub fn join(parts: [Piece]) -> Text {
+  claim result == spelled(parts)
+
   var text = ""
   for part in parts {
     match part {

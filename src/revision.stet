@@ -1,20 +1,73 @@
 // Applies one amendment to the text in force.
 import ./amendment { Instruction }
-import ./numbering
+import ./numbering { is_renumbered }
 import ./order { Source }
 import ./proposal { Proposal }
 import ./references
 import ./source { Rejection }
 import ./wording { Replacement }
+import ./words
 
 // `old_numbers` has the number that each clause had before the amendment, or none if it's new.
-pub data Revision { proposal: Proposal, old_numbers: List<Int?> }
+// `new_numbers` has what a reference to each old number or label became.
+pub data Revision { proposal: Proposal, old_numbers: List<Int?>, new_numbers: Map<Text, Int> }
 
 // A clause with its new words, but with references that still use the old numbers. `line` is that
 // of the first instruction that wrote any of its words.
 data Worded { text: Text, line: Int?, description: Text }
 
 pub fn apply(in_force: Proposal, instructions: [Instruction]) -> Revision {
+  claim if succeeds {
+    order.arrange(in_force.clauses.size, instructions) returns sources
+      and result.old_numbers == sources.map(origin => origin.old_number())
+      and result.proposal.clauses.size == sources.size
+  }
+
+  // A reference to a clause of the text in force points at that very clause afterward.
+  claim if succeeds {
+    every clause: Int {
+      if result.new_numbers.get("{clause}") is some(number) {
+        1 <= number <= result.old_numbers.size and result.old_numbers[number - 1] == clause
+      }
+    }
+  }
+
+  claim if succeeds {
+    are_new_numbers(
+      result.new_numbers,
+      order.arrange(in_force.clauses.size, instructions),
+      instructions,
+    )
+  }
+
+  // Each clause has the words that the instructions give it, and then only its references change.
+  claim if succeeds {
+    every at, origin in order.arrange(in_force.clauses.size, instructions) {
+      is_amended(
+        result.proposal.clauses[at],
+        origin,
+        in_force.clauses,
+        instructions,
+        result.new_numbers,
+      )
+    }
+  }
+
+  claim if succeeds {
+    result.proposal.heading.size == in_force.heading.size and every at, text in in_force.heading {
+      is_renumbered(result.proposal.heading[at], text, result.new_numbers)
+    }
+  }
+
+  // An amendment is accepted only if each quotation occurs exactly once in its clause as it stood.
+  claim if succeeds {
+    every each in instructions {
+      if each.action is :replace(clause, quoted, _) {
+        is_unambiguous(quoted, in_force.clauses[clause - 1])
+      }
+    }
+  }
+
   sources = order.arrange(in_force.clauses.size, instructions)
   targets = Targets {
     numbers: new_numbers(sources, instructions),
@@ -23,14 +76,41 @@ pub fn apply(in_force: Proposal, instructions: [Instruction]) -> Revision {
 
   edits = edits_by_clause(instructions, targets.strikes)
 
-  clauses = sources.map(origin => {
+  var clauses = List<Text>()
+  for at, origin in sources {
+    invariant clauses.size == at and every i in 0..at {
+      is_amended(clauses[i], sources[i], in_force.clauses, instructions, targets.numbers)
+    }
+
+    invariant every each in instructions {
+      if each.action is :replace(clause, quoted, _) and sources[..at].has(:existing(clause)) {
+        is_unambiguous(quoted, in_force.clauses[clause - 1])
+      }
+    }
+
     worded = match origin {
       :existing(clause) => edited(clause, in_force.clauses[clause - 1], edits.get(clause) else [])
       :inserted(index) => inserted(instructions[index])
     }
 
-    targets.follow(worded)
-  })
+    clauses.push(targets.follow(worded))
+  }
+
+  prove every each in instructions {
+    if each.action is :replace(clause, _, _) {
+      1 <= clause <= in_force.clauses.size and not order.is_struck(clause, instructions)
+    }
+  }
+
+  prove every clause in 1..=in_force.clauses.size {
+    order.is_struck(clause, instructions) or sources.has(:existing(clause))
+  } by {
+    count_range(sources, origin => origin == :existing(clause))
+  }
+
+  prove every each in instructions {
+    if each.action is :replace(clause, _, _) { sources.has(:existing(clause)) }
+  }
 
   heading = in_force.heading.map(text => targets.follow(Worded {
     text,
@@ -41,13 +121,92 @@ pub fn apply(in_force: Proposal, instructions: [Instruction]) -> Revision {
   Revision {
     proposal: Proposal { heading, clauses },
     old_numbers: sources.map(origin => origin.old_number()),
+    new_numbers: targets.numbers,
   }
+}
+
+spec fn is_unambiguous(quoted: Str, text: Str) -> Bool {
+  words.locate(words.tokens(text), words.tokens(quoted)) is :once(_)
+}
+
+// Whether `name` is the old number or the label of the clause that comes from `origin`.
+spec fn is_called(name: Str, origin: Source, instructions: [Instruction]) -> Bool {
+  match origin {
+    :existing(clause) => name == "{clause}"
+    :inserted(index) => index < instructions.size
+      and instructions[index].action is :insert(some(label), _, _)
+      and label == name
+  }
+}
+
+// Whether each name leads to the position of the clause that has it, and no other name is listed.
+spec fn are_new_numbers(
+  numbers: Map<Text, Int>,
+  sources: [Source],
+  instructions: [Instruction],
+) -> Bool {
+  (every name, number in numbers {
+    1 <= number <= sources.size and is_called(name, sources[number - 1], instructions)
+  })
+    and every at, origin in sources {
+      every name: Text {
+        if is_called(name, origin, instructions) { numbers.get(name) == at + 1 }
+      }
+    }
+}
+
+spec fn is_amended(
+  text: Str,
+  origin: Source,
+  in_force: [Text],
+  instructions: [Instruction],
+  numbers: Map<Text, Int>,
+) -> Bool {
+  match origin {
+    :inserted(index) => instructions.get(index)?.action is some(:insert(_, _, new_words))
+      and is_renumbered(text, new_words, numbers)
+    :existing(clause) => 1 <= clause <= in_force.size
+      and edited_words(in_force[clause - 1], edits_of(clause, instructions)) is some(new_words)
+      and is_renumbered(text, new_words, numbers)
+  }
+}
+
+// A clause's words after its edits, or none if those have to be rejected.
+spec fn edited_words(text: Text, edits: [Instruction]) -> Text? {
+  if edits.size == 0 { return text }
+  if edits.size == 1 and edits[0].action is :reword(_, new_words) { return new_words }
+  if edits.any(each => each.action is not :replace(_, _, _)) { return none }
+  if wording.replace_all(text, edits.map(each => as_replacement(each))) returns amended {
+    amended
+  } else {
+    none
+  }
+}
+
+spec fn as_replacement(instruction: Instruction) -> Replacement {
+  match instruction.action {
+    :replace(_, quoted, new_words) => Replacement { line: instruction.line, quoted, new_words }
+    else => Replacement { line: instruction.line, quoted: "", new_words: "" }
+  }
+}
+
+// The instructions that change a clause's words.
+spec fn edits_of(clause: Int, instructions: [Instruction]) -> [Instruction] {
+  instructions.filter(each => each.action is :reword(n, _) | :replace(n, _, _) and n == clause)
 }
 
 // Maps each old number and each label to the number that its clause will have.
 fn new_numbers(sources: [Source], instructions: [Instruction]) -> Map<Text, Int> {
+  proved require every j in 0..sources.size {
+    every i in 0..j { sources[i] != sources[j] }
+  }
+
+  claim if succeeds { are_new_numbers(result, sources, instructions) }
+
   var numbers = Map<Text, Int>()
   for position, origin in sources {
+    invariant are_new_numbers(numbers, sources[..position], instructions)
+
     match origin {
       :existing(clause) => numbers["{clause}"] = position + 1
       :inserted(index) => if instructions[index].action is :insert(some(label), _, _) {
@@ -67,6 +226,10 @@ fn new_numbers(sources: [Source], instructions: [Instruction]) -> Map<Text, Int>
 }
 
 fn strike_lines(instructions: [Instruction]) -> Map<Text, Int> {
+  claim every each in instructions {
+    if each.action is :strike(clause) { result.has("{clause}") }
+  }
+
   var lines = Map<Text, Int>()
   for instruction in instructions {
     if instruction.action is :strike(clause) { lines["{clause}"] = instruction.line }
@@ -80,8 +243,22 @@ fn edits_by_clause(
   instructions: [Instruction],
   strikes: Map<Text, Int>,
 ) -> Map<Int, List<Instruction>> {
+  claim if succeeds {
+    every clause: Int {
+      (result.get(clause) else []) == edits_of(clause, instructions)
+    }
+  }
+
+  claim if succeeds {
+    every each in instructions {
+      if each.action is :reword(clause, _) | :replace(clause, _, _) { not strikes.has("{clause}") }
+    }
+  }
+
   var edits = Map<Int, List<Instruction>>()
-  for instruction in instructions {
+  for at, instruction in instructions {
+    invariant every n: Int { (edits.get(n) else []) == edits_of(n, instructions[..at]) }
+
     :reword(clause, _) | :replace(clause, _, _) = instruction.action else continue
     if strikes.has("{clause}") {
       fail Rejection {
@@ -97,6 +274,13 @@ fn edits_by_clause(
 }
 
 fn edited(clause: Int, text: Str, edits: [Instruction]) -> Worded {
+  claim if succeeds { edited_words(text, edits) == result.text }
+  claim if succeeds {
+    every each in edits {
+      if each.action is :replace(_, quoted, _) { is_unambiguous(quoted, text) }
+    }
+  }
+
   first = edits.first() else return Worded { text, line: none, description: "clause {clause}" }
   description = "the new wording of clause {clause}"
   if first.action is :reword(_, new_words) and edits.size == 1 {
@@ -113,6 +297,7 @@ fn edited(clause: Int, text: Str, edits: [Instruction]) -> Worded {
     Replacement { line, quoted, new_words }
   })
 
+  prove replacements == edits.map(each => as_replacement(each))
   amended = wording.replace_all(text, replacements)
   if amended.is_empty() {
     fail Rejection { line: first.line, message: "clause {clause} would have no words; strike it" }
@@ -131,6 +316,8 @@ data Targets { numbers: Map<Text, Int>, strikes: Map<Text, Int> }
 
 // Returns the text with its references in the new numbering.
 fn Targets.follow(self, worded: Worded) -> Text {
+  claim if succeeds { is_renumbered(result, worded.text, @numbers) }
+
   numbering.renumber_text(worded.text, @numbers) catch e {
     message = match e {
       references.Unclear(unclear) => unclear.message()
