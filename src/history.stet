@@ -4,7 +4,7 @@ import ./moves { Places }
 import ./order
 import ./proposal { Proposal }
 import ./revision
-import ./struck { Archive }
+import ./struck { Archive, are_origins }
 
 pub type History {
   pub readonly original: Proposal,
@@ -13,8 +13,14 @@ pub type History {
   places: Places,
   archive: Archive,
 }
+  // Each current clause has an entry, and no two are said to come from the same original clause.
+  claim @origins.size == @current.clauses.size and are_origins(@origins, @original.clauses.size)
+  claim @archive.first == @original.clauses
 
 pub fn History.new(original: Proposal) -> History {
+  claim result.original == original and result.current == original
+  claim every at, origin in result.origins { origin == at + 1 }
+
   origins: List<Int?> = List.filled_by(original.clauses.size, index => index + 1)
   History {
     original,
@@ -26,6 +32,26 @@ pub fn History.new(original: Proposal) -> History {
 }
 
 pub fn History.amend(edit self, instructions: [Instruction]) {
+  claim @original == old @original
+  claim if fails { identical(self, old self) }
+  claim succeeds == (revision.apply(old @current, instructions) returns _)
+  claim if revision.apply(old @current, instructions) returns revised {
+    @current == revised.proposal
+  }
+
+  // A clause keeps its origin wherever it goes, unless the text is the original again.
+  claim if revision.apply(old @current, instructions) returns revised and @current != @original {
+    every at, old_number in revised.old_numbers {
+      if old_number is some(number) and (old @origins)[number - 1] is some(clause) {
+        @origins[at] == clause
+      }
+    }
+  }
+
+  claim if succeeds and @current == @original {
+    every at, origin in @origins { origin == at + 1 }
+  }
+
   revised = revision.apply(@current, instructions)
 
   // However the text came back to the original, there's nothing left to report.
@@ -56,6 +82,11 @@ pub fn History.current_numbers(self) -> List<Int?> {
     } else {
       every origin in @origins { origin != index + 1 }
     }
+  }
+
+  // Each current clause that has an origin is in the table, under its own number.
+  claim every at, origin in @origins {
+    if origin is some(clause) { result[clause - 1] == at + 1 }
   }
 
   var numbers: List<Int?> = List.filled(@original.clauses.size, none)

@@ -8,12 +8,29 @@ import ./numbering
 
 // Each original clause's words at first and when it was last struck. References use the original
 // numbers, and the next number up for any new clause.
-pub type Archive { first: List<Text>, last: List<Text> }
+pub type Archive { pub readonly first: List<Text>, last: List<Text> }
+  claim @last.size == @first.size
+
+// Whether each origin is the number of one of `clause_count` clauses, and no two are the same.
+pub spec fn are_origins(origins: [Int?], clause_count: Int) -> Bool {
+  every at, origin in origins {
+    if origin is some(clause) {
+      1 <= clause <= clause_count and every earlier in 0..at { origins[earlier] != origin }
+    }
+  }
+}
+
+// Whether every clause that had an origin still has the same one.
+pub spec fn keeps_origins(after: [Int?], before: [Int?]) -> Bool {
+  after.size == before.size and every at, origin in before { origin is none or after[at] == origin }
+}
 
 pub fn Archive.new(clauses: [Text]) -> Archive { Archive { first: clauses, last: clauses } }
 
 // Remembers the words of the clauses in force that have these `numbers`.
 pub fn Archive.record(edit self, numbers: [Int], clauses: [Text], origins: [Int?]) {
+  claim @first == old @first
+
   names = origins.map(origin => "{origin else (@first.size + 1)}")
   for number in numbers {
     if origins[number - 1] is some(clause) {
@@ -24,6 +41,9 @@ pub fn Archive.record(edit self, numbers: [Int], clauses: [Text], origins: [Int?
 
 // Gives each new clause that matches a struck one its origin, and returns those origins.
 pub fn Archive.reinstate(self, clauses: [Text], edit origins: List<Int?>) -> List<Int> {
+  proved require are_origins(origins, @first.size)
+  claim are_origins(origins, @first.size) and keeps_origins(origins, old origins)
+
   unchanged = match_up(@first, clauses, edit origins)
   unchanged + match_up(@last, clauses, edit origins)
 }
@@ -31,14 +51,33 @@ pub fn Archive.reinstate(self, clauses: [Text], edit origins: List<Int?>) -> Lis
 type Identity = remaining(clause: Int) | worded(Text)
 
 fn match_up(wordings: [Text], clauses: [Text], edit origins: List<Int?>) -> List<Int> {
+  proved require are_origins(origins, wordings.size)
+  claim are_origins(origins, wordings.size) and keeps_origins(origins, old origins)
+
   var remaining: List<Int?> = List.filled(wordings.size + 1, none)
-  for origin in origins {
+  for at, origin in origins {
+    invariant every earlier in origins[..at] {
+      if earlier is some(n) { remaining[n - 1] is not none }
+    }
+
     if origin is some(clause) { remaining[clause - 1] = clause }
   }
 
   var reinstated = List<Int>()
-  for (old_index, index) in pairs(identities(wordings, remaining), identities(clauses, origins)) {
+  (before, after) = (identities(wordings, remaining), identities(clauses, origins))
+  for (old_index, index) in pairs(before, after) {
+    invariant are_origins(origins, wordings.size) and keeps_origins(origins, old origins)
+    invariant every origin in origins {
+      if origin is some(n) { remaining[n - 1] is not none }
+    }
+
     if origins[index] is none {
+      // The pairs come from a diff, which isn't proved.
+      if before[old_index] != after[index] or remaining[old_index] is not none {
+        panic("a new clause is paired with a struck one that has its words, and only once")
+      }
+
+      remaining[old_index] = old_index + 1
       origins[index] = old_index + 1
       reinstated.push(old_index + 1)
     }
