@@ -16,6 +16,8 @@ fn Places.of(self, clause: Int) -> Int { @away.get(clause) else home(clause) }
 
 // Records an amendment, which moved or put back the `arrivals`.
 pub fn Places.update(edit self, order: [Int], arrivals: Set<Int>) {
+  claim every clause, _ in @away { (old @away).has(clause) or arrivals.has(clause) }
+
   wanted = order.map(clause => if arrivals.has(clause) { home(clause) } else { @of(clause) })
   strays = still_needed(wanted, Set.of(arrivals.map(clause => home(clause))))
 
@@ -33,6 +35,8 @@ pub fn Places.update(edit self, order: [Int], arrivals: Set<Int>) {
 // Sends home each run of clauses, such as 3, 4 and 5, that only changed places with each other and
 // are in order again.
 fn Places.settle(edit self, order: [Int]) {
+  claim every clause, _ in @away { (old @away).has(clause) }
+
   var start = 0
   for at, last in order {
     if order.get(at + 1) == last + 1 { continue }
@@ -50,12 +54,18 @@ fn Places.settle(edit self, order: [Int]) {
 }
 
 // Returns the clauses that the combined amendment has to move.
-pub fn Places.moved(self, order: [Int]) -> Set<Int> { still_needed(order, Set.of(@away.keys())) }
+pub fn Places.moved(self, order: [Int]) -> Set<Int> {
+  claim every clause in result { @away.has(clause) }
+
+  still_needed(order, Set.of(@away.keys()))
+}
 
 // Only the `suspects` in `order` may be out of place. Returns as few of those as it takes to
 // explain the order. So a clause that nobody moved is never said to have moved, even if that would
 // be shorter.
 fn still_needed(order: [Int], suspects: Set<Int>) -> Set<Int> {
+  claim every clause in result { suspects.has(clause) }
+
   // A suspect can only be back in place if it's between the same two unmoved clauses as before.
   unmoved = order.filter(clause => not suspects.has(clause))
   var near_home = List<Int>(), unmoved_before = 0
