@@ -20,6 +20,13 @@ pub fn combined_text(past: History) -> Text {
 
 // Whether one amendment gives the same text and the same table of numbers as the whole history.
 pub fn is_equivalent(text: Str, past: History) -> Bool {
+  claim if result {
+    amendment.parse(text) returns instructions
+      and revision.apply(past.original, instructions) returns revised
+      and revised.proposal == past.current
+      and revised.old_numbers == past.origins
+  }
+
   revised = revision.apply(past.original, amendment.parse(text)) catch _ { return false }
   revised.proposal == past.current and revised.old_numbers == past.origins
 }
