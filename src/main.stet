@@ -10,6 +10,10 @@ import ./proposal
 import ./report
 import ./source
 
+// The only other way to standard output is `--help`.
+claim never uses Stdout except [io.with_stdout, cli.read, cli.report]
+claim never uses io.with_stdout except [run]
+
 // Combines successive amendments to a numbered proposal into one.
 data Options {
   proposal: cli.File,          // the original text
@@ -36,6 +40,16 @@ fn with_file<T: Owned>(file: cli.File, use: fn(Str) -> T fails source.Rejection)
 }
 
 fn run(options: Options) {
+  // Nothing is printed until every file has been read and accepted, and every amendment applied.
+  claim before io.with_stdout(_) {
+    io.read never failed
+      and source.decode never failed
+      and proposal.parse never failed
+      and amendment.parse never failed
+      and History.amend never failed
+      and History.amend.calls.size == options.amendments.size
+  }
+
   var past = History(with_file(options.proposal, text => proposal.parse(text)))
   for file in options.amendments { with_file(file, text => past.amend(amendment.parse(text))) }
 

@@ -63,6 +63,27 @@ test "a rejected instruction is reported, and no result is printed" with scenari
   })
 }
 
+test "no part is printed, whichever file is rejected and for whatever reason" with scenarios {
+  mistake = each(
+    "Strike clause",
+    "Strike clause 9",
+    "Strike clause 3",
+    `In clause 1, replace "noon" with "9"`,
+    `Reword clause 1: "See clauses 2 to 3."`,
+    "\u{1b}",
+  )
+
+  files = each("bad good", "good bad")
+  only = each("", "--only amendment", "--only text", "--only numbers")
+  with_tool(() => {
+    write_file("good", `Insert at the end: "No dogs."`)
+    write_file("bad", mistake)
+    result = run_command("market {files} {only}")
+    expect result.exit_code == 1 and result.stdout == ""
+    expect result.stderr.starts_with("amend: bad:1: ")
+  })
+}
+
 test "a mistake in the proposal is reported with its file and line" with scenarios {
   with_tool(() => {
     write_file("bad", "1. Fees.\n2.\n")

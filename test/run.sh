@@ -20,3 +20,11 @@ status=0
 test "$status" -eq 1
 test ! -s out
 echo 'amend: second:1: there is no clause 3: the text in force has 2 clauses' | diff - error
+
+# Output that couldn't be written isn't a success.
+if [ -w /dev/full ]; then
+  status=0
+  "$PROGRAM" proposal first second > /dev/full 2> error || status=$?
+  test "$status" -eq 3
+  grep -q '^amend: the output is incomplete' error
+fi
