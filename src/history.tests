@@ -1,12 +1,36 @@
 import ./amendment
 import ./combine
-import ./model { Draft, Extras, Phrase, Spot, Step, Steps }
+import ./model { Clause, Draft, Extras, Phrase, Spot, Step, Steps }
 import ./proposal
+import ./report
 import ./source { Rejection }
+
+// For each original clause, the model's clause that last stood for it. The model counts one that's
+// put back as new, so this holds the program's choice to the rule in NOTES.md.
+fn expect_origins(original: Draft, edit latest: List<Clause>, draft: Draft, origins: [Int?]) {
+  for at, clause in draft.clauses {
+    if latest.find_where(each => each.id == clause.id) is some(index) {
+      expect origins[at] == index + 1
+    } else if origins[at] is some(number) {
+      expect draft.number_of(latest[number - 1].id) is none
+      expect [original.clauses[number - 1].shape(), latest[number - 1].shape()].has(clause.shape())
+    } else {
+      // It stays new only if no struck clause had its words. Citations may make the words differ.
+      for index, first in original.clauses {
+        if origins.has(index + 1) or clause.items.any(item => item is :citation(_)) { continue }
+        expect clause.items != first.items and clause.items != latest[index].items
+      }
+    }
+  }
+
+  for at, origin in origins {
+    if origin is some(number) { latest[number - 1] = draft.clauses[at] }
+  }
+}
 
 // Gives each amendment to the model and to the program, which have to agree.
 fn run_both(original: Draft, amendments: [Steps]) -> (Draft, History) {
-  var draft = original, past = History(proposal.parse(draft.text()))
+  var draft = original, past = History(proposal.parse(draft.text())), latest = original.clauses
   for steps in amendments {
     outcome = draft.amend(steps.list())
     instructions = amendment.parse(outcome.instructions)
@@ -18,7 +42,12 @@ fn run_both(original: Draft, amendments: [Steps]) -> (Draft, History) {
     }
 
     expect past.current.text() == draft.text()
-    if draft.text() == original.text() { draft = original }
+    if draft.text() == original.text() {
+      draft = original
+      latest = original.clauses
+    }
+
+    expect_origins(original, edit latest, draft, past.origins)
   }
 
   (draft, past)
@@ -37,6 +66,19 @@ fn expect_agreement(original: Draft, amendments: [Steps]) {
       expect draft.clauses[put_back - 1].id >= original.next_id
     }
   }
+
+  var rows: List<Text> = ["Old New"]
+  for old_number in original.ids() {
+    new: Text = if past.origins.find(old_number) is some(at) { "{at + 1}" } else { "struck" }
+    rows.push("{old_number} {new}")
+  }
+
+  for at, origin in past.origins {
+    if origin is none { rows.push("inserted {at + 1}") }
+  }
+
+  expect report.write(past, :numbers).lines().map(line => line.words().list().join(" ")) == rows
+  expect report.write(past, :text) == draft.text()
 }
 
 test "the combined amendment and the table agree with a plain model" (

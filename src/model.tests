@@ -36,6 +36,12 @@ pub fn Steps.list(self) -> List<Step> { [@first] + @more.filter_map(step => step
 
 pub type Item = word(Word) | mark(Mark) | citation(ids: List<Int>)
 pub data Clause { id: Int, items: List<Item> }
+
+// A clause's words, apart from which clauses it cites.
+pub fn Clause.shape(self) -> List<Item> {
+  @items.map(item => if item is :citation(_) { Item.citation([]) } else { item })
+}
+
 pub data Draft { heading: List<Item>, clauses: List<Clause>, next_id: Int }
 
 // What an original may have besides its first five clauses.

@@ -35,8 +35,7 @@ type Wordings { owners: Map<List<Item>, Int> = Map() }
 fn Wordings.admit(edit self, draft: Draft?) -> Bool {
   some(next) = draft else return false
   for clause in next.clauses {
-    words = clause.items.map(item => if item is :citation(_) { Item.citation([]) } else { item })
-    if @owners.get_or_insert(words, clause.id) != clause.id { return false }
+    if @owners.get_or_insert(clause.shape(), clause.id) != clause.id { return false }
   }
 
   true
