@@ -101,6 +101,32 @@ test "of two struck clauses that are alike, the one in that place is put back" {
   expect combined_text(past) == "Strike clause {still_struck}\n"
 }
 
+test "struck clauses that are alike keep their order when they're put back elsewhere" {
+  var past = History(proposal.parse("1. Reserved.\n2. Reserved.\n3. A.\n4. B.\n5. C."))
+  past.amend(amendment.parse("Strike clause 1. Strike clause 2"))
+  past.amend(amendment.parse(`Insert at the end: "Reserved." Insert at the end: "Reserved."`))
+  expect past.origins == [3, 4, 5, 1, 2]
+}
+
+test "a clause that cited a new one is put back only if it cites a new one again" {
+  (cited, origin) = each((4, some(1)), (3, none))
+  past = history_of([
+    `Insert clause 4A at the end: "No cats." Reword clause 1: "See clause 4A."`,
+    "Strike clause 1",
+    "Insert at the start: \"See clause {cited}.\"",
+  ])
+
+  expect past.origins[0] == origin
+}
+
+test "labels start again from A after each clause that stays" {
+  expect combined([`Insert at the start: "a" Insert at the start: "b" Insert at the end: "c"`]) == [
+    `Insert clause 0A at the start: "a"`,
+    `Insert clause 0B at the start: "b"`,
+    `Insert clause 4A after clause 4: "c"`,
+  ]
+}
+
 test "a move that was undone isn't blamed for a later one" {
   expect combined([
     "Move clause 4 to the start",

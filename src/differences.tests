@@ -10,6 +10,8 @@ test "changes are quoted apart, unless they're close together" {
     == ["Mondays > Fridays", "£5. > £6."]
   expect changes(before, "Stalls shut on Fridays and the fee is £5.")
     == ["open on Mondays > shut on Fridays"]
+  expect changes(before, "Shops open on Fridays and the fee is £5.")
+    == ["Stalls open on Mondays > Shops open on Fridays"]
 }
 
 test "a repeated word is quoted with enough others to tell which it is" {
