@@ -14,6 +14,10 @@ SPEC.md gives no file formats, so they are ours. These choices are the ones most
 - **Is a struck clause that's inserted again the same clause?** We assume so, if it has its original
   words or those it had when it was struck. It then counts as unchanged or moved, in the table too.
   So does any new clause that has those words while it's struck, even one that was inserted earlier.
+- **Which clause moved, if the order can be explained in two ways?** We list as few moves as we can
+  of clauses that were moved. After a clause goes and comes back, that may be another list than
+  before: if it had been moved already, if it went back past a clause that was moved past it, or if
+  another was meanwhile moved next to it or to its empty place. The final text is the same.
 - **Can the heading be amended?** We assume not. Its references are renumbered, so a clause that it
   refers to can't be struck.
 

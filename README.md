@@ -72,19 +72,35 @@ and in the same case.
 original, and has to give exactly the final text and the same table. If it didn't, the command would
 stop and print no result.
 
-**Proved:**
-- When one amendment's clauses are put in order, each appears exactly once unless it's struck, each
-  new one appears once, and those that aren't moved keep their order. Where a moved or new clause
-  lands is only tested.
-- A clause's replacements are accepted only if each quotation occurs in it exactly once, and the
-  search calls a quotation absent or ambiguous only if it is. Splitting text into words, and putting
-  the new words in, are only tested.
-- Renumbering gives each reference the number that's listed for its clause, changes no other words,
-  and fails just when a clause isn't listed. Finding the references, and making that list, are only
-  tested.
-- The table's new number for each original clause, or "struck", agrees with the record of where each
-  final clause came from. Keeping that record, and printing the table, are only tested.
+**Checked whenever a struck clause is put back:** the new clause has the words that were recorded
+for it, and no other clause already stands for it.
 
-**Only tested:** everything else, including the file formats, that undone changes cancel out, and
-that a rejection prints no result. Random series of amendments are compared with a plain model, and
-a script runs 10 amendments that each move all of 20,000 clauses.
+**Proved,** for runs that don't crash, and from the instructions as they were parsed:
+- **Order.** After an amendment, each clause appears exactly once unless it's struck, each new one
+  appears once, and there are no others. A moved or new clause lands where it was sent, and the rest
+  keep their order. This step rejects an amendment just when it names a missing clause, puts
+  something beside a clause that it moves, or moves or strikes a clause twice.
+- **Quotations.** An amendment is accepted only if each quotation occurs exactly once in its clause
+  as it stood. A clause's replacements are accepted just when that's so and no two overlap. The new
+  words then take the quoted ones' place, and apart from spaces nothing else changes. Where a word
+  ends, the spacing at the joins, and the last step that tidies white space are only tested.
+- **References.** After an amendment, each reference has the new number of the very clause that it
+  named, in the heading, in old words and in new ones. Nothing else changes in the heading, or in a
+  clause whose words aren't amended. Deciding which words are references is only tested, and so is
+  that the same ones are found again after renumbering.
+- **The table.** A clause keeps its original number through every amendment, no two share one, and a
+  rejected amendment changes nothing. The exception is when the text comes back to the original, and
+  each clause takes its own number again. Each original clause's new number, or "struck", agrees
+  with that record. Whether a new clause counts as a struck one put back, and printing the table,
+  are only tested.
+- **Rejections.** Nothing but the help is printed to standard output until every file has been read
+  and parsed, and every amendment applied.
+
+**Only tested:** everything else. That includes the file formats, the exit codes, the other reasons
+to reject an amendment, and that a valid one passes every step.
+- Random series of amendments are compared with a plain model, which has a heading, punctuation,
+  lists of references and several changes to one clause.
+- That undone changes cancel is tested by undoing everything at once, and by running a history with
+  and without one change that's undone among others that last. The second leaves out the cases where
+  it's unclear what was undone, which are in NOTES.md's open questions.
+- A script runs 10 amendments that each move all of 20,000 clauses.
