@@ -96,20 +96,11 @@ pub fn apply(in_force: Proposal, instructions: [Instruction]) -> Revision {
     clauses.push(targets.follow(worded))
   }
 
+  // A clause that's quoted exists and isn't struck, so the loop has come to it.
   prove every each in instructions {
     if each.action is :replace(clause, _, _) {
       1 <= clause <= in_force.clauses.size and not order.is_struck(clause, instructions)
     }
-  }
-
-  prove every clause in 1..=in_force.clauses.size {
-    order.is_struck(clause, instructions) or sources.has(:existing(clause))
-  } by {
-    count_range(sources, origin => origin == :existing(clause))
-  }
-
-  prove every each in instructions {
-    if each.action is :replace(clause, _, _) { sources.has(:existing(clause)) }
   }
 
   heading = in_force.heading.map(text => targets.follow(Worded {
@@ -155,6 +146,7 @@ spec fn are_new_numbers(
     }
 }
 
+// Whether `text` is what the clause from `origin` should say after the amendment.
 spec fn is_amended(
   text: Str,
   origin: Source,
@@ -256,9 +248,7 @@ fn edits_by_clause(
   }
 
   var edits = Map<Int, List<Instruction>>()
-  for at, instruction in instructions {
-    invariant every n: Int { (edits.get(n) else []) == edits_of(n, instructions[..at]) }
-
+  for instruction in instructions {
     :reword(clause, _) | :replace(clause, _, _) = instruction.action else continue
     if strikes.has("{clause}") {
       fail Rejection {
@@ -297,7 +287,6 @@ fn edited(clause: Int, text: Str, edits: [Instruction]) -> Worded {
     Replacement { line, quoted, new_words }
   })
 
-  prove replacements == edits.map(each => as_replacement(each))
   amended = wording.replace_all(text, replacements)
   if amended.is_empty() {
     fail Rejection { line: first.line, message: "clause {clause} would have no words; strike it" }

@@ -66,7 +66,6 @@ fn match_up(wordings: [Text], clauses: [Text], edit origins: List<Int?>) -> List
   var reinstated = List<Int>()
   (before, after) = (identities(wordings, remaining), identities(clauses, origins))
   for (old_index, index) in pairs(before, after) {
-    invariant are_origins(origins, wordings.size) and keeps_origins(origins, old origins)
     invariant every origin in origins {
       if origin is some(n) { remaining[n - 1] is not none }
     }

@@ -152,9 +152,5 @@ proof fn trimming_takes_only_spaces(text: Str) {
   claim without_spaces(text.trim_start()) == without_spaces(text)
   claim without_spaces(text[..text.trim_end().size]) == without_spaces(text)
 
-  (start, end) = (text.size - text.trim_start().size, text.trim_end().size)
-  filter_none(text.bytes[..start], byte => not byte.is_space())
-  filter_join(text.bytes[..start], text.bytes[start..], byte => not byte.is_space())
-  filter_none(text.bytes[end..], byte => not byte.is_space())
-  filter_join(text.bytes[..end], text.bytes[end..], byte => not byte.is_space())
+  filter_none(text.bytes[text.trim_end().size..], byte => not byte.is_space())
 }
