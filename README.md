@@ -88,9 +88,9 @@ for it, and no other clause already stands for it.
   named, in the heading, in old words and in new ones. Nothing else changes in the heading, or in a
   clause whose words aren't amended. Deciding which words are references is only tested, and so is
   that the same ones are found again after renumbering.
-- **The table.** A clause keeps its original number through every amendment, no two share one, and a
-  rejected amendment changes nothing. The exception is when the text comes back to the original, and
-  each clause takes its own number again. Each original clause's new number, or "struck", agrees
+- **The table.** The record of which original clause each one came from follows every amendment, no
+  two clauses share an origin, and a rejected amendment changes nothing. If the text comes back to
+  the original, the record starts afresh. Each original clause's new number, or "struck", agrees
   with that record. Whether a new clause counts as a struck one put back, and printing the table,
   are only tested.
 - **Rejections.** Nothing but the help is printed to standard output until every file has been read
