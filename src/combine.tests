@@ -170,3 +170,15 @@ test "the final check refuses an amendment with other words, other numbers or a 
   )
   expect not is_equivalent("Strike clause 1. {extra}", past)
 }
+
+test "a moved clause that's struck and put back is still the one that moved" {
+  lasting = [
+    "Move clause 1 after clause 2",
+    "Move clause 3 to the start",
+    "Move clause 2 to the start",
+  ]
+
+  undone = ["Strike clause 3", `Insert after clause 2: "Stalls open at 8 am."`]
+  expect combined(lasting) == ["Move clause 1 after clause 3"]
+  expect combined(lasting[..] + undone) == ["Move clause 1 after clause 3"]
+}
