@@ -145,3 +145,52 @@ test "a move or a strike that's undone leaves no trace after any move that lasts
   change = if each(true, false) { each_move() } else { Step.strike(each(0..5)) }
   expect_no_trace([lasting], change, [])
 }
+
+// Three clauses that are only rearranged, with every order that they've had.
+type Shuffle { past: History, order: List<Int>, seen: List<List<Int>> = [] }
+
+fn Shuffle.new() -> Shuffle {
+  Shuffle { past: History(proposal.parse("1. c1\n2. c2\n3. c3")), order: [1, 2, 3] }
+}
+
+// Each amendment also makes a change that lasts, so that no text comes twice.
+fn Shuffle.amend(edit self, instruction: Str) {
+  @past.amend(amendment.parse("{instruction}. Insert at the end: \"Lasting.\""))
+  @seen.push(@order)
+}
+
+fn Shuffle.move(edit self, from: Int, to: Int) {
+  if from == to { return }
+
+  @amend("Move clause {from} {if from < to { "after" } else { "before" }} clause {to}")
+  clause = @order.remove(from - 1)
+  @order.insert(to - 1, clause)
+}
+
+fn Shuffle.listed_moves(self) -> List<Text> {
+  lines = report.write(@past, :amendment).lines().map(line => "{line}")
+  lines.filter(line => line.starts_with("Move"))
+}
+
+test "a clause that goes and comes back changes no listed move, whatever was moved before" {
+  var shuffle = Shuffle()
+  for _ in 0..3 {
+    (from, to) = each((1, 2), (1, 3), (2, 1), (2, 3), (3, 1), (3, 2))
+    shuffle.move(from, to)
+  }
+
+  expected = shuffle.listed_moves()
+  (from, to) = (each(1..=3), each(1..=3))
+  if from == to {
+    shuffle.amend("Strike clause {from}")
+    shuffle.amend("Insert before clause {from}: \"c{shuffle.order[from - 1]}\"")
+  } else {
+    shuffle.move(from, to)
+
+    // Such a move itself undoes earlier ones, and then going back is a new move.
+    if shuffle.seen.has(shuffle.order) { return }
+    shuffle.move(to, from)
+  }
+
+  expect shuffle.listed_moves() == expected
+}
