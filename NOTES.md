@@ -15,9 +15,10 @@ SPEC.md gives no file formats, so they are ours. These choices are the ones most
   words or those it had when it was struck. It then counts as unchanged or moved, in the table too.
   So does any new clause that has those words while it's struck, even one that was inserted earlier.
 - **Which clause moved, if the order can be explained in two ways?** We list as few moves as we can
-  of clauses that were moved. After a clause goes and comes back, that may be another list than
-  before: if it had been moved already, if it went back past a clause that was moved past it, or if
-  another was meanwhile moved next to it or to its empty place. The final text is the same.
+  of clauses that were moved. After a clause goes and comes back, that may be another list than if
+  it had never gone, but only if another clause was meanwhile moved, struck or put back. The final
+  text and the table are the same. The alternative is always to list the fewest moves, which
+  depends on no history, but may name a clause that nobody moved.
 - **Can the heading be amended?** We assume not. Its references are renumbered, so a clause that it
   refers to can't be struck.
 
@@ -52,6 +53,8 @@ SPEC.md gives no file formats, so they are ours. These choices are the ones most
 - A clause that goes back to its original place no longer counts as moved, so the others' moves are
   listed as if it had never gone. If neighbors change places and then come back into order, by
   whichever moves, none of them counts as moved.
+- If the original's clauses come back to an earlier order, the moves that were listed then are
+  listed again, and those in between are forgotten. Making one of them again counts as a new move.
 - It rewords a clause whole if fewer than half of its words remain, or if replacing can't give its
   exact spacing. Otherwise it quotes the changed words.
 - If the text comes back to the original, every clause counts as unchanged, and the combined

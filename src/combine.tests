@@ -182,3 +182,11 @@ test "a moved clause that's struck and put back is still the one that moved" {
   expect combined(lasting) == ["Move clause 1 after clause 3"]
   expect combined(lasting[..] + undone) == ["Move clause 1 after clause 3"]
 }
+
+test "moves that went round in a circle aren't blamed for a later one" {
+  var past = History(proposal.parse("1. A.\n2. B.\n3. C.\n4. D.\n5. E."))
+  past.amend(amendment.parse("Move clause 3 to the start"))
+  for _ in 0..3 { past.amend(amendment.parse("Move clause 3 to the end")) }
+  past.amend(amendment.parse("Move clause 1 after clause 2"))
+  expect combined_text(past) == "Move clause 3 after clause 1\n"
+}

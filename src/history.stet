@@ -1,6 +1,6 @@
 // Follows the original's clauses through successive amendments.
 import ./amendment { Instruction }
-import ./moves { Places }
+import ./moves { Trail }
 import ./order
 import ./proposal { Proposal }
 import ./revision
@@ -10,7 +10,7 @@ pub type History {
   pub readonly original: Proposal,
   pub readonly current: Proposal,
   pub readonly origins: List<Int?>,  // each current clause's original number, or none if it's new
-  places: Places,
+  trail: Trail,
   archive: Archive,
 }
   // Each current clause has an entry, and no two are said to come from the same original clause.
@@ -26,7 +26,7 @@ pub fn History.new(original: Proposal) -> History {
     original,
     current: original,
     origins,
-    places: Places(),
+    trail: Trail(original.clauses.size),
     archive: Archive(original.clauses),
   }
 }
@@ -67,11 +67,11 @@ pub fn History.amend(edit self, instructions: [Instruction]) {
 
   // A clause that's put back may be in another place.
   arrivals += @archive.reinstate(@current.clauses, edit @origins)
-  @places.update(@origins.filter_map(origin => origin), Set.of(arrivals))
+  @trail.update(@origins.filter_map(origin => origin), Set.of(arrivals))
 }
 
 // Returns the original numbers of the clauses that are out of place.
-pub fn History.moved(self) -> Set<Int> { @places.moved(@origins.filter_map(origin => origin)) }
+pub fn History.moved(self) -> Set<Int> { @trail.moved(@origins.filter_map(origin => origin)) }
 
 // Returns each original clause's current number, or none if it was struck.
 pub fn History.current_numbers(self) -> List<Int?> {

@@ -1,21 +1,61 @@
 // Decides which moves still matter.
 import diff
 
+// The orders that led to the current one, each with the places that explain it. Coming back to one
+// forgets everything since, so the same clauses count as moved as did then.
+//
+// Each `order` here has the original numbers of the clauses that remain, in the text's order.
+pub type Trail { stages: List<Stage> }
+  claim @stages.size > 0
+  claim every j in 0..@stages.size {
+    every i in 0..j { @stages[i].order != @stages[j].order }
+  }
+
+data Stage { order: List<Int>, places: Places }
+
+pub fn Trail.new(clause_count: Size) -> Trail {
+  order = List.filled_by(clause_count, index => index + 1)
+  Trail { stages: [Stage { order, places: Places() }] }
+}
+
+// Records an amendment, which moved or put back the `arrivals`.
+pub fn Trail.update(edit self, order: [Int], arrivals: Set<Int>) {
+  claim @stages[@stages.size - 1].order == order
+
+  // An order that comes again leaves the trail just as it was then.
+  claim every at, stage in old @stages {
+    if stage.order == order { identical(@stages[..], (old @stages)[..at + 1]) }
+  }
+
+  claim if (old @stages).all(stage => stage.order != order) {
+    identical(@stages[..@stages.size - 1], (old @stages)[..])
+  }
+
+  if @stages.find_where(stage => stage.order == order) is some(at) {
+    @stages.truncate(at + 1)
+    return
+  }
+
+  var places = @stages[@stages.size - 1].places
+  places.update(order, arrivals)
+  @stages.push(Stage { order, places })
+}
+
+// Returns the clauses that the combined amendment has to move.
+pub fn Trail.moved(self, order: [Int]) -> Set<Int> { @stages[@stages.size - 1].places.moved(order) }
+
 // Where the original's clauses stand, on a scale that no amendment changes. Clause n is at home at
 // 2n, and one that's been moved stands at the odd number between two homes. A home stays where it
 // is while its clause is away or struck, so a clause that goes and comes back leaves no trace.
-//
-// Each `order` here has the original numbers of the clauses that remain, in their current order.
-pub type Places { away: Map<Int, Int> = Map() }
+type Places { away: Map<Int, Int> = Map() }
 
-pub fn Places.new() -> Places { Places {} }
+fn Places.new() -> Places { Places {} }
 
 fn home(clause: Int) -> Int { 2 * clause }
 
 fn Places.of(self, clause: Int) -> Int { @away.get(clause) else home(clause) }
 
-// Records an amendment, which moved or put back the `arrivals`.
-pub fn Places.update(edit self, order: [Int], arrivals: Set<Int>) {
+fn Places.update(edit self, order: [Int], arrivals: Set<Int>) {
   claim every clause, _ in @away { (old @away).has(clause) or arrivals.has(clause) }
 
   wanted = order.map(clause => if arrivals.has(clause) { home(clause) } else { @of(clause) })
@@ -53,8 +93,7 @@ fn Places.settle(edit self, order: [Int]) {
   }
 }
 
-// Returns the clauses that the combined amendment has to move.
-pub fn Places.moved(self, order: [Int]) -> Set<Int> {
+fn Places.moved(self, order: [Int]) -> Set<Int> {
   claim every clause in result { @away.has(clause) }
 
   still_needed(order, Set.of(@away.keys()))

@@ -12,7 +12,7 @@ const original = model.original(model.Extras {})
 // the whole history.
 const lasting_id = 6
 
-type Timeline { draft: Draft, past: History }
+type Timeline { draft: Draft, past: History, earlier_orders: List<List<Int>> = [] }
 
 fn Timeline.new() -> Timeline {
   var timeline = Timeline { draft: original, past: History(proposal.parse(original.text())) }
@@ -22,7 +22,17 @@ fn Timeline.new() -> Timeline {
 
 fn Timeline.adopt(edit self, outcome: Outcome) {
   @past.amend(amendment.parse(outcome.instructions))
+  @earlier_orders.push(order_of(@draft))
   @draft = outcome.draft else panic("only an accepted amendment is adopted")
+}
+
+// The original clauses that remain.
+fn order_of(draft: Draft?) -> List<Int> {
+  (draft else return []).ids().filter(id => id < original.next_id)
+}
+
+fn Timeline.would_go_back(self, next: Draft?) -> Bool {
+  order_of(next) != order_of(@draft) and @earlier_orders.has(order_of(next))
 }
 
 fn Timeline.choices(self) -> List<Int> { @draft.ids().filter(id => id != lasting_id) }
@@ -48,7 +58,7 @@ fn moved_by(steps: [Step], choices: [Int]) -> List<Int> {
 
 // The original clauses on either side of one.
 fn neighbors(draft: Draft?, id: Int) -> List<Int> {
-  ids = (draft else return []).ids().filter(each => each < original.next_id)
+  ids = order_of(draft)
   at = ids.find(id) else return []
   ids[..at].last_items(1) + ids[at + 1..].first_items(1)
 }
@@ -107,6 +117,7 @@ fn expect_no_trace(earlier: [Steps], change: Step, meanwhile: [Steps]) {
     return
   }
 
+  was_reordered = order_of(changed.draft) != order_of(plain.draft)
   plain.draft.next_id = changed.draft.next_id
   for steps in meanwhile {
     others = plain.choices().filter(id => id != subject)
@@ -116,10 +127,16 @@ fn expect_no_trace(earlier: [Steps], change: Step, meanwhile: [Steps]) {
     // A move to just beside the clause or its empty place isn't the same move in both histories.
     beside = neighbors(a.draft, subject) + neighbors(b.draft, subject)
     if is_displaced and moved_by(steps.list(), others).any(id => beside.has(id)) { continue }
+
+    // Nor is one that undoes the moves before it in only one of them.
+    if is_displaced and plain.would_go_back(a.draft) != changed.would_go_back(b.draft) { continue }
     if not wordings.admit(a.draft) or not wordings.admit(b.draft) { continue }
     plain.adopt(a)
     changed.adopt(b)
   }
+
+  // The clauses that it passed have all gone or passed it again, so there's no move left to undo.
+  if was_reordered and order_of(changed.draft) == order_of(plain.draft) { return }
 
   changed.past.amend(amendment.parse(undoing(change, subject, changed.draft, plain.draft)))
   expect report.write(changed.past, none) == report.write(plain.past, none)
