@@ -190,3 +190,16 @@ test "moves that went round in a circle aren't blamed for a later one" {
   past.amend(amendment.parse("Move clause 1 after clause 2"))
   expect combined_text(past) == "Move clause 3 after clause 1\n"
 }
+
+test "a clause that's struck and put back isn't confused with an earlier copy of it" {
+  copying = `Insert clause 0A at the start: "No dogs."`
+  expect combined([copying, "Strike clause 5", `Insert at the end: "No dogs."`]) == [copying]
+}
+
+test "a new clause that had a struck one's words for a while is still new" {
+  expect combined([
+    `Insert at the start: "No cats." Strike clause 4`,
+    `In clause 1, replace "cats" with "dogs"`,
+    `In clause 1, replace "dogs" with "cats"`,
+  ]) == [`Insert clause 0A at the start: "No cats."`, "Strike clause 4"]
+}
