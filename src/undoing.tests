@@ -211,3 +211,27 @@ test "a clause that goes and comes back changes no listed move, whatever was mov
 
   expect shuffle.listed_moves() == expected
 }
+
+fn report_after(amendments: [Text]) -> Text {
+  var past = History(proposal.parse("1. c1\n2. c2\n3. c3\n4. c4"))
+  for text in amendments { past.amend(amendment.parse(text)) }
+  report.write(past, none)
+}
+
+test "an undone change leaves no trace, even if a new clause has another's words" {
+  (at, copied) = (each(1..=4), each("c1", "c2", "c3", "c4", "other"))
+  first = "Insert before clause {at}: \"{copied}\". Strike clause 4"
+  var clauses: List<Text> = ["c1", "c2", "c3"]
+  clauses.insert(at - 1, copied)
+
+  number = each(1..=4)
+  (own, borrowed) = (clauses[number - 1], each("c1", "c4"))
+  (change, undone) = each(
+    ("Strike clause {number}", "Insert before clause {number}: \"{own}\""),
+    ("Reword clause {number}: \"{borrowed}\"", "Reword clause {number}: \"{own}\""),
+    ("Insert before clause {number}: \"{borrowed}\"", "Strike clause {number}"),
+  )
+
+  lasting: Text = `Insert at the end: "Lasting."`
+  expect report_after([first, change, lasting, undone]) == report_after([first, lasting])
+}
