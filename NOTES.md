@@ -13,7 +13,10 @@ SPEC.md gives no file formats, so they are ours. These choices are the ones most
   so we reject it and ask for a list.
 - **Is a struck clause that's inserted again the same clause?** We assume so, if it has its original
   words or those it had when it was struck. It then counts as unchanged or moved, in the table too.
-  So does any new clause that has those words while it's struck, even one that was inserted earlier.
+  A new clause that was inserted before the strike, or that's reworded to match, stands in for it
+  only while it has those words and the clause itself hasn't been put back. If two struck clauses
+  had the same words, we can't tell which was put back, and prefer the one that had them in the
+  original, and then the one whose place it's in.
 - **Which clause moved, if the order can be explained in two ways?** We list as few moves as we can
   of clauses that were moved. After a clause goes and comes back, that may be another list than if
   it had never gone, but only if another clause was meanwhile moved, struck or put back. The final

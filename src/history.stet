@@ -4,28 +4,34 @@ import ./moves { Trail }
 import ./order
 import ./proposal { Proposal }
 import ./revision
-import ./struck { Archive, are_origins }
+import ./struck { Archive, are_origins, keeps_origins }
 
+// `lineage` has the origins that last: those of the clauses that stayed or were put back. `origins`
+// adds the new clauses that stand in for a struck one, which they do only while they have its
+// words.
 pub type History {
   pub readonly original: Proposal,
   pub readonly current: Proposal,
   pub readonly origins: List<Int?>,  // each current clause's original number, or none if it's new
+  lineage: List<Int?>,
   trail: Trail,
   archive: Archive,
 }
   // Each current clause has an entry, and no two are said to come from the same original clause.
   claim @origins.size == @current.clauses.size and are_origins(@origins, @original.clauses.size)
+  claim keeps_origins(@origins, @lineage)
   claim @archive.first == @original.clauses
 
 pub fn History.new(original: Proposal) -> History {
   claim result.original == original and result.current == original
-  claim every at, origin in result.origins { origin == at + 1 }
+  claim every at, origin in result.lineage { origin == at + 1 }
 
   origins: List<Int?> = List.filled_by(original.clauses.size, index => index + 1)
   History {
     original,
     current: original,
     origins,
+    lineage: origins,
     trail: Trail(original.clauses.size),
     archive: Archive(original.clauses),
   }
@@ -39,17 +45,16 @@ pub fn History.amend(edit self, instructions: [Instruction]) {
     @current == revised.proposal
   }
 
-  // A clause keeps its origin wherever it goes, unless the text is the original again.
+  // A clause keeps its lineage wherever it goes, and gains none, unless the text is the original
+  // again.
   claim if revision.apply(old @current, instructions) returns revised and @current != @original {
     every at, old_number in revised.old_numbers {
-      if old_number is some(number) and (old @origins)[number - 1] is some(clause) {
-        @origins[at] == clause
-      }
+      if old_number is some(number) { @lineage[at] == (old @lineage)[number - 1] }
     }
   }
 
   claim if succeeds and @current == @original {
-    every at, origin in @origins { origin == at + 1 }
+    every at, origin in @lineage { origin == at + 1 }
   }
 
   revised = revision.apply(@current, instructions)
@@ -60,18 +65,26 @@ pub fn History.amend(edit self, instructions: [Instruction]) {
     return
   }
 
-  var arrivals = order.moved_clauses(instructions).filter_map(number => @origins[number - 1])
-  @archive.record(order.struck_clauses(instructions), @current.clauses, @origins)
-  @origins = revised.old_numbers.map(number => @origins[(try number) - 1])
+  var arrivals = order.moved_clauses(instructions).filter_map(number => @lineage[number - 1])
+  @archive.record(order.struck_clauses(instructions), @current.clauses, @lineage)
+  @lineage = revised.old_numbers.map(number => @lineage[(try number) - 1])
   @current = revised.proposal
 
   // A clause that's put back may be in another place.
-  arrivals += @archive.reinstate(@current.clauses, edit @origins)
-  @trail.update(@origins.filter_map(origin => origin), Set.of(arrivals))
+  is_inserted = revised.old_numbers.map(number => number is none)
+  arrivals += @archive.reinstate(@current.clauses, is_inserted, edit @lineage)
+  @trail.update(@lineage.filter_map(origin => origin), Set.of(arrivals))
+
+  @origins = @lineage
+  _ = @archive.reinstate(@current.clauses, @lineage.map(origin => origin is none), edit @origins)
 }
 
 // Returns the original numbers of the clauses that are out of place.
-pub fn History.moved(self) -> Set<Int> { @trail.moved(@origins.filter_map(origin => origin)) }
+pub fn History.moved(self) -> Set<Int> {
+  remaining = @origins.filter_map(origin => origin)
+  stand_ins = Set.of(remaining).difference(Set.of(@lineage.filter_map(origin => origin)))
+  @trail.moved(remaining, stand_ins)
+}
 
 // Returns each original clause's current number, or none if it was struck.
 pub fn History.current_numbers(self) -> List<Int?> {

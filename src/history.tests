@@ -6,8 +6,15 @@ import ./report
 import ./source { Rejection }
 
 // For each original clause, the model's clause that last stood for it. The model counts one that's
-// put back as new, so this holds the program's choice to the rule in NOTES.md.
-fn expect_origins(original: Draft, edit latest: List<Clause>, draft: Draft, origins: [Int?]) {
+// put back as new, so this holds the program's choice to the rule in NOTES.md. The ids of the
+// clauses that were just inserted start at `first_new_id`.
+fn expect_origins(
+  original: Draft,
+  edit latest: List<Clause>,
+  draft: Draft,
+  first_new_id: Int,
+  origins: [Int?],
+) {
   for at, clause in draft.clauses {
     if latest.find_where(each => each.id == clause.id) is some(index) {
       expect origins[at] == index + 1
@@ -23,8 +30,12 @@ fn expect_origins(original: Draft, edit latest: List<Clause>, draft: Draft, orig
     }
   }
 
-  for at, origin in origins {
-    if origin is some(number) { latest[number - 1] = draft.clauses[at] }
+  // An older new clause only stands in, so it's held to the rule again after each amendment.
+  for at, clause in draft.clauses {
+    number = origins[at] else continue
+    if clause.id == latest[number - 1].id or clause.id >= first_new_id {
+      latest[number - 1] = clause
+    }
   }
 }
 
@@ -32,6 +43,7 @@ fn expect_origins(original: Draft, edit latest: List<Clause>, draft: Draft, orig
 fn run_both(original: Draft, amendments: [Steps]) -> (Draft, History) {
   var draft = original, past = History(proposal.parse(draft.text())), latest = original.clauses
   for steps in amendments {
+    first_new_id = draft.next_id
     outcome = draft.amend(steps.list())
     instructions = amendment.parse(outcome.instructions)
     if outcome.draft is some(next) {
@@ -47,7 +59,7 @@ fn run_both(original: Draft, amendments: [Steps]) -> (Draft, History) {
       latest = original.clauses
     }
 
-    expect_origins(original, edit latest, draft, past.origins)
+    expect_origins(original, edit latest, draft, first_new_id, past.origins)
   }
 
   (draft, past)

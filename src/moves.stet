@@ -41,8 +41,11 @@ pub fn Trail.update(edit self, order: [Int], arrivals: Set<Int>) {
   @stages.push(Stage { order, places })
 }
 
-// Returns the clauses that the combined amendment has to move.
-pub fn Trail.moved(self, order: [Int]) -> Set<Int> { @stages[@stages.size - 1].places.moved(order) }
+// Returns the clauses that the combined amendment has to move. Here `order` also has the
+// `stand_ins`, which no stage records, and which may be anywhere.
+pub fn Trail.moved(self, order: [Int], stand_ins: Set<Int>) -> Set<Int> {
+  @stages[@stages.size - 1].places.moved(order, stand_ins)
+}
 
 // Where the original's clauses stand, on a scale that no amendment changes. Clause n is at home at
 // 2n, and one that's been moved stands at the odd number between two homes. A home stays where it
@@ -93,10 +96,10 @@ fn Places.settle(edit self, order: [Int]) {
   }
 }
 
-fn Places.moved(self, order: [Int]) -> Set<Int> {
-  claim every clause in result { @away.has(clause) }
+fn Places.moved(self, order: [Int], stand_ins: Set<Int>) -> Set<Int> {
+  claim every clause in result { @away.has(clause) or stand_ins.has(clause) }
 
-  still_needed(order, Set.of(@away.keys()))
+  still_needed(order, Set.of(@away.keys()).union(stand_ins))
 }
 
 // Only the `suspects` in `order` may be out of place. Returns as few of those as it takes to

@@ -39,20 +39,32 @@ pub fn Archive.record(edit self, numbers: [Int], clauses: [Text], origins: [Int?
   }
 }
 
-// Gives each new clause that matches a struck one its origin, and returns those origins.
-pub fn Archive.reinstate(self, clauses: [Text], edit origins: List<Int?>) -> List<Int> {
+// Gives each eligible new clause that matches a struck one its origin, and returns those origins.
+pub fn Archive.reinstate(
+  self,
+  clauses: [Text],
+  is_eligible: [Bool],
+  edit origins: List<Int?>,
+) -> List<Int> {
   proved require are_origins(origins, @first.size)
   claim are_origins(origins, @first.size) and keeps_origins(origins, old origins)
+  claim every at, origin in origins { origin == (old origins)[at] or is_eligible.get(at) == true }
 
-  unchanged = match_up(@first, clauses, edit origins)
-  unchanged + match_up(@last, clauses, edit origins)
+  unchanged = match_up(@first, clauses, is_eligible, edit origins)
+  unchanged + match_up(@last, clauses, is_eligible, edit origins)
 }
 
-type Identity = remaining(clause: Int) | worded(Text)
+type Identity = remaining(clause: Int) | worded(Text) | ineligible
 
-fn match_up(wordings: [Text], clauses: [Text], edit origins: List<Int?>) -> List<Int> {
+fn match_up(
+  wordings: [Text],
+  clauses: [Text],
+  is_eligible: [Bool],
+  edit origins: List<Int?>,
+) -> List<Int> {
   proved require are_origins(origins, wordings.size)
   claim are_origins(origins, wordings.size) and keeps_origins(origins, old origins)
+  claim every at, origin in origins { origin == (old origins)[at] or is_eligible.get(at) == true }
 
   var remaining: List<Int?> = List.filled(wordings.size + 1, none)
   for at, origin in origins {
@@ -63,14 +75,19 @@ fn match_up(wordings: [Text], clauses: [Text], edit origins: List<Int?>) -> List
     if origin is some(clause) { remaining[clause - 1] = clause }
   }
 
+  before = identities(wordings, remaining)
+  var after = identities(clauses, origins)
+  for at, origin in origins {
+    if origin is none and not is_eligible[at] { after[at] = :ineligible }
+  }
+
   var reinstated = List<Int>()
-  (before, after) = (identities(wordings, remaining), identities(clauses, origins))
   for (old_index, index) in pairs(before, after) {
     invariant every origin in origins {
       if origin is some(n) { remaining[n - 1] is not none }
     }
 
-    if origins[index] is none {
+    if origins[index] is none and is_eligible[index] {
       // The pairs come from a diff, which isn't proved.
       if before[old_index] != after[index] or remaining[old_index] is not none {
         panic("a new clause is paired with a struck one that has its words, and only once")

@@ -232,6 +232,8 @@ test "an undone change leaves no trace, even if a new clause has another's words
     ("Insert before clause {number}: \"{borrowed}\"", "Strike clause {number}"),
   )
 
+  // With this, no change brings back the original text, which would undo `first` too.
   lasting: Text = `Insert at the end: "Lasting."`
-  expect report_after([first, change, lasting, undone]) == report_after([first, lasting])
+  expect report_after([first, lasting, change, lasting, undone])
+    == report_after([first, lasting, lasting])
 }
