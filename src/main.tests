@@ -100,3 +100,17 @@ test "a missing file or operand exits with 2" with scenarios {
     expect run_command("--help").stdout.contains("usage")
   })
 }
+
+test "an instruction after a comment is carried out, though lines end in a bare CR" with scenarios {
+  with_tool(() => {
+    write_file("first", "# Second reading\rStrike clause 1\r")
+    expect run_command("market first --only amendment").stdout == "Strike clause 1\n"
+  })
+}
+
+test "a clause at the top of a page isn't part of the one before" with scenarios {
+  with_tool(() => {
+    write_file("paged", "1. Fees.\n\u{c}2. Hours.\n")
+    expect run_command("paged --only text").stdout == "1. Fees.\n2. Hours.\n"
+  })
+}
