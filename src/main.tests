@@ -114,3 +114,18 @@ test "a clause at the top of a page isn't part of the one before" with scenarios
     expect run_command("paged --only text").stdout == "1. Fees.\n2. Hours.\n"
   })
 }
+
+test "every kind of line break gives the same report" with scenarios {
+  ending = each("\r\n", "\r", "\u{b}", "\u{c}", "\u{85}", "\u{2028}", "\u{2029}")
+  instructions =
+    "# Comment\nMove clause 3\n  to the start # Why\nReword clause 1: \"No\n  dogs.\"\n"
+  with_tool(() => {
+    write_file("first", instructions)
+    expected = run_command("market first")
+    expect expected.exit_code == 0
+
+    write_file("market", market.replace("\n", ending))
+    write_file("first", instructions.replace("\n", ending))
+    expect run_command("market first") == expected
+  })
+}
