@@ -63,3 +63,4 @@ SPEC.md gives no file formats, so they are ours. These choices are the ones most
 - If the text comes back to the original, every clause counts as unchanged, and the combined
   amendment is the comment "# No changes."
 - A file with control characters, other than white space, is rejected.
+- A bare CR, a page break and each of Unicode's other line breaks ends a line, just as LF does.
