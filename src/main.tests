@@ -129,3 +129,19 @@ test "every kind of line break gives the same report" with scenarios {
     expect run_command("market first") == expected
   })
 }
+
+test "a reference follows its clause, though it has a zero-width space" with scenarios {
+  with_tool(() => {
+    write_file("pasted", "1. See clause \u{200b}2.\n2. Fees.\n")
+    write_file("first", "Move clause 2 to the start")
+    expect run_command("pasted first --only text").stdout == "1. Fees.\n2. See clause 1.\n"
+  })
+}
+
+test "a quotation is ambiguous, though its accent is encoded in two ways" with scenarios {
+  with_tool(() => {
+    write_file("pasted", "1. The caf\u{e9} and the other cafe\u{301}.\n")
+    write_file("first", "In clause 1, replace \"caf\u{e9}\" with \"bar\"")
+    expect run_command("pasted first").stderr.contains("more than once")
+  })
+}
