@@ -62,5 +62,7 @@ SPEC.md gives no file formats, so they are ours. These choices are the ones most
   exact spacing. Otherwise it quotes the changed words.
 - If the text comes back to the original, every clause counts as unchanged, and the combined
   amendment is the comment "# No changes."
-- A file with control characters, other than white space, is rejected.
+- A file is rejected if it has a control character other than white space, a mark that changes the
+  text's direction, or an invisible character after ASCII or a space. But soft hyphens, zero-width
+  spaces, word joiners and byte-order marks are just dropped. Accents are read in one form, NFC.
 - A bare CR, a page break and each of Unicode's other line breaks ends a line, just as LF does.

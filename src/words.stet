@@ -39,7 +39,7 @@ fn is_in_word(chars: [Char], at: Int) -> Bool {
 
   next = chars[at + 1]
   match c {
-    '-' | '\u{2010}' | '\u{2011}' | '\u{ad}' => true
+    '-' | '\u{2010}' | '\u{2011}' => true
     '.' | ',' | ':' => next.is_digit()
     // A possessive stands apart, so that "clause 3's fee" refers to clause 3.
     '\'' | '’' => next.lower_ascii() != 's' or is_word_char_at(chars, at + 2)
