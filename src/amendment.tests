@@ -61,3 +61,14 @@ test "any words are written so that they read back the same" (text: Text) {
   action = Action.replace(1, words.tidy("\"“\\” {text}"), words.tidy(text))
   expect actions(write([action])) == [action]
 }
+
+test "a quotation with the wrong closing quote doesn't swallow the next instructions" {
+  expect parse("Reword clause 1: “A\"\nStrike clause 2\nReword clause 3: “B”") fails Rejection {
+    line: 1,
+    ..,
+  }
+}
+
+test "an unescaped quote doesn't turn the rest of the words into a comment" {
+  expect parse(`Reword clause 1: "Stall "#4" is shut."`) fails Rejection { line: 1, .. }
+}
