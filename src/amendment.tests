@@ -1,3 +1,5 @@
+import unicode
+
 fn actions(text: Str) -> List<Action> { parse(text).map(instruction => instruction.action) }
 
 const every_form = """
@@ -71,4 +73,22 @@ test "a quotation with the wrong closing quote doesn't swallow the next instruct
 
 test "an unescaped quote doesn't turn the rest of the words into a comment" {
   expect parse(`Reword clause 1: "Stall "#4" is shut."`) fails Rejection { line: 1, .. }
+}
+
+test "an amendment is rejected if any one quote is missing or of the wrong kind" {
+  var text = ""
+  for lead in ["Reword clause 1: ", "\nIn clause 2, replace ", " with ", ". Insert at the end: "] {
+    text.add(lead + each(`"a"`, "“a”", `"#4"`))
+  }
+
+  expect parse(text).size == 3
+
+  for (at, c) in unicode.char_indices(text) {
+    if c is not '"' | '“' | '”' { continue }
+
+    for slip in ["", "\"", "“", "”"] {
+      damaged = "{text[..at]}{slip}{text[at + c.utf8_size()..]}"
+      if damaged != text { expect parse(damaged) fails Rejection { .. } }
+    }
+  }
 }
