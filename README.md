@@ -61,7 +61,8 @@ Reword clause 3: "Dogs are allowed under clause 5A."
 In clause 1, replace "8 am" with "7 am"
 ```
 A place is `before clause N`, `after clause N`, the start or the end. To delete words, replace them
-with `""`. Inside quotes, write `\"` for a quote and `\\` for a backslash.
+with `""`. Inside quotes, write `\"` for a quote and `\\` for a backslash. Curly quotes may be
+used instead, and they nest.
 
 Every number and quotation in an amendment, even in its new words, refers to the text as it stood
 **before that amendment**. Quoted words have to occur in their clause exactly once, as whole words

@@ -107,15 +107,22 @@ fn Parser.quotation(edit self) -> Text {
   if not is_curly and not @scanner.eat_token("\"") { fail @mistake("expected words in quotes") }
 
   unclosed = @mistake("these quotes are never closed")
-  var text = ""
-  while not @scanner.eat(if is_curly { "”" } else { "\"" }) {
+  var text = "", open_inside = 0
+  while open_inside > 0 or not @scanner.eat(if is_curly { "”" } else { "\"" }) {
     is_escaped = @scanner.eat("\\")
     c = @scanner.next() else fail unclosed
     if is_escaped and c is not '"' | '”' | '\\' {
       fail @mistake("a backslash must come before a closing quote or another backslash")
     }
 
+    // Curly quotes nest, so one that's left open can't end at a later instruction's.
+    if is_curly and c == '“' { open_inside += 1 }
+    if c == '”' and open_inside > 0 { open_inside -= 1 }
     text.push_char(c)
+  }
+
+  if @scanner.eat("#") {
+    fail @mistake("put a backslash before a quote in the words, or a space before a comment")
   }
 
   text

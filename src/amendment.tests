@@ -92,3 +92,8 @@ test "an amendment is rejected if any one quote is missing or of the wrong kind"
     }
   }
 }
+
+test "curly quotes nest, whether or not the inner one is escaped" {
+  expect actions(each(`Reword clause 1: “the “fee” is”`, `Reword clause 1: “the “fee\” is”`))
+    == [:reword(1, "the “fee” is")]
+}
