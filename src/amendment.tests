@@ -97,3 +97,7 @@ test "curly quotes nest, whether or not the inner one is escaped" {
   expect actions(each(`Reword clause 1: “the “fee” is”`, `Reword clause 1: “the “fee\” is”`))
     == [:reword(1, "the “fee” is")]
 }
+
+test "an unfinished instruction is blamed, and not a line after it" {
+  expect parse("Move clause 2\n\n# Fees\nStrike clause 3\n") fails Rejection { line: 1, .. }
+}
