@@ -101,3 +101,13 @@ test "curly quotes nest, whether or not the inner one is escaped" {
 test "an unfinished instruction is blamed, and not a line after it" {
   expect parse("Move clause 2\n\n# Fees\nStrike clause 3\n") fails Rejection { line: 1, .. }
 }
+
+test "an instruction that's cut short after any word is reported on its own line" {
+  for sentence in every_form.lines() {
+    for at, byte in sentence.bytes {
+      if byte == ' ' {
+        expect parse("\n{sentence[..at]}\n\nStrike clause 9\n") fails Rejection { line: 2, .. }
+      }
+    }
+  }
+}
