@@ -19,21 +19,20 @@ pub type Place = start | end | before(clause: Int) | after(clause: Int)
 pub data Instruction { line: Int, action: Action }
 
 pub fn parse(text: Str) -> List<Instruction> {
-  var parser = Parser {
-    scanner: scan.new(text, scan.Comments { line: "#" }),
-    lines: scan.LineIndex.new(text),
-  }
-
+  lines = scan.LineIndex.new(text)
+  var parser = Parser { scanner: scan.new(text, scan.Comments { line: "#" }), line: 1 }
   var instructions = List<Instruction>()
   while parser.scanner.skip_to_token() is not none {
-    instructions.push(Instruction { line: parser.line(), action: parser.action() })
+    parser.line = lines.line_at(parser.scanner.offset())
+    instructions.push(Instruction { line: parser.line, action: parser.action() })
     _ = parser.scanner.eat_token(".")
   }
 
   instructions
 }
 
-type Parser { scanner: scan.Scanner, lines: scan.LineIndex }
+// `line` is where the instruction that's being read starts.
+type Parser { scanner: scan.Scanner, line: Int }
 
 const letters_and_digits = ascii_set_where(c => c is 'a'..='z' | 'A'..='Z' | '0'..='9')
 const digits = ascii_set("0123456789")
@@ -140,9 +139,7 @@ fn Parser.keyword(edit self, choices: [Str]) -> Text {
 
 fn Parser.word(edit self) -> Text { @scanner.eat_word(letters_and_digits) }
 
-fn Parser.line(self) -> Int { @lines.line_at(@scanner.offset()) }
-
-fn Parser.mistake(self, message: Str) -> Rejection { Rejection { line: @line(), message } }
+fn Parser.mistake(self, message: Str) -> Rejection { Rejection { line: @line, message } }
 
 pub fn quote(text: Str) -> Text {
   escaped = text.replace("\\", "\\\\").replace("\"", "\\\"")
