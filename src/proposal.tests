@@ -49,3 +49,7 @@ test "whatever is read is written so that it reads back the same" (rows: List<Ro
   proposal = parse(rows.map(row => row.text).join("\n")) catch _ { return }
   expect parse(proposal.text()) == proposal
 }
+
+test "a heading may be dated the first of the month" {
+  expect parse("Market\n\n1.2.2027\n\n1. Fees.").heading == ["Market", "1.2.2027"]
+}
