@@ -53,3 +53,12 @@ test "whatever is read is written so that it reads back the same" (rows: List<Ro
 test "a heading may be dated the first of the month" {
   expect parse("Market\n\n1.2.2027\n\n1. Fees.").heading == ["Market", "1.2.2027"]
 }
+
+test "any date is part of the heading, but no sub-clause of clause 1 is" {
+  date = "{each(1..=31)}.{each("1", "02", "12")}.2027{each("", ", second draft")}"
+  expect parse("{date}\n1. Fees.").heading == [date]
+
+  for number in ["1.1", "1.1.1", "1.12.20"] {
+    expect parse("{number} Fees.") fails Rejection { line: 1, .. }
+  }
+}
