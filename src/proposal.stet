@@ -50,7 +50,14 @@ pub fn parse(text: Str) -> Proposal {
 fn is_numbered(content: Str) -> Bool {
   (digits, some(rest)) = content.cut('.') else return false
   if digits.is_empty() or not digits.bytes.all(b => b.is_digit()) { return false }
+  if starts_with_date(content) { return false }
   digits == "1" or rest.is_empty() or not rest.starts_with(unicode.trim(rest))
+}
+
+const digits_and_points = ascii_set("0123456789.")
+
+fn starts_with_date(content: Str) -> Bool {
+  content[..content.skip(0, digits_and_points)].split('.').get(2)?.size == 4
 }
 
 fn is_subclause_of(content: Str, clause: Int) -> Bool {
