@@ -84,3 +84,15 @@ test "renumbering never changes which words are references" (fragments: List<Fra
   changed = renamed(parts, each("7", "2A"))
   expect pieces(join(changed)) == changed
 }
+
+test "a list isn't followed only in part" {
+  text =
+    each("clauses 1, 2 and, where relevant, 3", "clause 2 above and 4 below", "See clause 2, 3, 4.")
+  expect pieces(text) fails Unclear { doubt: :list, .. }
+}
+
+test "a quantity isn't taken for a clause" {
+  expect pieces(
+    each("See clauses 1, 2; 3 stalls open.", "Under this clause 3 stalls open.")
+  ) fails Unclear { .. }
+}
