@@ -96,3 +96,34 @@ test "a quantity isn't taken for a clause" {
     each("See clauses 1, 2; 3 stalls open.", "Under this clause 3 stalls open.")
   ) fails Unclear { .. }
 }
+
+// `marked` has angle brackets around just the numbers that its writer meant as our clauses.
+fn expect_right_or_refused(marked: Str) {
+  found = mark(unmark(marked)) catch _ { return }
+  expect found == marked
+}
+
+test "a list is followed whole or refused, however it's joined" {
+  start = each("clause <1>", "clauses <1>", "clauses <1>, <2>", "clauses <1> and <2>")
+  aside = each("", "(a)", " (Fees)", " above", " below", "(a) above")
+  link = each(", ", "; ", " and ", ", or ", " to ", "–", "‒", "−", " ‐ ", " ‑ ", "―")
+  expect_right_or_refused("{start}{aside}{link}<4>{each("", ".", " below.", ")")}")
+}
+
+test "a list that lacks its \"and\" is followed whole or refused, whatever interrupts it" {
+  gap = each(" as well as ", " and also ", ", and, if so, ", ", and (if so) ", "[a] and ")
+  expect_right_or_refused("clauses <1>, <2>{gap}<4>{each(".", " apply")}")
+}
+
+test "a quantity is left alone or refused, whatever it follows" {
+  start = each(
+    "clause <1>",
+    "clauses <1>, <2>",
+    "clauses <1> and <2>",
+    "this clause",
+    "Each clause",
+    "every clause",
+    "any clause",
+  )
+  expect_right_or_refused("{start}{each(" ", ", ", "; ", " above, ")}3{each(" stalls", "%")}")
+}
