@@ -50,6 +50,8 @@ SPEC.md gives no file formats, so they are ours. These choices are the ones most
   after it. A space that's written before such a mark is kept.
 - Words that may or may not be a reference are rejected, as in "clause 2 or 5 pounds" and "clause 4
   of the lease". In "clause 2, 30 stalls", only the 2 is a reference.
+- A list with no "and" or "or", as in "clauses 2, 3", has to end its sentence. "Clause 2, 3." is
+  rejected, and so are "clause 2 above and 4 below" and "under this clause 3 stalls open".
 - A reference that only followed its clause isn't listed as a change.
 - The combined amendment moves only clauses that somebody moved or put back, even if moving others
   would be shorter.

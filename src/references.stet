@@ -14,6 +14,7 @@ pub data Unclear { phrase: Text, doubt: Doubt }
 pub table Doubt | advice: Str {
   range         | "a range of clauses can't be followed, so list them"
   list          | "write a list as in \"clauses 2, 3 and 5\", and spell out any other number"
+  quantity      | "put a comma before a quantity, or leave out the word before \"clause\""
   document      | "write \"of this proposal\", or start the other document's name with a capital"
 }
 
@@ -74,11 +75,14 @@ fn cited_names(tokens: [Str], head: Size) -> List<Int> {
   if not is_name(tokens, first) { return [] }
 
   var names: List<Int> = [first], links = List<Link>()
-  while link_at(tokens, skip_brackets(tokens, names[links.size] + 1)) is some((link, next)) {
+  while link_at(tokens, skip_asides(tokens, names[links.size] + 1)) is some((link, next)) {
     if not is_name(tokens, next) { break }
     names.push(next)
     links.push(link)
   }
+
+  run_end = skip_asides(tokens, names[links.size] + 1)
+  ends_sentence = word_at(tokens, run_end) is "" | "." | "!" | "?" | ":" | ")" | "]"
 
   // The numbers after the list's end are quantities, as in "under clause 2, 30 stalls may open".
   is_plural = tokens[head].equals_no_case_ascii("clauses")
@@ -88,23 +92,36 @@ fn cited_names(tokens: [Str], head: Size) -> List<Int> {
     names.truncate(1)
   }
 
-  end = skip_brackets(tokens, names[names.size - 1] + 1)
+  // But a quantity seldom ends a sentence, and a list with no "and" may go on unless it does.
+  has_quantity = names.size <= links.size
+  has_unclear_end = links.last() == :comma and has_quantity == ends_sentence
+
+  end = skip_asides(tokens, names[names.size - 1] + 1)
   doubt: Doubt = match owner_at(tokens, end) {
     :another_document => return []
     :unknown => :document
     :this_proposal if links.has(:range) or is_range_to_clause(tokens, end) => :range
     :this_proposal if is_plural != (names.size > 1) => :list
     :this_proposal if links.count(link => link == :conjunction) > 1 => :list
+    :this_proposal if has_unclear_end => :list
+    :this_proposal if may_be_quantity(tokens, head) => :quantity
     :this_proposal => return names
   }
 
   shown = if doubt is :document {
     tokens[head..].first_items(end - head + 5)
   } else {
-    tokens[head..end]
+    tokens[head..run_end]
   }
 
   fail Unclear { phrase: shown.join("").trim(), doubt }
+}
+
+// Whether "clause" is complete without the number after it, as in "under this clause 3 stalls
+// open".
+fn may_be_quantity(tokens: [Str], head: Size) -> Bool {
+  word_at(tokens, head - 2) is "this" | "each" | "every" | "any"
+    and word_at(tokens, head + 3) is " " | "%"
 }
 
 // Reads a link, and returns it with the position of what follows.
@@ -114,7 +131,7 @@ fn link_at(tokens: [Str], start: Int) -> (Link, Int)? {
     found: Link = match word_at(tokens, at) {
       "," | ";" => link else :comma
       "and" | "or" | "nor" | "&" | "/" => :conjunction
-      "to" | "through" | "-" | "–" | "—" => :range
+      "to" | "through" | "-" | "‐" | "‑" | "‒" | "–" | "—" | "―" | "−" => :range
       else => return (try link, at)
     }
 
@@ -142,10 +159,11 @@ fn owner_at(tokens: [Str], start: Int) -> Owner {
   if is_title { :another_document } else { :unknown }
 }
 
-// Skips what may follow a clause's number, as in "3(a) and (b)" or "3 (Fees)".
-fn skip_brackets(tokens: [Str], start: Int) -> Int {
+// Skips what may follow a clause's number, as in "3(a) and (b)", "3 (Fees)" or "3 above".
+fn skip_asides(tokens: [Str], start: Int) -> Int {
   var end = skip_space(tokens, start)
   loop {
+    if word_at(tokens, end) is "above" | "below" { end = skip_space(tokens, end + 1) }
     open = if link_at(tokens, end) is some((_, next)) { next } else { end }
     close = closing_bracket(tokens, open) else return end
     end = skip_space(tokens, close + 1)

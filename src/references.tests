@@ -26,6 +26,9 @@ test "finds each reference, and no other number" {
     "clause <2> of this proposal, clause <3> of the Proposal",
     "clause <3.1> and clauses <2-4> and <6>",
     "clause <2> (unclosed and 3",
+    "clauses <1>, <2> above and <4> below",
+    "Under clause <2> above, 30 stalls open",
+    "In this clause <3>, and in this clause <3>(a), dogs means hounds",
     "this clause, 3 clauses, sub-clause 2, clause no. 4 and the last clause",
   )
 
@@ -67,6 +70,8 @@ table Fragment | text: Str {
   possessive   | "'s"
   conjunction  | " and "
   owner        | " of "
+  this         | " this"
+  above        | " above"
   title        | "Act"
   open         | "("
   close        | ")"
