@@ -132,3 +132,8 @@ test "a quantity is left alone or refused, whatever it follows" {
   )
   expect_right_or_refused("{start}{each(" ", ", ", "; ", " above, ")}3{each(" stalls", "%")}")
 }
+
+test "doesn't guess whose clause it is" {
+  text = each("clause 3 of the Draft Proposal", "clause 2 and clause 3 of the Roads Act")
+  expect pieces(text) fails Unclear { .. }
+}
