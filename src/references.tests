@@ -137,3 +137,42 @@ test "doesn't guess whose clause it is" {
   text = each("clause 3 of the Draft Proposal", "clause 2 and clause 3 of the Roads Act")
   expect pieces(text) fails Unclear { .. }
 }
+
+fn each_citation() -> Str {
+  each(
+    "clause <3>",
+    "clause <3>(a)",
+    "clauses <2> and <3>",
+    "clause <2> and clause <3>",
+    "clause <1>, clause <2> or clauses <3> and <4>",
+  )
+}
+
+test "however the proposal names itself, its clauses are followed or refused" {
+  name = each(
+    "this proposal",
+    "the Proposal",
+    "the Draft",
+    "the Draft Proposal",
+    "the Saturday Market proposal",
+    "These Rules",
+    "THIS DRAFT",
+    "the Council's Proposal",
+    "Monday’s draft",
+  )
+  expect_right_or_refused("{each_citation()} of {name}{each("", ".", " apply")}")
+}
+
+test "however another document is named, its clauses are left alone or refused" {
+  name = each(
+    "the Roads Act",
+    "Schedule 1",
+    "that proposal",
+    "Proposal 17",
+    "Proposal B",
+    "this year's Roads Act",
+    "the Council's Lease",
+    "the proposal's annex",
+  )
+  expect_right_or_refused("{unmark(each_citation())} of {name}{each("", ".", " apply")}")
+}
