@@ -52,6 +52,9 @@ SPEC.md gives no file formats, so they are ours. These choices are the ones most
   of the lease". In "clause 2, 30 stalls", only the 2 is a reference.
 - A list with no "and" or "or", as in "clauses 2, 3", has to end its sentence. "Clause 2, 3." is
   rejected, and so are "clause 2 above and 4 below" and "under this clause 3 stalls open".
+- It's unclear whose clause is meant in "clause 2 and clause 3 of the Roads Act", "of that proposal",
+  "of Proposal 17" and any title that ends in "Proposal" or "Draft", so those are rejected too.
+  "Clause no. 3" is never a reference, so it can always name another document's clause.
 - A reference that only followed its clause isn't listed as a change.
 - The combined amendment moves only clauses that somebody moved or put back, even if moving others
   would be shorter.

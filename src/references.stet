@@ -15,7 +15,8 @@ pub table Doubt | advice: Str {
   range         | "a range of clauses can't be followed, so list them"
   list          | "write a list as in \"clauses 2, 3 and 5\", and spell out any other number"
   quantity      | "put a comma before a quantity, or leave out the word before \"clause\""
-  document      | "write \"of this proposal\", or start the other document's name with a capital"
+  document      | "write \"of this proposal\", or else a title such as \"the Lease\", or \"clause no.\""
+  shared_owner  | "write \"of this proposal\", or the other document's name, after it too"
 }
 
 pub fn Unclear.message(self) -> Text { "\"{@phrase}\" is unclear: {@doubt.advice}" }
@@ -25,10 +26,8 @@ pub fn pieces(text: Str) -> List<Piece> {
 
   tokens = words.tokens(text)
   var is_reference = List.filled(tokens.size, false)
-  for at, token in tokens {
-    if token.equals_no_case_ascii("clause") or token.equals_no_case_ascii("clauses") {
-      for name in cited_names(tokens, at) { is_reference[name] = true }
-    }
+  for at in 0..tokens.size {
+    for name in cited_names(tokens, at) { is_reference[name] = true }
   }
 
   var found = List<Piece>(), plain = ""
@@ -69,49 +68,63 @@ pub fn join(parts: [Piece]) -> Text {
 // What stands between two numbers of a list.
 type Link = comma | conjunction | range
 
-// Returns the positions of the names that follow the word "clause" or "clauses" at `head`.
-fn cited_names(tokens: [Str], head: Size) -> List<Int> {
-  first = skip_space(tokens, head + 1)
-  if not is_name(tokens, first) { return [] }
+// The positions of some numbers, the links between them, and the position of what follows the last.
+data Run { names: List<Int>, links: List<Link>, end: Int }
 
-  var names: List<Int> = [first], links = List<Link>()
-  while link_at(tokens, skip_asides(tokens, names[links.size] + 1)) is some((link, next)) {
-    if not is_name(tokens, next) { break }
-    names.push(next)
-    links.push(link)
+// Reads the numbers after the word "clause" or "clauses", if that's what is at `head`.
+fn run_at(tokens: [Str], head: Int) -> Run? {
+  word = try tokens.get(head)
+  if not word.equals_no_case_ascii("clause") and not word.equals_no_case_ascii("clauses") {
+    return none
   }
 
-  run_end = skip_asides(tokens, names[links.size] + 1)
-  ends_sentence = word_at(tokens, run_end) is "" | "." | "!" | "?" | ":" | ")" | "]"
+  first = skip_space(tokens, head + 1)
+  if not is_name(tokens, first) { return none }
+
+  var run = Run { names: [first], links: [], end: skip_asides(tokens, first + 1) }
+  while link_at(tokens, run.end) is some((link, next)) and is_name(tokens, next) {
+    run.names.push(next)
+    run.links.push(link)
+    run.end = skip_asides(tokens, next + 1)
+  }
+
+  run
+}
+
+// Returns the positions of the names that the word at `head` introduces, if any.
+fn cited_names(tokens: [Str], head: Size) -> List<Int> {
+  run = run_at(tokens, head) else return []
 
   // The numbers after the list's end are quantities, as in "under clause 2, 30 stalls may open".
   is_plural = tokens[head].equals_no_case_ascii("clauses")
-  if links.find_last_where(link => link != :comma) is some(last) {
+  var names = run.names
+  if run.links.find_last_where(link => link != :comma) is some(last) {
     names.truncate(last + 2)
   } else if not is_plural {
     names.truncate(1)
   }
 
   // But a quantity seldom ends a sentence, and a list with no "and" may go on unless it does.
-  has_quantity = names.size <= links.size
-  has_unclear_end = links.last() == :comma and has_quantity == ends_sentence
+  ends_sentence = word_at(tokens, run.end) is "" | "." | "!" | "?" | ":" | ")" | "]"
+  has_quantity = names.size < run.names.size
+  has_unclear_end = run.links.last() == :comma and has_quantity == ends_sentence
 
   end = skip_asides(tokens, names[names.size - 1] + 1)
   doubt: Doubt = match owner_at(tokens, end) {
     :another_document => return []
     :unknown => :document
-    :this_proposal if links.has(:range) or is_range_to_clause(tokens, end) => :range
-    :this_proposal if is_plural != (names.size > 1) => :list
-    :this_proposal if links.count(link => link == :conjunction) > 1 => :list
-    :this_proposal if has_unclear_end => :list
+    :this_proposal if run.links.has(:range) or is_range_to_clause(tokens, end) => :range
+    :this_proposal if is_plural != (names.size > 1) or has_unclear_end => :list
+    :this_proposal if run.links.count(link => link == :conjunction) > 1 => :list
     :this_proposal if may_be_quantity(tokens, head) => :quantity
+    :this_proposal if may_share_owner(tokens, end) => :shared_owner
     :this_proposal => return names
   }
 
   shown = if doubt is :document {
     tokens[head..].first_items(end - head + 5)
   } else {
-    tokens[head..run_end]
+    tokens[head..run.end]
   }
 
   fail Unclear { phrase: shown.join("").trim(), doubt }
@@ -152,11 +165,55 @@ type Owner = this_proposal | another_document | unknown
 fn owner_at(tokens: [Str], start: Int) -> Owner {
   if word_at(tokens, start) != "of" { return :this_proposal }
 
-  var at = skip_space(tokens, start + 1)
-  if word_at(tokens, at) is "the" | "that" { at = skip_space(tokens, at + 1) }
-  if word_at(tokens, at) is "this" | "proposal" { return :this_proposal }
-  is_title = tokens.get(at) is some(word) and unicode.is_upper(word.char_list()[0])
-  if is_title { :another_document } else { :unknown }
+  var first = skip_space(tokens, start + 1)
+  article = word_at(tokens, first)
+  if article is "the" | "that" | "this" { first = skip_space(tokens, first + 1) }
+
+  // "This year's Act", "that proposal" and "Proposal 17" may all be another document.
+  next = skip_space(tokens, first + 1)
+  if article == "this" {
+    return if is_possessive(tokens, next) { :unknown } else { :this_proposal }
+  }
+
+  if word_at(tokens, first) == "proposal" {
+    goes_on = is_possessive(tokens, next) or is_name(tokens, next) or is_capitalized(tokens, next)
+    return if article == "that" or goes_on { :unknown } else { :this_proposal }
+  }
+
+  if is_another_title(tokens, first) { :another_document } else { :unknown }
+}
+
+// Whether a title starts here, other than one that may be ours, such as "Market Proposal".
+fn is_another_title(tokens: [Str], start: Int) -> Bool {
+  var at = start, last = ""
+  while is_capitalized(tokens, at) {
+    last = word_at(tokens, at)
+    at = skip_space(tokens, at + 1)
+
+    // In "the Council's Lease", the title is what follows.
+    if is_possessive(tokens, at) {
+      last = ""
+      at = skip_space(tokens, at + 2)
+    }
+  }
+
+  last is not "" | "proposal" | "draft"
+    and word_at(tokens, at) is not "proposal" | "draft"
+    and word_at(tokens, start) != "these"
+}
+
+// Whether the words go on as in "clause 2 and clause 3 of the Roads Act".
+fn may_share_owner(tokens: [Str], at: Int) -> Bool {
+  some((:conjunction, next)) = link_at(tokens, at) else return false
+  run_at(tokens, next) is some(run) and owner_at(tokens, run.end) is :another_document
+}
+
+fn is_capitalized(tokens: [Str], at: Int) -> Bool {
+  tokens.get(at) is some(word) and unicode.is_upper(word.char_list()[0])
+}
+
+fn is_possessive(tokens: [Str], at: Int) -> Bool {
+  word_at(tokens, at) is "'" | "’" and word_at(tokens, at + 1) == "s"
 }
 
 // Skips what may follow a clause's number, as in "3(a) and (b)", "3 (Fees)" or "3 above".

@@ -26,6 +26,8 @@ test "finds each reference, and no other number" {
     "clause <2> of this proposal, clause <3> of the Proposal",
     "clause <3.1> and clauses <2-4> and <6>",
     "clause <2> (unclosed and 3",
+    "clause <2> of this proposal and clause 3 of the Roads Act",
+    "Despite clause <2>, clause 3 of the Roads Act applies",
     "clauses <1>, <2> above and <4> below",
     "Under clause <2> above, 30 stalls open",
     "In this clause <3>, and in this clause <3>(a), dogs means hounds",
@@ -41,6 +43,8 @@ test "leaves another document's clauses alone" {
     "clause 2(a) of Schedule 1",
     "clauses 2 to 4 of that Act",
     "clause 2 or 3 of the Lease",
+    "clause 2 of the City Council's Lease and clause 3 of the Draft Roads Bill",
+    "clause no. 2 of the Parking Proposal",
   )
 
   expect mark(text) == text
