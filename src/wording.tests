@@ -53,3 +53,5 @@ test "a closing mark joins the word before it, whatever follows the mark" {
   space = each(" ", "\n  ", "\t")
   expect replaced("tea and cake", [("and", ",{space}or")]) == "tea, or cake"
 }
+
+expect replaced("the “daily market”", [("daily", "")]) == "the “market”"
