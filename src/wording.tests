@@ -55,3 +55,11 @@ test "a closing mark joins the word before it, whatever follows the mark" {
 }
 
 expect replaced("the “daily market”", [("daily", "")]) == "the “market”"
+
+test "deleting any word between a pair of marks leaves them against the others" {
+  (open, close) = each(("(", ")"), ("[", "]"), ("“", "”"), ("‘", "’"))
+  all_words = ["one", "two", "three"]
+  deleted = all_words[each(0..3)]
+  rest = all_words.filter(word => word != deleted).join(" ")
+  expect replaced("a {open}one two three{close} b", [(deleted, "")]) == "a {open}{rest}{close} b"
+}
