@@ -45,7 +45,7 @@ SPEC.md gives no file formats, so they are ours. These choices are the ones most
 - A clause can't be left with no words.
 - A label is a number and capital letters. It's used once in its amendment, and means nothing after.
 - Hyphenated words, contractions and numbers such as 5.50 and 8:30 are each one word in a quotation.
-- A replacement never runs two words together, and leaves no space after "(" or before closing
+- A replacement never lets two words touch, and leaves no space after `( [ “ ‘` or before closing
   punctuation where it joins the old words. That's any of `. , ; : ! ? ) ] ” ’` with no word right
   after it. A space that's written before such a mark is kept.
 - Words that may or may not be a reference are rejected, as in "clause 2 or 5 pounds" and "clause 4

@@ -145,7 +145,7 @@ fn append(edit text: Text, next: Str) {
     text.push(' ')
   }
 
-  text.add(if text.ends_with("(") { next.trim_start() } else { next })
+  text.add(if words.ends_with_opening_mark(text) { next.trim_start() } else { next })
 }
 
 proof fn trimming_takes_only_spaces(text: Str) {

@@ -56,6 +56,10 @@ pub fn would_merge(left: Str, right: Str) -> Bool {
 
 const max_char_bytes = 4
 
+pub fn ends_with_opening_mark(text: Str) -> Bool {
+  ["(", "[", "“", "‘"].any(mark => text.ends_with(mark))
+}
+
 // Whether a text starts with punctuation that belongs to the word before it. The point in ".5"
 // belongs to the word after.
 pub fn starts_with_closing_mark(text: Str) -> Bool {
