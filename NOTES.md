@@ -3,6 +3,16 @@
 ## Open questions
 SPEC.md gives no file formats, so they are ours. These choices are the ones most worth a second look.
 
+- **Should references be marked up?** We find them in plain English, and some wordings are misread
+  with no warning. "The Roads Act, clause 3" is renumbered as ours. "Clause 3 of the Market Rules"
+  isn't, even if that's this proposal's title, and nor is the 3 in "clauses 1 and 2 as well as 3".
+  In "between clause 2 and clause 4" or "clause 2 up to clause 4", just the two ends are followed.
+  The alternative is a mark such as "clause [3]", which staff would have to add.
+- **Should an indented "2." after clause 1 be rejected?** We take it as more words of clause 1, since
+  a line may wrap there. So a last clause that's indented by mistake joins the one before it.
+  Likewise a proposal that's numbered "1)", "2)" is read as a heading with no clauses.
+- **Are straight and curly apostrophes the same in a quotation?** We assume not, so "can't" is found
+  once in a clause that also has "can’t". The alternative is to call that ambiguous.
 - **Are there sub-clauses?** We assume one level of numbering. A proposal with a sub-clause such as
   2.1 is rejected. Lettered parts such as (a) are just words of their clause.
 - **When does a new numbering come into force?** We assume at the end of each amendment. All of one
@@ -45,6 +55,7 @@ SPEC.md gives no file formats, so they are ours. These choices are the ones most
 - A clause can't be left with no words.
 - A label is a number and capital letters. It's used once in its amendment, and means nothing after.
 - Hyphenated words, contractions and numbers such as 5.50 and 8:30 are each one word in a quotation.
+  But a final "'s" stands apart, so "it" is found in "it's".
 - A replacement never lets two words touch, and leaves no space after `( [ “ ‘` or before closing
   punctuation where it joins the old words. That's any of `. , ; : ! ? ) ] ” ’` with no word right
   after it. A space that's written before such a mark is kept.

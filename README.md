@@ -48,7 +48,9 @@ A proposal is UTF-8 text: an optional heading, and then clauses that start at th
 
 A cross-reference is written as `clause 3`, `clause 3(a)` or `clauses 2, 3 and 5`. Other forms, such
 as `section 3` and `clause three`, are ordinary words and **aren't renumbered**. Nor is a reference
-that names a document, as in `clause 3 of the Roads Act`. A range, as in `clauses 2 to 4`, is rejected.
+that's followed by a document's title, as in `clause 3 of the Roads Act`. So name another document
+after the number and not before it, and call this one `this proposal`. A range, as in
+`clauses 2 to 4`, is rejected.
 
 ## An amendment
 ```
@@ -73,8 +75,8 @@ and in the same case.
 original, and has to give exactly the final text and the same table. If it didn't, the command would
 stop and print no result.
 
-**Checked whenever a struck clause is put back:** the new clause has the words that were recorded
-for it, and no other clause already stands for it.
+**Checked whenever a new clause counts as a struck one:** it has the words that were recorded for
+that one, and no other clause already stands for it.
 
 **Proved,** for runs that don't crash, and from the instructions as they were parsed:
 - **Order.** After an amendment, each clause appears exactly once unless it's struck, each new one
@@ -89,19 +91,25 @@ for it, and no other clause already stands for it.
   named, in the heading, in old words and in new ones. Nothing else changes in the heading, or in a
   clause whose words aren't amended. Deciding which words are references is only tested, and so is
   that the same ones are found again after renumbering.
-- **The table.** The record of which original clause each one came from follows every amendment, no
-  two clauses share an origin, and a rejected amendment changes nothing. If the text comes back to
-  the original, the record starts afresh. Each original clause's new number, or "struck", agrees
-  with that record. Whether a new clause counts as a struck one put back, and printing the table,
-  are only tested.
+- **The table.** A clause from the original, or one that was put back, keeps its origin through
+  every amendment. No two clauses share an origin, and a rejected amendment changes nothing. If the
+  text comes back to the original, the record starts afresh. Each original clause's new number, or
+  "struck", agrees with that record. Whether a new clause counts as a struck one, and printing the
+  table, are only tested.
+- **Undone moves.** When the record of moves is given an order that it already holds, it goes back
+  to just what it was then. Giving it each order, and choosing from it which moves to list, are only
+  tested.
 - **Rejections.** Nothing but the help is printed to standard output until every file has been read
   and parsed, and every amendment applied.
 
 **Only tested:** everything else. That includes the file formats, the exit codes, the other reasons
-to reject an amendment, and that a valid one passes every step.
+to reject an amendment, that a valid one passes every step, that the files are taken in the order
+given, and that the printed final text is the one that was worked out.
 - Random series of amendments are compared with a plain model, which has a heading, punctuation,
   lists of references and several changes to one clause.
 - That undone changes cancel is tested by undoing everything at once, and by running a history with
   and without one change that's undone among others that last. The second leaves out the cases where
   it's unclear what was undone, which are in NOTES.md's open questions.
+- Lists, quantities and documents' names are put together in many ways, and each has to be read as
+  it was meant or else rejected. NOTES.md has wordings that are still misread.
 - A script runs 10 amendments that each move all of 20,000 clauses.
