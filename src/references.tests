@@ -108,7 +108,11 @@ test "a quantity isn't taken for a clause" {
 
 // `marked` has angle brackets around just the numbers that its writer meant as our clauses.
 fn expect_right_or_refused(marked: Str) {
-  found = mark(unmark(marked)) catch _ { return }
+  found = mark(unmark(marked)) catch unclear {
+    expect unmark(marked).contains(unclear.phrase)
+    return
+  }
+
   expect found == marked
 }
 
