@@ -1,43 +1,16 @@
 # Notes
 
 ## Open questions
-SPEC.md gives no file formats, so they are ours. These choices are the ones most worth a second look.
-
-- **Should references be marked up?** We find them in plain English, and some wordings are misread
-  with no warning. "The Roads Act, clause 3" is renumbered as ours. "Clause 3 of the Market Rules"
-  isn't, even if that's this proposal's title, and nor is the 3 in "clauses 1 and 2 as well as 3".
-  In "between clause 2 and clause 4" or "clause 2 up to clause 4", just the two ends are followed.
-  The alternative is a mark such as "clause [3]", which staff would have to add.
+- **Which misread wordings should be rejected?** "The Roads Act, clause 3" is renumbered as ours.
+  "Clause 3 of the Market Rules" isn't, even if that's this proposal's title, and nor is the 3 in
+  "clauses 1 and 2 as well as 3". In "clause 2 up to clause 4", just the two ends are followed.
 - **Should an indented "2." after clause 1 be rejected?** We take it as more words of clause 1, since
   a line may wrap there. So a last clause that's indented by mistake joins the one before it.
   Likewise a proposal that's numbered "1)", "2)" is read as a heading with no clauses.
-- **Are straight and curly apostrophes the same in a quotation?** We assume not, so "can't" is found
-  once in a clause that also has "can’t". The alternative is to call that ambiguous.
-- **Are there sub-clauses?** We assume one level of numbering. A proposal with a sub-clause such as
-  2.1 is rejected. Lettered parts such as (a) are just words of their clause.
-- **When does a new numbering come into force?** We assume at the end of each amendment. All of one
-  amendment's numbers and quotations are read against the text as it stood before that amendment.
-- **What becomes of a reference to a struck clause?** We reject the amendment, unless it also rewords
-  or strikes the clause that refers. A later amendment can't mend it.
-- **What about a range, as in "clauses 2 to 4"?** A move or an insertion can change what it covers,
-  so we reject it and ask for a list.
-- **Is a struck clause that's inserted again the same clause?** We assume so, if it has its original
-  words or those it had when it was struck. It then counts as unchanged or moved, in the table too.
-  A new clause that was inserted before the strike, or that's reworded to match, stands in for it
-  only while it has those words and the clause itself hasn't been put back. If two struck clauses
-  had the same words, we can't tell which was put back, and prefer the one that had them in the
-  original, and then the one whose place it's in.
-- **Which clause moved, if the order can be explained in two ways?** We list as few moves as we can
-  of clauses that were moved. After a clause goes and comes back, that may be another list than if
-  it had never gone, but only if another clause was meanwhile moved, struck or put back. The final
-  text and the table are the same. The alternative is always to list the fewest moves, which
-  depends on no history, but may name a clause that nobody moved.
-- **Can the heading be amended?** We assume not. Its references are renumbered, so a clause that it
-  refers to can't be struck.
 
 ## Rules that must always hold
-1. Applying the combined amendment to the original gives exactly the text that the separate
-   amendments give, applied in order.
+1. Whenever the separate amendments are accepted, the combined amendment is accepted too. Applied to
+   the original, it gives exactly the text that they give, applied in order.
 2. A cross-reference keeps pointing at the same clause, wherever that clause goes.
 3. An instruction whose quoted words are absent or ambiguous is rejected, and never guessed at.
 4. No clause is lost, repeated or put out of order unless an instruction says so.
@@ -46,6 +19,25 @@ SPEC.md gives no file formats, so they are ours. These choices are the ones most
 7. If any instruction is rejected, nothing is printed that could be taken for a result.
 
 ## Other rules
+- References aren't marked up. "Between clause 1 and clause 3" names just those two.
+- Straight and curly apostrophes are different in a quotation.
+- A new numbering comes into force at the end of each amendment.
+- An amendment that leaves a reference to a struck clause is rejected. A later one can't mend it.
+- For now, there's one level of numbering. A proposal with a sub-clause such as 2.1 is rejected.
+  Lettered parts such as (a) are just words of their clause.
+- For now, a range such as "clauses 2 to 4" is rejected, since a move can change what it covers.
+- For now, the heading can't be amended. Its references are renumbered, so a clause that it refers
+  to can't be struck.
+- A struck clause that's inserted again is the same clause, if it has its original words or those it
+  had when it was struck. It then counts as unchanged or moved, in the table too. If two struck
+  clauses had the same words, we prefer the one that had them in the original, and then the one
+  whose place it's in.
+- A new clause that was inserted before the strike, or that's reworded to match, stands in for the
+  struck one only while it has those words and the clause itself hasn't been put back.
+- If the order can be explained in two ways, we list as few moves as we can of clauses that were
+  moved. After a clause goes and comes back, that may be another list than if it had never gone, but
+  only if another clause was meanwhile moved, struck or put back. The final text and the table are
+  the same.
 - Clauses that one amendment sends to the same place land in the order they're written. Those sent
   after clause 2 come ahead of those sent before clause 3.
 - A place may be beside a clause that the same amendment strikes, but not beside one that it moves.

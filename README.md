@@ -68,7 +68,7 @@ used instead, and they nest.
 
 Every number and quotation in an amendment, even in its new words, refers to the text as it stood
 **before that amendment**. Quoted words have to occur in their clause exactly once, as whole words
-and in the same case.
+and in the same case. Straight and curly apostrophes are different, so `can't` doesn't find `can’t`.
 
 ## What's proved, checked and tested
 **Checked on every run that prints the combined amendment:** it's first read back and applied to the
@@ -109,7 +109,7 @@ given, and that the printed final text is the one that was worked out.
   lists of references and several changes to one clause.
 - That undone changes cancel is tested by undoing everything at once, and by running a history with
   and without one change that's undone among others that last. The second leaves out the cases where
-  it's unclear what was undone, which are in NOTES.md's open questions.
+  it's unclear what was undone, for which NOTES.md has the rules.
 - Lists, quantities and documents' names are put together in many ways, and each has to be read as
   it was meant or else rejected. NOTES.md has wordings that are still misread.
 - A script runs 10 amendments that each move all of 20,000 clauses.
