@@ -145,3 +145,34 @@ test "a quotation is ambiguous, though its accent is encoded in two ways" with s
     expect run_command("pasted first").stderr.contains("more than once")
   })
 }
+
+// Expects a rejection with this message, and no result.
+fn expect_refusal(original: Str, instructions: Str, message: Str) {
+  with_tool(() => {
+    write_file("p.txt", original)
+    write_file("a.txt", instructions)
+    expect run_command("p.txt a.txt --only text")
+      == CommandResult { exit_code: 1, stderr: "amend: {message}\n" }
+  })
+}
+
+const market_rules = "Market Rules\n\n1. Stalls open at 8 am.\n2. The fee is £5.\n"
+
+const own_title_advice = `the heading has that title too, so write "of this proposal", `
+  + `or "clause no." for another document's clause`
+
+test "the proposal's own title isn't taken for another document's" with scenarios {
+  expect_refusal(
+    "{market_rules}3. Traders pay under clause 2 of the Market Rules.\n",
+    "Move clause 2 to the end\n",
+    "p.txt:5: \"clause 2 of the Market Rules\" is unclear: {own_title_advice}",
+  )
+}
+
+test "a part of the proposal's title is refused in new words too" with scenarios {
+  expect_refusal(
+    "DRAFT MARKET RULES 2027\n\n1. Stalls open at 8 am.\n2. The fee is £5.\n",
+    "# Charities\nInsert at the start: \"Clause 2 of the Rules does not apply to charities.\"\n",
+    "a.txt:2: \"Clause 2 of the Rules\" is unclear: {own_title_advice}",
+  )
+}
