@@ -1,0 +1,80 @@
+// Puts a wording in each place where references are read, and moves every clause that it may name.
+// Angle brackets mark the numbers that its writer meant as our clauses, which are 1 to 3.
+import ./amendment
+import ./combine
+import ./history { History }
+import ./proposal
+import ./source { Rejection }
+
+// `line` is where a refusal is reported: in the proposal for the first two, or else the amendment.
+table Site    | line: Int {
+  heading     | 3
+  clause      | 8
+  insertion   | 2
+  rewording   | 2
+  replacement | 2
+  leftover    | 2  // A deletion brings the words together.
+}
+
+fn amended(title: Str, site: Site, marked: Str) -> History {
+  text = marked.replace("<", "").replace(">", "")
+  var preamble = "Roads Act Lease", fourth = "Spare", instruction = ""
+  match site {
+    :heading => preamble = text
+    :clause => fourth = text
+    :insertion => instruction = "Insert at the end: \"{text}\""
+    :rewording => instruction = "Reword clause 4: \"{text}\""
+    :replacement => instruction = "In clause 4, replace \"Spare\" with \"{text}\""
+    :leftover => {
+      (before, some(after)) = text.cut_text("clause") else panic("the wording cites a clause")
+      (plural, some(rest)) = after.cut(' ') else panic("a number follows")
+      fourth = "{before}clause{plural} spare {rest}"
+      instruction = `In clause 4, replace "spare" with ""`
+    }
+  }
+
+  var past = History(proposal.parse("{title}\n\n{preamble}\n\n1. A\n2. B\n3. C\n4. {fourth}"))
+  past.amend(amendment.parse("Move clause 1 after clause 3\n{instruction}"))
+  past
+}
+
+fn expect_as_meant(past: History, marked: Str) {
+  meant = marked.replace("<1>", "3").replace("<2>", "1").replace("<3>", "2")
+  expect (past.current.heading + past.current.clauses).has(meant)
+  expect combine.is_equivalent(combine.combined_text(past), past)
+  expect proposal.parse(past.current.text()) == past.current
+}
+
+fn expect_right(title: Str, marked: Str) {
+  expect_as_meant(amended(title, each(Site.all), marked), marked)
+}
+
+fn expect_refused(title: Str, marked: Str) {
+  site = each(Site.all)
+  expect amended(title, site, marked) fails Rejection { line: site.line, .. }
+}
+
+test "any run of the heading's words is refused as a title, in any case" {
+  name = ["Saturday", "Café", "Rules"]
+  title = each("Saturday Café Rules", "DRAFT: “SATURDAY  CAFÉ RULES”, 2027", "saturday café rules")
+  start = each(0..name.size)
+  cited = name[start..each(start + 1..=name.size)].join(" ")
+  citation = each("clause <2> of", "clause <2>(a) of the", "clauses <1> and <2> of the City's")
+  expect_refused(title, "See {citation} {cited}{each(".", " 2027 too")}")
+}
+
+test "a title that isn't in the heading's first paragraph is another document's" {
+  title = each(
+    "Supermarket Rules",
+    "Night-Market Rules",
+    "Market Rulesets",
+    "Market Stall Rules",
+    "Rules Market",
+  )
+  expect_right(title, "clause <1> and not clause 2 of the {each("Market Rules", "Roads Act")}")
+}
+
+test "\"of this proposal\" is ours and \"clause no.\" isn't, whatever the heading" {
+  marked = each("clause <2> of This Proposal", "clause no. 2 of the Market Rules")
+  expect_right("This Proposal: Market Rules", marked)
+}
