@@ -2,8 +2,8 @@
 
 ## Open questions
 - **Which misread wordings should be rejected?** "The Roads Act, clause 3" is renumbered as ours.
-  "Clause 3 of the Market Rules" isn't, even if that's this proposal's title, and nor is the 3 in
-  "clauses 1 and 2 as well as 3". In "clause 2 up to clause 4", just the two ends are followed.
+  The 3 in "clauses 1 and 2 as well as 3" isn't. In "clause 2 up to clause 4", just the two ends are
+  followed.
 - **Should an indented "2." after clause 1 be rejected?** We take it as more words of clause 1, since
   a line may wrap there. So a last clause that's indented by mistake joins the one before it.
   Likewise a proposal that's numbered "1)", "2)" is read as a heading with no clauses.
@@ -58,6 +58,9 @@
 - It's unclear whose clause is meant in "clause 2 and clause 3 of the Roads Act", "of that proposal",
   "of Proposal 17" and any title that ends in "Proposal" or "Draft", so those are rejected too.
   "Clause no. 3" is never a reference, so it can always name another document's clause.
+- The title that's looked for in the heading ends at the first word without a capital, and leaves out
+  a possessive before it. So it's "Rules" in both "the Rules of Order" and "the Council's Rules".
+  Words stand together in the heading if only white space is between them.
 - A reference that only followed its clause isn't listed as a change.
 - The combined amendment moves only clauses that somebody moved or put back, even if moving others
   would be shorter.

@@ -52,6 +52,12 @@ that's followed by a document's title, as in `clause 3 of the Roads Act`. So nam
 after the number and not before it, and call this one `this proposal`. A range, as in
 `clauses 2 to 4`, is rejected.
 
+These are rejected too, in the heading, in a clause, in new words and in the words that a replacement
+leaves:
+- **The proposal's own title,** as in `clause 2 of the Rules` under the heading `Market Rules`. That's
+  any title whose capitalized words also stand together in the heading's first paragraph, as whole
+  words and in any case. Write `of this proposal`, or `clause no. 2` if it's another document's.
+
 ## An amendment
 ```
 # A comment

@@ -158,8 +158,8 @@ fn expect_refusal(original: Str, instructions: Str, message: Str) {
 
 const market_rules = "Market Rules\n\n1. Stalls open at 8 am.\n2. The fee is £5.\n"
 
-const own_title_advice = `the heading has that title too, so write "of this proposal", `
-  + `or "clause no." for another document's clause`
+const own_title_advice =
+  `the heading has that title, so write "of this proposal", or else "clause no."`
 
 test "the proposal's own title isn't taken for another document's" with scenarios {
   expect_refusal(

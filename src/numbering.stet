@@ -1,5 +1,5 @@
 // Rewrites cross-references from one set of clause names to another.
-import ./references { Piece }
+import ./references { OwnTitle, Piece }
 
 // A reference to a name that no clause has.
 pub data Dangling { name: Text }
@@ -45,8 +45,13 @@ pub fn renumber(parts: [Piece], numbers: Map<Text, Int>) -> List<Piece> {
 }
 
 // Whether `after` is `before`, with each reference's name replaced by its number.
-pub spec fn is_renumbered(after: Str, before: Str, numbers: Map<Text, Int>) -> Bool {
-  references.pieces(before) returns parts
+pub spec fn is_renumbered(
+  after: Str,
+  before: Str,
+  numbers: Map<Text, Int>,
+  own_title: OwnTitle,
+) -> Bool {
+  references.pieces(before, own_title) returns parts
     and (every part in parts {
       if part is :reference(name) { numbers.has(name) }
     })
@@ -60,10 +65,10 @@ spec fn respelled(part: Piece, numbers: Map<Text, Int>) -> [u8] {
   }
 }
 
-pub fn renumber_text(text: Str, numbers: Map<Text, Int>) -> Text {
-  claim if succeeds { is_renumbered(result, text, numbers) }
+pub fn renumber_text(text: Str, numbers: Map<Text, Int>, own_title: OwnTitle) -> Text {
+  claim if succeeds { is_renumbered(result, text, numbers, own_title) }
 
-  parts = references.pieces(text)
+  parts = references.pieces(text, own_title)
   renumbered = renumber(parts, numbers)
   prove every n in 0..=parts.size {
     references.spelled(renumbered[..n]) == parts[..n].flat_map(part => respelled(part, numbers))
@@ -84,6 +89,8 @@ pub fn rename_text(text: Str, names: [Text]) -> Text {
 
 test "each reference is renumbered once, and other numbers stay" {
   numbers = numbers_by_name(["2", "1A", "1"])
-  expect renumber_text("1 stall: clauses 1, 2 and 1A", numbers) == "1 stall: clauses 3, 1 and 2"
-  expect renumber_text("clause 3", numbers) fails Dangling { name: "3" }
+  title = OwnTitle("Market")
+  expect renumber_text("1 stall: clauses 1, 2 and 1A", numbers, title)
+    == "1 stall: clauses 3, 1 and 2"
+  expect renumber_text("clause 3", numbers, title) fails Dangling { name: "3" }
 }

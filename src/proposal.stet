@@ -1,12 +1,14 @@
 // A numbered proposal, and its file format.
 import unicode
 import ./numbering
-import ./references
+import ./references { OwnTitle }
 import ./source { Rejection }
 import ./words
 
 // `heading` has the paragraphs before clause 1. Clause n is `clauses[n - 1]`.
 pub data Proposal { heading: List<Text>, clauses: List<Text> }
+
+pub fn Proposal.own_title(self) -> OwnTitle { OwnTitle(@heading.first() else "") }
 
 // A paragraph of the heading, or a clause, and the line where it starts.
 data Passage { line: Int, text: Text }
@@ -39,9 +41,10 @@ pub fn parse(text: Str) -> Proposal {
   }
 
   numbers = numbering.unchanged(clauses.size)
+  own_title = OwnTitle(heading.first()?.text else "")
   Proposal {
-    heading: heading.map(passage => finish(passage, numbers)),
-    clauses: clauses.map(passage => finish(passage, numbers)),
+    heading: heading.map(passage => finish(passage, numbers, own_title)),
+    clauses: clauses.map(passage => finish(passage, numbers, own_title)),
   }
 }
 
@@ -76,12 +79,12 @@ fn start_clause(row: Str, number: Int, line: Int) -> Passage {
 }
 
 // Tidies a passage, and checks that its references can be followed.
-fn finish(passage: Passage, numbers: Map<Text, Int>) -> Text {
+fn finish(passage: Passage, numbers: Map<Text, Int>, own_title: OwnTitle) -> Text {
   line = passage.line
   text = words.tidy(passage.text)
   if text.is_empty() { fail Rejection { line, message: "this clause has no words" } }
 
-  numbering.renumber_text(text, numbers) catch e {
+  numbering.renumber_text(text, numbers, own_title) catch e {
     message = match e {
       references.Unclear(unclear) => unclear.message()
       numbering.Dangling(dangling) => "this refers to clause {dangling.name}, which doesn't exist"

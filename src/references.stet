@@ -17,17 +17,31 @@ pub table Doubt | advice: Str {
   quantity      | "put a comma before a quantity, or leave out the word before \"clause\""
   document      | "write \"of this proposal\", or else a title such as \"the Lease\", or \"clause no.\""
   shared_owner  | "write \"of this proposal\", or the other document's name, after it too"
+  own_title     | "the heading has that title, so write \"of this proposal\", or else \"clause no.\""
 }
 
 pub fn Unclear.message(self) -> Text { "\"{@phrase}\" is unclear: {@doubt.advice}" }
 
-pub fn pieces(text: Str) -> List<Piece> {
+// The first paragraph of the proposal's heading. Any run of its words may be what staff call it.
+pub type OwnTitle { key: Text }
+
+pub fn OwnTitle.new(paragraph: Str) -> OwnTitle {
+  OwnTitle { key: search_key(words.tokens(words.tidy(paragraph))) }
+}
+
+fn OwnTitle.has(self, title: [Str]) -> Bool { @key.contains(search_key(title)) }
+
+// Each token has a line to itself, so one key is found in another only as whole words.
+fn search_key(tokens: [Str]) -> Text { unicode.fold_full("\n{tokens.join("\n")}\n") }
+
+// `own_title` can only make words unclear. It never changes which are references.
+pub fn pieces(text: Str, own_title: OwnTitle = OwnTitle { key: "" }) -> List<Piece> {
   claim if succeeds { spelled(result) == text }
 
   tokens = words.tokens(text)
   var is_reference = List.filled(tokens.size, false)
   for at in 0..tokens.size {
-    for name in cited_names(tokens, at) { is_reference[name] = true }
+    for name in cited_names(tokens, at, own_title) { is_reference[name] = true }
   }
 
   var found = List<Piece>(), plain = ""
@@ -92,7 +106,7 @@ fn run_at(tokens: [Str], head: Int) -> Run? {
 }
 
 // Returns the positions of the names that the word at `head` introduces, if any.
-fn cited_names(tokens: [Str], head: Size) -> List<Int> {
+fn cited_names(tokens: [Str], head: Size, own_title: OwnTitle) -> List<Int> {
   run = run_at(tokens, head) else return []
 
   // The numbers after the list's end are quantities, as in "under clause 2, 30 stalls may open".
@@ -111,7 +125,10 @@ fn cited_names(tokens: [Str], head: Size) -> List<Int> {
 
   end = skip_asides(tokens, names[names.size - 1] + 1)
   doubt: Doubt = match owner_at(tokens, end) {
-    :another_document => return []
+    :titled(first, after) => {
+      if not own_title.has(tokens[first..after]) { return [] }
+      fail Unclear { phrase: tokens[head..after].join(""), doubt: :own_title }
+    }
     :unknown => :document
     :this_proposal if run.links.has(:range) or is_range_to_clause(tokens, end) => :range
     :this_proposal if is_plural != (names.size > 1) or has_unclear_end => :list
@@ -159,7 +176,7 @@ fn is_range_to_clause(tokens: [Str], at: Int) -> Bool {
   link is :range and word_at(tokens, next) == "clause" and is_name(tokens, next + 2)
 }
 
-type Owner = this_proposal | another_document | unknown
+type Owner = this_proposal | titled(start: Int, end: Int) | unknown
 
 // Says whose clauses a list names, from the words after it, such as "of the Roads Act".
 fn owner_at(tokens: [Str], start: Int) -> Owner {
@@ -180,32 +197,34 @@ fn owner_at(tokens: [Str], start: Int) -> Owner {
     return if article == "that" or goes_on { :unknown } else { :this_proposal }
   }
 
-  if is_another_title(tokens, first) { :another_document } else { :unknown }
+  titled_owner(tokens, first)
 }
 
-// Whether a title starts here, other than one that may be ours, such as "Market Proposal".
-fn is_another_title(tokens: [Str], start: Int) -> Bool {
-  var at = start, last = ""
+// Reads the title that starts here. One such as "Market Proposal" may be ours under any heading.
+fn titled_owner(tokens: [Str], start: Int) -> Owner {
+  var at = start, first = start, end = start
   while is_capitalized(tokens, at) {
-    last = word_at(tokens, at)
-    at = skip_space(tokens, at + 1)
+    end = at + 1
+    at = skip_space(tokens, end)
 
     // In "the Council's Lease", the title is what follows.
     if is_possessive(tokens, at) {
-      last = ""
       at = skip_space(tokens, at + 2)
+      first = at
     }
   }
 
-  last is not "" | "proposal" | "draft"
+  is_title = first < end
+    and word_at(tokens, end - 1) is not "proposal" | "draft"
     and word_at(tokens, at) is not "proposal" | "draft"
     and word_at(tokens, start) != "these"
+  if is_title { :titled(first, end) } else { :unknown }
 }
 
 // Whether the words go on as in "clause 2 and clause 3 of the Roads Act".
 fn may_share_owner(tokens: [Str], at: Int) -> Bool {
   some((:conjunction, next)) = link_at(tokens, at) else return false
-  run_at(tokens, next) is some(run) and owner_at(tokens, run.end) is :another_document
+  run_at(tokens, next) is some(run) and owner_at(tokens, run.end) is :titled(_, _)
 }
 
 fn is_capitalized(tokens: [Str], at: Int) -> Bool {

@@ -3,7 +3,7 @@ import ./amendment { Instruction }
 import ./numbering { is_renumbered }
 import ./order { Source }
 import ./proposal { Proposal }
-import ./references
+import ./references { OwnTitle }
 import ./source { Rejection }
 import ./wording { Replacement }
 import ./words
@@ -49,13 +49,14 @@ pub fn apply(in_force: Proposal, instructions: [Instruction]) -> Revision {
         in_force.clauses,
         instructions,
         result.new_numbers,
+        in_force.own_title(),
       )
     }
   }
 
   claim if succeeds {
     result.proposal.heading.size == in_force.heading.size and every at, text in in_force.heading {
-      is_renumbered(result.proposal.heading[at], text, result.new_numbers)
+      is_renumbered(result.proposal.heading[at], text, result.new_numbers, in_force.own_title())
     }
   }
 
@@ -72,6 +73,7 @@ pub fn apply(in_force: Proposal, instructions: [Instruction]) -> Revision {
   targets = Targets {
     numbers: new_numbers(sources, instructions),
     strikes: strike_lines(instructions),
+    own_title: in_force.own_title(),
   }
 
   edits = edits_by_clause(instructions, targets.strikes)
@@ -79,7 +81,14 @@ pub fn apply(in_force: Proposal, instructions: [Instruction]) -> Revision {
   var clauses = List<Text>()
   for at, origin in sources {
     invariant clauses.size == at and every i in 0..at {
-      is_amended(clauses[i], sources[i], in_force.clauses, instructions, targets.numbers)
+      is_amended(
+        clauses[i],
+        sources[i],
+        in_force.clauses,
+        instructions,
+        targets.numbers,
+        targets.own_title,
+      )
     }
 
     invariant every each in instructions {
@@ -153,13 +162,14 @@ spec fn is_amended(
   in_force: [Text],
   instructions: [Instruction],
   numbers: Map<Text, Int>,
+  own_title: OwnTitle,
 ) -> Bool {
   match origin {
     :inserted(index) => instructions.get(index)?.action is some(:insert(_, _, new_words))
-      and is_renumbered(text, new_words, numbers)
+      and is_renumbered(text, new_words, numbers, own_title)
     :existing(clause) => 1 <= clause <= in_force.size
       and edited_words(in_force[clause - 1], edits_of(clause, instructions)) is some(new_words)
-      and is_renumbered(text, new_words, numbers)
+      and is_renumbered(text, new_words, numbers, own_title)
   }
 }
 
@@ -301,13 +311,13 @@ fn inserted(instruction: Instruction) -> Worded {
 }
 
 // What became of each clause that a reference may name: its new number, or the line that struck it.
-data Targets { numbers: Map<Text, Int>, strikes: Map<Text, Int> }
+data Targets { numbers: Map<Text, Int>, strikes: Map<Text, Int>, own_title: OwnTitle }
 
 // Returns the text with its references in the new numbering.
 fn Targets.follow(self, worded: Worded) -> Text {
-  claim if succeeds { is_renumbered(result, worded.text, @numbers) }
+  claim if succeeds { is_renumbered(result, worded.text, @numbers, @own_title) }
 
-  numbering.renumber_text(worded.text, @numbers) catch e {
+  numbering.renumber_text(worded.text, @numbers, @own_title) catch e {
     message = match e {
       references.Unclear(unclear) => unclear.message()
       numbering.Dangling(dangling) => {
