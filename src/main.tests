@@ -176,3 +176,12 @@ test "a part of the proposal's title is refused in new words too" with scenarios
     "a.txt:2: \"Clause 2 of the Rules\" is unclear: {own_title_advice}",
   )
 }
+
+test "a clause of a document that's named first isn't renumbered" with scenarios {
+  expect_refusal(
+    "{market_rules}3. The street is closed under the Roads Act 1980, clause 2.\n",
+    "Move clause 2 to the end\n",
+    `p.txt:5: "Act 1980, clause 2" is unclear: `
+      + `write "of this proposal", or the other document's name, after the number`,
+  )
+}
