@@ -78,3 +78,34 @@ test "\"of this proposal\" is ours and \"clause no.\" isn't, whatever the headin
   marked = each("clause <2> of This Proposal", "clause no. 2 of the Market Rules")
   expect_right("This Proposal: Market Rules", marked)
 }
+
+fn each_named_first() -> Text {
+  name = each("the Roads Act", "Schedule", "SCHEDULE")
+  "{name}{each(" ", ",", ", ", " 1 ", " 1980, ", " 2A, ", ", 1980 ")}"
+}
+
+test "a reference straight after an Act or a Schedule is refused" {
+  citation = each("clause 2", "clauses 1 and 2", "clause 2(a) above", "clause 2 of this Schedule")
+  expect_refused("Market Rules", "{each_named_first()}{citation}")
+}
+
+test "an owner that's named after the number outranks one that's named before" {
+  citation =
+    each("clauses <1> and <2>(a) of this proposal", "clause 2 of the Lease", "clause no. 2")
+  expect_right("Market Rules", "{each_named_first()}{citation}")
+}
+
+test "a reference is ours if the Act is further off, or is an ordinary word" {
+  before = each(
+    "If they fail to act,",
+    "Despite the schedule,",
+    "Despite the Contract,",
+    "Despite both Acts,",
+    "The Act and",
+    "See the Act;",
+    "See Schedule 1.",
+    "Despite Schedule 1, Part 2,",
+    "Despite the Act, 1980,",
+  )
+  expect_right("Market Rules", "{before} clause <2> applies")
+}
