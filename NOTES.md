@@ -1,9 +1,8 @@
 # Notes
 
 ## Open questions
-- **Which misread wordings should be rejected?** "The Roads Act, clause 3" is renumbered as ours.
-  The 3 in "clauses 1 and 2 as well as 3" isn't. In "clause 2 up to clause 4", just the two ends are
-  followed.
+- **Which misread wordings should be rejected?** The 3 in "clauses 1 and 2 as well as 3" isn't
+  renumbered. In "clause 2 up to clause 4", just the two ends are followed.
 - **Should an indented "2." after clause 1 be rejected?** We take it as more words of clause 1, since
   a line may wrap there. So a last clause that's indented by mistake joins the one before it.
   Likewise a proposal that's numbered "1)", "2)" is read as a heading with no clauses.
@@ -61,6 +60,8 @@
 - The title that's looked for in the heading ends at the first word without a capital, and leaves out
   a possessive before it. So it's "Rules" in both "the Rules of Order" and "the Council's Rules".
   Words stand together in the heading if only white space is between them.
+- Before a reference, "ACT" and "SCHEDULE" count too, and the number and the comma may come in either
+  order. Only the very words "of this proposal" then make it ours, and not "of this Schedule".
 - A reference that only followed its clause isn't listed as a change.
 - The combined amendment moves only clauses that somebody moved or put back, even if moving others
   would be shorter.

@@ -57,6 +57,9 @@ leaves:
 - **The proposal's own title,** as in `clause 2 of the Rules` under the heading `Market Rules`. That's
   any title whose capitalized words also stand together in the heading's first paragraph, as whole
   words and in any case. Write `of this proposal`, or `clause no. 2` if it's another document's.
+- **Another document named first,** as in `the Roads Act 1980, clause 2`. That's a reference straight
+  after `Act` or `Schedule`, with their capital, and with at most a number and a comma between. It's
+  accepted if `of this proposal` or another document's title follows it.
 
 ## An amendment
 ```

@@ -18,6 +18,7 @@ pub table Doubt | advice: Str {
   document      | "write \"of this proposal\", or else a title such as \"the Lease\", or \"clause no.\""
   shared_owner  | "write \"of this proposal\", or the other document's name, after it too"
   own_title     | "the heading has that title, so write \"of this proposal\", or else \"clause no.\""
+  named_first   | "write \"of this proposal\", or the other document's name, after the number"
 }
 
 pub fn Unclear.message(self) -> Text { "\"{@phrase}\" is unclear: {@doubt.advice}" }
@@ -127,7 +128,7 @@ fn cited_names(tokens: [Str], head: Size, own_title: OwnTitle) -> List<Int> {
   doubt: Doubt = match owner_at(tokens, end) {
     :titled(first, after) => {
       if not own_title.has(tokens[first..after]) { return [] }
-      fail Unclear { phrase: tokens[head..after].join(""), doubt: :own_title }
+      fail unclear(tokens[head..after], :own_title)
     }
     :unknown => :document
     :this_proposal if run.links.has(:range) or is_range_to_clause(tokens, end) => :range
@@ -135,7 +136,13 @@ fn cited_names(tokens: [Str], head: Size, own_title: OwnTitle) -> List<Int> {
     :this_proposal if run.links.count(link => link == :conjunction) > 1 => :list
     :this_proposal if may_be_quantity(tokens, head) => :quantity
     :this_proposal if may_share_owner(tokens, end) => :shared_owner
-    :this_proposal => return names
+    :this_proposal => {
+      if document_before(tokens, head) is some(start) and not is_of_this_proposal(tokens, end) {
+        fail unclear(tokens[start..end], :named_first)
+      }
+
+      return names
+    }
   }
 
   shown = if doubt is :document {
@@ -144,7 +151,32 @@ fn cited_names(tokens: [Str], head: Size, own_title: OwnTitle) -> List<Int> {
     tokens[head..run.end]
   }
 
-  fail Unclear { phrase: shown.join("").trim(), doubt }
+  fail unclear(shown, doubt)
+}
+
+fn unclear(shown: [Str], doubt: Doubt) -> Unclear {
+  Unclear { phrase: shown.join("").trim(), doubt }
+}
+
+// Finds an "Act" or a "Schedule" before `head`, with at most a number and a comma between.
+fn document_before(tokens: [Str], head: Size) -> Int? {
+  var at: Int = head, has_number = false, has_comma = false
+  loop {
+    at -= if tokens.get(at - 1) == " " { 2 } else { 1 }
+    if is_name(tokens, at) and not has_number {
+      has_number = true
+    } else if tokens.get(at) == "," and not has_comma {
+      has_comma = true
+    } else {
+      break
+    }
+  }
+
+  if word_at(tokens, at) is "act" | "schedule" and is_capitalized(tokens, at) { at } else { none }
+}
+
+fn is_of_this_proposal(tokens: [Str], at: Int) -> Bool {
+  skip_words(tokens, at, ["of", "this", "proposal"]) is not none
 }
 
 // Whether "clause" is complete without the number after it, as in "under this clause 3 stalls
@@ -257,6 +289,17 @@ fn closing_bracket(tokens: [Str], open: Int) -> Int? {
   }
 
   none
+}
+
+// Returns the position of what follows these words, if they're at `start` in any case.
+fn skip_words(tokens: [Str], start: Int, expected: [Str]) -> Int? {
+  var at = start
+  for word in expected {
+    if not (try tokens.get(at)).equals_no_case_ascii(word) { return none }
+    at = skip_space(tokens, at + 1)
+  }
+
+  at
 }
 
 fn skip_space(tokens: [Str], at: Int) -> Int {
