@@ -185,3 +185,11 @@ test "a clause of a document that's named first isn't renumbered" with scenarios
       + `write "of this proposal", or the other document's name, after the number`,
   )
 }
+
+test "an indented last clause isn't struck with the one before" with scenarios {
+  expect_refusal(
+    "1. Stalls open at 8 am.\n 2. The fee is £5.\n",
+    "Strike clause 1\n",
+    `p.txt:2: put "2." at the margin if it starts a clause, or else at the end of the line before`,
+  )
+}
