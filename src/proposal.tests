@@ -62,3 +62,26 @@ test "any date is part of the heading, but no sub-clause of clause 1 is" {
     expect parse("{number} Fees.") fails Rejection { line: 1, .. }
   }
 }
+
+test "however clauses are indented, each is kept or the first that's indented is refused" {
+  gap = each(" ", "", "\t", "\n  ")
+  var text = "Market\n", first_indented: Int? = none
+  for index, wording in ["Hours.", "Fees.", "Dogs."] {
+    indent = each("", " ", "    ", "\t", "\u{a0}")
+    text.add(each("", "\n"))
+    if indent != "" and first_indented is none { first_indented = text.count("\n") + 1 }
+    text.add("{indent}{index + 1}.{gap}{wording}\n")
+  }
+
+  if first_indented is some(line) {
+    expect parse(text) fails Rejection { line, .. }
+  } else {
+    expect parse(text).clauses == ["Hours.", "Fees.", "Dogs."]
+  }
+}
+
+test "a further line may start with any number but the next clause's and a point" {
+  start = each("1.", "2.", "4.", "30.", "13.", "3", "3,", "3.50", "3.1.2027")
+  expect parse("1. Hours.\n2. Pay\n  {start} Then go.").clauses
+    == ["Hours.", "Pay {start} Then go."]
+}
