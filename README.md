@@ -45,6 +45,7 @@ It's 2 for a wrong command line or an unreadable file, and 3 if the output could
 ## A proposal
 A proposal is UTF-8 text: an optional heading, and then clauses that start at the margin with `1.`,
 `2.` and so on. Indent a clause's further lines. Line breaks and extra spaces in a clause aren't kept.
+An indented line that starts with the next clause's number and a point is rejected.
 
 A cross-reference is written as `clause 3`, `clause 3(a)` or `clauses 2, 3 and 5`. Other forms, such
 as `section 3` and `clause three`, are ordinary words and **aren't renumbered**. Nor is a reference

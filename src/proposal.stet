@@ -25,10 +25,7 @@ pub fn parse(text: Str) -> Proposal {
 
     is_indented = not row.starts_with(content)
     if is_indented and not clauses.is_empty() {
-      if is_subclause_of(content, clauses.size) {
-        fail Rejection { line, message: "sub-clauses can't be numbered; use (a), (b) and so on" }
-      }
-
+      check_further_line(content, clauses.size, line)
       clauses[clauses.size - 1].text.add(" {content}")
     } else if is_numbered(content) or not clauses.is_empty() {
       clauses.push(start_clause(row, clauses.size + 1, line))
@@ -67,10 +64,27 @@ fn is_subclause_of(content: Str, clause: Int) -> Bool {
   content.strip_prefix("{clause}.") is some(rest) and rest.get(0) is some(b) and b.is_digit()
 }
 
-fn start_clause(row: Str, number: Int, line: Int) -> Passage {
-  if row.strip_prefix("{number}.") is some(rest) and not is_subclause_of(row, number) {
-    return Passage { line, text: rest }
+// Returns the words after a clause's number and its point, if the text starts that clause.
+fn after_number(text: Str, number: Int) -> Str? {
+  if is_subclause_of(text, number) { none } else { text.strip_prefix("{number}.") }
+}
+
+// Checks that an indented line can only be more words of `clause`.
+fn check_further_line(content: Str, clause: Int, line: Int) {
+  if is_subclause_of(content, clause) {
+    fail Rejection { line, message: "sub-clauses can't be numbered; use (a), (b) and so on" }
   }
+
+  next = clause + 1
+  if after_number(content, next) is not none {
+    message =
+      "put \"{next}.\" at the margin if it starts a clause, or else at the end of the line before"
+    fail Rejection { line, message }
+  }
+}
+
+fn start_clause(row: Str, number: Int, line: Int) -> Passage {
+  if after_number(row, number) is some(text) { return Passage { line, text } }
 
   fail Rejection {
     line,
