@@ -193,3 +193,11 @@ test "an indented last clause isn't struck with the one before" with scenarios {
     `p.txt:2: put "2." at the margin if it starts a clause, or else at the end of the line before`,
   )
 }
+
+test "a proposal that's numbered another way isn't run together as a heading" with scenarios {
+  expect_refusal(
+    "Market Rules\n\n1) Stalls open at 8 am.\n2) The fee is £5.\n",
+    "Insert at the end: \"Dogs are not allowed.\"\n",
+    `p.txt:1: this proposal has no clauses; start each at the margin with "1.", "2." and so on`,
+  )
+}
