@@ -203,3 +203,11 @@ test "a new clause that had a struck one's words for a while is still new" {
     `In clause 1, replace "dogs" with "cats"`,
   ]) == [`Insert clause 0A at the start: "No cats."`, "Strike clause 4"]
 }
+
+test "an amendment may strike every clause, and a later one insert more" {
+  strikes = List.filled_by(4, index => "Strike clause {index + 1}")
+  expect combined([strikes.join("\n")]) == strikes
+
+  insertion: Text = `Insert clause 0A at the start: "No cats."`
+  expect combined([strikes.join("\n"), insertion]) == [insertion] + strikes
+}

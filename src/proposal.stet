@@ -14,6 +14,8 @@ pub fn Proposal.own_title(self) -> OwnTitle { OwnTitle(@heading.first() else "")
 data Passage { line: Int, text: Text }
 
 pub fn parse(text: Str) -> Proposal {
+  claim if succeeds { not result.clauses.is_empty() }
+
   var heading = List<Passage>(), clauses = List<Passage>(), is_in_paragraph = false
   for index, row in text.lines() {
     line = index + 1

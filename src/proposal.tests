@@ -85,3 +85,15 @@ test "a further line may start with any number but the next clause's and a point
   expect parse("1. Hours.\n2. Pay\n  {start} Then go.").clauses
     == ["Hours.", "Pay {start} Then go."]
 }
+
+test "however clauses are numbered, each is kept or the file is refused at its first line" {
+  (first, second) = each(("1", "2"), ("a", "b"), ("I", "II"), ("", ""))
+  form = each("N.", "N)", "(N)", "N:", "N", "N -", "§N.", "Clause N.", "Article N.")
+  heading = each("", "\n", "Market\n\n", "Market\n\nSee clause 2\n\n")
+  text = "{heading}{form.replace("N", first)} Hours.\n{form.replace("N", second)} Fees.\n"
+  if form == "N." and first == "1" {
+    expect parse(text).clauses == ["Hours.", "Fees."]
+  } else {
+    expect parse(text) fails Rejection { line: 1, .. }
+  }
+}
