@@ -3,8 +3,6 @@
 ## Open questions
 - **Which misread wordings should be rejected?** The 3 in "clauses 1 and 2 as well as 3" isn't
   renumbered. In "clause 2 up to clause 4", just the two ends are followed.
-- **Should other numbering be rejected?** A proposal that's numbered "1)", "2)" is read as a heading
-  with no clauses.
 
 ## Rules that must always hold
 1. Whenever the separate amendments are accepted, the combined amendment is accepted too. Applied to
@@ -43,6 +41,7 @@
   twice, strike one that it also moves or changes, replace words in one that it rewords, or replace
   words that overlap.
 - A clause can't be left with no words.
+- A proposal file needs a clause, but an amendment may strike them all, and a later one insert more.
 - An indented "2.The fee" after clause 1 is rejected like "2. The fee", but "2.50" is just a number.
 - A label is a number and capital letters. It's used once in its amendment, and means nothing after.
 - Hyphenated words, contractions and numbers such as 5.50 and 8:30 are each one word in a quotation.

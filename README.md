@@ -37,7 +37,7 @@ inserted  4
 ```
 
 `--only amendment`, `--only text` or `--only numbers` prints one part. The first two can be saved
-and given to the command again.
+and given to the command again, except for a final text with no clauses.
 
 A rejected file is reported with its name and line, no result is printed, and the exit code is 1.
 It's 2 for a wrong command line or an unreadable file, and 3 if the output couldn't be written.
@@ -46,6 +46,9 @@ It's 2 for a wrong command line or an unreadable file, and 3 if the output could
 A proposal is UTF-8 text: an optional heading, and then clauses that start at the margin with `1.`,
 `2.` and so on. Indent a clause's further lines. Line breaks and extra spaces in a clause aren't kept.
 An indented line that starts with the next clause's number and a point is rejected.
+
+A file with no clauses, such as one that's numbered `1)`, `2)`, is rejected at line 1. An amendment
+may still strike every clause, and a later one insert more.
 
 A cross-reference is written as `clause 3`, `clause 3(a)` or `clauses 2, 3 and 5`. Other forms, such
 as `section 3` and `clause three`, are ordinary words and **aren't renumbered**. Nor is a reference

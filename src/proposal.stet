@@ -39,6 +39,11 @@ pub fn parse(text: Str) -> Proposal {
     }
   }
 
+  if clauses.is_empty() {
+    message = `this proposal has no clauses; start each at the margin with "1.", "2." and so on`
+    fail Rejection { line: 1, message }
+  }
+
   numbers = numbering.unchanged(clauses.size)
   own_title = OwnTitle(heading.first()?.text else "")
   Proposal {

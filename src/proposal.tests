@@ -11,9 +11,9 @@ test "an indented number is part of its clause" {
     == ["Open until 2027. Pay 2.50 a day."]
 }
 
-test "a proposal may have no heading, or no clauses" {
-  text = each("1. Fees.\n", "Market\n", "")
-  expect parse(text).text() == text
+test "a proposal may have no heading, but needs a clause" {
+  expect parse("1. Fees.\n").text() == "1. Fees.\n"
+  expect parse(each("Market\n", "")) fails Rejection { line: 1, .. }
 }
 
 test "rejects a second line that would make the numbering unclear" {
