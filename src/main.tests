@@ -201,3 +201,21 @@ test "a proposal that's numbered another way isn't run together as a heading" wi
     `p.txt:1: this proposal has no clauses; start each at the margin with "1.", "2." and so on`,
   )
 }
+
+test "a list that goes on with \"as well as\" isn't followed in part" with scenarios {
+  expect_refusal(
+    "{market_rules}3. Dogs are not allowed.\n4. Clauses 1 and 3 as well as 2 apply on Sundays.\n",
+    "Move clause 2 to the end\n",
+    `p.txt:6: "Clauses 1 and 3 as well as 2" is unclear: `
+      + `write a list as in "clauses 2, 3 and 5", and spell out any other number`,
+  )
+}
+
+test "a range with \"up to\" doesn't lose a clause" with scenarios {
+  expect_refusal(
+    "{market_rules}3. Dogs are not allowed.\n4. Clause 1 up to clause 3 apply on Sundays.\n",
+    "Move clause 2 to the end\n",
+    `p.txt:6: "Clause 1 up to clause 3" is unclear: `
+      + "a range of clauses can't be followed, so list them",
+  )
+}
