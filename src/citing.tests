@@ -109,3 +109,26 @@ test "a reference is ours if the Act is further off, or is an ordinary word" {
   )
   expect_right("Market Rules", "{before} clause <2> applies")
 }
+
+fn each_reference() -> Text {
+  numbers = each("clause <1>", "clauses <1> and <2>", "clauses <3>, <1> or <2>")
+  "{numbers}{each("", "(a)", " (Fees)", " above")}"
+}
+
+test "any reference is refused if \"as well as\" or \"up to clause\" leads on to a number" {
+  link = each("as well as", "AS WELL AS", "up to clause", "Up To Clause")
+  ending = each("", "(b)", " apply", " of this proposal", " of the Roads Act")
+  expect_refused("Market Rules", "{each_reference()} {link} <3>{ending}")
+}
+
+test "any reference is followed if those words lead on to something else" {
+  rest = each(
+    "as well as clause <3>",
+    "as well as £3",
+    "as well as three stalls",
+    "up to 3 stalls",
+    "up to clause no. 3",
+    "allows 2 as well as 3",
+  )
+  expect_right("Market Rules", "{each_reference()} {rest}")
+}
