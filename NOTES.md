@@ -1,8 +1,7 @@
 # Notes
 
 ## Open questions
-- **Which misread wordings should be rejected?** The 3 in "clauses 1 and 2 as well as 3" isn't
-  renumbered. In "clause 2 up to clause 4", just the two ends are followed.
+None.
 
 ## Rules that must always hold
 1. Whenever the separate amendments are accepted, the combined amendment is accepted too. Applied to
@@ -61,6 +60,8 @@
   Words stand together in the heading if only white space is between them.
 - Before a reference, "ACT" and "SCHEDULE" count too, and the number and the comma may come in either
   order. Only the very words "of this proposal" then make it ours, and not "of this Schedule".
+- "As well as" and "up to clause" count as straight after a reference even past its "(a)", "(Fees)",
+  "above" or "below".
 - A reference that only followed its clause isn't listed as a change.
 - The combined amendment moves only clauses that somebody moved or put back, even if moving others
   would be shorter.

@@ -64,6 +64,8 @@ leaves:
 - **Another document named first,** as in `the Roads Act 1980, clause 2`. That's a reference straight
   after `Act` or `Schedule`, with their capital, and with at most a number and a comma between. It's
   accepted if `of this proposal` or another document's title follows it.
+- **A list or a range that goes on,** as in `clauses 1 and 3 as well as 2`. That's a reference followed
+  straight away by `as well as` and a number, or by `up to clause` and a number. Write one list.
 
 ## An amendment
 ```

@@ -137,10 +137,7 @@ fn cited_names(tokens: [Str], head: Size, own_title: OwnTitle) -> List<Int> {
     :this_proposal if may_be_quantity(tokens, head) => :quantity
     :this_proposal if may_share_owner(tokens, end) => :shared_owner
     :this_proposal => {
-      if document_before(tokens, head) is some(start) and not is_of_this_proposal(tokens, end) {
-        fail unclear(tokens[start..end], :named_first)
-      }
-
+      check_surroundings(tokens, head, end)
       return names
     }
   }
@@ -156,6 +153,22 @@ fn cited_names(tokens: [Str], head: Size, own_title: OwnTitle) -> List<Int> {
 
 fn unclear(shown: [Str], doubt: Doubt) -> Unclear {
   Unclear { phrase: shown.join("").trim(), doubt }
+}
+
+// Checks that the words on either side don't change what the reference from `head` to `end` means.
+fn check_surroundings(tokens: [Str], head: Size, end: Int) {
+  is_called_ours = skip_words(tokens, end, ["of", "this", "proposal"]) is not none
+  if not is_called_ours and document_before(tokens, head) is some(start) {
+    fail unclear(tokens[start..end], :named_first)
+  }
+
+  if number_after(tokens, end, ["as", "well", "as"]) is some(last) {
+    fail unclear(tokens[head..last + 1], :list)
+  }
+
+  if number_after(tokens, end, ["up", "to", "clause"]) is some(last) {
+    fail unclear(tokens[head..last + 1], :range)
+  }
 }
 
 // Finds an "Act" or a "Schedule" before `head`, with at most a number and a comma between.
@@ -175,8 +188,10 @@ fn document_before(tokens: [Str], head: Size) -> Int? {
   if word_at(tokens, at) is "act" | "schedule" and is_capitalized(tokens, at) { at } else { none }
 }
 
-fn is_of_this_proposal(tokens: [Str], at: Int) -> Bool {
-  skip_words(tokens, at, ["of", "this", "proposal"]) is not none
+// Returns the position of the number, if the text goes on with these words and a number.
+fn number_after(tokens: [Str], start: Int, expected: [Str]) -> Int? {
+  at = try skip_words(tokens, start, expected)
+  if is_name(tokens, at) { at } else { none }
 }
 
 // Whether "clause" is complete without the number after it, as in "under this clause 3 stalls
