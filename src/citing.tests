@@ -63,6 +63,16 @@ test "any run of the heading's words is refused as a title, in any case" {
   expect_refused(title, "See {citation} {cited}{each(".", " 2027 too")}")
 }
 
+test "the heading's first paragraph is read whole, with any reference that's in it" {
+  expect proposal.parse(
+    "\nCity Market\n Rules\n1. See clause 1 of the Market Rules."
+  ) fails Rejection { line: 4, .. }
+  expect proposal.parse("Market Rules\nunder clause 1 of the Roads Act\n1. Fees.") fails Rejection {
+    line: 1,
+    ..,
+  }
+}
+
 test "a title that isn't in the heading's first paragraph is another document's" {
   title = each(
     "Supermarket Rules",

@@ -219,3 +219,34 @@ test "a range with \"up to\" doesn't lose a clause" with scenarios {
       + "a range of clauses can't be followed, so list them",
   )
 }
+
+test "wordings that are close to the refused ones are still followed" with scenarios {
+  original = """
+    Market Rules
+
+    Made under clause 2 of the Roads Act
+
+    1. Stalls open at 8 am.
+    2. The fee is £5, and the most stalls for one trader is
+       4. It is paid daily.
+    3. On Sundays, clause 2 applies, as does Schedule 1, clause no. 2.
+    4. Despite the Roads Act, clause 2 of this proposal binds all traders.
+    5. Under clause 2 up to 3 stalls are free. The clerk settles any conflict between clause 2 and clause 3.
+    """
+  expected = """
+    Market Rules
+
+    Made under clause 2 of the Roads Act
+
+    1. Stalls open at 8 am.
+    2. On Sundays, clause 5 applies, as does Schedule 1, clause no. 2.
+    3. Despite the Roads Act, clause 5 of this proposal binds all traders.
+    4. Under clause 5 up to 3 stalls are free. The clerk settles any conflict between clause 5 and clause 2.
+    5. The fee is £5, and the most stalls for one trader is 4. It is paid daily.
+    """
+  with_tool(() => {
+    write_file("p.txt", "{original}\n")
+    write_file("a.txt", "Move clause 2 to the end\n")
+    expect run_command("p.txt a.txt --only text") == CommandResult { stdout: "{expected}\n" }
+  })
+}

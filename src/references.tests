@@ -77,6 +77,9 @@ table Fragment | text: Str {
   this         | " this"
   above        | " above"
   title        | "Act"
+  named_first  | " Act "
+  as_well_as   | " as well as "
+  up_to        | " up to clause "
   open         | "("
   close        | ")"
 }
@@ -92,6 +95,18 @@ test "renumbering never changes which words are references" (fragments: List<Fra
 
   changed = renamed(parts, each("7", "2A"))
   expect pieces(join(changed)) == changed
+}
+
+// The combined amendment has labels where the separate ones had numbers, and the other way round.
+test "a label is refused wherever a number is" {
+  form = each(
+    "clause N of the Rules",
+    "Act, clause N",
+    "clause 1 as well as N",
+    "clause N up to clause 3",
+    "clause 1 up to clause N",
+  )
+  expect pieces(form.replace("N", each("2", "2A")), OwnTitle("Market Rules")) fails Unclear { .. }
 }
 
 test "a list isn't followed only in part" {
