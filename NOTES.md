@@ -1,7 +1,13 @@
 # Notes
 
 ## Open questions
-None.
+- **May the heading's first paragraph name another document?** Any title that stands there may be
+  ours. So if "Made under clause 2 of the Roads Act" is in that paragraph, it's rejected, and so is
+  each other reference to that Act. A blank line that makes it a second paragraph mends it.
+- **Should these near misses be rejected too?** We assume not, so they get no warning. Under the
+  heading "Market Rules", "clause 2 of the Draft Market Rules" and "CLAUSE 2 OF THE RULES APPLIES" are
+  another document's. The last number isn't followed in "clauses 1 and 3, as well as 2" or in
+  "clause 1 of this proposal as well as 2".
 
 ## Rules that must always hold
 1. Whenever the separate amendments are accepted, the combined amendment is accepted too. Applied to

@@ -56,16 +56,21 @@ that's followed by a document's title, as in `clause 3 of the Roads Act`. So nam
 after the number and not before it, and call this one `this proposal`. A range, as in
 `clauses 2 to 4`, is rejected.
 
-These are rejected too, in the heading, in a clause, in new words and in the words that a replacement
-leaves:
-- **The proposal's own title,** as in `clause 2 of the Rules` under the heading `Market Rules`. That's
-  any title whose capitalized words also stand together in the heading's first paragraph, as whole
-  words and in any case. Write `of this proposal`, or `clause no. 2` if it's another document's.
-- **Another document named first,** as in `the Roads Act 1980, clause 2`. That's a reference straight
-  after `Act` or `Schedule`, with their capital, and with at most a number and a comma between. It's
-  accepted if `of this proposal` or another document's title follows it.
-- **A list or a range that goes on,** as in `clauses 1 and 3 as well as 2`. That's a reference followed
-  straight away by `as well as` and a number, or by `up to clause` and a number. Write one list.
+These are rejected too, in the heading, in a clause, in new words and in the words that a
+replacement leaves:
+- **The proposal's own title,** as in `clause 2 of the Rules` under the heading `Market Rules`.
+  That's any title whose capitalized words also stand together in the heading's first paragraph, as
+  whole words and in any case. Write `of this proposal`, which always means ours. For another
+  document's clause write `clause no. 2`, which is never a reference.
+- **Another document named first,** as in `the Roads Act 1980, clause 2`. That's a reference
+  straight after `Act` or `Schedule`, with their capital, and with at most a number and a comma
+  between. Write `of this proposal` or the other document's title after it.
+- **A list or a range that goes on,** as in `clauses 1 and 3 as well as 2`. That's a reference
+  followed straight away by `as well as` and a number, or by `up to clause` and a number. Write a
+  list, as in `clauses 1, 2 and 3`.
+
+**These rules go no further.** Other wordings, such as `clause 2 in the Roads Act`, are taken as
+ours, and are renumbered with no warning. `Between clause 1 and clause 3` names just those two.
 
 ## An amendment
 ```
@@ -115,7 +120,8 @@ that one, and no other clause already stands for it.
   to just what it was then. Giving it each order, and choosing from it which moves to list, are only
   tested.
 - **Rejections.** Nothing but the help is printed to standard output until every file has been read
-  and parsed, and every amendment applied.
+  and parsed, and every amendment applied. A proposal file is accepted only if it has a clause.
+  Where each clause starts is only tested.
 
 **Only tested:** everything else. That includes the file formats, the exit codes, the other reasons
 to reject an amendment, that a valid one passes every step, that the files are taken in the order
@@ -127,4 +133,7 @@ given, and that the printed final text is the one that was worked out.
   it's unclear what was undone, for which NOTES.md has the rules.
 - Lists, quantities and documents' names are put together in many ways, and each has to be read as
   it was meant or else rejected. NOTES.md has wordings that are still misread.
+- The three kinds of rejected wording above are tried in each place where references are read, along
+  with wordings close to them that have to be accepted. Clauses are indented and numbered in many
+  ways, and each has to be kept, or else the file rejected.
 - A script runs 10 amendments that each move all of 20,000 clauses.
