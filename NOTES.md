@@ -1,22 +1,22 @@
 # Notes
 
 ## Open questions
-- **May the heading's first paragraph name another document?** Any title that stands there may be
-  ours. So if "Made under clause 2 of the Roads Act" is in that paragraph, it's rejected, and so is
-  each other reference to that Act. A blank line that makes it a second paragraph mends it.
-- **Should these near misses be rejected too?** We assume not, so they get no warning. Under the
-  heading "Market Rules", "clause 2 of the Draft Market Rules" and "CLAUSE 2 OF THE RULES APPLIES" are
-  another document's. The last number isn't followed in "clauses 1 and 3, as well as 2" or in
-  "clause 1 of this proposal as well as 2".
+- **Is a struck clause put back if only its opening is?** We assume so, since its parts may follow in
+  a later amendment. So a new clause with a struck one's opening and other parts counts as that
+  clause, with its parts changed.
+- **Is "(b)" a bare letter after a reference to a whole clause?** We assume not, so "(a) pay under
+  clause 2, or (b) leave" is accepted as before. After "clause 2(a)", it's rejected.
 
 ## Rules that must always hold
 1. Whenever the separate amendments are accepted, the combined amendment is accepted too. Applied to
    the original, it gives exactly the text that they give, applied in order.
-2. A cross-reference keeps pointing at the same clause, wherever that clause goes.
+2. A cross-reference keeps pointing at the same clause or part, wherever it or its clause goes.
 3. An instruction whose quoted words are absent or ambiguous is rejected, and never guessed at.
-4. No clause is lost, repeated or put out of order unless an instruction says so.
+4. No clause or part is lost, repeated or put out of order, and no part is put in another clause,
+   unless an instruction says so.
 5. A change that was later undone doesn't appear in the combined amendment.
-6. The table gives each original clause's real number in the final text, or says that it was struck.
+6. The table gives each original clause's and part's real number and letter in the final text, or
+   says that it was struck.
 7. If any instruction is rejected, nothing is printed that could be taken for a result.
 
 ## Other rules
@@ -24,8 +24,7 @@
 - Straight and curly apostrophes are different in a quotation.
 - A new numbering comes into force at the end of each amendment.
 - An amendment that leaves a reference to a struck clause is rejected. A later one can't mend it.
-- For now, there's one level of numbering. A proposal with a sub-clause such as 2.1 is rejected.
-  Lettered parts such as (a) are just words of their clause.
+- A proposal with a sub-clause such as 2.1 is rejected. A clause may have parts, but a part may not.
 - For now, a range such as "clauses 2 to 4" is rejected, since a move can change what it covers.
 - For now, the heading can't be amended. Its references are renumbered, so a clause that it refers
   to can't be struck.
@@ -84,3 +83,36 @@
   text's direction, or an invisible character after ASCII or a space. But soft hyphens, zero-width
   spaces, word joiners and byte-order marks are just dropped. Accents are read in one form, NFC.
 - A bare CR, a page break and each of Unicode's other line breaks ends a line, just as LF does.
+
+### Parts
+- The rules above on places, clashing instructions, undone changes and clauses put back hold for
+  parts too. A part never counts as a struck clause, or the reverse.
+- A part's letter is one of a to z. A line that starts "(A)" or "(ii)" is just more words, but one
+  that starts "(i)" is a part, and is rejected unless it follows (h).
+- A place may be beside a part whose clause is moved, but not beside one whose clause is struck.
+- Striking a clause and also one of its parts strikes that part twice, so it's rejected. So is
+  changing a part's words, unless the amendment moves it out.
+- `In clause 2, replace` counts as a change to just the opening or the part where its words are found.
+- Whether a clause has parts, for `Reword clause 2`, goes by the text before the amendment. The limit
+  of 26 goes by the text after it.
+- A new clause has no letters until its amendment ends, so "clause 2A(a)" is rejected. Give the part a
+  label. If 2A is a part's label, the "(i)" in "clause 2A(i)" is just words.
+- A reference to a part that isn't in the original can't run into the next word, as in "clause
+  2(b)-based" or "clauses 2(b),3 and 4". The combined amendment couldn't write that with a label.
+- A struck part may be put back in any clause. Of two that had the same words, we prefer the one that
+  had them in the original, then the one whose clause it's in, and then the one whose place it's in.
+  Of two struck clauses with the same opening, we prefer one whose parts came back with it.
+- The combined amendment rewords an opening whole if all of it also occurs in one of the parts.
+- A bare letter continues a reference to a part after a space, a comma, a semicolon, "and", "or", a
+  range's word or dash, "as well as" or "up to", even past a "(i)", "(Fees)", "above" or "below".
+- "Paragraphs (a) and (b)" is rejected like "paragraph (b)". Either is another document's only if a
+  title or "clause no." follows, as in "paragraph (b) of section 3 of the Roads Act". The "(s)" in
+  "the provision(s) of clause 2" isn't a letter.
+
+### Limits
+- Any title in the heading's first paragraph may be ours. So if "Made under clause 2 of the Roads Act"
+  is in that paragraph, it's rejected, and so is each other reference to that Act. A blank line that
+  makes it a second paragraph mends it.
+- Near misses get no warning. Under the heading "Market Rules", "clause 2 of the Draft Market Rules"
+  and "CLAUSE 2 OF THE RULES APPLIES" are another document's. The last number isn't followed in
+  "clauses 1 and 3, as well as 2", "clause 1 of this proposal as well as 2" or "clause 1, 2(b) apply".
