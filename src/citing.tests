@@ -142,3 +142,10 @@ test "any reference is followed if those words lead on to something else" {
   )
   expect_right("Market Rules", "{each_reference()} {rest}")
 }
+
+test "a letter that wouldn't follow its part is refused" {
+  text = each("clause 2 (b)", "(b) of clause 2", "clause 2(a) or (b)", "clause 2 and paragraph (b)")
+  site = each(Site.all)
+  if site is :leftover and text.contains("paragraph") { return }  // It's refused in the proposal.
+  expect amended("Market Rules", site, "See {text}") fails Rejection { line: site.line, .. }
+}

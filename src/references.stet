@@ -19,6 +19,9 @@ pub table Doubt | advice: Str {
   shared_owner  | "write \"of this proposal\", or the other document's name, after it too"
   own_title     | "the heading has that title, so write \"of this proposal\", or else \"clause no.\""
   named_first   | "write \"of this proposal\", or the other document's name, after the number"
+  spaced_letter | "write a part's letter with no space before it, as in \"clause 2(b)\""
+  letter_first  | "write a part's clause and then its letter, as in \"clause 2(b)\""
+  bare_letter   | "list each part with its clause's number, as in \"clauses 2(a) and 2(b)\""
 }
 
 pub fn Unclear.message(self) -> Text { "\"{@phrase}\" is unclear: {@doubt.advice}" }
@@ -42,6 +45,7 @@ pub fn pieces(text: Str, own_title: OwnTitle = OwnTitle { key: "" }) -> List<Pie
   tokens = words.tokens(text)
   var is_reference = List.filled(tokens.size, false)
   for at in 0..tokens.size {
+    check_paragraph(tokens, at, own_title)
     for name in cited_names(tokens, at, own_title) { is_reference[name] = true }
   }
 
@@ -125,7 +129,10 @@ fn cited_names(tokens: [Str], head: Size, own_title: OwnTitle) -> List<Int> {
   has_unclear_end = run.links.last() == :comma and has_quantity == ends_sentence
 
   end = skip_asides(tokens, names[names.size - 1] + 1)
-  doubt: Doubt = match owner_at(tokens, end) {
+  owner = owner_at(tokens, end)
+  if owner is :this_proposal { check_letters(tokens, head, names) }
+
+  doubt: Doubt = match owner {
     :titled(first, after) => {
       if not own_title.has(tokens[first..after]) { return [] }
       fail unclear(tokens[head..after], :own_title)
@@ -169,6 +176,87 @@ fn check_surroundings(tokens: [Str], head: Size, end: Int) {
   if number_after(tokens, end, ["up", "to", "clause"]) is some(last) {
     fail unclear(tokens[head..last + 1], :range)
   }
+}
+
+// Checks that each letter in or beside a reference is joined to its clause's number. Any other
+// wouldn't follow its part.
+fn check_letters(tokens: [Str], head: Size, names: [Int]) {
+  open = head - letter_tokens - 3
+  if word_at(tokens, head - 2) == "of" and is_loose_letter(tokens, open) {
+    fail unclear(tokens[open..names[0] + 1], :letter_first)
+  }
+
+  for name in names {
+    if is_letter(tokens, name + 1) {
+      bare = bare_letter_after(tokens, name) else continue
+      fail unclear(tokens[head..bare + letter_tokens], :bare_letter)
+    }
+
+    if word_at(tokens, name + 1) == " " and is_letter(tokens, name + 2) {
+      fail unclear(tokens[head..name + 2 + letter_tokens], :spaced_letter)
+    }
+  }
+}
+
+// Finds a letter that continues the reference at `name`, as in "2(a) or (b)" but not "2(a)(i)".
+fn bare_letter_after(tokens: [Str], name: Int) -> Int? {
+  end = skip_asides(tokens, name + 1)
+  var at = name + 1
+  while at < end {
+    if is_letter(tokens, at) and at - 1 != name and tokens[at - 1] != ")" { return at }
+    at = (closing_bracket(tokens, at) else at) + 1
+  }
+
+  next =
+    skip_words(tokens, end, ["as", "well", "as"]) else try skip_words(tokens, end, ["up", "to"])
+  if is_letter(tokens, next) { next } else { none }
+}
+
+// Refuses "paragraph (b)", if that's what is at `head`, unless it's another document's.
+fn check_paragraph(tokens: [Str], head: Size, own_title: OwnTitle) {
+  word = tokens[head]
+  if not word.equals_no_case_ascii("paragraph") and not word.equals_no_case_ascii("paragraphs") {
+    return
+  }
+
+  open = skip_space(tokens, head + 1)
+  if is_loose_letter(tokens, open)
+      and not leads_to_other_document(tokens, skip_asides(tokens, open), own_title) {
+    fail unclear(tokens[head..open + letter_tokens], :letter_first)
+  }
+}
+
+// Whether the words go on as in "of Schedule 1" or "of section 3 of the Roads Act".
+fn leads_to_other_document(tokens: [Str], start: Int, own_title: OwnTitle) -> Bool {
+  var at = start
+  while skip_words(tokens, at, ["of"]) is some(division) {
+    if skip_words(tokens, division, ["clause", "no", "."]) is not none { return true }
+    if run_at(tokens, division) is none and owner_at(tokens, at) is :titled(first, after) {
+      return not own_title.has(tokens[first..after])
+    }
+
+    number = skip_space(tokens, division + 1)
+    at = skip_asides(tokens, if is_name(tokens, number) { number + 1 } else { number })
+  }
+
+  false
+}
+
+// A letter and its two brackets.
+const letter_tokens = 3
+
+fn is_letter(tokens: [Str], open: Int) -> Bool {
+  tokens.get(open) == "("
+    and tokens.get(open + 1) is some(word)
+    and word.size == 1
+    and word[0] is 'a'..='z'
+    and tokens.get(open + 2) == ")"
+}
+
+// Whether there's a letter here that isn't a word's ending, as in "provision(s)".
+fn is_loose_letter(tokens: [Str], open: Int) -> Bool {
+  is_letter(tokens, open)
+    and not (tokens[open + 1] == "s" and open > 0 and words.would_merge(tokens[open - 1], "s"))
 }
 
 // Finds an "Act" or a "Schedule" before `head`, with at most a number and a comma between.

@@ -18,7 +18,7 @@ test "finds each reference, and no other number" {
     "clauses <2>, <3>, or <5>",
     "clauses <2> and/or <3>",
     "clauses <2>, <3>",
-    "clauses <1>, <2>(a) and (b) and <5>",
+    "clauses <1>, <2>(a)(i) and (ii) and <5>",
     "clauses <2> (Fees (see clause <7>)) and <3> (Hours)",
     "Under clause <2>, 30 stalls open",
     "Under clauses <2> and <3>, 30 stalls open",
@@ -198,4 +198,56 @@ test "however another document is named, its clauses are left alone or refused" 
     "the proposal's annex",
   )
   expect_right_or_refused("{unmark(each_citation())} of {name}{each("", ".", " apply")}")
+}
+
+test "a letter that isn't joined to its clause's number is refused" {
+  (text, doubt) = each(
+    ("clause 2 (b)", Doubt.spaced_letter),
+    ("clauses 1(a) and 2 (b)", :spaced_letter),
+    ("paragraph (b)", :letter_first),
+    ("Paragraphs (a) and (b) of this proposal", :letter_first),
+    ("paragraph (b) of the Market Rules", :letter_first),
+    ("paragraph (b)(ii) of Clause 2", :letter_first),
+    ("paragraph (b) of section 3", :letter_first),
+    ("(b) of clause 2", :letter_first),
+    ("parts (r) and (s) of Clauses 2 and 3", :letter_first),
+    ("clauses 2(a) and (b)", :bare_letter),
+    ("clauses 1, 2(a) and (b) and 5", :bare_letter),
+  )
+
+  expect pieces("{each("", "See ")}{text}", OwnTitle("Market Rules")) fails Unclear { doubt, .. }
+}
+
+test "a bare letter is refused, however it continues a reference to a part" {
+  aside = each("", "(i)", "(ii)", " (Fees)", " above")
+  link = each(" ", ", ", "; and ", " or ", " and/or ", " to ", "–", " as well as ", " up to ")
+  expect pieces("clause 2(a){aside}{link}(c)") fails Unclear { doubt: :bare_letter, .. }
+}
+
+test "other brackets are ordinary words" {
+  marked = each(
+    "(a) pay under clause <2>, or (b) leave",
+    "clause <2> (B), clause <2> (ii) and clause <2>(1)",
+    "the provision(s) of clause <2> and the paragraph(s) above",
+    "paragraph 2, paragraph (2), item (b) and (c) of this clause",
+    "clause <2>(a) (see (b) there), but not (c)",
+  )
+
+  expect mark(unmark(marked)) == marked
+}
+
+test "another document's letters are left alone" {
+  citation = each(
+    "clause 2 (b)",
+    "clause 2(a) or (b)",
+    "clause 2(a) to (c)",
+    "(b) of clause 2",
+    "paragraph (b)",
+    "paragraphs (a) and (b) of clause 2",
+    "paragraph (b) of subsection (1) of section 3",
+    "paragraph (b) of clause no. 2",
+  )
+
+  text = "{citation} of {each("the Roads Act", "Schedule 1")}"
+  expect mark(text) == text
 }
