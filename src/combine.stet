@@ -5,6 +5,7 @@
 import ./amendment { Action, Place }
 import ./differences
 import ./history { History }
+import ./lettering { Address }
 import ./numbering
 import ./revision
 
@@ -24,11 +25,11 @@ pub fn is_equivalent(text: Str, past: History) -> Bool {
     amendment.parse(text) returns instructions
       and revision.apply(past.original, instructions) returns revised
       and revised.proposal == past.current
-      and revised.old_numbers == past.origins
+      and revised.old_addresses == past.origins
   }
 
   revised = revision.apply(past.original, amendment.parse(text)) catch _ { return false }
-  revised.proposal == past.current and revised.old_numbers == past.origins
+  revised.proposal == past.current and revised.old_addresses == past.origins
 }
 
 // An action, and the original clause at or after which a reader will come to its effect.
@@ -36,30 +37,31 @@ data Entry { position: Int, action: Action }
 
 fn actions(past: History) -> List<Action> {
   moved = past.moved()
-  names = clause_names(past.origins, moved)
+  names = clause_names(past, moved)
   var entries = List<Entry>(), anchor = 0
-  for index, origin in past.origins {
-    text = numbering.rename_text(past.current.clauses[index], names)
+  for address in past.current.addresses() {
+    text = numbering.rename_text(past.current.words_at(address), cited => names[cited])
     place: Place = if anchor == 0 { :start } else { :after(anchor) }
-    some(clause) = origin else {
-      entries.push(Entry { position: anchor, action: :insert(names[index], place, text) })
+    origin = past.origins.get(address) else {
+      entries.push(Entry { position: anchor, action: :insert(names[address], place, text) })
       continue
     }
 
-    if moved.has(clause) {
-      entries.push(Entry { position: anchor, action: :move(clause, place) })
+    if moved.has(origin) {
+      entries.push(Entry { position: anchor, action: :move(origin.clause, place) })
     } else {
-      anchor = clause
+      anchor = origin.clause
     }
 
-    for action in differences.describe(clause, past.original.clauses[clause - 1], text) {
+    for action in differences.describe(origin.clause, past.original.words_at(origin), text) {
       entries.push(Entry { position: anchor, action })
     }
   }
 
-  for index, number in past.current_numbers() {
-    if number is none {
-      entries.push(Entry { position: index + 1, action: :strike(index + 1) })
+  current_addresses = past.current_addresses()
+  for origin in past.original.addresses() {
+    if not current_addresses.has(origin) {
+      entries.push(Entry { position: origin.clause, action: :strike(origin.clause) })
     }
   }
 
@@ -69,17 +71,17 @@ fn actions(past: History) -> List<Action> {
 
 // What the combined amendment calls each current clause: its original number, or a label such as
 // 2A for the first new clause after clause 2.
-fn clause_names(origins: [Int?], moved: Set<Int>) -> List<Text> {
-  var names = List<Text>(), anchor = 0, inserted = 0
-  for origin in origins {
-    if origin is some(clause) {
-      names.push("{clause}")
-      if not moved.has(clause) {
-        anchor = clause
+fn clause_names(past: History, moved: Set<Address>) -> Map<Address, Text> {
+  var names = Map<Address, Text>(), anchor = 0, inserted = 0
+  for address in past.current.addresses() {
+    if past.origins.get(address) is some(origin) {
+      names[address] = "{origin}"
+      if not moved.has(origin) {
+        anchor = origin.clause
         inserted = 0
       }
     } else {
-      names.push("{anchor}{letters(inserted)}")
+      names[address] = "{anchor}{letters(inserted)}"
       inserted += 1
     }
   }

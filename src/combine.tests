@@ -17,6 +17,10 @@ fn combined(amendments: [Str]) -> List<Text> {
   combined_text(history_of(amendments)).lines().map(line => "{line}")
 }
 
+fn origins_of(past: History) -> List<Int?> {
+  past.current.addresses().map(address => past.origins.get(address)?.clause)
+}
+
 test "addresses are resolved to the original's numbers" {
   expect combined(["Strike clause 1", "Strike clause 3"]) == ["Strike clause 1", "Strike clause 4"]
 }
@@ -105,7 +109,7 @@ test "struck clauses that are alike keep their order when they're put back elsew
   var past = History(proposal.parse("1. Reserved.\n2. Reserved.\n3. A.\n4. B.\n5. C."))
   past.amend(amendment.parse("Strike clause 1. Strike clause 2"))
   past.amend(amendment.parse(`Insert at the end: "Reserved." Insert at the end: "Reserved."`))
-  expect past.origins == [3, 4, 5, 1, 2]
+  expect origins_of(past) == [3, 4, 5, 1, 2]
 }
 
 test "a clause that cited a new one is put back only if it cites a new one again" {
@@ -116,7 +120,7 @@ test "a clause that cited a new one is put back only if it cites a new one again
     "Insert at the start: \"See clause {cited}.\"",
   ])
 
-  expect past.origins[0] == origin
+  expect origins_of(past)[0] == origin
 }
 
 test "labels start again from A after each clause that stays" {

@@ -1,10 +1,11 @@
 // Follows the original's clauses through successive amendments.
 import ./amendment { Instruction }
+import ./lettering { Address }
 import ./moves { Trail }
 import ./order
 import ./proposal { Proposal }
 import ./revision
-import ./struck { Archive, are_origins, keeps_origins }
+import ./struck { Archive, Origins, are_origins, keeps_origins }
 
 // `lineage` has the origins that last: those of the clauses that stayed or were put back. `origins`
 // adds the new clauses that stand in for a struck one, which they do only while they have its
@@ -12,28 +13,35 @@ import ./struck { Archive, are_origins, keeps_origins }
 pub type History {
   pub readonly original: Proposal,
   pub readonly current: Proposal,
-  pub readonly origins: List<Int?>,  // each current clause's original number, or none if it's new
-  lineage: List<Int?>,
+  pub readonly origins: Origins,
+  lineage: Origins,
   trail: Trail,
   archive: Archive,
 }
-  // Each current clause has an entry, and no two are said to come from the same original clause.
-  claim @origins.size == @current.clauses.size and are_origins(@origins, @original.clauses.size)
+  // No two current clauses are said to come from the same original one.
+  claim are_origins(@origins, @current, @original)
   claim keeps_origins(@origins, @lineage)
-  claim @archive.first == @original.clauses
+  claim @archive.first == @original
 
 pub fn History.new(original: Proposal) -> History {
   claim result.original == original and result.current == original
-  claim every at, origin in result.lineage { origin == at + 1 }
+  claim is_fresh(result.lineage, original)
 
-  origins: List<Int?> = List.filled_by(original.clauses.size, index => index + 1)
+  var origins = Origins()
+  for address in original.addresses() { origins[address] = address }
   History {
     original,
     current: original,
     origins,
     lineage: origins,
     trail: Trail(original.clauses.size),
-    archive: Archive(original.clauses),
+    archive: Archive(original),
+  }
+}
+
+spec fn is_fresh(origins: Origins, original: Proposal) -> Bool {
+  every address: Address {
+    if original.has(address) { origins.get(address) == address }
   }
 }
 
@@ -48,14 +56,12 @@ pub fn History.amend(edit self, instructions: [Instruction]) {
   // A clause keeps its lineage wherever it goes, and gains none, unless the text is the original
   // again.
   claim if revision.apply(old @current, instructions) returns revised and @current != @original {
-    every at, old_number in revised.old_numbers {
-      if old_number is some(number) { @lineage[at] == (old @lineage)[number - 1] }
+    every address, old_address in revised.old_addresses {
+      @lineage.get(address) == (old @lineage).get(old_address)
     }
   }
 
-  claim if succeeds and @current == @original {
-    every at, origin in @lineage { origin == at + 1 }
-  }
+  claim if succeeds and @current == @original { is_fresh(@lineage, @original) }
 
   revised = revision.apply(@current, instructions)
 
@@ -65,47 +71,51 @@ pub fn History.amend(edit self, instructions: [Instruction]) {
     return
   }
 
-  var arrivals = order.moved_clauses(instructions).filter_map(number => @lineage[number - 1])
-  @archive.record(order.struck_clauses(instructions), @current.clauses, @lineage)
-  @lineage = revised.old_numbers.map(number => @lineage[(try number) - 1])
+  var arrivals =
+    order.moved_clauses(instructions).filter_map(clause => @lineage.get(Address { clause }))
+  @archive.record(@current, @lineage, Set.of(revised.old_addresses.values()))
+  @lineage = carried(@lineage, revised.old_addresses)
   @current = revised.proposal
 
   // A clause that's put back may be in another place.
-  is_inserted = revised.old_numbers.map(number => number is none)
-  arrivals += @archive.reinstate(@current.clauses, is_inserted, edit @lineage)
-  @trail.update(@lineage.filter_map(origin => origin), Set.of(arrivals))
+  addresses = @current.addresses()
+  inserted = addresses.filter(address => not revised.old_addresses.has(address))
+  arrivals += @archive.reinstate(@current, Set.of(inserted), edit @lineage)
+  @trail.update(clause_order(@current, @lineage), Set.of(arrivals.map(origin => origin.clause)))
 
   @origins = @lineage
-  _ = @archive.reinstate(@current.clauses, @lineage.map(origin => origin is none), edit @origins)
+  _ = @archive.reinstate(@current, Set.of(addresses), edit @origins)
 }
 
-// Returns the original numbers of the clauses that are out of place.
-pub fn History.moved(self) -> Set<Int> {
-  remaining = @origins.filter_map(origin => origin)
-  stand_ins = Set.of(remaining).difference(Set.of(@lineage.filter_map(origin => origin)))
-  @trail.moved(remaining, stand_ins)
+// Returns the same origins, each under the address that an amendment gave its clause.
+fn carried(origins: Origins, old_addresses: Map<Address, Address>) -> Origins {
+  var kept = Origins()
+  for address, old_address in old_addresses {
+    if origins.get(old_address) is some(origin) { kept[address] = origin }
+  }
+
+  kept
 }
 
-// Returns each original clause's current number, or none if it was struck.
-pub fn History.current_numbers(self) -> List<Int?> {
-  claim result.size == @original.clauses.size
-  claim every index in 0..result.size {
-    if result[index] is some(number) {
-      1 <= number <= @origins.size and @origins[number - 1] == index + 1
-    } else {
-      every origin in @origins { origin != index + 1 }
-    }
-  }
+// Returns the original numbers of the clauses that remain, in the text's order.
+fn clause_order(current: Proposal, origins: Origins) -> List<Int> {
+  current.addresses().filter_map(address => origins.get(address)?.clause)
+}
 
-  // Each current clause that has an origin is in the table, under its own number.
-  claim every at, origin in @origins {
-    if origin is some(clause) { result[clause - 1] == at + 1 }
-  }
+// Returns the original addresses of the clauses that are out of place.
+pub fn History.moved(self) -> Set<Address> {
+  stand_ins = Set.of(@origins.values()).difference(Set.of(@lineage.values()))
+  clauses =
+    @trail.moved(clause_order(@current, @origins), Set.of(stand_ins.map(origin => origin.clause)))
+  Set.of(clauses.map(clause => Address { clause }))
+}
 
-  var numbers: List<Int?> = List.filled(@original.clauses.size, none)
-  for index, origin in @origins {
-    if origin is some(clause) { numbers[clause - 1] = index + 1 }
-  }
+// Returns the current address of each original clause, unless it was struck.
+pub fn History.current_addresses(self) -> Map<Address, Address> {
+  claim every origin, address in result { @origins.get(address) == origin }
+  claim every address, origin in @origins { result.get(origin) == address }
 
-  numbers
+  var addresses = Map<Address, Address>()
+  for address, origin in @origins { addresses[origin] = address }
+  addresses
 }

@@ -1,4 +1,5 @@
 // Rewrites cross-references from one set of clause names to another.
+import ./lettering { Address }
 import ./references { OwnTitle, Piece }
 
 // A reference to a name that no clause has.
@@ -77,13 +78,13 @@ pub fn renumber_text(text: Str, numbers: Map<Text, Int>, own_title: OwnTitle) ->
   references.join(renumbered)
 }
 
-// The reverse of `renumber_text`: a reference to clause n becomes one to `names[n - 1]`.
-pub fn rename_text(text: Str, names: [Text]) -> Text {
+// The reverse of `renumber_text`: each reference is given a name for the address that it has now.
+pub fn rename_text(text: Str, name_of: fn(Address) -> Text) -> Text {
   parts = references.pieces(text) catch _ { panic("the text in force has no unclear references") }
   references.join(parts.map(part => {
     :reference(name) = part else return part
-    number = name.to_int() else panic("the text in force refers to clauses by their numbers")
-    Piece.reference(names[number - 1])
+    clause = name.to_int() else panic("the text in force refers to clauses by their numbers")
+    Piece.reference(name_of(Address { clause }))
   }))
 }
 

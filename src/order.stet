@@ -333,10 +333,6 @@ pub fn moved_clauses(instructions: [Instruction]) -> Set<Int> {
   moved
 }
 
-pub fn struck_clauses(instructions: [Instruction]) -> List<Int> {
-  instructions.filter_map(each => if each.action is :strike(clause) { clause } else { none })
-}
-
 // The existing clause that an action changes.
 fn subject_of(action: Action) -> Int? {
   match action {

@@ -1,5 +1,6 @@
 // A numbered proposal, and its file format.
 import unicode
+import ./lettering { Address }
 import ./numbering
 import ./references { OwnTitle }
 import ./source { Rejection }
@@ -9,6 +10,19 @@ import ./words
 pub data Proposal { heading: List<Text>, clauses: List<Text> }
 
 pub fn Proposal.own_title(self) -> OwnTitle { OwnTitle(@heading.first() else "") }
+
+pub fn Proposal.has(self, address: Address) -> Bool { 1 <= address.clause <= @clauses.size }
+
+pub fn Proposal.words_at(self, address: Address) -> Str { @clauses[address.clause - 1] }
+
+pub fn Proposal.set_words(edit self, address: Address, take text: Text) {
+  @clauses[address.clause - 1] = text
+}
+
+// Returns every address, in the text's order.
+pub fn Proposal.addresses(self) -> List<Address> {
+  List.filled_by(@clauses.size, index => Address { clause: index + 1 })
+}
 
 // A paragraph of the heading, or a clause, and the line where it starts.
 data Passage { line: Int, text: Text }

@@ -26,12 +26,14 @@ fn body(past: History, part: Part) -> Text {
 // Lists the original clauses in their order, and then the new ones.
 fn number_table(past: History) -> Text {
   var rows: List<List<Text>> = [["Old", "New"]]
-  for index, current in past.current_numbers() {
-    rows.push(["{index + 1}", if current is some(number) { "{number}" } else { "struck" }])
+  current_addresses = past.current_addresses()
+  for origin in past.original.addresses() {
+    new: Text = if current_addresses.get(origin) is some(address) { "{address}" } else { "struck" }
+    rows.push(["{origin}", new])
   }
 
-  for index, origin in past.origins {
-    if origin is none { rows.push(["inserted", "{index + 1}"]) }
+  for address in past.current.addresses() {
+    if not past.origins.has(address) { rows.push(["inserted", "{address}"]) }
   }
 
   unicode.format_table(rows, [])

@@ -1,5 +1,6 @@
 // Applies one amendment to the text in force.
 import ./amendment { Instruction }
+import ./lettering { Address }
 import ./numbering { is_renumbered }
 import ./order { Source }
 import ./proposal { Proposal }
@@ -8,9 +9,13 @@ import ./source { Rejection }
 import ./wording { Replacement }
 import ./words
 
-// `old_numbers` has the number that each clause had before the amendment, or none if it's new.
+// `old_addresses` has the address that each clause had before the amendment, unless it's new.
 // `new_numbers` has what a reference to each old number or label became.
-pub data Revision { proposal: Proposal, old_numbers: List<Int?>, new_numbers: Map<Text, Int> }
+pub data Revision {
+  proposal: Proposal,
+  old_addresses: Map<Address, Address>,
+  new_numbers: Map<Text, Int>,
+}
 
 // A clause with its new words, but with references that still use the old numbers. `line` is that
 // of the first instruction that wrote any of its words.
@@ -19,7 +24,7 @@ data Worded { text: Text, line: Int?, description: Text }
 pub fn apply(in_force: Proposal, instructions: [Instruction]) -> Revision {
   claim if succeeds {
     order.arrange(in_force.clauses.size, instructions) returns sources
-      and result.old_numbers == sources.map(origin => origin.old_number())
+      and result.old_addresses == old_addresses(sources)
       and result.proposal.clauses.size == sources.size
   }
 
@@ -27,7 +32,7 @@ pub fn apply(in_force: Proposal, instructions: [Instruction]) -> Revision {
   claim if succeeds {
     every clause: Int {
       if result.new_numbers.get("{clause}") is some(number) {
-        1 <= number <= result.old_numbers.size and result.old_numbers[number - 1] == clause
+        result.old_addresses.get(Address { clause: number }) == Address { clause }
       }
     }
   }
@@ -120,9 +125,18 @@ pub fn apply(in_force: Proposal, instructions: [Instruction]) -> Revision {
 
   Revision {
     proposal: Proposal { heading, clauses },
-    old_numbers: sources.map(origin => origin.old_number()),
+    old_addresses: old_addresses(sources),
     new_numbers: targets.numbers,
   }
+}
+
+fn old_addresses(sources: [Source]) -> Map<Address, Address> {
+  var addresses = Map<Address, Address>()
+  for at, origin in sources {
+    if origin is :existing(clause) { addresses[Address { clause: at + 1 }] = Address { clause } }
+  }
+
+  addresses
 }
 
 spec fn is_unambiguous(quoted: Str, text: Str) -> Bool {

@@ -9,6 +9,10 @@ const market = """
 
 fn amend(text: Str) -> Revision { apply(proposal.parse(market), amendment.parse(text)) }
 
+fn old_numbers(revised: Revision) -> List<Int?> {
+  revised.proposal.addresses().map(address => revised.old_addresses.get(address)?.clause)
+}
+
 test "references follow a clause that moves, even in the heading" {
   revised = amend("Move clause 3 to the start. Strike clause 4")
   expect revised.proposal.heading == ["Fees are in clause 1."]
@@ -17,7 +21,7 @@ test "references follow a clause that moves, even in the heading" {
     "Stalls open at 8 am.",
     "Traders pay under clause 1, from the time in clause 2.",
   ]
-  expect revised.old_numbers == [3, 1, 2]
+  expect old_numbers(revised) == [3, 1, 2]
 }
 
 test "new words use the numbers in force, and labels for new clauses" {
@@ -33,7 +37,7 @@ test "new words use the numbers in force, and labels for new clauses" {
     "The fee is £3.",
     "No dogs, but see clause 1.",
   ]
-  expect revised.old_numbers == [none, 1, 2, 3, 4]
+  expect old_numbers(revised) == [none, 1, 2, 3, 4]
 }
 
 test "a clause can be struck only along with the references to it" {
@@ -48,7 +52,7 @@ test "a clause can be struck only along with the references to it" {
   }
 
   mend = each("Strike clause 2", `In clause 2, replace "the time in clause 1" with "dawn"`)
-  expect not amend("Strike clause 1. {mend}").old_numbers.has(1)
+  expect not old_numbers(amend("Strike clause 1. {mend}")).has(1)
 }
 
 test "rejects instructions that clash, or that leave a clause unusable" {

@@ -4,109 +4,109 @@
 // and new clauses aren't told apart as targets, since clauses that cite each other may return
 // together.
 import diff
+import ./lettering { Address }
 import ./numbering
+import ./proposal { Proposal }
+
+// The original address of each current clause that isn't new.
+pub type Origins = Map<Address, Address>
 
 // Each original clause's words at first and when it was last struck. References use the original
-// numbers, and the next number up for any new clause.
-pub type Archive { pub readonly first: List<Text>, last: List<Text> }
-  claim @last.size == @first.size
+// numbers, and 0 for any new clause.
+pub type Archive { pub readonly first: Proposal, last: Proposal }
 
-// Whether each origin is the number of one of `clause_count` clauses, and no two are the same.
-pub spec fn are_origins(origins: [Int?], clause_count: Int) -> Bool {
-  every at, origin in origins {
-    if origin is some(clause) {
-      1 <= clause <= clause_count and every earlier in 0..at { origins[earlier] != origin }
-    }
+// Whether each origin leads from the current text to the original, and no two are the same.
+pub spec fn are_origins(origins: Origins, current: Proposal, original: Proposal) -> Bool {
+  every address, origin in origins {
+    current.has(address)
+      and original.has(origin)
+      and every other, its_origin in origins { other == address or its_origin != origin }
   }
 }
 
 // Whether every clause that had an origin still has the same one.
-pub spec fn keeps_origins(after: [Int?], before: [Int?]) -> Bool {
-  after.size == before.size and every at, origin in before { origin is none or after[at] == origin }
+pub spec fn keeps_origins(after: Origins, before: Origins) -> Bool {
+  every address, origin in before { after.get(address) == origin }
 }
 
-pub fn Archive.new(clauses: [Text]) -> Archive { Archive { first: clauses, last: clauses } }
+pub fn Archive.new(original: Proposal) -> Archive { Archive { first: original, last: original } }
 
-// Remembers the words of the clauses in force that have these `numbers`.
-pub fn Archive.record(edit self, numbers: [Int], clauses: [Text], origins: [Int?]) {
+// Remembers the words of the clauses in force, other than those that are `kept`.
+pub fn Archive.record(edit self, in_force: Proposal, origins: Origins, kept: Set<Address>) {
   claim @first == old @first
 
-  names = origins.map(origin => "{origin else (@first.size + 1)}")
-  for number in numbers {
-    if origins[number - 1] is some(clause) {
-      @last[clause - 1] = numbering.rename_text(clauses[number - 1], names)
-    }
+  for address, origin in origins {
+    if not kept.has(address) { @last.set_words(origin, wording(in_force, address, origins)) }
   }
 }
 
 // Gives each eligible new clause that matches a struck one its origin, and returns those origins.
 pub fn Archive.reinstate(
   self,
-  clauses: [Text],
-  is_eligible: [Bool],
-  edit origins: List<Int?>,
-) -> List<Int> {
-  proved require are_origins(origins, @first.size)
-  claim are_origins(origins, @first.size) and keeps_origins(origins, old origins)
-  claim every at, origin in origins { origin == (old origins)[at] or is_eligible.get(at) == true }
+  current: Proposal,
+  eligible: Set<Address>,
+  edit origins: Origins,
+) -> List<Address> {
+  proved require are_origins(origins, current, @first)
+  claim are_origins(origins, current, @first) and keeps_origins(origins, old origins)
+  claim every address, _ in origins { (old origins).has(address) or eligible.has(address) }
 
-  unchanged = match_up(@first, clauses, is_eligible, edit origins)
-  unchanged + match_up(@last, clauses, is_eligible, edit origins)
+  unchanged = match_up(@first, current, eligible, edit origins)
+  unchanged + match_up(@last, current, eligible, edit origins)
 }
 
-type Identity = remaining(clause: Int) | worded(Text) | ineligible
+type Identity = remaining(Address) | worded(Text) | ineligible
 
 fn match_up(
-  wordings: [Text],
-  clauses: [Text],
-  is_eligible: [Bool],
-  edit origins: List<Int?>,
-) -> List<Int> {
-  proved require are_origins(origins, wordings.size)
-  claim are_origins(origins, wordings.size) and keeps_origins(origins, old origins)
-  claim every at, origin in origins { origin == (old origins)[at] or is_eligible.get(at) == true }
+  wordings: Proposal,
+  current: Proposal,
+  eligible: Set<Address>,
+  edit origins: Origins,
+) -> List<Address> {
+  proved require are_origins(origins, current, wordings)
+  claim are_origins(origins, current, wordings) and keeps_origins(origins, old origins)
+  claim every address, _ in origins { (old origins).has(address) or eligible.has(address) }
 
-  var remaining: List<Int?> = List.filled(wordings.size + 1, none)
-  for at, origin in origins {
-    invariant every earlier in origins[..at] {
-      if earlier is some(n) { remaining[n - 1] is not none }
-    }
+  candidates = Set.of(eligible.keys().filter(address => not origins.has(address)))
+  if candidates.is_empty() { return [] }
 
-    if origin is some(clause) { remaining[clause - 1] = clause }
-  }
+  var remaining = Origins()
+  for _, origin in origins { remaining[origin] = origin }
 
-  before = identities(wordings, remaining)
-  var after = identities(clauses, origins)
-  for at, origin in origins {
-    if origin is none and not is_eligible[at] { after[at] = :ineligible }
-  }
+  (old_addresses, addresses) = (wordings.addresses(), current.addresses())
+  before = old_addresses.map(address => identity(wordings, address, remaining))
+  after = addresses.map(address => {
+    if not origins.has(address) and not candidates.has(address) { return Identity.ineligible }
+    identity(current, address, origins)
+  })
 
-  var reinstated = List<Int>()
+  var reinstated = List<Address>()
   for (old_index, index) in pairs(before, after) {
-    invariant every origin in origins {
-      if origin is some(n) { remaining[n - 1] is not none }
-    }
-
-    if origins[index] is none and is_eligible[index] {
+    (origin, address) = (old_addresses[old_index], addresses[index])
+    if candidates.has(address) and not origins.has(address) {
       // The pairs come from a diff, which isn't proved.
-      if before[old_index] != after[index] or remaining[old_index] is not none {
+      if before[old_index] != after[index] or remaining.has(origin) {
         panic("a new clause is paired with a struck one that has its words, and only once")
       }
 
-      remaining[old_index] = old_index + 1
-      origins[index] = old_index + 1
-      reinstated.push(old_index + 1)
+      remaining[origin] = origin
+      origins[address] = origin
+      reinstated.push(origin)
     }
   }
 
   reinstated
 }
 
-fn identities(clauses: [Text], origins: [Int?]) -> List<Identity> {
-  names = origins.map(origin => if origin is some(clause) { "{clause}" } else { "0" })
-  List.filled_by(clauses.size, index => {
-    if origins[index] is some(clause) { return Identity.remaining(clause) }
-    :worded(numbering.rename_text(clauses[index], names))
+fn identity(text: Proposal, address: Address, origins: Origins) -> Identity {
+  if origins.get(address) is some(origin) { return :remaining(origin) }
+  :worded(wording(text, address, origins))
+}
+
+// Returns the words at `address`, with their references in the original numbering.
+fn wording(text: Proposal, address: Address, origins: Origins) -> Text {
+  numbering.rename_text(text.words_at(address), cited => {
+    "{origins.get(cited) else Address { clause: 0 }}"
   })
 }
 
