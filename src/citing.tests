@@ -9,12 +9,14 @@ import ./source { Rejection }
 // `line` is where a refusal is reported: in the proposal for the first two, or else the amendment.
 table Site    | line: Int {
   heading     | 3
-  clause      | 8
+  clause      | 12
   insertion   | 2
   rewording   | 2
   replacement | 2
   leftover    | 2  // A deletion brings the words together.
 }
+
+const cited_clauses = "1. A\n  (a) a\n2. B\n  (a) a\n3. C\n  (a) a\n  (b) b"
 
 fn amended(title: Str, site: Site, marked: Str) -> History {
   text = marked.replace("<", "").replace(">", "")
@@ -33,14 +35,14 @@ fn amended(title: Str, site: Site, marked: Str) -> History {
     }
   }
 
-  var past = History(proposal.parse("{title}\n\n{preamble}\n\n1. A\n2. B\n3. C\n4. {fourth}"))
+  var past = History(proposal.parse("{title}\n\n{preamble}\n\n{cited_clauses}\n4. {fourth}"))
   past.amend(amendment.parse("Move clause 1 after clause 3\n{instruction}"))
   past
 }
 
 fn expect_as_meant(past: History, marked: Str) {
   meant = marked.replace("<1>", "3").replace("<2>", "1").replace("<3>", "2")
-  expect (past.current.heading + past.current.clauses).has(meant)
+  expect (past.current.heading + past.current.clauses.map(clause => clause.opening)).has(meant)
   expect combine.is_equivalent(combine.combined_text(past), past)
   expect proposal.parse(past.current.text()) == past.current
 }

@@ -39,7 +39,7 @@ fn actions(past: History) -> List<Action> {
   moved = past.moved()
   names = clause_names(past, moved)
   var entries = List<Entry>(), anchor = 0
-  for address in past.current.addresses() {
+  for address in past.current.addresses().filter(address => not address.is_part()) {
     text = numbering.rename_text(past.current.words_at(address), cited => names[cited])
     place: Place = if anchor == 0 { :start } else { :after(anchor) }
     origin = past.origins.get(address) else {
@@ -60,7 +60,7 @@ fn actions(past: History) -> List<Action> {
 
   current_addresses = past.current_addresses()
   for origin in past.original.addresses() {
-    if not current_addresses.has(origin) {
+    if not origin.is_part() and not current_addresses.has(origin) {
       entries.push(Entry { position: origin.clause, action: :strike(origin.clause) })
     }
   }
@@ -76,7 +76,7 @@ fn clause_names(past: History, moved: Set<Address>) -> Map<Address, Text> {
   for address in past.current.addresses() {
     if past.origins.get(address) is some(origin) {
       names[address] = "{origin}"
-      if not moved.has(origin) {
+      if not origin.is_part() and not moved.has(origin) {
         anchor = origin.clause
         inserted = 0
       }

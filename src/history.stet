@@ -99,7 +99,8 @@ fn carried(origins: Origins, old_addresses: Map<Address, Address>) -> Origins {
 
 // Returns the original numbers of the clauses that remain, in the text's order.
 fn clause_order(current: Proposal, origins: Origins) -> List<Int> {
-  current.addresses().filter_map(address => origins.get(address)?.clause)
+  clauses = current.addresses().filter(address => not address.is_part())
+  clauses.filter_map(address => origins.get(address)?.clause)
 }
 
 // Returns the original addresses of the clauses that are out of place.

@@ -2,77 +2,73 @@
 import ./lettering { Address }
 import ./references { OwnTitle, Piece }
 
-// A reference to a name that no clause has.
+// A reference to a name that no clause or part has.
 pub data Dangling { name: Text }
 
-// Maps each clause's name to its number, given the names in the clauses' order.
-pub fn numbers_by_name(names: [Text]) -> Map<Text, Int> {
-  claim every name in names { result.has(name) }
-  claim every name, number in result { 1 <= number <= names.size and names[number - 1] == name }
+// Maps "2(b)" to 2(b), and so on.
+pub fn unchanged(addresses: [Address]) -> Map<Text, Address> {
+  claim every address in addresses { result.has(address.text()) }
+  claim every name, address in result { addresses.has(address) and address.text() == name }
 
-  var numbers = Map<Text, Int>()
-  for index, name in names { numbers[name] = index + 1 }
+  var numbers = Map<Text, Address>()
+  for address in addresses { numbers[address.text()] = address }
   numbers
 }
 
-// Maps "1" to 1, and so on.
-pub fn unchanged(clause_count: Size) -> Map<Text, Int> {
-  numbers_by_name(List.filled_by(clause_count, index => "{index + 1}"))
-}
-
-// Gives each reference the number that its clause now has.
-pub fn renumber(parts: [Piece], numbers: Map<Text, Int>) -> List<Piece> {
-  claim fails == parts.any(part => part is :reference(name) and not numbers.has(name))
+// Gives each reference the address that its clause or part now has.
+pub fn renumber(pieces: [Piece], numbers: Map<Text, Address>) -> List<Piece> {
+  claim fails == pieces.any(piece => piece is :reference(name) and not numbers.has(name))
   claim if succeeds {
-    result.size == parts.size and every at in 0..parts.size {
-      match parts[at] {
-        :plain(_) => result[at] == parts[at]
-        :reference(name) => numbers.get(name) is some(n) and result[at] == :reference("{n}")
+    result.size == pieces.size and every at in 0..pieces.size {
+      match pieces[at] {
+        :plain(_) => result[at] == pieces[at]
+        :reference(name) =>
+          numbers.get(name) is some(address) and result[at] == :reference(address.text())
       }
     }
   }
 
   var renumbered = List<Piece>()
-  for part in parts {
-    if part is :reference(name) {
-      number = numbers.get(name) else fail Dangling { name }
-      renumbered.push(:reference("{number}"))
+  for piece in pieces {
+    if piece is :reference(name) {
+      address = numbers.get(name) else fail Dangling { name }
+      renumbered.push(:reference(address.text()))
     } else {
-      renumbered.push(part)
+      renumbered.push(piece)
     }
   }
 
   renumbered
 }
 
-// Whether `after` is `before`, with each reference's name replaced by its number.
+// Whether `after` is `before`, with each reference's name replaced by its address.
 pub spec fn is_renumbered(
   after: Str,
   before: Str,
-  numbers: Map<Text, Int>,
+  numbers: Map<Text, Address>,
   own_title: OwnTitle,
 ) -> Bool {
-  references.pieces(before, own_title) returns parts
-    and (every part in parts {
-      if part is :reference(name) { numbers.has(name) }
+  references.pieces(before, own_title) returns pieces
+    and (every piece in pieces {
+      if piece is :reference(name) { numbers.has(name) }
     })
-    and after == parts.flat_map(part => respelled(part, numbers))
+    and after == pieces.flat_map(piece => respelled(piece, numbers))
 }
 
-spec fn respelled(part: Piece, numbers: Map<Text, Int>) -> [u8] {
-  match part {
+spec fn respelled(piece: Piece, numbers: Map<Text, Address>) -> [u8] {
+  match piece {
     :plain(content) => content.bytes
-    :reference(name) => signed_decimal(numbers.get(name) else 0)
+    :reference(name) => (numbers.get(name) else Address { clause: 0 }).text().bytes
   }
 }
 
-pub fn renumber_text(text: Str, numbers: Map<Text, Int>, own_title: OwnTitle) -> Text {
+pub fn renumber_text(text: Str, numbers: Map<Text, Address>, own_title: OwnTitle) -> Text {
   claim if succeeds { is_renumbered(result, text, numbers, own_title) }
 
-  parts = references.pieces(text, own_title)
-  renumbered = renumber(parts, numbers)
-  prove every n in 0..=parts.size {
-    references.spelled(renumbered[..n]) == parts[..n].flat_map(part => respelled(part, numbers))
+  pieces = references.pieces(text, own_title)
+  renumbered = renumber(pieces, numbers)
+  prove every n in 0..=pieces.size {
+    references.spelled(renumbered[..n]) == pieces[..n].flat_map(piece => respelled(piece, numbers))
   }
 
   references.join(renumbered)
@@ -80,18 +76,25 @@ pub fn renumber_text(text: Str, numbers: Map<Text, Int>, own_title: OwnTitle) ->
 
 // The reverse of `renumber_text`: each reference is given a name for the address that it has now.
 pub fn rename_text(text: Str, name_of: fn(Address) -> Text) -> Text {
-  parts = references.pieces(text) catch _ { panic("the text in force has no unclear references") }
-  references.join(parts.map(part => {
-    :reference(name) = part else return part
-    clause = name.to_int() else panic("the text in force refers to clauses by their numbers")
-    Piece.reference(name_of(Address { clause }))
+  pieces = references.pieces(text) catch _ { panic("the text in force has no unclear references") }
+  references.join(pieces.map(piece => {
+    :reference(name) = piece else return piece
+    Piece.reference(name_of(Address.parse(name) else panic("the text in force has no labels")))
   }))
 }
 
 test "each reference is renumbered once, and other numbers stay" {
-  numbers = numbers_by_name(["2", "1A", "1"])
+  numbers = Map<Text, Address>.of_pairs([
+    ("2", Address { clause: 1 }),
+    ("1A", Address { clause: 2 }),
+    ("1", Address { clause: 3 }),
+    ("1(a)", Address { clause: 2, part: 3 }),
+  ])
+
   title = OwnTitle("Market")
   expect renumber_text("1 stall: clauses 1, 2 and 1A", numbers, title)
     == "1 stall: clauses 3, 1 and 2"
+  expect renumber_text("clause 1(a)(i)", numbers, title) == "clause 2(c)(i)"
   expect renumber_text("clause 3", numbers, title) fails Dangling { name: "3" }
+  expect renumber_text("clause 2(a)", numbers, title) fails Dangling { name: "2(a)" }
 }

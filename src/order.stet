@@ -1,16 +1,40 @@
 // Works out which clauses an amendment leaves, and in what order.
 import ./amendment { Action, Instruction, Place }
+import ./lettering { Address }
+import ./proposal { Proposal }
 import ./source { Rejection }
 
-// A clause of the text in force, by its number, or a new one, by the index of its instruction.
-pub type Source = existing(clause: Int) | inserted(instruction: Size)
+// A clause or part of the text in force, or a new one, by the index of its instruction.
+pub type Source = existing(Address) | inserted(instruction: Size)
 
-pub fn Source.old_number(self) -> Int? {
-  if self is :existing(clause) { clause } else { none }
+// Where a clause of the amended text comes from, and each of its parts.
+pub data Group { source: Source, parts: List<Source> }
+
+pub fn arrange(in_force: Proposal, instructions: [Instruction]) -> List<Group> {
+  line_up(in_force.clauses.size, instructions).map(origin => Group {
+    source: origin,
+    parts: if origin is :existing(address) {
+      in_force.parts_of(address.clause).map(part => Source.existing(part))
+    } else {
+      []
+    },
+  })
 }
 
-// Returns where each clause of the amended text comes from.
-pub fn arrange(clause_count: Size, instructions: [Instruction]) -> List<Source> {
+// Returns each source under the address that it has in the amended text.
+pub fn by_address(groups: [Group]) -> Map<Address, Source> {
+  var sources = Map<Address, Source>()
+  for index, group in groups {
+    sources[Address { clause: index + 1 }] = group.source
+    for at, origin in group.parts {
+      sources[Address { clause: index + 1, part: at + 1 }] = origin
+    }
+  }
+
+  sources
+}
+
+fn line_up(clause_count: Size, instructions: [Instruction]) -> List<Source> {
   claim succeeds == (has_clear_addresses(clause_count, instructions) and has_no_clash(instructions))
 
   // No clause comes from nowhere, or comes twice.
@@ -27,7 +51,7 @@ pub fn arrange(clause_count: Size, instructions: [Instruction]) -> List<Source> 
   // Each clause is there once unless it's struck, and so is each new one.
   claim if succeeds {
     every clause in 1..=clause_count {
-      result.count(origin => origin == :existing(clause))
+      result.count(origin => origin == :existing(Address { clause }))
         == if is_struck(clause, instructions) { 0 } else { 1 }
     }
   }
@@ -43,7 +67,8 @@ pub fn arrange(clause_count: Size, instructions: [Instruction]) -> List<Source> 
   claim if succeeds {
     every i in 0..result.size {
       every j in i + 1..result.size {
-        if result[i] is :existing(a) and result[j] is :existing(b) {
+        if result[i] is :existing(Address { clause: a, .. })
+            and result[j] is :existing(Address { clause: b, .. }) {
           a <= b or is_moved(a, instructions) or is_moved(b, instructions)
         }
       }
@@ -115,7 +140,7 @@ spec fn clash(first: Action, second: Action) -> Bool {
 
 pub spec fn is_real(origin: Source, clause_count: Int, instructions: [Instruction]) -> Bool {
   match origin {
-    :existing(clause) => 1 <= clause <= clause_count
+    :existing(Address { clause, .. }) => 1 <= clause <= clause_count
     :inserted(index) => index < instructions.size and instructions[index].action is :insert(_, _, _)
   }
 }
@@ -126,7 +151,8 @@ spec type Posting = stays(clause: Int) | sent(place: Place, instruction: Int)
 spec fn posting(origin: Source, instructions: [Instruction]) -> Posting {
   sender: Int? = match origin {
     :inserted(index) => index
-    :existing(clause) => instructions.find_where(each => each.action is :move(n, _) and n == clause)
+    :existing(Address { clause, .. }) =>
+      instructions.find_where(each => each.action is :move(n, _) and n == clause)
   }
 
   if sender is some(index)
@@ -134,7 +160,7 @@ spec fn posting(origin: Source, instructions: [Instruction]) -> Posting {
       and instructions[index].action is :insert(_, place, _) | :move(_, place) {
     :sent(place, index)
   } else {
-    :stays(origin.old_number() else 0)
+    :stays(if origin is :existing(address) { address.clause } else { 0 })
   }
 }
 
@@ -203,7 +229,7 @@ fn assign_seats(clause_count: Size, instructions: [Instruction]) -> List<Seat> {
   claim if succeeds { are_in_turn(result, instructions) }
   claim if succeeds {
     every n in 1..=clause_count {
-      result.count(seat => seat.source == :existing(n))
+      result.count(seat => seat.source == :existing(Address { clause: n }))
         == if is_struck(n, instructions) { 0 } else { 1 }
     }
   }
@@ -227,7 +253,8 @@ fn assign_seats(clause_count: Size, instructions: [Instruction]) -> List<Seat> {
     invariant are_in_turn(seats, instructions)
     invariant every n: Int { not (moved.has(n) and struck.has(n)) }
     invariant every n in 1..=clause_count {
-      seats.count(seat => seat.source == :existing(n)) == if moved.has(n) { 1 } else { 0 }
+      seats.count(seat => seat.source == :existing(Address { clause: n }))
+        == if moved.has(n) { 1 } else { 0 }
     }
 
     invariant every at in 0..instructions.size {
@@ -236,7 +263,7 @@ fn assign_seats(clause_count: Size, instructions: [Instruction]) -> List<Seat> {
     }
 
     invariant every seat in seats {
-      if seat.source is :existing(n) { is_moved(n, instructions) }
+      if seat.source is :existing(Address { clause: n, .. }) { is_moved(n, instructions) }
     }
 
     if instruction.action is :move(clause, _) | :strike(clause)
@@ -252,7 +279,10 @@ fn assign_seats(clause_count: Size, instructions: [Instruction]) -> List<Seat> {
         seats.push(Seat { rank: rank_of(place, clause_count), source: :inserted(index) })
       :move(clause, place) => {
         moved.add(clause)
-        seats.push(Seat { rank: rank_of(place, clause_count), source: :existing(clause) })
+        seats.push(Seat {
+          rank: rank_of(place, clause_count),
+          source: :existing(Address { clause }),
+        })
       }
       :strike(clause) => struck.add(clause)
       :reword(_, _) | :replace(_, _, _) => {}
@@ -267,7 +297,7 @@ fn assign_seats(clause_count: Size, instructions: [Instruction]) -> List<Seat> {
 
     invariant are_in_turn(seats, instructions)
     invariant every n in 1..=clause_count {
-      seats.count(seat => seat.source == :existing(n))
+      seats.count(seat => seat.source == :existing(Address { clause: n }))
         == if moved.has(n) or (n < clause and not struck.has(n)) { 1 } else { 0 }
     }
 
@@ -277,11 +307,13 @@ fn assign_seats(clause_count: Size, instructions: [Instruction]) -> List<Seat> {
     }
 
     invariant every seat in seats {
-      if seat.source is :existing(n) { seat.rank == 3 * n + 1 or is_moved(n, instructions) }
+      if seat.source is :existing(Address { clause: n, .. }) {
+        seat.rank == 3 * n + 1 or is_moved(n, instructions)
+      }
     }
 
     if not moved.has(clause) and not struck.has(clause) {
-      seats.push(Seat { rank: 3 * clause + 1, source: :existing(clause) })
+      seats.push(Seat { rank: 3 * clause + 1, source: :existing(Address { clause }) })
     }
   }
 

@@ -2,7 +2,8 @@
 // words.
 fn order_after(text: Str) -> Text {
   instructions = amendment.parse(text)
-  shown = arrange(4, instructions).map(origin => match origin {
+  in_force = proposal.parse("1. A\n2. B\n3. C\n4. D")
+  shown = arrange(in_force, instructions).map(group => match group.source {
     :existing(clause) => "{clause}"
     :inserted(index) => if instructions[index].action is :insert(_, _, new) { new } else { "?" }
   })

@@ -1,36 +1,56 @@
 // A numbered proposal, and its file format.
 import unicode
-import ./lettering { Address }
+import ./lettering { Address, Part, max_parts }
 import ./numbering
 import ./references { OwnTitle }
 import ./source { Rejection }
 import ./words
 
 // `heading` has the paragraphs before clause 1. Clause n is `clauses[n - 1]`.
-pub data Proposal { heading: List<Text>, clauses: List<Text> }
+pub data Proposal { heading: List<Text>, clauses: List<Clause> }
+
+// A clause with no parts is all opening.
+pub data Clause { opening: Text, parts: List<Text> = [] } where parts.size <= max_parts
 
 pub fn Proposal.own_title(self) -> OwnTitle { OwnTitle(@heading.first() else "") }
 
-pub fn Proposal.has(self, address: Address) -> Bool { 1 <= address.clause <= @clauses.size }
+pub fn Proposal.has(self, address: Address) -> Bool {
+  1 <= address.clause <= @clauses.size and address.part <= @clauses[address.clause - 1].parts.size
+}
 
-pub fn Proposal.words_at(self, address: Address) -> Str { @clauses[address.clause - 1] }
+// Returns a part's words, or a clause's opening.
+pub fn Proposal.words_at(self, address: Address) -> Str {
+  clause = @clauses[address.clause - 1]
+  if address.is_part() { clause.parts[address.part - 1] } else { clause.opening }
+}
 
 pub fn Proposal.set_words(edit self, address: Address, take text: Text) {
-  @clauses[address.clause - 1] = text
+  edit clause = @clauses[address.clause - 1]
+  if address.is_part() { clause.parts[address.part - 1] = text } else { clause.opening = text }
+}
+
+pub fn Proposal.parts_of(self, clause: Int) -> List<Address> {
+  List.filled_by(@clauses[clause - 1].parts.size, index => Address { clause, part: index + 1 })
 }
 
 // Returns every address, in the text's order.
 pub fn Proposal.addresses(self) -> List<Address> {
-  List.filled_by(@clauses.size, index => Address { clause: index + 1 })
+  var addresses = List<Address>()
+  for index, clause in @clauses {
+    for part in 0..clause.parts.size + 1 { addresses.push(Address { clause: index + 1, part }) }
+  }
+
+  addresses
 }
 
-// A paragraph of the heading, or a clause, and the line where it starts.
+// A paragraph of the heading, an opening or a part, and the line where it starts.
 data Passage { line: Int, text: Text }
 
 pub fn parse(text: Str) -> Proposal {
   claim if succeeds { not result.clauses.is_empty() }
 
-  var heading = List<Passage>(), clauses = List<Passage>(), is_in_paragraph = false
+  // Each clause is its opening and then its parts.
+  var heading = List<Passage>(), clauses = List<List<Passage>>(), is_in_paragraph = false
   for index, row in text.lines() {
     line = index + 1
     content = unicode.trim(row)
@@ -42,9 +62,9 @@ pub fn parse(text: Str) -> Proposal {
     is_indented = not row.starts_with(content)
     if is_indented and not clauses.is_empty() {
       check_further_line(content, clauses.size, line)
-      clauses[clauses.size - 1].text.add(" {content}")
+      add_line(edit clauses[clauses.size - 1], content, line)
     } else if is_numbered(content) or not clauses.is_empty() {
-      clauses.push(start_clause(row, clauses.size + 1, line))
+      clauses.push([start_clause(row, clauses.size + 1, line)])
     } else if is_in_paragraph {
       heading[heading.size - 1].text.add(" {content}")
     } else {
@@ -58,12 +78,55 @@ pub fn parse(text: Str) -> Proposal {
     fail Rejection { line: 1, message }
   }
 
-  numbers = numbering.unchanged(clauses.size)
-  own_title = OwnTitle(heading.first()?.text else "")
-  Proposal {
-    heading: heading.map(passage => finish(passage, numbers, own_title)),
-    clauses: clauses.map(passage => finish(passage, numbers, own_title)),
+  var proposal = Proposal {
+    heading: heading.map(passage => passage.text),
+    clauses: clauses.map(passages => Clause {
+      opening: passages[0].text,
+      parts: passages[1..].map(passage => passage.text),
+    }),
   }
+
+  addresses = proposal.addresses()
+  (numbers, own_title) = (numbering.unchanged(addresses), proposal.own_title())
+  proposal.heading = heading.map(passage => finish(passage, numbers, own_title))
+  for address in addresses {
+    passages = clauses[address.clause - 1]
+    finished = finish(passages[address.part], numbers, own_title)
+    if finished.is_empty() {
+      subject = if address.is_part() {
+        "part"
+      } else if passages.size > 1 {
+        "opening"
+      } else {
+        "clause"
+      }
+
+      fail Rejection { line: passages[address.part].line, message: "this {subject} has no words" }
+    }
+
+    proposal.set_words(address, finished)
+  }
+
+  proposal
+}
+
+// Adds an indented line to a clause's passages.
+fn add_line(edit passages: List<Passage>, content: Str, line: Int) {
+  (part, text) = lettering.strip_letter(content) else {
+    passages[passages.size - 1].text.add(" {content}")
+    return
+  }
+
+  next = Part.of(passages.size)
+    else fail Rejection { line, message: "a clause can't have more than {max_parts} parts" }
+
+  if part != next {
+    message = "expected part {lettering.letter(next)}; "
+      + "if \"{lettering.letter(part)}\" starts no part, put it at the end of the line before"
+    fail Rejection { line, message }
+  }
+
+  passages.push(Passage { line, text })
 }
 
 // Whether a line looks like a first clause, even a misnumbered one. A date such as 7.1.2027
@@ -114,25 +177,25 @@ fn start_clause(row: Str, number: Int, line: Int) -> Passage {
 }
 
 // Tidies a passage, and checks that its references can be followed.
-fn finish(passage: Passage, numbers: Map<Text, Int>, own_title: OwnTitle) -> Text {
-  line = passage.line
-  text = words.tidy(passage.text)
-  if text.is_empty() { fail Rejection { line, message: "this clause has no words" } }
-
-  numbering.renumber_text(text, numbers, own_title) catch e {
+fn finish(passage: Passage, numbers: Map<Text, Address>, own_title: OwnTitle) -> Text {
+  numbering.renumber_text(words.tidy(passage.text), numbers, own_title) catch e {
     message = match e {
       references.Unclear(unclear) => unclear.message()
       numbering.Dangling(dangling) => "this refers to clause {dangling.name}, which doesn't exist"
     }
 
-    fail Rejection { line, message }
+    fail Rejection { line: passage.line, message }
   }
 }
 
 // Writes the proposal so that `parse` reads it back.
 pub fn Proposal.text(self) -> Text {
   var paragraphs = @heading.map(paragraph => "{paragraph}\n"), body = ""
-  for index, clause in @clauses { body.add("{index + 1}. {clause}\n") }
+  for address in @addresses() {
+    lead = if address.is_part() { "   {lettering.letter(address.part)}" } else { "{address}." }
+    body.add("{lead} {@words_at(address)}\n")
+  }
+
   if not body.is_empty() { paragraphs.push(body) }
   paragraphs.join("\n")
 }

@@ -1,13 +1,15 @@
+fn Proposal.openings(self) -> List<Text> { @clauses.map(clause => clause.opening) }
+
 test "reads a heading and clauses, however they're wrapped" {
   proposal =
     parse("Market\n Street\n\n7.1.2027\n1. Stalls  open\n   at 8.\n\n   Daily.\r\n2.\n\tFees.")
   expect proposal.heading == ["Market Street", "7.1.2027"]
-  expect proposal.clauses == ["Stalls open at 8. Daily.", "Fees."]
+  expect proposal.openings() == ["Stalls open at 8. Daily.", "Fees."]
   expect proposal.text() == "Market Street\n\n7.1.2027\n\n1. Stalls open at 8. Daily.\n2. Fees.\n"
 }
 
 test "an indented number is part of its clause" {
-  expect parse("1. Open until\n   2027. Pay\n   2.50 a day.").clauses
+  expect parse("1. Open until\n   2027. Pay\n   2.50 a day.").openings()
     == ["Open until 2027. Pay 2.50 a day."]
 }
 
@@ -43,6 +45,8 @@ table Row  | text: Str {
   first    | "1. a"
   second   | "2.b"
   bare     | "1."
+  part_a   | "  (a) (b) c"
+  part_b   | " (b)"
 }
 
 test "whatever is read is written so that it reads back the same" (rows: List<Row>) {
@@ -76,13 +80,13 @@ test "however clauses are indented, each is kept or the first that's indented is
   if first_indented is some(line) {
     expect parse(text) fails Rejection { line, .. }
   } else {
-    expect parse(text).clauses == ["Hours.", "Fees.", "Dogs."]
+    expect parse(text).openings() == ["Hours.", "Fees.", "Dogs."]
   }
 }
 
 test "a further line may start with any number but the next clause's and a point" {
   start = each("1.", "2.", "4.", "30.", "13.", "3", "3,", "3.50", "3.1.2027")
-  expect parse("1. Hours.\n2. Pay\n  {start} Then go.").clauses
+  expect parse("1. Hours.\n2. Pay\n  {start} Then go.").openings()
     == ["Hours.", "Pay {start} Then go."]
 }
 
@@ -92,8 +96,44 @@ test "however clauses are numbered, each is kept or the file is refused at its f
   heading = each("", "\n", "Market\n\n", "Market\n\nSee clause 2\n\n")
   text = "{heading}{form.replace("N", first)} Hours.\n{form.replace("N", second)} Fees.\n"
   if form == "N." and first == "1" {
-    expect parse(text).clauses == ["Hours.", "Fees."]
+    expect parse(text).openings() == ["Hours.", "Fees."]
   } else {
     expect parse(text) fails Rejection { line: 1, .. }
   }
+}
+
+test "an indented letter begins a part, which takes the lines after it" {
+  proposal =
+    parse("1. Pay\n at once:\n (a)cash\n\n  or card;\n\t(b)\n  (ii) on (c) time\n2. (a) Go")
+  expect proposal.clauses == [
+    Clause { opening: "Pay at once:", parts: ["cash or card;", "(ii) on (c) time"] },
+    Clause { opening: "(a) Go" },
+  ]
+
+  expect proposal.text()
+    == "1. Pay at once:\n   (a) cash or card;\n   (b) (ii) on (c) time\n2. (a) Go\n"
+}
+
+test "other brackets, and letters in the heading, are just words" {
+  start = each("(A)", "(aa)", "(1)", "( a)", "(é)", "a)", "[a]")
+  expect parse("Market\n  (a) Street\n1. Pay\n  {start} now")
+    == Proposal { heading: ["Market (a) Street"], clauses: [Clause { opening: "Pay {start} now" }] }
+}
+
+test "rejects a part that's out of turn, empty or at the margin, and an empty opening" {
+  third = each("  (a) Again", "  (c) Gap", "  (i) Sub", "  (b)", "(b) Margin", "2.\n  (a) Bare")
+  expect parse("1. Pay:\n  (a) cash\n{third}\n") fails Rejection { line: 3, .. }
+  expect parse("1. (a) Pay\n  (b) Go") fails Rejection { line: 2, .. }
+}
+
+test "a clause may have 26 parts, and no more" {
+  text = "1. Pay:\n" + List.filled_by(26, at => "   {lettering.letter(at + 1)} x\n").join("")
+  expect parse(text).text() == text
+  expect parse("{text}   {each("(a)", "(z)")} x") fails Rejection { line: 28, .. }
+}
+
+test "rejects a reference to a part that isn't there, at the line of the part that has it" {
+  expect parse(
+    "1. Pay:\n  (a) under clause {each("1(b)", "2(a)")}\n2. Go (a) now"
+  ) fails Rejection { line: 2, .. }
 }

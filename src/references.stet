@@ -5,7 +5,7 @@
 import unicode
 import ./words
 
-// A text is its pieces, joined. A reference holds only the clause's name, such as "3" or "2A".
+// A text is its pieces, joined. A reference holds only a name, such as "3", "3(b)" or "2A".
 pub type Piece = plain(Text) | reference(Text)
 
 // Words that may or may not be cross-references. We ask, since a wrong guess changes the proposal.
@@ -46,23 +46,29 @@ pub fn pieces(text: Str, own_title: OwnTitle = OwnTitle { key: "" }) -> List<Pie
   var is_reference = List.filled(tokens.size, false)
   for at in 0..tokens.size {
     check_paragraph(tokens, at, own_title)
-    for name in cited_names(tokens, at, own_title) { is_reference[name] = true }
-  }
-
-  var found = List<Piece>(), plain = ""
-  for at, token in tokens {
-    invariant spelled(found) + plain == tokens[..at].join("")
-
-    if is_reference[at] {
-      found.push(:plain(replace(edit plain, "")))
-      found.push(:reference(token))
-    } else {
-      plain.add(token)
+    for name in cited_names(tokens, at, own_title) {
+      for inside in name..name_end(tokens, name) { is_reference[inside] = true }
     }
   }
 
-  found.push(:plain(plain))
+  var found = List<Piece>(), pending = ""
+  for at, token in tokens {
+    invariant spelled(found) + pending == tokens[..at].join("")
+    invariant at < tokens.size or pending == ""
+
+    pending.add(token)
+    if is_reference.get(at + 1) != is_reference[at] {
+      content = replace(edit pending, "")
+      found.push(if is_reference[at] { :reference(content) } else { :plain(content) })
+    }
+  }
+
   found
+}
+
+// Returns the position after a name. That takes in a part's letter, but not the "(i)" in "2(b)(i)".
+fn name_end(tokens: [Str], name: Int) -> Int {
+  if is_letter(tokens, name + 1) { name + 1 + letter_tokens } else { name + 1 }
 }
 
 pub spec fn spelled(parts: [Piece]) -> [u8] {

@@ -13,12 +13,12 @@ fn unmark(marked: Str) -> Text { marked.replace("<", "").replace(">", "") }
 test "finds each reference, and no other number" {
   marked = each(
     "Clause <3> applies to 3 stalls. See CLAUSE <12A>.",
-    "clause <3>'s fee, (clause <4>) and clause <5>(a)",
+    "clause <3>'s fee, (clause <4>) and clause <5(a)>",
     "clauses <2>, <3> and <5>",
     "clauses <2>, <3>, or <5>",
     "clauses <2> and/or <3>",
     "clauses <2>, <3>",
-    "clauses <1>, <2>(a)(i) and (ii) and <5>",
+    "clauses <1>, <2(a)>(i) and (ii) and <5>",
     "clauses <2> (Fees (see clause <7>)) and <3> (Hours)",
     "Under clause <2>, 30 stalls open",
     "Under clauses <2> and <3>, 30 stalls open",
@@ -30,7 +30,7 @@ test "finds each reference, and no other number" {
     "Despite clause <2>, clause 3 of the Roads Act applies",
     "clauses <1>, <2> above and <4> below",
     "Under clause <2> above, 30 stalls open",
-    "In this clause <3>, and in this clause <3>(a), dogs means hounds",
+    "In this clause <3>, and in this clause <3(a)>, dogs means hounds",
     "this clause, 3 clauses, sub-clause 2, clause no. 4 and the last clause",
   )
 
@@ -135,7 +135,8 @@ test "a list is followed whole or refused, however it's joined" {
   start = each("clause <1>", "clauses <1>", "clauses <1>, <2>", "clauses <1> and <2>")
   aside = each("", "(a)", " (Fees)", " above", " below", "(a) above")
   link = each(", ", "; ", " and ", ", or ", " to ", "–", "‒", "−", " ‐ ", " ‑ ", "―")
-  expect_right_or_refused("{start}{aside}{link}<4>{each("", ".", " below.", ")")}")
+  marked = "{start}{aside}{link}<4>{each("", ".", " below.", ")")}"
+  expect_right_or_refused(marked.replace(">(a)", "(a)>"))
 }
 
 test "a list that lacks its \"and\" is followed whole or refused, whatever interrupts it" {
@@ -164,7 +165,7 @@ test "doesn't guess whose clause it is" {
 fn each_citation() -> Str {
   each(
     "clause <3>",
-    "clause <3>(a)",
+    "clause <3(a)>",
     "clauses <2> and <3>",
     "clause <2> and clause <3>",
     "clause <1>, clause <2> or clauses <3> and <4>",
@@ -230,7 +231,7 @@ test "other brackets are ordinary words" {
     "clause <2> (B), clause <2> (ii) and clause <2>(1)",
     "the provision(s) of clause <2> and the paragraph(s) above",
     "paragraph 2, paragraph (2), item (b) and (c) of this clause",
-    "clause <2>(a) (see (b) there), but not (c)",
+    "clause <2(a)> (see (b) there), but not (c)",
   )
 
   expect mark(unmark(marked)) == marked

@@ -2,37 +2,39 @@
 import ./amendment { Instruction }
 import ./lettering { Address }
 import ./numbering { is_renumbered }
-import ./order { Source }
-import ./proposal { Proposal }
+import ./order { Group, Source }
+import ./proposal { Clause, Proposal }
 import ./references { OwnTitle }
 import ./source { Rejection }
 import ./wording { Replacement }
 import ./words
 
-// `old_addresses` has the address that each clause had before the amendment, unless it's new.
-// `new_numbers` has what a reference to each old number or label became.
+// `old_addresses` has the address that each clause and part had before, unless it's new.
+// `new_numbers` has what a reference to each old address or label became.
 pub data Revision {
   proposal: Proposal,
   old_addresses: Map<Address, Address>,
-  new_numbers: Map<Text, Int>,
+  new_numbers: Map<Text, Address>,
 }
 
-// A clause with its new words, but with references that still use the old numbers. `line` is that
-// of the first instruction that wrote any of its words.
+// An opening or a part with its new words, but with references that still use the old numbers.
+// `line` is that of the first instruction that wrote any of its words.
 data Worded { text: Text, line: Int?, description: Text }
 
 pub fn apply(in_force: Proposal, instructions: [Instruction]) -> Revision {
   claim if succeeds {
-    order.arrange(in_force.clauses.size, instructions) returns sources
-      and result.old_addresses == old_addresses(sources)
-      and result.proposal.clauses.size == sources.size
+    order.arrange(in_force, instructions) returns groups
+      and result.old_addresses == old_addresses(order.by_address(groups))
+      and every address: Address {
+        result.proposal.has(address) == order.by_address(groups).has(address)
+      }
   }
 
-  // A reference to a clause of the text in force points at that very clause afterward.
+  // A reference to a clause or a part of the text in force points at that very one afterward.
   claim if succeeds {
-    every clause: Int {
-      if result.new_numbers.get("{clause}") is some(number) {
-        result.old_addresses.get(Address { clause: number }) == Address { clause }
+    every cited: Address {
+      if result.new_numbers.get(cited.text()) is some(address) {
+        result.old_addresses.get(address) == cited
       }
     }
   }
@@ -40,18 +42,19 @@ pub fn apply(in_force: Proposal, instructions: [Instruction]) -> Revision {
   claim if succeeds {
     are_new_numbers(
       result.new_numbers,
-      order.arrange(in_force.clauses.size, instructions),
+      order.by_address(order.arrange(in_force, instructions)),
       instructions,
     )
   }
 
-  // Each clause has the words that the instructions give it, and then only its references change.
+  // Each opening and part has the words that the instructions give it, and then only its references
+  // change.
   claim if succeeds {
-    every at, origin in order.arrange(in_force.clauses.size, instructions) {
+    every address, origin in order.by_address(order.arrange(in_force, instructions)) {
       is_amended(
-        result.proposal.clauses[at],
+        result.proposal.words_at(address),
         origin,
-        in_force.clauses,
+        in_force,
         instructions,
         result.new_numbers,
         in_force.own_title(),
@@ -69,52 +72,30 @@ pub fn apply(in_force: Proposal, instructions: [Instruction]) -> Revision {
   claim if succeeds {
     every each in instructions {
       if each.action is :replace(clause, quoted, _) {
-        is_unambiguous(quoted, in_force.clauses[clause - 1])
+        is_unambiguous(quoted, in_force.words_at(Address { clause }))
       }
     }
   }
 
-  sources = order.arrange(in_force.clauses.size, instructions)
+  groups = order.arrange(in_force, instructions)
+  sources = order.by_address(groups)
   targets = Targets {
     numbers: new_numbers(sources, instructions),
-    strikes: strike_lines(instructions),
+    strikes: strike_lines(in_force, instructions),
     own_title: in_force.own_title(),
   }
 
-  edits = edits_by_clause(instructions, targets.strikes)
+  edits = edits_by_address(instructions, targets.strikes)
 
-  var clauses = List<Text>()
-  for at, origin in sources {
-    invariant clauses.size == at and every i in 0..at {
-      is_amended(
-        clauses[i],
-        sources[i],
-        in_force.clauses,
-        instructions,
-        targets.numbers,
-        targets.own_title,
-      )
-    }
-
-    invariant every each in instructions {
-      if each.action is :replace(clause, quoted, _) and sources[..at].has(:existing(clause)) {
-        is_unambiguous(quoted, in_force.clauses[clause - 1])
-      }
-    }
-
+  var amended = Map<Address, Text>()
+  for address, origin in sources {
     worded = match origin {
-      :existing(clause) => edited(clause, in_force.clauses[clause - 1], edits.get(clause) else [])
+      :existing(old_address) =>
+        edited(old_address, in_force.words_at(old_address), edits.get(old_address) else [])
       :inserted(index) => inserted(instructions[index])
     }
 
-    clauses.push(targets.follow(worded))
-  }
-
-  // A clause that's quoted exists and isn't struck, so the loop has come to it.
-  prove every each in instructions {
-    if each.action is :replace(clause, _, _) {
-      1 <= clause <= in_force.clauses.size and not order.is_struck(clause, instructions)
-    }
+    amended[address] = targets.follow(worded)
   }
 
   heading = in_force.heading.map(text => targets.follow(Worded {
@@ -124,16 +105,27 @@ pub fn apply(in_force: Proposal, instructions: [Instruction]) -> Revision {
   }))
 
   Revision {
-    proposal: Proposal { heading, clauses },
+    proposal: Proposal { heading, clauses: clauses_of(groups, amended) },
     old_addresses: old_addresses(sources),
     new_numbers: targets.numbers,
   }
 }
 
-fn old_addresses(sources: [Source]) -> Map<Address, Address> {
+// Returns clauses that have as many parts as the groups, and these words.
+fn clauses_of(groups: [Group], texts: Map<Address, Text>) -> List<Clause> {
+  List.filled_by(groups.size, index => Clause {
+    opening: texts[Address { clause: index + 1 }],
+    parts: List.filled_by(
+      groups[index].parts.size,
+      at => texts[Address { clause: index + 1, part: at + 1 }],
+    ),
+  })
+}
+
+fn old_addresses(sources: Map<Address, Source>) -> Map<Address, Address> {
   var addresses = Map<Address, Address>()
-  for at, origin in sources {
-    if origin is :existing(clause) { addresses[Address { clause: at + 1 }] = Address { clause } }
+  for address, origin in sources {
+    if origin is :existing(old_address) { addresses[address] = old_address }
   }
 
   addresses
@@ -143,46 +135,47 @@ spec fn is_unambiguous(quoted: Str, text: Str) -> Bool {
   words.locate(words.tokens(text), words.tokens(quoted)) is :once(_)
 }
 
-// Whether `name` is the old number or the label of the clause that comes from `origin`.
+// Whether `name` is the old address or the label of what comes from `origin`.
 spec fn is_called(name: Str, origin: Source, instructions: [Instruction]) -> Bool {
   match origin {
-    :existing(clause) => name == "{clause}"
+    :existing(address) => name == address.text()
     :inserted(index) => index < instructions.size
       and instructions[index].action is :insert(some(label), _, _)
       and label == name
   }
 }
 
-// Whether each name leads to the position of the clause that has it, and no other name is listed.
+// Whether each name leads to the clause or part that has it, and no other name is listed.
 spec fn are_new_numbers(
-  numbers: Map<Text, Int>,
-  sources: [Source],
+  numbers: Map<Text, Address>,
+  sources: Map<Address, Source>,
   instructions: [Instruction],
 ) -> Bool {
-  (every name, number in numbers {
-    1 <= number <= sources.size and is_called(name, sources[number - 1], instructions)
+  (every name, address in numbers {
+    sources.get(address) is some(origin) and is_called(name, origin, instructions)
   })
-    and every at, origin in sources {
+    and every address, origin in sources {
       every name: Text {
-        if is_called(name, origin, instructions) { numbers.get(name) == at + 1 }
+        if is_called(name, origin, instructions) { numbers.get(name) == address }
       }
     }
 }
 
-// Whether `text` is what the clause from `origin` should say after the amendment.
+// Whether `text` is what the opening or part from `origin` should say after the amendment.
 spec fn is_amended(
   text: Str,
   origin: Source,
-  in_force: [Text],
+  in_force: Proposal,
   instructions: [Instruction],
-  numbers: Map<Text, Int>,
+  numbers: Map<Text, Address>,
   own_title: OwnTitle,
 ) -> Bool {
   match origin {
     :inserted(index) => instructions.get(index)?.action is some(:insert(_, _, new_words))
       and is_renumbered(text, new_words, numbers, own_title)
-    :existing(clause) => 1 <= clause <= in_force.size
-      and edited_words(in_force[clause - 1], edits_of(clause, instructions)) is some(new_words)
+    :existing(address) => in_force.has(address)
+      and edited_words(in_force.words_at(address), edits_of(address, instructions))
+        is some(new_words)
       and is_renumbered(text, new_words, numbers, own_title)
   }
 }
@@ -206,25 +199,22 @@ spec fn as_replacement(instruction: Instruction) -> Replacement {
   }
 }
 
-// The instructions that change a clause's words.
-spec fn edits_of(clause: Int, instructions: [Instruction]) -> [Instruction] {
-  instructions.filter(each => each.action is :reword(n, _) | :replace(n, _, _) and n == clause)
+// The instructions that change the words at an address.
+spec fn edits_of(address: Address, instructions: [Instruction]) -> [Instruction] {
+  instructions.filter(
+    each => each.action is :reword(clause, _) | :replace(clause, _, _)
+      and Address { clause } == address
+  )
 }
 
-// Maps each old number and each label to the number that its clause will have.
-fn new_numbers(sources: [Source], instructions: [Instruction]) -> Map<Text, Int> {
-  proved require every j in 0..sources.size {
-    every i in 0..j { sources[i] != sources[j] }
-  }
-
+// Maps each old address and each label to the address that its clause or part will have.
+fn new_numbers(sources: Map<Address, Source>, instructions: [Instruction]) -> Map<Text, Address> {
   claim if succeeds { are_new_numbers(result, sources, instructions) }
 
-  var numbers = Map<Text, Int>()
-  for position, origin in sources {
-    invariant are_new_numbers(numbers, sources[..position], instructions)
-
+  var numbers = Map<Text, Address>()
+  for address, origin in sources {
     match origin {
-      :existing(clause) => numbers["{clause}"] = position + 1
+      :existing(old_address) => numbers[old_address.text()] = address
       :inserted(index) => if instructions[index].action is :insert(some(label), _, _) {
         if numbers.has(label) {
           fail Rejection {
@@ -233,7 +223,7 @@ fn new_numbers(sources: [Source], instructions: [Instruction]) -> Map<Text, Int>
           }
         }
 
-        numbers[label] = position + 1
+        numbers[label] = address
       }
     }
   }
@@ -241,27 +231,26 @@ fn new_numbers(sources: [Source], instructions: [Instruction]) -> Map<Text, Int>
   numbers
 }
 
-fn strike_lines(instructions: [Instruction]) -> Map<Text, Int> {
-  claim every each in instructions {
-    if each.action is :strike(clause) { result.has("{clause}") }
-  }
-
+// Returns the line that strikes each clause or part, by its name.
+fn strike_lines(in_force: Proposal, instructions: [Instruction]) -> Map<Text, Int> {
   var lines = Map<Text, Int>()
   for instruction in instructions {
-    if instruction.action is :strike(clause) { lines["{clause}"] = instruction.line }
+    :strike(clause) = instruction.action else continue
+    lines["{clause}"] = instruction.line
+    for part in in_force.parts_of(clause) { lines[part.text()] = instruction.line }
   }
 
   lines
 }
 
-// Groups the instructions that change an existing clause's words.
-fn edits_by_clause(
+// Groups the instructions that change existing words.
+fn edits_by_address(
   instructions: [Instruction],
   strikes: Map<Text, Int>,
-) -> Map<Int, List<Instruction>> {
+) -> Map<Address, List<Instruction>> {
   claim if succeeds {
-    every clause: Int {
-      (result.get(clause) else []) == edits_of(clause, instructions)
+    every address: Address {
+      (result.get(address) else []) == edits_of(address, instructions)
     }
   }
 
@@ -271,7 +260,7 @@ fn edits_by_clause(
     }
   }
 
-  var edits = Map<Int, List<Instruction>>()
+  var edits = Map<Address, List<Instruction>>()
   for instruction in instructions {
     :reword(clause, _) | :replace(clause, _, _) = instruction.action else continue
     if strikes.has("{clause}") {
@@ -281,13 +270,13 @@ fn edits_by_clause(
       }
     }
 
-    edits.get_or_insert(clause, []).push(instruction)
+    edits.get_or_insert(Address { clause }, []).push(instruction)
   }
 
   edits
 }
 
-fn edited(clause: Int, text: Str, edits: [Instruction]) -> Worded {
+fn edited(clause: Address, text: Str, edits: [Instruction]) -> Worded {
   claim if succeeds { edited_words(text, edits) == result.text }
   claim if succeeds {
     every each in edits {
@@ -324,8 +313,8 @@ fn inserted(instruction: Instruction) -> Worded {
   Worded { text, line: instruction.line, description: "the new clause" }
 }
 
-// What became of each clause that a reference may name: its new number, or the line that struck it.
-data Targets { numbers: Map<Text, Int>, strikes: Map<Text, Int>, own_title: OwnTitle }
+// What became of each name that a reference may have: its new address, or the line that struck it.
+data Targets { numbers: Map<Text, Address>, strikes: Map<Text, Int>, own_title: OwnTitle }
 
 // Returns the text with its references in the new numbering.
 fn Targets.follow(self, worded: Worded) -> Text {

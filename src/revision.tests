@@ -9,6 +9,10 @@ const market = """
 
 fn amend(text: Str) -> Revision { apply(proposal.parse(market), amendment.parse(text)) }
 
+fn openings(revised: Revision) -> List<Text> {
+  revised.proposal.clauses.map(clause => clause.opening)
+}
+
 fn old_numbers(revised: Revision) -> List<Int?> {
   revised.proposal.addresses().map(address => revised.old_addresses.get(address)?.clause)
 }
@@ -16,7 +20,7 @@ fn old_numbers(revised: Revision) -> List<Int?> {
 test "references follow a clause that moves, even in the heading" {
   revised = amend("Move clause 3 to the start. Strike clause 4")
   expect revised.proposal.heading == ["Fees are in clause 1."]
-  expect revised.proposal.clauses == [
+  expect openings(revised) == [
     "The fee is £3.",
     "Stalls open at 8 am.",
     "Traders pay under clause 1, from the time in clause 2.",
@@ -30,7 +34,7 @@ test "new words use the numbers in force, and labels for new clauses" {
     Reword clause 4: "No dogs, but see clause 0A."
     In clause 2, replace "clause 3" with "clauses 3 and 4"
     """)
-  expect revised.proposal.clauses == [
+  expect openings(revised) == [
     "Clause 5 is not for guide dogs.",
     "Stalls open at 8 am.",
     "Traders pay under clauses 4 and 5, from the time in clause 2.",

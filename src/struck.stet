@@ -12,7 +12,7 @@ import ./proposal { Proposal }
 pub type Origins = Map<Address, Address>
 
 // Each original clause's words at first and when it was last struck. References use the original
-// numbers, and 0 for any new clause.
+// numbers, with 0 for any new clause and 0(a) for any new part.
 pub type Archive { pub readonly first: Proposal, last: Proposal }
 
 // Whether each origin leads from the current text to the original, and no two are the same.
@@ -100,13 +100,14 @@ fn match_up(
 
 fn identity(text: Proposal, address: Address, origins: Origins) -> Identity {
   if origins.get(address) is some(origin) { return :remaining(origin) }
+  if address.is_part() { return :ineligible }
   :worded(wording(text, address, origins))
 }
 
 // Returns the words at `address`, with their references in the original numbering.
 fn wording(text: Proposal, address: Address, origins: Origins) -> Text {
   numbering.rename_text(text.words_at(address), cited => {
-    "{origins.get(cited) else Address { clause: 0 }}"
+    "{origins.get(cited) else Address { clause: 0, part: min(cited.part, 1) }}"
   })
 }
 
