@@ -1,15 +1,17 @@
 // An amendment's instructions, and their file format.
 import scan
+import ./lettering { Address, Part }
 import ./source { Rejection }
 import ./words
 
-// Clause numbers, here and in any new words, are those in force before the amendment.
+// Numbers and letters, here and in any new words, are those in force before the amendment.
 pub type Action =
   | insert(label: Label?, place: Place, wording: Text)
   | move(clause: Int, place: Place)
   | strike(clause: Int)
-  | reword(clause: Int, wording: Text)
-  | replace(clause: Int, quoted: Text, replacement: Text)
+  | reword(Address, wording: Text)
+  | reword_opening(clause: Int, wording: Text)
+  | replace(Address, quoted: Text, replacement: Text)
 
 // A new clause's name, such as 2A. It ends in a letter, so it can't be taken for a clause's number.
 pub type Label = Text where it.size > 0 and it[it.size - 1] is 'A'..='Z'
@@ -45,7 +47,7 @@ fn Parser.action(edit self) -> Action {
       :move(clause, @place(@keyword(["before", "after", "to"])))
     }
     "strike" => :strike(@clause())
-    "reword" => :reword(@clause(), @wording())
+    "reword" => @rewording()
     else => @replacement()
   }
 }
@@ -65,8 +67,21 @@ fn Parser.insertion(edit self) -> Action {
   :insert(label, @place(@keyword(["before", "after", "at"])), @wording())
 }
 
+fn Parser.rewording(edit self) -> Action {
+  if @keyword(["clause", "the"]) == "clause" { return :reword(@number_and_letter(), @wording()) }
+
+  _ = @keyword(["opening"])
+  _ = @keyword(["of"])
+  address = @address()
+  if address.is_part() {
+    fail @mistake("a part has no opening, so write \"Reword clause {address}\"")
+  }
+
+  :reword_opening(address.clause, @wording())
+}
+
 fn Parser.replacement(edit self) -> Action {
-  clause = @clause()
+  address = @address()
   _ = @scanner.eat_token(",")
   _ = @keyword(["replace"])
   quoted = words.tidy(@quotation())
@@ -77,7 +92,7 @@ fn Parser.replacement(edit self) -> Action {
   // The new words aren't tidied until they're in the clause, since a space at their edge may
   // matter.
   _ = @keyword(["with"])
-  :replace(clause, quoted, @quotation())
+  :replace(address, quoted, @quotation())
 }
 
 // Reads the rest of a place, after its first word.
@@ -92,6 +107,23 @@ fn Parser.place(edit self, preposition: Str) -> Place {
 fn Parser.clause(edit self) -> Int {
   _ = @keyword(["clause"])
   @word().to_int() else fail @mistake("expected the number of a clause in the text in force")
+}
+
+fn Parser.address(edit self) -> Address {
+  _ = @keyword(["clause"])
+  @number_and_letter()
+}
+
+fn Parser.number_and_letter(edit self) -> Address {
+  clause =
+    @word().to_int() else fail @mistake("expected the number of a clause in the text in force")
+  part: Part = lettering.strip_letter(@scanner.rest)?.0 else 0
+  _ = @scanner.eat(lettering.letter(part))
+  if @scanner.eat_token("(") {
+    fail @mistake("write a part as one small letter with no space before it, as in \"clause 2(b)\"")
+  }
+
+  Address { clause, part }
 }
 
 fn Parser.wording(edit self) -> Text {
@@ -155,8 +187,9 @@ fn Action.sentence(self) -> Text {
     :insert(none, place, text) => "Insert {place.phrase("at")}: {quote(text)}"
     :move(clause, place) => "Move clause {clause} {place.phrase("to")}"
     :strike(clause) => "Strike clause {clause}"
-    :reword(clause, text) => "Reword clause {clause}: {quote(text)}"
-    :replace(clause, from, to) => "In clause {clause}, replace {quote(from)} with {quote(to)}"
+    :reword(address, text) => "Reword clause {address}: {quote(text)}"
+    :reword_opening(clause, text) => "Reword the opening of clause {clause}: {quote(text)}"
+    :replace(address, from, to) => "In clause {address}, replace {quote(from)} with {quote(to)}"
   }
 }
 

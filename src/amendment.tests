@@ -2,6 +2,8 @@ import unicode
 
 fn actions(text: Str) -> List<Action> { parse(text).map(instruction => instruction.action) }
 
+fn at(clause: Int, part: Part = 0) -> Address { Address { clause, part } }
+
 const every_form = """
   Insert clause 2A after clause 2: "Dogs are welcome."
   Insert before clause 1: "A"
@@ -10,6 +12,9 @@ const every_form = """
   Strike clause 3
   Reword clause 5: "Closed."
   In clause 1, replace "8 am" with ""
+  Reword clause 5(a): "Open."
+  Reword the opening of clause 5: "Stalls are:"
+  In clause 1(z), replace "a" with "b"
   """
 
 test "reads and writes every form of instruction" {
@@ -19,8 +24,11 @@ test "reads and writes every form of instruction" {
     :insert(none, :end, "Z"),
     :move(4, :start),
     :strike(3),
-    :reword(5, "Closed."),
-    :replace(1, "8 am", ""),
+    :reword(at(5), "Closed."),
+    :replace(at(1), "8 am", ""),
+    :reword(at(5, 1), "Open."),
+    :reword_opening(5, "Stalls are:"),
+    :replace(at(1, 26), "a", "b"),
   ]
 
   expect actions(every_form) == expected
@@ -31,7 +39,7 @@ test "allows comments, any case, full stops, curly quotes and wrapped lines" {
   text = "# Second reading\nSTRIKE Clause 3.\n\nin clause 1 replace “the \"#1\"\n  fee” with\n \"b\". # x"
   expect parse(text) == [
     Instruction { line: 2, action: :strike(3) },
-    Instruction { line: 4, action: :replace(1, "the \"#1\" fee", "b") },
+    Instruction { line: 4, action: :replace(at(1), "the \"#1\" fee", "b") },
   ]
   expect parse("# Nothing yet").is_empty()
 }
@@ -51,6 +59,10 @@ test "rejects a malformed instruction, with its line" {
     "Insert clause 2a at the end: \"a\"",
     "Insert at the end: \" \"",
     "Reword clause 1: a",
+    "Reword clause 1 (a): \"a\"",
+    "Reword clause 1(A): \"a\"",
+    "Reword clause 1(a)(i): \"a\"",
+    "Reword the opening of clause 1(a): \"a\"",
     "Reword clause 1: \"a\n\nb",
     "Reword clause 1: \"a\\n\"",
     "In clause 1, replace \"\" with \"a\"",
@@ -60,7 +72,7 @@ test "rejects a malformed instruction, with its line" {
 }
 
 test "any words are written so that they read back the same" (text: Text) {
-  action = Action.replace(1, words.tidy("\"“\\” {text}"), words.tidy(text))
+  action = Action.replace(at(1), words.tidy("\"“\\” {text}"), words.tidy(text))
   expect actions(write([action])) == [action]
 }
 
@@ -83,11 +95,11 @@ test "an amendment is rejected if any one quote is missing or of the wrong kind"
 
   expect parse(text).size == 3
 
-  for (at, c) in unicode.char_indices(text) {
+  for (offset, c) in unicode.char_indices(text) {
     if c is not '"' | '“' | '”' { continue }
 
     for slip in ["", "\"", "“", "”"] {
-      damaged = "{text[..at]}{slip}{text[at + c.utf8_size()..]}"
+      damaged = "{text[..offset]}{slip}{text[offset + c.utf8_size()..]}"
       if damaged != text { expect parse(damaged) fails Rejection { .. } }
     }
   }
@@ -95,7 +107,7 @@ test "an amendment is rejected if any one quote is missing or of the wrong kind"
 
 test "curly quotes nest, whether or not the inner one is escaped" {
   expect actions(each(`Reword clause 1: “the “fee” is”`, `Reword clause 1: “the “fee\” is”`))
-    == [:reword(1, "the “fee” is")]
+    == [:reword(at(1), "the “fee” is")]
 }
 
 test "an unfinished instruction is blamed, and not a line after it" {
@@ -104,9 +116,9 @@ test "an unfinished instruction is blamed, and not a line after it" {
 
 test "an instruction that's cut short after any word is reported on its own line" {
   for sentence in every_form.lines() {
-    for at, byte in sentence.bytes {
+    for offset, byte in sentence.bytes {
       if byte == ' ' {
-        expect parse("\n{sentence[..at]}\n\nStrike clause 9\n") fails Rejection { line: 2, .. }
+        expect parse("\n{sentence[..offset]}\n\nStrike clause 9\n") fails Rejection { line: 2, .. }
       }
     }
   }

@@ -53,8 +53,10 @@ fn actions(past: History) -> List<Action> {
       anchor = origin.clause
     }
 
-    for action in differences.describe(origin.clause, past.original.words_at(origin), text) {
-      entries.push(Entry { position: anchor, action })
+    for changed in [address] + past.current.parts_of(address.clause) {
+      for action in word_changes(past, changed, names) {
+        entries.push(Entry { position: anchor, action })
+      }
     }
   }
 
@@ -67,6 +69,18 @@ fn actions(past: History) -> List<Action> {
 
   entries.sort_by_int(entry => entry.position)
   entries.map(entry => entry.action)
+}
+
+fn word_changes(past: History, address: Address, names: Map<Address, Text>) -> List<Action> {
+  origin = past.origins[address]
+  text = numbering.rename_text(past.current.words_at(address), cited => names[cited])
+  parts = if origin.is_part() {
+    List<Text>()
+  } else {
+    past.original.clauses[origin.clause - 1].parts
+  }
+
+  differences.describe(origin, past.original.words_at(origin), text, parts)
 }
 
 // What the combined amendment calls each current clause: its original number, or a label such as

@@ -3,6 +3,7 @@
 // A word here is whatever stands between two spaces, so a reader sees "£5." and not just "5".
 import diff
 import ./amendment { Action }
+import ./lettering { Address }
 import ./wording { Replacement }
 import ./words
 
@@ -15,15 +16,19 @@ data Span { start: Int, end: Int }
 // `becomes` has the new words that stand in place of each old one.
 data Alignment { old_words: List<Str>, becomes: List<List<Str>> }
 
-// Returns the actions that turn `before` into `after`. Both are tidy, and neither is empty.
-pub fn describe(clause: Int, before: Str, after: Str) -> List<Action> {
+// Returns the actions that turn `before` into `after`. Both are tidy, and neither is empty. If
+// `before` is an opening, a quotation from it mustn't occur in its clause's `parts` either.
+pub fn describe(address: Address, before: Str, after: Str, parts: [Text] = []) -> List<Action> {
   claim if before == after { result.is_empty() }
 
   if before == after { return [] }
 
+  // No quotation has a line break, so none is found across two of these.
+  searched = "{before}\n{parts.join("\n")}"
+  tokens = words.tokens(searched)
   alignment = align(before, after)
-  if alignment.is_mostly_kept() {
-    replacements = alignment.replacements(words.tokens(before))
+  if alignment.is_mostly_kept() and words.locate(tokens, words.tokens(before)) is :once(_) {
+    replacements = alignment.replacements(tokens)
 
     // Replacing adjusts the spaces around punctuation, so it can't produce every wording.
     replaced = wording.replace_all(before, replacements) catch _ {
@@ -31,11 +36,11 @@ pub fn describe(clause: Int, before: Str, after: Str) -> List<Action> {
     }
 
     if replaced == after {
-      return replacements.map(each => Action.replace(clause, each.quoted, each.new_words))
+      return replacements.map(each => Action.replace(address, each.quoted, each.new_words))
     }
   }
 
-  [:reword(clause, after)]
+  [if parts.is_empty() { :reword(address, after) } else { :reword_opening(address.clause, after) }]
 }
 
 fn align(before: Str, after: Str) -> Alignment {
@@ -89,7 +94,7 @@ fn Alignment.changed_runs(self) -> List<Span> {
   runs
 }
 
-// Widens a run until its words occur only once. The whole clause does, so this ends.
+// Widens a run until its words occur only once. The whole of the old text does, so this ends.
 fn Alignment.with_context(self, run: Span, tokens: [Str]) -> Span {
   // A bare number or a bare deletion tells a reader little.
   is_bare = @old_words[run.start][0].is_digit() or @new_words(run).is_empty()

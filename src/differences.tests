@@ -1,5 +1,7 @@
-fn changes(before: Str, after: Str) -> List<Text> {
-  describe(1, before, after).map(action => {
+const first_clause = Address { clause: 1 }
+
+fn changes(before: Str, after: Str, parts: [Text] = []) -> List<Text> {
+  describe(first_clause, before, after, parts).map(action => {
     if action is :replace(_, quoted, new_words) { "{quoted} > {new_words}" } else { "reworded" }
   })
 }
@@ -31,6 +33,13 @@ test "a clause is reworded whole if little is left, or if its spacing is unusual
   expect changes("Bring tea or cake", "Bring tea ; cake") == ["reworded"]
 }
 
+test "an opening is quoted so that no part has the same words, or else it's reworded" {
+  (before, after) = ("A stall trader must:", "A stall holder must:")
+  expect changes(before, after, ["pay"]) == ["trader > holder"]
+  expect changes(before, after, ["pay", "be a trader"]) == ["stall trader > stall holder"]
+  expect changes(before, after, ["say “A stall trader must:”"]) == ["reworded"]
+}
+
 table Word  | text: Str {
   fee       | "fee"
   final_fee | "fee."
@@ -53,8 +62,8 @@ test "the actions give the new words exactly" (
 ) {
   before = sentence(first, shared + a + shared)
   after = sentence(first, shared + b + shared)
-  actions = describe(1, before, after)
-  if actions == [:reword(1, after)] { return }
+  actions = describe(first_clause, before, after)
+  if actions == [:reword(first_clause, after)] { return }
 
   replacements = actions.map(action => {
     :replace(_, quoted, new_words) = action else panic("a rewording comes alone")

@@ -11,7 +11,15 @@ pub type Source = existing(Address) | inserted(instruction: Size)
 pub data Group { source: Source, parts: List<Source> }
 
 pub fn arrange(in_force: Proposal, instructions: [Instruction]) -> List<Group> {
-  line_up(in_force.clauses.size, instructions).map(origin => Group {
+  sources = line_up(in_force.clauses.size, instructions)
+  for instruction in instructions {
+    if instruction.action is :reword(address, _) | :replace(address, _, _)
+        and not in_force.has(address) {
+      fail Rejection { line: instruction.line, message: missing(in_force, address) }
+    }
+  }
+
+  sources.map(origin => Group {
     source: origin,
     parts: if origin is :existing(address) {
       in_force.parts_of(address.clause).map(part => Source.existing(part))
@@ -116,7 +124,8 @@ spec fn is_clear(action: Action, clause_count: Int, instructions: [Instruction])
     :insert(_, place, _) => is_fixed(place, clause_count, instructions)
     :move(clause, place) =>
       1 <= clause <= clause_count and is_fixed(place, clause_count, instructions)
-    :strike(clause) | :reword(clause, _) | :replace(clause, _, _) => 1 <= clause <= clause_count
+    :strike(clause) | :reword_opening(clause, _) => 1 <= clause <= clause_count
+    :reword(address, _) | :replace(address, _, _) => 1 <= address.clause <= clause_count
   }
 }
 
@@ -285,7 +294,7 @@ fn assign_seats(clause_count: Size, instructions: [Instruction]) -> List<Seat> {
         })
       }
       :strike(clause) => struck.add(clause)
-      :reword(_, _) | :replace(_, _, _) => {}
+      :reword(_, _) | :reword_opening(_, _) | :replace(_, _, _) => {}
     }
   }
 
@@ -354,6 +363,11 @@ fn check_addresses(clause_count: Size, instructions: [Instruction]) {
   }
 }
 
+fn missing(in_force: Proposal, address: Address) -> Text {
+  part_count = in_force.parts_of(address.clause).size.with_noun("part", "parts")
+  "there is no clause {address}: clause {address.clause} has {part_count}"
+}
+
 pub fn moved_clauses(instructions: [Instruction]) -> Set<Int> {
   claim every clause: Int { result.has(clause) == is_moved(clause, instructions) }
 
@@ -368,7 +382,8 @@ pub fn moved_clauses(instructions: [Instruction]) -> Set<Int> {
 // The existing clause that an action changes.
 fn subject_of(action: Action) -> Int? {
   match action {
-    :move(clause, _) | :strike(clause) | :reword(clause, _) | :replace(clause, _, _) => clause
+    :move(clause, _) | :strike(clause) | :reword_opening(clause, _) => clause
+    :reword(address, _) | :replace(address, _, _) => address.clause
     :insert(_, _, _) => none
   }
 }

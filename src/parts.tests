@@ -29,6 +29,13 @@ fn printed(past: History, section: report.Part) -> List<Text> {
   report.write(past, section).lines().map(line => line.words().list().join(" "))
 }
 
+fn combined(amendments: [Str]) -> List<Text> { printed(history_of(amendments), :amendment) }
+
+// Expects the second line to be rejected with this message.
+fn expect_refused(first: Str, second: Str, message: Str) {
+  expect history_of(["{first}\n{second}"]) fails Rejection { line: 2, message }
+}
+
 test "a moved clause takes its parts along, and references follow them" {
   past = history_of(["Move clause 2 to the start"])
   expect printed(past, :amendment) == ["Move clause 2 to the start"]
@@ -66,4 +73,68 @@ test "new words can't cite a part that isn't there" {
     line: 2,
     message: "the new clause refers to clause {cited}, which doesn't exist",
   }
+}
+
+test "a change is listed under the part that it's in, however the instruction named it" {
+  expect combined([
+    "Move clause 2 to the start",
+    "In clause {each("1", "1(b)")}, replace \"day\" with \"week\"",
+    `Reword clause 3(b): "fine under clause 1(a)."`,
+  ])
+    == [
+      "Move clause 2 to the start",
+      `In clause 2(b), replace "day;" with "week;"`,
+      `Reword clause 3(b): "fine under clause 2(a)."`,
+    ]
+}
+
+test "a quotation needs just one match in what's searched, and can't cross into a part" {
+  expect combined([`In clause 2(a), replace "a" with "any"`])
+    == [`In clause 2(a), replace "a" with "any"`]
+
+  (name, quoted, problem) = each(
+    ("2", "a", "is in this clause more than once; quote more words"),
+    ("2", "must: hold", "isn't in this clause"),
+    ("2", "(b)", "isn't in this clause"),
+    ("2(b)", "permit", "isn't in this clause"),
+  )
+  expect_refused("", "In clause {name}, replace \"{quoted}\" with \"x\"", "\"{quoted}\" {problem}")
+}
+
+test "an opening is reworded apart from its parts" {
+  opening = `Reword the opening of clause 3: "An inspector can:"`
+  in_part = `In clause 3, replace "warn" with "fine"`
+  expect combined(["{opening} {in_part}"])
+    == [opening, `In clause 3(a), replace "warn" with "fine"`]
+  expect combined([`Reword the opening of clause 1: "Go."`]) == [`Reword clause 1: "Go."`]
+}
+
+test "rejects changes of words that clash, or that leave nothing" {
+  (first, second, message) = each(
+    (
+      "",
+      `Reword clause 2: "x"`,
+      `clause 2 has parts, so reword "the opening of clause 2" or a part`,
+    ),
+    ("", `Reword clause 2(d): "x"`, "there is no clause 2(d): clause 2 has 3 parts"),
+    ("", `In clause 3, replace "The clerk may:" with ""`, "clause 3 would have no opening"),
+    (
+      "",
+      `In clause 2, replace "hold a permit;" with ""`,
+      "clause 2(a) would have no words; strike it",
+    ),
+    ("Strike clause 3", `Reword clause 3(a): "x"`, "this amendment also strikes clause 3(a)"),
+    (
+      `In clause 2, replace "hold" with "x"`,
+      `Reword clause 2(a): "x"`,
+      "another instruction also changes clause 2(a)'s words",
+    ),
+    (
+      `In clause 2, replace "hold a" with "x"`,
+      `In clause 2(a), replace "a permit" with "x"`,
+      `"a permit" overlaps other words that this amendment replaces`,
+    ),
+  )
+
+  expect_refused(first, second, message)
 }

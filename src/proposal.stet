@@ -29,6 +29,10 @@ pub fn Proposal.set_words(edit self, address: Address, take text: Text) {
   if address.is_part() { clause.parts[address.part - 1] = text } else { clause.opening = text }
 }
 
+pub fn Proposal.has_parts(self, address: Address) -> Bool {
+  not address.is_part() and @has(Address { ..address, part: 1 })
+}
+
 pub fn Proposal.parts_of(self, clause: Int) -> List<Address> {
   List.filled_by(@clauses[clause - 1].parts.size, index => Address { clause, part: index + 1 })
 }

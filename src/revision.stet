@@ -1,4 +1,5 @@
 // Applies one amendment to the text in force.
+import ./aiming
 import ./amendment { Instruction }
 import ./lettering { Address }
 import ./numbering { is_renumbered }
@@ -55,7 +56,7 @@ pub fn apply(in_force: Proposal, instructions: [Instruction]) -> Revision {
         result.proposal.words_at(address),
         origin,
         in_force,
-        instructions,
+        instructions.map(each => aiming.aim(in_force, each)),
         result.new_numbers,
         in_force.own_title(),
       )
@@ -71,8 +72,8 @@ pub fn apply(in_force: Proposal, instructions: [Instruction]) -> Revision {
   // An amendment is accepted only if each quotation occurs exactly once in its clause as it stood.
   claim if succeeds {
     every each in instructions {
-      if each.action is :replace(clause, quoted, _) {
-        is_unambiguous(quoted, in_force.words_at(Address { clause }))
+      if aiming.aim(in_force, each).action is :replace(address, quoted, _) {
+        is_unambiguous(quoted, in_force.words_at(address))
       }
     }
   }
@@ -85,13 +86,13 @@ pub fn apply(in_force: Proposal, instructions: [Instruction]) -> Revision {
     own_title: in_force.own_title(),
   }
 
-  edits = edits_by_address(instructions, targets.strikes)
+  aimed = instructions.map(each => aiming.aim(in_force, each))
+  edits = edits_by_address(aimed, targets.strikes)
 
   var amended = Map<Address, Text>()
   for address, origin in sources {
     worded = match origin {
-      :existing(old_address) =>
-        edited(old_address, in_force.words_at(old_address), edits.get(old_address) else [])
+      :existing(old_address) => edited(in_force, old_address, edits.get(old_address) else [])
       :inserted(index) => inserted(instructions[index])
     }
 
@@ -201,10 +202,7 @@ spec fn as_replacement(instruction: Instruction) -> Replacement {
 
 // The instructions that change the words at an address.
 spec fn edits_of(address: Address, instructions: [Instruction]) -> [Instruction] {
-  instructions.filter(
-    each => each.action is :reword(clause, _) | :replace(clause, _, _)
-      and Address { clause } == address
-  )
+  instructions.filter(each => each.action is :reword(a, _) | :replace(a, _, _) and a == address)
 }
 
 // Maps each old address and each label to the address that its clause or part will have.
@@ -256,36 +254,44 @@ fn edits_by_address(
 
   claim if succeeds {
     every each in instructions {
-      if each.action is :reword(clause, _) | :replace(clause, _, _) { not strikes.has("{clause}") }
+      if each.action is :reword(address, _) | :replace(address, _, _) {
+        not strikes.has(address.text())
+      }
     }
   }
 
   var edits = Map<Address, List<Instruction>>()
   for instruction in instructions {
-    :reword(clause, _) | :replace(clause, _, _) = instruction.action else continue
-    if strikes.has("{clause}") {
+    :reword(address, _) | :replace(address, _, _) = instruction.action else continue
+    if strikes.has(address.text()) {
       fail Rejection {
         line: instruction.line,
-        message: "this amendment also strikes clause {clause}",
+        message: "this amendment also strikes clause {address}",
       }
     }
 
-    edits.get_or_insert(Address { clause }, []).push(instruction)
+    edits.get_or_insert(address, []).push(instruction)
   }
 
   edits
 }
 
-fn edited(clause: Address, text: Str, edits: [Instruction]) -> Worded {
-  claim if succeeds { edited_words(text, edits) == result.text }
+fn edited(in_force: Proposal, address: Address, edits: [Instruction]) -> Worded {
+  claim if succeeds {
+    edited_words(in_force.words_at(address), edits) == result.text
+  }
+
   claim if succeeds {
     every each in edits {
-      if each.action is :replace(_, quoted, _) { is_unambiguous(quoted, text) }
+      if each.action is :replace(_, quoted, _) {
+        is_unambiguous(quoted, in_force.words_at(address))
+      }
     }
   }
 
-  first = edits.first() else return Worded { text, line: none, description: "clause {clause}" }
-  description = "the new wording of clause {clause}"
+  text = in_force.words_at(address)
+  first = edits.first() else return Worded { text, line: none, description: "clause {address}" }
+  description = "the new wording of clause {address}"
   if first.action is :reword(_, new_words) and edits.size == 1 {
     return Worded { text: new_words, line: first.line, description }
   }
@@ -294,7 +300,7 @@ fn edited(clause: Address, text: Str, edits: [Instruction]) -> Worded {
     line = instruction.line
     :replace(_, quoted, new_words) = instruction.action else fail Rejection {
       line,
-      message: "another instruction also changes clause {clause}'s words",
+      message: "another instruction also changes clause {address}'s words",
     }
 
     Replacement { line, quoted, new_words }
@@ -302,7 +308,8 @@ fn edited(clause: Address, text: Str, edits: [Instruction]) -> Worded {
 
   amended = wording.replace_all(text, replacements)
   if amended.is_empty() {
-    fail Rejection { line: first.line, message: "clause {clause} would have no words; strike it" }
+    problem = if in_force.has_parts(address) { "no opening" } else { "no words; strike it" }
+    fail Rejection { line: first.line, message: "clause {address} would have {problem}" }
   }
 
   Worded { text: amended, line: first.line, description }

@@ -124,10 +124,28 @@ fn find(tokens: [Str], replacement: Replacement) -> Splice {
   quoted = words.tokens(replacement.quoted)
   match words.locate(tokens, quoted) {
     :once(start) => Splice { start, end: start + quoted.size, replacement }
-    :absent => fail replacement.rejection("isn't in this clause")
-    :ambiguous => fail replacement.rejection("is in this clause more than once; quote more words")
+    :absent => fail replacement.rejection(absent)
+    :ambiguous => fail replacement.rejection(ambiguous)
   }
 }
+
+// Searches each text separately, and returns the index of the one that has the only match.
+pub fn only_match(texts: [Text], replacement: Replacement) -> Size {
+  quoted = words.tokens(replacement.quoted)
+  var found: Size? = none
+  for at, text in texts {
+    match words.locate(words.tokens(text), quoted) {
+      :absent => {}
+      :once(_) if found is none => found = at
+      else => fail replacement.rejection(ambiguous)
+    }
+  }
+
+  found else fail replacement.rejection(absent)
+}
+
+const absent = "isn't in this clause"
+const ambiguous = "is in this clause more than once; quote more words"
 
 fn Replacement.rejection(self, problem: Str) -> Rejection {
   Rejection { line: @line, message: "{quote(@quoted)} {problem}" }
