@@ -7,16 +7,27 @@ import ./words
 // Numbers and letters, here and in any new words, are those in force before the amendment.
 pub type Action =
   | insert(label: Label?, place: Place, wording: Text)
-  | move(clause: Int, place: Place)
-  | strike(clause: Int)
+  | move(Address, place: Place)
+  | strike(Address)
   | reword(Address, wording: Text)
   | reword_opening(clause: Int, wording: Text)
   | replace(Address, quoted: Text, replacement: Text)
 
-// A new clause's name, such as 2A. It ends in a letter, so it can't be taken for a clause's number.
+// A new clause's or part's name, such as 2A. It ends in a capital, so it's never an address.
 pub type Label = Text where it.size > 0 and it[it.size - 1] is 'A'..='Z'
 
-pub type Place = start | end | before(clause: Int) | after(clause: Int)
+pub type Place = start | end | before(Address) | after(Address) | start_of(Host) | end_of(Host)
+
+// A clause that parts are sent to. It may be new.
+pub type Host = numbered(clause: Int) | labeled(Label)
+
+pub fn Place.is_for_part(self) -> Bool {
+  match self {
+    :start | :end => false
+    :before(address) | :after(address) => address.is_part()
+    :start_of(_) | :end_of(_) => true
+  }
+}
 
 pub data Instruction { line: Int, action: Action }
 
@@ -43,10 +54,10 @@ fn Parser.action(edit self) -> Action {
   match @keyword(["insert", "move", "strike", "reword", "in"]) {
     "insert" => @insertion()
     "move" => {
-      clause = @clause()
-      :move(clause, @place(@keyword(["before", "after", "to"])))
+      address = @address()
+      :move(address, @place(@keyword(["before", "after", "to"])))
     }
-    "strike" => :strike(@clause())
+    "strike" => :strike(@address())
     "reword" => @rewording()
     else => @replacement()
   }
@@ -57,18 +68,20 @@ fn Parser.insertion(edit self) -> Action {
   if next != "clause" { return :insert(none, @place(next), @wording()) }
 
   label = @word()
-  letters = label[label.skip(0, digits)..]
-  if letters.size == label.size
-      or letters.is_empty()
-      or not letters.bytes.all(b => b is 'A'..='Z') {
+  if not is_label(label) {
     fail @mistake("a new clause's label is a number and capital letters, such as 2A")
   }
 
   :insert(label, @place(@keyword(["before", "after", "at"])), @wording())
 }
 
+fn is_label(word: Str) -> Bool {
+  letters = word[word.skip(0, digits)..]
+  0 < letters.size < word.size and letters.bytes.all(b => b is 'A'..='Z')
+}
+
 fn Parser.rewording(edit self) -> Action {
-  if @keyword(["clause", "the"]) == "clause" { return :reword(@number_and_letter(), @wording()) }
+  if @keyword(["clause", "the"]) == "clause" { return :reword(@address_from(@word()), @wording()) }
 
   _ = @keyword(["opening"])
   _ = @keyword(["of"])
@@ -97,26 +110,42 @@ fn Parser.replacement(edit self) -> Action {
 
 // Reads the rest of a place, after its first word.
 fn Parser.place(edit self, preposition: Str) -> Place {
-  if preposition == "before" { return :before(@clause()) }
-  if preposition == "after" { return :after(@clause()) }
+  if preposition == "before" { return :before(@address()) }
+  if preposition == "after" { return :after(@address()) }
 
   _ = @keyword(["the"])
-  if @keyword(["start", "end"]) == "start" { :start } else { :end }
+  is_start = @keyword(["start", "end"]) == "start"
+  var ahead = @scanner
+  if not ahead.eat_word(letters_and_digits).equals_no_case_ascii("of") {
+    return if is_start { :start } else { :end }
+  }
+
+  @scanner = ahead
+  if is_start { :start_of(@host()) } else { :end_of(@host()) }
 }
 
-fn Parser.clause(edit self) -> Int {
+fn Parser.host(edit self) -> Host {
   _ = @keyword(["clause"])
-  @word().to_int() else fail @mistake("expected the number of a clause in the text in force")
+  name = @word()
+  if is_label(name) { return :labeled(name) }
+
+  address = @address_from(name)
+  if address.is_part() {
+    fail @mistake("a part can't hold parts, so write \"before\" or \"after\" it")
+  }
+
+  :numbered(address.clause)
 }
 
 fn Parser.address(edit self) -> Address {
   _ = @keyword(["clause"])
-  @number_and_letter()
+  @address_from(@word())
 }
 
-fn Parser.number_and_letter(edit self) -> Address {
+// Reads the rest of an address, after its number.
+fn Parser.address_from(edit self, number: Str) -> Address {
   clause =
-    @word().to_int() else fail @mistake("expected the number of a clause in the text in force")
+    number.to_int() else fail @mistake("expected the number of a clause in the text in force")
   part: Part = lettering.strip_letter(@scanner.rest)?.0 else 0
   _ = @scanner.eat(lettering.letter(part))
   if @scanner.eat_token("(") {
@@ -185,8 +214,8 @@ fn Action.sentence(self) -> Text {
   match self {
     :insert(some(label), place, text) => "Insert clause {label} {place.phrase("at")}: {quote(text)}"
     :insert(none, place, text) => "Insert {place.phrase("at")}: {quote(text)}"
-    :move(clause, place) => "Move clause {clause} {place.phrase("to")}"
-    :strike(clause) => "Strike clause {clause}"
+    :move(address, place) => "Move clause {address} {place.phrase("to")}"
+    :strike(address) => "Strike clause {address}"
     :reword(address, text) => "Reword clause {address}: {quote(text)}"
     :reword_opening(clause, text) => "Reword the opening of clause {clause}: {quote(text)}"
     :replace(address, from, to) => "In clause {address}, replace {quote(from)} with {quote(to)}"
@@ -197,7 +226,16 @@ fn Place.phrase(self, preposition: Str) -> Text {
   match self {
     :start => "{preposition} the start"
     :end => "{preposition} the end"
-    :before(clause) => "before clause {clause}"
-    :after(clause) => "after clause {clause}"
+    :before(address) => "before clause {address}"
+    :after(address) => "after clause {address}"
+    :start_of(host) => "{preposition} the start of clause {host.spelling()}"
+    :end_of(host) => "{preposition} the end of clause {host.spelling()}"
+  }
+}
+
+fn Host.spelling(self) -> Text {
+  match self {
+    :numbered(clause) => "{clause}"
+    :labeled(label) => label
   }
 }

@@ -15,20 +15,28 @@ const every_form = """
   Reword clause 5(a): "Open."
   Reword the opening of clause 5: "Stalls are:"
   In clause 1(z), replace "a" with "b"
+  Insert clause 2B at the start of clause 2A: "if quiet;"
+  Insert before clause 1(b): "c"
+  Move clause 4(c) to the end of clause 3
+  Strike clause 3(a)
   """
 
 test "reads and writes every form of instruction" {
   expected: List<Action> = [
-    :insert("2A", :after(2), "Dogs are welcome."),
-    :insert(none, :before(1), "A"),
+    :insert("2A", :after(at(2)), "Dogs are welcome."),
+    :insert(none, :before(at(1)), "A"),
     :insert(none, :end, "Z"),
-    :move(4, :start),
-    :strike(3),
+    :move(at(4), :start),
+    :strike(at(3)),
     :reword(at(5), "Closed."),
     :replace(at(1), "8 am", ""),
     :reword(at(5, 1), "Open."),
     :reword_opening(5, "Stalls are:"),
     :replace(at(1, 26), "a", "b"),
+    :insert("2B", :start_of(:labeled("2A")), "if quiet;"),
+    :insert(none, :before(at(1, 2)), "c"),
+    :move(at(4, 3), :end_of(:numbered(3))),
+    :strike(at(3, 1)),
   ]
 
   expect actions(every_form) == expected
@@ -38,7 +46,7 @@ test "reads and writes every form of instruction" {
 test "allows comments, any case, full stops, curly quotes and wrapped lines" {
   text = "# Second reading\nSTRIKE Clause 3.\n\nin clause 1 replace “the \"#1\"\n  fee” with\n \"b\". # x"
   expect parse(text) == [
-    Instruction { line: 2, action: :strike(3) },
+    Instruction { line: 2, action: :strike(at(3)) },
     Instruction { line: 4, action: :replace(at(1), "the \"#1\" fee", "b") },
   ]
   expect parse("# Nothing yet").is_empty()
@@ -52,6 +60,9 @@ test "rejects a malformed instruction, with its line" {
     "Strike clause -1",
     "Strike clause 99999999999999999999",
     "Strike clause 1 and 2",
+    "Strike clause 2 (b)",
+    "Move clause 1(a) to the end of clause 2(b)",
+    "Move clause 1(a) after clause 2A",
     "Move clause 1",
     "Move clause 1 to the middle",
     "Insert clause 3 at the end: \"a\"",
@@ -117,7 +128,8 @@ test "an unfinished instruction is blamed, and not a line after it" {
 test "an instruction that's cut short after any word is reported on its own line" {
   for sentence in every_form.lines() {
     for offset, byte in sentence.bytes {
-      if byte == ' ' {
+      // "To the end" is whole without "of clause 3".
+      if byte == ' ' and sentence[offset..] != " of clause 3" {
         expect parse("\n{sentence[..offset]}\n\nStrike clause 9\n") fails Rejection { line: 2, .. }
       }
     }

@@ -32,38 +32,61 @@ pub fn is_equivalent(text: Str, past: History) -> Bool {
   revised.proposal == past.current and revised.old_addresses == past.origins
 }
 
-// An action, and the original clause at or after which a reader will come to its effect.
+// `names` has what the combined amendment calls each current clause and part.
+type Comparison {
+  past: read History,
+  moved: Set<Address>,
+  kept: Set<Address>,
+  names: Map<Address, Text>,
+}
+
+// An action, and the original clause or part at or after which a reader will come to its effect.
 data Entry { position: Int, action: Action }
 
 fn actions(past: History) -> List<Action> {
   moved = past.moved()
-  names = clause_names(past, moved)
-  var entries = List<Entry>(), anchor = 0
-  for address in past.current.addresses().filter(address => not address.is_part()) {
-    text = numbering.rename_text(past.current.words_at(address), cited => names[cited])
-    place: Place = if anchor == 0 { :start } else { :after(anchor) }
-    origin = past.origins.get(address) else {
-      entries.push(Entry { position: anchor, action: :insert(names[address], place, text) })
-      continue
-    }
-
-    if moved.has(origin) {
-      entries.push(Entry { position: anchor, action: :move(origin.clause, place) })
-    } else {
-      anchor = origin.clause
-    }
-
-    for changed in [address] + past.current.parts_of(address.clause) {
-      for action in word_changes(past, changed, names) {
-        entries.push(Entry { position: anchor, action })
-      }
-    }
+  comparison = Comparison {
+    past,
+    moved,
+    kept: Set.of(past.origins.values()),
+    names: names_of(past, moved),
   }
 
-  current_addresses = past.current_addresses()
-  for origin in past.original.addresses() {
-    if not origin.is_part() and not current_addresses.has(origin) {
-      entries.push(Entry { position: origin.clause, action: :strike(origin.clause) })
+  comparison.changes(past.original.clause_addresses(), past.current.clause_addresses(), :start)
+}
+
+// Returns the actions that turn one run into another: all the clauses, or else one clause's parts.
+fn Comparison.changes(
+  self,
+  originals: [Address],
+  current: [Address],
+  start: Place,
+) -> List<Action> {
+  var entries = List<Entry>(), position = 0, place = start
+  for address in current {
+    text = numbering.rename_text(@past.current.words_at(address), cited => @names[cited])
+    var found = List<Action>()
+    if @past.origins.get(address) is some(origin) {
+      if @moved.has(origin) {
+        found.push(:move(origin, place))
+      } else {
+        position = origin.position()
+        place = :after(origin)
+      }
+
+      parts = @past.original.parts_of(origin).map(part => "{@past.original.words_at(part)}")
+      found += differences.describe(origin, @past.original.words_at(origin), text, parts)
+    } else {
+      found.push(:insert(@names[address], place, text))
+    }
+
+    if not address.is_part() { found += @part_changes(address) }
+    for action in found { entries.push(Entry { position, action }) }
+  }
+
+  for origin in originals {
+    if not @kept.has(origin) {
+      entries.push(Entry { position: origin.position(), action: :strike(origin) })
     }
   }
 
@@ -71,32 +94,26 @@ fn actions(past: History) -> List<Action> {
   entries.map(entry => entry.action)
 }
 
-fn word_changes(past: History, address: Address, names: Map<Address, Text>) -> List<Action> {
-  origin = past.origins[address]
-  text = numbering.rename_text(past.current.words_at(address), cited => names[cited])
-  parts = if origin.is_part() {
-    List<Text>()
-  } else {
-    past.original.clauses[origin.clause - 1].parts
-  }
-
-  differences.describe(origin, past.original.words_at(origin), text, parts)
+// A struck clause never comes here, so the parts that went with it aren't listed.
+fn Comparison.part_changes(self, clause: Address) -> List<Action> {
+  parts = @past.current.parts_of(clause)
+  origin =
+    @past.origins.get(clause) else return @changes([], parts, :start_of(:labeled(@names[clause])))
+  @changes(@past.original.parts_of(origin), parts, :start_of(:numbered(origin.clause)))
 }
 
-// What the combined amendment calls each current clause: its original number, or a label such as
-// 2A for the first new clause after clause 2.
-fn clause_names(past: History, moved: Set<Address>) -> Map<Address, Text> {
-  var names = Map<Address, Text>(), anchor = 0, inserted = 0
+// Gives each current clause and part its original address, or else a label, such as 2A for the
+// first that's new in or after clause 2.
+fn names_of(past: History, moved: Set<Address>) -> Map<Address, Text> {
+  var names = Map<Address, Text>(), anchor = 0, labels_used = Map<Int, Int>()
   for address in past.current.addresses() {
     if past.origins.get(address) is some(origin) {
-      names[address] = "{origin}"
-      if not origin.is_part() and not moved.has(origin) {
-        anchor = origin.clause
-        inserted = 0
-      }
+      names[address] = origin.text()
+      if not origin.is_part() and not moved.has(origin) { anchor = origin.clause }
     } else {
-      names[address] = "{anchor}{letters(inserted)}"
-      inserted += 1
+      number = past.origins.get(address.whole())?.clause else anchor
+      names[address] = "{number}{letters(labels_used.get(number) else 0)}"
+      labels_used.increment(number)
     }
   }
 

@@ -15,7 +15,8 @@ pub type History {
   pub readonly current: Proposal,
   pub readonly origins: Origins,
   lineage: Origins,
-  trail: Trail,
+  clause_trail: Trail,
+  part_trail: Trail,
   archive: Archive,
 }
   // No two current clauses are said to come from the same original one.
@@ -34,7 +35,8 @@ pub fn History.new(original: Proposal) -> History {
     current: original,
     origins,
     lineage: origins,
-    trail: Trail(original.clauses.size),
+    clause_trail: Trail(clause_order(original, origins)),
+    part_trail: Trail(part_order(original, original, origins)),
     archive: Archive(original),
   }
 }
@@ -71,8 +73,7 @@ pub fn History.amend(edit self, instructions: [Instruction]) {
     return
   }
 
-  var arrivals =
-    order.moved_clauses(instructions).filter_map(clause => @lineage.get(Address { clause }))
+  var arrivals = order.moved_addresses(instructions).filter_map(address => @lineage.get(address))
   @archive.record(@current, @lineage, Set.of(revised.old_addresses.values()))
   @lineage = carried(@lineage, revised.old_addresses)
   @current = revised.proposal
@@ -81,7 +82,8 @@ pub fn History.amend(edit self, instructions: [Instruction]) {
   addresses = @current.addresses()
   inserted = addresses.filter(address => not revised.old_addresses.has(address))
   arrivals += @archive.reinstate(@current, Set.of(inserted), edit @lineage)
-  @trail.update(clause_order(@current, @lineage), Set.of(arrivals.map(origin => origin.clause)))
+  @clause_trail.update(clause_order(@current, @lineage), clause_numbers(arrivals))
+  @part_trail.update(part_order(@original, @current, @lineage), part_keys(arrivals))
 
   @origins = @lineage
   _ = @archive.reinstate(@current, Set.of(addresses), edit @origins)
@@ -99,16 +101,41 @@ fn carried(origins: Origins, old_addresses: Map<Address, Address>) -> Origins {
 
 // Returns the original numbers of the clauses that remain, in the text's order.
 fn clause_order(current: Proposal, origins: Origins) -> List<Int> {
-  clauses = current.addresses().filter(address => not address.is_part())
-  clauses.filter_map(address => origins.get(address)?.clause)
+  current.clause_addresses().filter_map(address => origins.get(address)?.clause)
 }
 
-// Returns the original addresses of the clauses that are out of place.
+// Returns the key of each original clause, followed by those of the original parts that it now
+// holds. The clauses are always in their first order, so a part is out of order here only if it's
+// in another clause or has changed places in its own. The parts in new clauses come last.
+fn part_order(original: Proposal, current: Proposal, origins: Origins) -> List<Int> {
+  elsewhere = original.clauses.size + 1
+  var held = List.filled_by(elsewhere, index => List.filled(1, Address { clause: index + 1 }.key()))
+  for address in current.addresses() {
+    if address.is_part() and origins.get(address) is some(origin) {
+      held[(origins.get(address.whole())?.clause else elsewhere) - 1].push(origin.key())
+    }
+  }
+
+  held[elsewhere - 1][1..].sort()
+  held.flat_map(keys => keys)
+}
+
+fn clause_numbers(origins: [Address]) -> Set<Int> {
+  Set.of(origins.filter_map(origin => if origin.is_part() { none } else { origin.clause }))
+}
+
+fn part_keys(origins: [Address]) -> Set<Int> {
+  Set.of(origins.filter_map(origin => if origin.is_part() { origin.key() } else { none }))
+}
+
+// Returns the original addresses of the clauses and parts that are out of place.
 pub fn History.moved(self) -> Set<Address> {
-  stand_ins = Set.of(@origins.values()).difference(Set.of(@lineage.values()))
-  clauses =
-    @trail.moved(clause_order(@current, @origins), Set.of(stand_ins.map(origin => origin.clause)))
-  Set.of(clauses.map(clause => Address { clause }))
+  stand_ins = Set.of(@origins.values()).difference(Set.of(@lineage.values())).keys()
+  clauses = @clause_trail.moved(clause_order(@current, @origins), clause_numbers(stand_ins))
+  parts = @part_trail.moved(part_order(@original, @current, @origins), part_keys(stand_ins))
+  Set.of(@origins.values().filter(origin => {
+    if origin.is_part() { parts.has(origin.key()) } else { clauses.has(origin.clause) }
+  }))
 }
 
 // Returns the current address of each original clause, unless it was struck.

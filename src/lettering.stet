@@ -22,6 +22,14 @@ pub fn Address.is_part(self) -> Bool { @part > 0 }
 // The clause that this is, or is a part of.
 pub fn Address.whole(self) -> Address { Address { clause: @clause } }
 
+// Where it comes among the clauses, or among its clause's parts, counting from 1.
+pub fn Address.position(self) -> Int {
+  if @is_part() { @part } else { @clause }
+}
+
+// A number that no other address has, and that rises in the text's order.
+pub fn Address.key(self) -> Int { @clause * (max_parts + 1) + @part }
+
 // Returns a part's letter in its brackets, or nothing for the clause itself.
 pub fn letter(part: Part) -> Text {
   if part == 0 { "" } else { "({Char(u8('a' + part - 1))})" }

@@ -5,6 +5,7 @@ import diff
 // forgets everything since, so the same clauses count as moved as did then.
 //
 // Each `order` here has the original numbers of the clauses that remain, in the text's order.
+// Parts have a trail of their own, in which each goes by a number too.
 pub type Trail { stages: List<Stage> }
   claim @stages.size > 0
   claim every j in 0..@stages.size {
@@ -13,10 +14,7 @@ pub type Trail { stages: List<Stage> }
 
 data Stage { order: List<Int>, places: Places }
 
-pub fn Trail.new(clause_count: Size) -> Trail {
-  order = List.filled_by(clause_count, index => index + 1)
-  Trail { stages: [Stage { order, places: Places() }] }
-}
+pub fn Trail.new(order: [Int]) -> Trail { Trail { stages: [Stage { order, places: Places() }] } }
 
 // Records an amendment, which moved or put back the `arrivals`.
 pub fn Trail.update(edit self, order: [Int], arrivals: Set<Int>) {

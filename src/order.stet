@@ -1,6 +1,6 @@
-// Works out which clauses an amendment leaves, and in what order.
-import ./amendment { Action, Instruction, Place }
-import ./lettering { Address }
+// Works out which clauses and parts an amendment leaves, and in what order.
+import ./amendment { Action, Host, Instruction, Place }
+import ./lettering { Address, max_parts }
 import ./proposal { Proposal }
 import ./source { Rejection }
 
@@ -11,22 +11,41 @@ pub type Source = existing(Address) | inserted(instruction: Size)
 pub data Group { source: Source, parts: List<Source> }
 
 pub fn arrange(in_force: Proposal, instructions: [Instruction]) -> List<Group> {
-  sources = line_up(in_force.clauses.size, instructions)
-  for instruction in instructions {
-    if instruction.action is :reword(address, _) | :replace(address, _, _)
-        and not in_force.has(address) {
-      fail Rejection { line: instruction.line, message: missing(in_force, address) }
+  seats = line_up(in_force, instructions)
+  var members = Map<Source?, List<Source>>()
+  for seat in seats { members.get_or_insert(seat.holder, []).push(seat.source) }
+
+  groups = (members.get(none) else []).map(origin => Group {
+    source: origin,
+    parts: members.get(origin) else [],
+  })
+
+  for group in groups {
+    if group.parts.size > max_parts { fail overcrowding(group, instructions) }
+  }
+
+  groups
+}
+
+// Blames the last instruction that brings a part to the clause.
+fn overcrowding(group: Group, instructions: [Instruction]) -> Rejection {
+  arrivals = Set.of(group.parts)
+  for index, instruction in reverse instructions {
+    is_to_blame = if instruction.action is :move(address, _) {
+      arrivals.has(:existing(address)) and group.source != :existing(address.whole())
+    } else {
+      arrivals.has(:inserted(index))
+    }
+
+    if is_to_blame {
+      return Rejection {
+        line: instruction.line,
+        message: "a clause can't have more than {max_parts} parts",
+      }
     }
   }
 
-  sources.map(origin => Group {
-    source: origin,
-    parts: if origin is :existing(address) {
-      in_force.parts_of(address.clause).map(part => Source.existing(part))
-    } else {
-      []
-    },
-  })
+  panic("a clause in force has no more parts than it may")
 }
 
 // Returns each source under the address that it has in the amended text.
@@ -42,99 +61,103 @@ pub fn by_address(groups: [Group]) -> Map<Address, Source> {
   sources
 }
 
-fn line_up(clause_count: Size, instructions: [Instruction]) -> List<Source> {
-  claim succeeds == (has_clear_addresses(clause_count, instructions) and has_no_clash(instructions))
+// Returns a seat for each clause and part that remains. Those that have one holder are in order.
+fn line_up(in_force: Proposal, instructions: [Instruction]) -> List<Seat> {
+  claim succeeds == (has_clear_addresses(in_force, instructions) and has_no_clash(instructions))
 
-  // No clause comes from nowhere, or comes twice.
+  // Each clause and part is there once unless it's struck, and so is each new one. Nothing else is.
   claim if succeeds {
-    every origin in result { is_real(origin, clause_count, instructions) }
+    every origin: Source {
+      result.count(seat => seat.source == origin)
+        == if remains(origin, in_force, instructions) { 1 } else { 0 }
+    }
   }
 
+  claim if succeeds {
+    every seat in result { seat.holder == holder(seat.source, instructions) }
+  }
+
+  // What's moved or new lands where it was sent, and the rest keep their order.
   claim if succeeds {
     every j in 0..result.size {
-      every i in 0..j { result[i] != result[j] }
-    }
-  }
-
-  // Each clause is there once unless it's struck, and so is each new one.
-  claim if succeeds {
-    every clause in 1..=clause_count {
-      result.count(origin => origin == :existing(Address { clause }))
-        == if is_struck(clause, instructions) { 0 } else { 1 }
-    }
-  }
-
-  claim if succeeds {
-    every index in 0..instructions.size {
-      result.count(origin => origin == :inserted(index))
-        == if instructions[index].action is :insert(_, _, _) { 1 } else { 0 }
-    }
-  }
-
-  // The clauses that aren't moved keep their order.
-  claim if succeeds {
-    every i in 0..result.size {
-      every j in i + 1..result.size {
-        if result[i] is :existing(Address { clause: a, .. })
-            and result[j] is :existing(Address { clause: b, .. }) {
-          a <= b or is_moved(a, instructions) or is_moved(b, instructions)
+      every i in 0..j {
+        if result[i].holder == result[j].holder {
+          belongs_ahead(result[i].source, result[j].source, instructions)
         }
       }
     }
   }
 
-  // A moved or new clause lands where it was sent.
-  claim if succeeds {
-    every i in 0..result.size {
-      every j in i + 1..result.size { belongs_ahead(result[i], result[j], instructions) }
-    }
-  }
+  check_addresses(in_force, instructions)
 
-  check_addresses(clause_count, instructions)
-
-  // The sort is stable, so clauses that are sent to one place stay in the order they're written.
-  var seats = assign_seats(clause_count, instructions)
+  // The sort is stable, so those that are sent to one place stay in the order they're written.
+  var seats = assign_seats(in_force, instructions)
   seats.sort_by_int(seat => seat.rank)
-  prove every j in 0..seats.size {
-    every i in 0..j {
-      if seats[i].rank == seats[j].rank {
-        turn(seats[i], instructions) < turn(seats[j], instructions)
-      }
-    }
+  seats
+}
+
+pub spec fn is_struck(address: Address, instructions: [Instruction]) -> Bool {
+  instructions.any(each => each.action == :strike(address))
+}
+
+pub spec fn is_moved(address: Address, instructions: [Instruction]) -> Bool {
+  instructions.any(each => each.action is :move(moved, _) and moved == address)
+}
+
+// Whether it's struck by name, or is a part that isn't moved out of a struck clause.
+pub spec fn is_removed(address: Address, instructions: [Instruction]) -> Bool {
+  is_struck(address, instructions)
+    or (is_struck(address.whole(), instructions) and not is_moved(address, instructions))
+}
+
+// Whether the amended text should have this clause or part.
+pub spec fn remains(origin: Source, in_force: Proposal, instructions: [Instruction]) -> Bool {
+  match origin {
+    :existing(address) => in_force.has(address) and not is_removed(address, instructions)
+    :inserted(index) => index < instructions.size and instructions[index].action is :insert(_, _, _)
   }
-
-  seats.map(seat => seat.source)
 }
 
-pub spec fn is_struck(clause: Int, instructions: [Instruction]) -> Bool {
-  instructions.any(each => each.action == :strike(clause))
+// Every address is in force, a part stays a part and a clause a clause, nothing is put beside what
+// moves, and nothing is put in a struck clause.
+pub spec fn has_clear_addresses(in_force: Proposal, instructions: [Instruction]) -> Bool {
+  every each in instructions { is_clear(each.action, in_force, instructions) }
 }
 
-pub spec fn is_moved(clause: Int, instructions: [Instruction]) -> Bool {
-  instructions.any(each => each.action is :move(moved, _) and moved == clause)
-}
-
-// Every number is that of a clause in force, and nothing is put beside a clause that moves.
-pub spec fn has_clear_addresses(clause_count: Int, instructions: [Instruction]) -> Bool {
-  every each in instructions { is_clear(each.action, clause_count, instructions) }
-}
-
-spec fn is_clear(action: Action, clause_count: Int, instructions: [Instruction]) -> Bool {
+spec fn is_clear(action: Action, in_force: Proposal, instructions: [Instruction]) -> Bool {
   match action {
-    :insert(_, place, _) => is_fixed(place, clause_count, instructions)
-    :move(clause, place) =>
-      1 <= clause <= clause_count and is_fixed(place, clause_count, instructions)
-    :strike(clause) | :reword_opening(clause, _) => 1 <= clause <= clause_count
-    :reword(address, _) | :replace(address, _, _) => 1 <= address.clause <= clause_count
+    :insert(_, place, _) => is_fixed(place, in_force, instructions)
+    :move(address, place) => in_force.has(address)
+      and address.is_part() == place.is_for_part()
+      and is_fixed(place, in_force, instructions)
+    :strike(address) | :reword(address, _) | :replace(address, _, _) => in_force.has(address)
+    :reword_opening(clause, _) => in_force.has(Address { clause })
   }
 }
 
-spec fn is_fixed(place: Place, clause_count: Int, instructions: [Instruction]) -> Bool {
-  :before(clause) | :after(clause) = place else return true
-  1 <= clause <= clause_count and not is_moved(clause, instructions)
+spec fn is_fixed(place: Place, in_force: Proposal, instructions: [Instruction]) -> Bool {
+  match place {
+    :start | :end => true
+    :before(address) | :after(address) => in_force.has(address)
+      and not is_moved(address, instructions)
+      and not (address.is_part() and is_struck(address.whole(), instructions))
+    :start_of(:numbered(clause)) | :end_of(:numbered(clause)) =>
+      in_force.has(Address { clause }) and not is_struck(Address { clause }, instructions)
+    :start_of(:labeled(label)) | :end_of(:labeled(label)) =>
+      labeled_clause(label, instructions) is not none
+  }
 }
 
-// No two instructions move or strike the same clause.
+// The index of the instruction that inserts a clause with this label.
+spec fn labeled_clause(label: Str, instructions: [Instruction]) -> Int? {
+  instructions.find_where(
+    each => each.action is :insert(some(name), place, _)
+      and name == label
+      and not place.is_for_part()
+  )
+}
+
+// No two instructions move or strike the same clause or part.
 pub spec fn has_no_clash(instructions: [Instruction]) -> Bool {
   every j in 0..instructions.size {
     every i in 0..j { not clash(instructions[i].action, instructions[j].action) }
@@ -144,24 +167,17 @@ pub spec fn has_no_clash(instructions: [Instruction]) -> Bool {
 spec fn clash(first: Action, second: Action) -> Bool {
   :move(a, _) | :strike(a) = first else return false
   :move(b, _) | :strike(b) = second else return false
-  a == b
+  a == b or (first is :strike(_) and second is :strike(_) and (a.whole() == b or b.whole() == a))
 }
 
-pub spec fn is_real(origin: Source, clause_count: Int, instructions: [Instruction]) -> Bool {
-  match origin {
-    :existing(Address { clause, .. }) => 1 <= clause <= clause_count
-    :inserted(index) => index < instructions.size and instructions[index].action is :insert(_, _, _)
-  }
-}
-
-// What decides a clause's position: its old number, or else where an instruction sent it.
-spec type Posting = stays(clause: Int) | sent(place: Place, instruction: Int)
+// What decides a position: the old address, or else where an instruction sent the clause or part.
+spec type Posting = stays(Address) | sent(place: Place, instruction: Int)
 
 spec fn posting(origin: Source, instructions: [Instruction]) -> Posting {
   sender: Int? = match origin {
     :inserted(index) => index
-    :existing(Address { clause, .. }) =>
-      instructions.find_where(each => each.action is :move(n, _) and n == clause)
+    :existing(address) =>
+      instructions.find_where(each => each.action is :move(a, _) and a == address)
   }
 
   if sender is some(index)
@@ -169,230 +185,251 @@ spec fn posting(origin: Source, instructions: [Instruction]) -> Posting {
       and instructions[index].action is :insert(_, place, _) | :move(_, place) {
     :sent(place, index)
   } else {
-    :stays(if origin is :existing(address) { address.clause } else { 0 })
+    :stays(if origin is :existing(address) { address } else { Address { clause: 0 } })
   }
 }
 
+// The clause that a part belongs in, or none for a clause.
+pub spec fn holder(origin: Source, instructions: [Instruction]) -> Source? {
+  match posting(origin, instructions) {
+    :stays(address)
+      | :sent(:before(address), _)
+      | :sent(:after(address), _) => if address.is_part() {
+        Source.existing(address.whole())
+      } else {
+        none
+      }
+    :sent(:start, _) | :sent(:end, _) => none
+    :sent(:start_of(host), _) | :sent(:end_of(host), _) => match host {
+      :numbered(clause) => Source.existing(Address { clause })
+      :labeled(label) => Source.inserted(try Size.of(try labeled_clause(label, instructions)))
+    }
+  }
+}
+
+// Compares two clauses, or two parts of one clause.
 spec fn belongs_ahead(first: Source, second: Source, instructions: [Instruction]) -> Bool {
   match (posting(first, instructions), posting(second, instructions)) {
-    (:stays(a), :stays(b)) => a < b
-    (:sent(place, _), :stays(clause)) => is_ahead_of_clause(place, clause)
-    (:stays(clause), :sent(place, _)) => not is_ahead_of_clause(place, clause)
+    (:stays(a), :stays(b)) => a.position() < b.position()
+    (:sent(place, _), :stays(address)) => is_ahead_of(place, address)
+    (:stays(address), :sent(place, _)) => not is_ahead_of(place, address)
     (:sent(a, i), :sent(b, j)) => if a == b { i < j } else { is_ahead_of_place(a, b) }
   }
 }
 
-spec fn is_ahead_of_clause(place: Place, clause: Int) -> Bool {
+spec fn is_ahead_of(place: Place, address: Address) -> Bool {
   match place {
-    :start => true
-    :before(landmark) => landmark <= clause
-    :after(landmark) => landmark < clause
-    :end => false
+    :start | :start_of(_) => true
+    :before(landmark) => landmark.position() <= address.position()
+    :after(landmark) => landmark.position() < address.position()
+    :end | :end_of(_) => false
   }
 }
 
 spec fn is_ahead_of_place(first: Place, second: Place) -> Bool {
   match second {
-    :start => false
-    :before(clause) => first != second and is_ahead_of_clause(first, clause)
-    :after(clause) => is_ahead_of_clause(first, clause)
-    :end => first != second
+    :start | :start_of(_) => false
+    :before(address) => first != second and is_ahead_of(first, address)
+    :after(address) => is_ahead_of(first, address)
+    :end | :end_of(_) => first != second
   }
 }
 
-// Clauses are put in order of their ranks. Clause n has rank 3n + 1 unless it's moved, which leaves
-// a rank on each side for what's put before and after it.
-data Seat { rank: Int, source: Source }
+// Clauses are put in order of their ranks, and so are the parts that one clause holds. The nth has
+// rank 3n + 1 unless it's moved, which leaves a rank on each side for what's put before and after.
+data Seat { holder: Source?, rank: Int, source: Source }
 
-spec fn is_seated(seat: Seat, clause_count: Int, instructions: [Instruction]) -> Bool {
-  is_real(seat.source, clause_count, instructions) and match posting(seat.source, instructions) {
-    :stays(clause) => seat.rank == 3 * clause + 1
-    :sent(:start, _) => seat.rank == 0
-    :sent(:before(clause), _) => seat.rank == 3 * clause and 1 <= clause <= clause_count
-    :sent(:after(clause), _) => seat.rank == 3 * clause + 2 and 1 <= clause <= clause_count
-    :sent(:end, _) => seat.rank == 3 * clause_count + 3
-  }
-}
-
-// The clauses that stay take their turn after every instruction.
-spec fn turn(seat: Seat, instructions: [Instruction]) -> Int {
-  match posting(seat.source, instructions) {
-    :sent(_, index) => index
-    :stays(clause) => instructions.size + clause
-  }
-}
-
-spec fn are_in_turn(seats: [Seat], instructions: [Instruction]) -> Bool {
-  every j in 0..seats.size {
-    every i in 0..j { turn(seats[i], instructions) < turn(seats[j], instructions) }
-  }
-}
-
-fn assign_seats(clause_count: Size, instructions: [Instruction]) -> List<Seat> {
-  proved require has_clear_addresses(clause_count, instructions)
+fn assign_seats(in_force: Proposal, instructions: [Instruction]) -> List<Seat> {
+  proved require has_clear_addresses(in_force, instructions)
   claim succeeds == has_no_clash(instructions)
-  claim if succeeds {
-    every seat in result { is_seated(seat, clause_count, instructions) }
-  }
 
-  claim if succeeds { are_in_turn(result, instructions) }
-  claim if succeeds {
-    every n in 1..=clause_count {
-      result.count(seat => seat.source == :existing(Address { clause: n }))
-        == if is_struck(n, instructions) { 0 } else { 1 }
-    }
-  }
-
-  claim if succeeds {
-    every at in 0..instructions.size {
-      result.count(seat => seat.source == :inserted(at))
-        == if instructions[at].action is :insert(_, _, _) { 1 } else { 0 }
-    }
-  }
-
-  var seats = List<Seat>(), moved = Set<Int>(), struck = Set<Int>()
+  labels = labeled_clauses(instructions)
+  var seats = List<Seat>(), moved = Set<Address>(), struck = Set<Address>()
   for index, instruction in instructions {
-    invariant every n: Int { struck.has(n) == is_struck(n, instructions[..index]) }
-    invariant every n: Int { moved.has(n) == is_moved(n, instructions[..index]) }
-    invariant has_no_clash(instructions[..index])
-    invariant every seat in seats {
-      is_seated(seat, clause_count, instructions) and turn(seat, instructions) < index
-    }
-
-    invariant are_in_turn(seats, instructions)
-    invariant every n: Int { not (moved.has(n) and struck.has(n)) }
-    invariant every n in 1..=clause_count {
-      seats.count(seat => seat.source == :existing(Address { clause: n }))
-        == if moved.has(n) { 1 } else { 0 }
-    }
-
-    invariant every at in 0..instructions.size {
-      seats.count(seat => seat.source == :inserted(at))
-        == if at < index and instructions[at].action is :insert(_, _, _) { 1 } else { 0 }
-    }
-
-    invariant every seat in seats {
-      if seat.source is :existing(Address { clause: n, .. }) { is_moved(n, instructions) }
-    }
-
-    if instruction.action is :move(clause, _) | :strike(clause)
-        and (moved.has(clause) or struck.has(clause)) {
+    if clashing(instruction.action, in_force, moved, struck) is some(address) {
       fail Rejection {
         line: instruction.line,
-        message: "this amendment already moves or strikes clause {clause}",
+        message: "this amendment already moves or strikes clause {address}",
       }
     }
 
     match instruction.action {
-      :insert(_, place, _) =>
-        seats.push(Seat { rank: rank_of(place, clause_count), source: :inserted(index) })
-      :move(clause, place) => {
-        moved.add(clause)
-        seats.push(Seat {
-          rank: rank_of(place, clause_count),
-          source: :existing(Address { clause }),
-        })
+      :insert(_, place, _) => seats.push(seat_at(place, :inserted(index), in_force, labels))
+      :move(address, place) => {
+        moved.add(address)
+        seats.push(seat_at(place, :existing(address), in_force, labels))
       }
-      :strike(clause) => struck.add(clause)
+      :strike(address) => struck.add(address)
       :reword(_, _) | :reword_opening(_, _) | :replace(_, _, _) => {}
     }
   }
 
-  for clause in 1..clause_count + 1 {
-    invariant every seat in seats {
-      is_seated(seat, clause_count, instructions)
-        and turn(seat, instructions) < instructions.size + clause
-    }
-
-    invariant are_in_turn(seats, instructions)
-    invariant every n in 1..=clause_count {
-      seats.count(seat => seat.source == :existing(Address { clause: n }))
-        == if moved.has(n) or (n < clause and not struck.has(n)) { 1 } else { 0 }
-    }
-
-    invariant every at in 0..instructions.size {
-      seats.count(seat => seat.source == :inserted(at))
-        == if instructions[at].action is :insert(_, _, _) { 1 } else { 0 }
-    }
-
-    invariant every seat in seats {
-      if seat.source is :existing(Address { clause: n, .. }) {
-        seat.rank == 3 * n + 1 or is_moved(n, instructions)
-      }
-    }
-
-    if not moved.has(clause) and not struck.has(clause) {
-      seats.push(Seat { rank: 3 * clause + 1, source: :existing(Address { clause }) })
+  for address in in_force.addresses() {
+    if not moved.has(address) and not struck.has(address) and not struck.has(address.whole()) {
+      seats.push(Seat {
+        holder: clause_of(address),
+        rank: 3 * address.position() + 1,
+        source: :existing(address),
+      })
     }
   }
 
   seats
 }
 
-fn rank_of(place: Place, clause_count: Size) -> Int {
+// Returns a clause or part that an action would move or strike for a second time.
+fn clashing(
+  action: Action,
+  in_force: Proposal,
+  moved: Set<Address>,
+  struck: Set<Address>,
+) -> Address? {
+  :move(address, _) | :strike(address) = action else return none
+  if moved.has(address) or struck.has(address) { return address }
+  if action is :move(_, _) { return none }
+  if struck.has(address.whole()) { return address }
+  in_force.parts_of(address).first_where(part => struck.has(part))
+}
+
+fn seat_at(place: Place, origin: Source, in_force: Proposal, labels: Map<Text, Size>) -> Seat {
+  rank = match place {
+    :start | :start_of(_) => 0
+    :before(address) => 3 * address.position()
+    :after(address) => 3 * address.position() + 2
+    :end => 3 * in_force.clauses.size + 3
+    :end_of(_) => 3 * max_parts + 3
+  }
+
+  Seat { holder: holder_at(place, labels), rank, source: origin }
+}
+
+fn holder_at(place: Place, labels: Map<Text, Size>) -> Source? {
   match place {
-    :start => 0
-    :before(clause) => 3 * clause
-    :after(clause) => 3 * clause + 2
-    :end => 3 * clause_count + 3
+    :start | :end => none
+    :before(address) | :after(address) => clause_of(address)
+    :start_of(host) | :end_of(host) => match host {
+      :numbered(clause) => Source.existing(Address { clause })
+      :labeled(label) => Source.inserted(try labels.get(label))
+    }
   }
 }
 
-fn check_addresses(clause_count: Size, instructions: [Instruction]) {
-  claim succeeds == has_clear_addresses(clause_count, instructions)
+fn clause_of(address: Address) -> Source? {
+  if address.is_part() { Source.existing(address.whole()) } else { none }
+}
 
-  moved = moved_clauses(instructions)
+fn check_addresses(in_force: Proposal, instructions: [Instruction]) {
+  claim succeeds == has_clear_addresses(in_force, instructions)
+
+  (moved, struck) = (moved_addresses(instructions), struck_addresses(instructions))
+  labels = labeled_clauses(instructions)
   for instruction in instructions {
     line = instruction.line
-    for address in [subject_of(instruction.action), landmark_of(instruction.action)] {
-      if address is some(clause) and not (1 <= clause <= clause_count) {
-        in_force = clause_count.with_noun("clause", "clauses")
+    if subject_of(instruction.action) is some(address) { check_exists(address, in_force, line) }
+
+    :insert(_, place, _) | :move(_, place) = instruction.action else continue
+    check_place(place, in_force, moved, labels, line)
+    if instruction.action is :move(address, _) and address.is_part() != place.is_for_part() {
+      message = if address.is_part() {
+        "a part can only go beside a part, or to the start or the end of a clause"
+      } else {
+        "a clause can't go to a part's place"
+      }
+
+      fail Rejection { line, message }
+    }
+
+    if holder_at(place, labels) is some(:existing(clause)) and struck.has(clause) {
+      fail Rejection {
+        line,
+        message: "this place is in clause {clause}, which this amendment strikes",
+      }
+    }
+  }
+}
+
+fn check_place(
+  place: Place,
+  in_force: Proposal,
+  moved: Set<Address>,
+  labels: Map<Text, Size>,
+  line: Int,
+) {
+  match place {
+    :start | :end => {}
+    :before(address) | :after(address) => {
+      check_exists(address, in_force, line)
+      if moved.has(address) {
         fail Rejection {
           line,
-          message: "there is no clause {clause}: the text in force has {in_force}",
+          message: "this place is ambiguous, since this amendment moves clause {address}",
         }
       }
     }
-
-    if landmark_of(instruction.action) is some(clause) and moved.has(clause) {
-      fail Rejection {
-        line,
-        message: "this place is ambiguous, since this amendment moves clause {clause}",
+    :start_of(host) | :end_of(host) => match host {
+      :numbered(clause) => check_exists(Address { clause }, in_force, line)
+      :labeled(label) => if not labels.has(label) {
+        fail Rejection { line, message: "this amendment inserts no whole clause called {label}" }
       }
     }
   }
 }
 
-fn missing(in_force: Proposal, address: Address) -> Text {
-  part_count = in_force.parts_of(address.clause).size.with_noun("part", "parts")
-  "there is no clause {address}: clause {address.clause} has {part_count}"
+fn check_exists(address: Address, in_force: Proposal, line: Int) {
+  claim succeeds == in_force.has(address)
+
+  if in_force.has(address) { return }
+
+  clause = address.whole()
+  reason = if in_force.has(clause) {
+    "clause {clause} has {in_force.parts_of(clause).size.with_noun("part", "parts")}"
+  } else {
+    "the text in force has {in_force.clauses.size.with_noun("clause", "clauses")}"
+  }
+
+  fail Rejection { line, message: "there is no clause {address}: {reason}" }
 }
 
-pub fn moved_clauses(instructions: [Instruction]) -> Set<Int> {
-  claim every clause: Int { result.has(clause) == is_moved(clause, instructions) }
+pub fn moved_addresses(instructions: [Instruction]) -> Set<Address> {
+  claim every address: Address { result.has(address) == is_moved(address, instructions) }
 
-  var moved = Set<Int>()
+  var moved = Set<Address>()
   for instruction in instructions {
-    if instruction.action is :move(clause, _) { moved.add(clause) }
+    if instruction.action is :move(address, _) { moved.add(address) }
   }
 
   moved
 }
 
-// The existing clause that an action changes.
-fn subject_of(action: Action) -> Int? {
-  match action {
-    :move(clause, _) | :strike(clause) | :reword_opening(clause, _) => clause
-    :reword(address, _) | :replace(address, _, _) => address.clause
-    :insert(_, _, _) => none
+fn struck_addresses(instructions: [Instruction]) -> Set<Address> {
+  claim every address: Address { result.has(address) == is_struck(address, instructions) }
+
+  var struck = Set<Address>()
+  for instruction in instructions {
+    if instruction.action is :strike(address) { struck.add(address) }
   }
+
+  struck
 }
 
-// The clause that an action puts another beside.
-fn landmark_of(action: Action) -> Int? {
-  :insert(_, place, _) | :move(_, place) = action else return none
-  match place {
-    :before(clause) | :after(clause) => clause
-    :start | :end => none
+// Maps the label of each new clause, but not of a new part, to the index of its instruction.
+fn labeled_clauses(instructions: [Instruction]) -> Map<Text, Size> {
+  claim every label: Text { result.get(label) == labeled_clause(label, instructions) }
+
+  var labels = Map<Text, Size>()
+  for index, instruction in instructions {
+    :insert(some(label), place, _) = instruction.action else continue
+    if not place.is_for_part() and not labels.has(label) { labels[label] = index }
+  }
+
+  labels
+}
+
+// The existing clause or part that an action changes.
+fn subject_of(action: Action) -> Address? {
+  match action {
+    :move(address, _) | :strike(address) | :reword(address, _) | :replace(address, _, _) => address
+    :reword_opening(clause, _) => Address { clause }
+    :insert(_, _, _) => none
   }
 }

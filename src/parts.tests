@@ -138,3 +138,106 @@ test "rejects changes of words that clash, or that leave nothing" {
 
   expect_refused(first, second, message)
 }
+
+// Returns the rows of the table for the parts that were in clause 2, and the new ones.
+fn rows(amendment_text: Str) -> Text {
+  lines = printed(history_of([amendment_text]), :numbers)
+  lines.filter(line => line.starts_with("2(") or line.starts_with("inserted")).join(", ")
+}
+
+test "parts that are sent to one gap land in the order of their places, and then as written" {
+  expect rows("""
+    Insert at the end of clause 2: "last"
+    Insert before clause 2(a): "third"
+    Insert at the start of clause 2: "first"
+    Move clause 2(c) to the start of clause 2
+    Move clause 2 to the start
+    Strike clause 2(a)
+    Insert after clause 2(a): "fourth"
+    """)
+    == "2(a) struck, 2(b) 1(e), 2(c) 1(b), inserted 1(a), inserted 1(c), inserted 1(d), inserted 1(f)"
+}
+
+test "a reference follows its part to another clause, and so does one to a label" {
+  past = history_of([
+    """
+      Move clause 2(b) to the end of clause 1
+      Insert clause 1A after clause 1: "Under clauses 2(c) and 1B:"
+      Insert clause 1B at the end of clause 1A: "wait."
+      Strike clause 3
+      """,
+  ])
+  expect printed(past, :text).join(" ")
+    == "Fees are in clause 1(a).  1. Stalls open at 8 am. (a) pay £5 a day; and "
+      + "2. Under clauses 3(b) and 2(a): (a) wait. "
+      + "3. A trader must: (a) hold a permit; (b) leave by 7 pm."
+  expect printed(past, :amendment) == [
+    "Move clause 2(b) to the start of clause 1",
+    `Insert clause 1A after clause 1: "Under clauses 2(c) and 1B:"`,
+    `Insert clause 1B at the start of clause 1A: "wait."`,
+    "Strike clause 3",
+  ]
+}
+
+test "a part that's moved out of a struck clause lasts, and its words may change" {
+  rescue = "Strike clause 3. Move clause 3(b) after clause 2(a)"
+  expect combined(["{rescue}. In clause {each("3", "3(b)")}, replace \"close\" with \"shut\""]) == [
+    "Move clause 3(b) after clause 2(a)",
+    `In clause 3(b), replace "close" with "shut"`,
+    "Strike clause 3",
+  ]
+}
+
+test "a part is listed as struck unless its own clause is" {
+  expect combined([
+    "Strike clause 3(a)",
+    "Move clause 2(a) to the end of clause 3",
+    "Strike clause 3",
+  ]) == ["Strike clause 2(a)", "Strike clause 3"]
+}
+
+test "a part that's only relettered isn't listed" {
+  expect combined(["Strike clause 2(a)", `Insert after clause 2(a): "queue;"`])
+    == ["Strike clause 2(a)", `Insert clause 2A after clause 2(b): "queue;"`]
+}
+
+test "a part that goes and comes back isn't listed, wherever its clause went meanwhile" {
+  (away, now_at) = each(("to the end of clause 2", "1(c)"), ("before clause 3(a)", "3(a)"))
+  expect combined([
+    "Move clause 2(a) {away}",
+    "Move clause 2 to the start",
+    "Move clause {now_at} to the start of clause 1",
+  ]) == ["Move clause 2 to the start"]
+}
+
+test "rejects a place that's unclear, gone or of the wrong kind, and two fates for one part" {
+  (first, second) = each(
+    ("", "Move clause 2(a) {each("to the end", "after clause 1")}"),
+    ("", "Move clause 1 {each("to the end of clause 2", "after clause 2(a)")}"),
+    ("", "Move clause 2(a) {each("after clause 1(a)", "to the end of clause 4")}"),
+    ("", "Move clause 2(a) to the end of clause 1A"),
+    (`Insert clause 1A after clause 2(a): "x"`, "Move clause 2(b) to the end of clause 1A"),
+    (`Insert clause 1A after clause 2(a): "x"`, `Insert clause 1A at the end: "y"`),
+    ("Move clause 2(a) to the end of clause 3", `Insert after clause 2(a): "x"`),
+    ("Move clause 2(a) to the end of clause 3", "Strike clause 2(a)"),
+    ("Strike clause 3", `Insert at the end of clause 3: "x"`),
+    ("Strike clause 3", "Move clause {each("2(a)", "3(a)")} after clause 3(b)"),
+    ("Strike clause 3", "Strike clause 3(a)"),
+    ("Strike clause 3(a)", "Strike clause 3"),
+    ("Strike clause 2(a)", `In clause 2, replace "permit" with "pass"`),
+    ("", "Strike clause 2(c)"),
+  )
+
+  expect history_of(["{first}\n{second}"]) fails Rejection { line: 2, .. }
+}
+
+test "an amendment may leave a clause with 26 parts, and no more" {
+  filling = List.filled_by(23, at => "Insert at the end of clause 2: \"p{at}\"").join("\n")
+  extra = each(`Insert after clause 2(a): "x"`, "Move clause 3(b) to the start of clause 2")
+  expect history_of([filling, "{extra}\nMove clause 2(z) before clause 2(y)"]) fails Rejection {
+    line: 1,
+    message: "a clause can't have more than 26 parts",
+  }
+
+  expect combined([filling, "{extra}. Strike clause 2(z)"]).size == 23
+}

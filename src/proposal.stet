@@ -33,8 +33,13 @@ pub fn Proposal.has_parts(self, address: Address) -> Bool {
   not address.is_part() and @has(Address { ..address, part: 1 })
 }
 
-pub fn Proposal.parts_of(self, clause: Int) -> List<Address> {
-  List.filled_by(@clauses[clause - 1].parts.size, index => Address { clause, part: index + 1 })
+pub fn Proposal.parts_of(self, address: Address) -> List<Address> {
+  if not @has_parts(address) { return [] }
+  List.filled_by(@clauses[address.clause - 1].parts.size, at => Address { ..address, part: at + 1 })
+}
+
+pub fn Proposal.clause_addresses(self) -> List<Address> {
+  List.filled_by(@clauses.size, index => Address { clause: index + 1 })
 }
 
 // Returns every address, in the text's order.

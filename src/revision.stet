@@ -231,11 +231,14 @@ fn new_numbers(sources: Map<Address, Source>, instructions: [Instruction]) -> Ma
 
 // Returns the line that strikes each clause or part, by its name.
 fn strike_lines(in_force: Proposal, instructions: [Instruction]) -> Map<Text, Int> {
+  moved = order.moved_addresses(instructions)
   var lines = Map<Text, Int>()
   for instruction in instructions {
-    :strike(clause) = instruction.action else continue
-    lines["{clause}"] = instruction.line
-    for part in in_force.parts_of(clause) { lines[part.text()] = instruction.line }
+    :strike(address) = instruction.action else continue
+    lines[address.text()] = instruction.line
+    for part in in_force.parts_of(address) {
+      if not moved.has(part) { lines[part.text()] = instruction.line }
+    }
   }
 
   lines
@@ -316,8 +319,9 @@ fn edited(in_force: Proposal, address: Address, edits: [Instruction]) -> Worded 
 }
 
 fn inserted(instruction: Instruction) -> Worded {
-  :insert(_, _, text) = instruction.action else panic("only an insertion makes a new clause")
-  Worded { text, line: instruction.line, description: "the new clause" }
+  :insert(_, place, text) = instruction.action else panic("only an insertion makes a new clause")
+  description = if place.is_for_part() { "the new part" } else { "the new clause" }
+  Worded { text, line: instruction.line, description }
 }
 
 // What became of each name that a reference may have: its new address, or the line that struck it.

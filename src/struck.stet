@@ -67,7 +67,8 @@ fn match_up(
   claim are_origins(origins, current, wordings) and keeps_origins(origins, old origins)
   claim every address, _ in origins { (old origins).has(address) or eligible.has(address) }
 
-  candidates = Set.of(eligible.keys().filter(address => not origins.has(address)))
+  candidates =
+    Set.of(eligible.keys().filter(address => not address.is_part() and not origins.has(address)))
   if candidates.is_empty() { return [] }
 
   var remaining = Origins()
