@@ -241,3 +241,71 @@ test "an amendment may leave a clause with 26 parts, and no more" {
 
   expect combined([filling, "{extra}. Strike clause 2(z)"]).size == 23
 }
+
+const lasting = `In clause 1, replace "Stalls" with "Shops"`
+
+test "a part that's put back is the same part, with its first words or its last" {
+  (strike, back) = ("Strike clause 2(a)", `Insert at the start of clause 2: "hold a permit;"`)
+  expect combined([lasting, strike, back]) == [lasting]
+  expect combined([strike, `Insert at the end of clause 3: "hold a permit;"`])
+    == ["Move clause 2(a) after clause 3(b)"]
+
+  reworded = `In clause 2(a), replace "permit;" with "pass;"`
+  expect combined([lasting, reworded, strike, back]) == [lasting]
+  expect combined([reworded, strike, back.replace("permit", "pass")]) == [reworded]
+}
+
+test "a clause is put back with its parts, at once or by steps, or with only some" {
+  opening = `Insert clause 2A at the end: "The clerk may:"`
+  warn = `Insert at the end of clause N: "warn under clause 2(c)(i);"`
+  close = `Insert at the end of clause N: "close a stall."`
+  at_once = "{opening} {warn} {close}".replace("N:", "2A:")
+  expect combined([lasting, "Strike clause 3", at_once]) == [lasting]
+  expect combined([lasting, "Strike clause 3", opening, "{warn} {close}".replace("N:", "3:")])
+    == [lasting]
+  expect combined(["Strike clause 3", opening, close.replace("N:", "3:")]) == ["Strike clause 3(a)"]
+}
+
+test "a part is never taken for a struck clause, nor a clause for a struck part" {
+  expect combined(["Strike clause 1", `Insert at the end of clause 2: "Stalls open at 8 am."`])
+    == ["Strike clause 1", `Insert clause 3A after clause 3(b): "Stalls open at 8 am."`]
+  expect combined(["Strike clause 3(b)", `Insert at the end: "close a stall."`])
+    == ["Strike clause 3(b)", `Insert clause 3A after clause 3: "close a stall."`]
+}
+
+const alike = "1. Must:\n (a) pay\n (b) A\n2. Must:\n (a) pay\n (b) B\n3. C\n4. D\n5. E\n6. F\n7. G"
+
+test "of two struck clauses with one opening, the one whose parts come too is put back" {
+  (words, back, gone) = each(("A", 1, 2), ("B", 2, 1))
+  past = history_of(
+    [
+      "Strike clause 1. Strike clause 2",
+      `Insert clause 5A at the end: "Must:" Insert at the end of clause 5A: "pay"`
+        + "Insert at the end of clause 5A: \"{words}\"",
+    ],
+    alike,
+  )
+  expect printed(past, :amendment) == ["Strike clause {gone}", "Move clause {back} after clause 7"]
+}
+
+test "of two struck parts that are alike, the one from that clause is put back" {
+  (back, gone) = each((1, 2), (2, 1))
+  past = history_of(
+    [
+      "Strike clause 1(a). Strike clause 2(a). Move clause {back} to the end",
+      `Insert at the start of clause 7: "pay"`,
+    ],
+    alike,
+  )
+  expect printed(past, :amendment)
+    == ["Strike clause {gone}(a)", "Move clause {back} after clause 7"]
+}
+
+test "parts that were moved to a clause that stands in for their own are back in place" {
+  expect combined([
+    lasting,
+    `Insert clause 3A at the end: "The clerk may:"`
+      + "Move clause 3(a) to the end of clause 3A. Move clause 3(b) to the end of clause 3A",
+    "Strike clause 3",
+  ]) == [lasting]
+}

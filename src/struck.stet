@@ -1,18 +1,18 @@
-// Recognizes a struck clause when it's put back, so that the two changes cancel out.
+// Recognizes a struck clause or part when it's put back, so that the two changes cancel out.
 //
-// Two wordings match if they have the same words and refer to the same remaining clauses. Struck
-// and new clauses aren't told apart as targets, since clauses that cite each other may return
+// Two wordings match if they have the same words and refer to the same remaining clauses and parts.
+// Struck and new ones aren't told apart as targets, since those that cite each other may return
 // together.
 import diff
 import ./lettering { Address }
 import ./numbering
 import ./proposal { Proposal }
 
-// The original address of each current clause that isn't new.
+// The original address of each current clause and part that isn't new.
 pub type Origins = Map<Address, Address>
 
-// Each original clause's words at first and when it was last struck. References use the original
-// numbers, with 0 for any new clause and 0(a) for any new part.
+// The original's words at first, and as each clause and part was last struck. References use the
+// original numbers, with 0 for any new clause and 0(a) for any new part.
 pub type Archive { pub readonly first: Proposal, last: Proposal }
 
 // Whether each origin leads from the current text to the original, and no two are the same.
@@ -31,7 +31,7 @@ pub spec fn keeps_origins(after: Origins, before: Origins) -> Bool {
 
 pub fn Archive.new(original: Proposal) -> Archive { Archive { first: original, last: original } }
 
-// Remembers the words of the clauses in force, other than those that are `kept`.
+// Remembers the words of the clauses and parts in force, other than those that are `kept`.
 pub fn Archive.record(edit self, in_force: Proposal, origins: Origins, kept: Set<Address>) {
   claim @first == old @first
 
@@ -40,7 +40,7 @@ pub fn Archive.record(edit self, in_force: Proposal, origins: Origins, kept: Set
   }
 }
 
-// Gives each eligible new clause that matches a struck one its origin, and returns those origins.
+// Gives each eligible new clause or part that matches a struck one its origin, and returns those.
 pub fn Archive.reinstate(
   self,
   current: Proposal,
@@ -51,14 +51,47 @@ pub fn Archive.reinstate(
   claim are_origins(origins, current, @first) and keeps_origins(origins, old origins)
   claim every address, _ in origins { (old origins).has(address) or eligible.has(address) }
 
-  unchanged = match_up(@first, current, eligible, edit origins)
-  unchanged + match_up(@last, current, eligible, edit origins)
+  var reinstated = List<Address>()
+  for pass in Pass.all {
+    wordings = if pass.is_by_first_words { @first } else { @last }
+    reinstated += match_up(wordings, pass.likeness, current, eligible, edit origins)
+  }
+
+  reinstated
 }
 
-type Identity = remaining(Address) | worded(Text) | ineligible
+// What has to match. The stricter kinds only decide among several that have the same words.
+type Likeness = opening_and_parts | opening | part_in_its_clause | part
+
+// In order of preference. Clauses come first, so that their parts can tell where they belong.
+table Pass        | likeness: Likeness  | is_by_first_words: Bool {
+  first_whole     | :opening_and_parts  | true
+  last_whole      | :opening_and_parts  | false
+  first_opening   | :opening            | true
+  last_opening    | :opening            | false
+  first_at_home   | :part_in_its_clause | true
+  first_elsewhere | :part               | true
+  last_at_home    | :part_in_its_clause | false
+  last_elsewhere  | :part               | false
+}
+
+fn Likeness.suits(self, text: Proposal, address: Address) -> Bool {
+  match self {
+    :opening_and_parts => text.has_parts(address)
+    :opening => not address.is_part()
+    :part_in_its_clause | :part => address.is_part()
+  }
+}
+
+type Identity =
+  | remaining(Address)
+  | clause(opening: Text, parts: List<Text>)
+  | part(words: Text, clause: Address?)
+  | ineligible
 
 fn match_up(
   wordings: Proposal,
+  likeness: Likeness,
   current: Proposal,
   eligible: Set<Address>,
   edit origins: Origins,
@@ -67,18 +100,19 @@ fn match_up(
   claim are_origins(origins, current, wordings) and keeps_origins(origins, old origins)
   claim every address, _ in origins { (old origins).has(address) or eligible.has(address) }
 
-  candidates =
-    Set.of(eligible.keys().filter(address => not address.is_part() and not origins.has(address)))
+  candidates = Set.of(
+    eligible.keys().filter(address => likeness.suits(current, address) and not origins.has(address))
+  )
   if candidates.is_empty() { return [] }
 
   var remaining = Origins()
   for _, origin in origins { remaining[origin] = origin }
 
   (old_addresses, addresses) = (wordings.addresses(), current.addresses())
-  before = old_addresses.map(address => identity(wordings, address, remaining))
+  before = old_addresses.map(address => identity(wordings, address, remaining, likeness))
   after = addresses.map(address => {
     if not origins.has(address) and not candidates.has(address) { return Identity.ineligible }
-    identity(current, address, origins)
+    identity(current, address, origins, likeness)
   })
 
   var reinstated = List<Address>()
@@ -99,10 +133,19 @@ fn match_up(
   reinstated
 }
 
-fn identity(text: Proposal, address: Address, origins: Origins) -> Identity {
+fn identity(text: Proposal, address: Address, origins: Origins, likeness: Likeness) -> Identity {
   if origins.get(address) is some(origin) { return :remaining(origin) }
-  if address.is_part() { return :ineligible }
-  :worded(wording(text, address, origins))
+
+  words = wording(text, address, origins)
+  if address.is_part() {
+    return :part(
+      words,
+      if likeness is :part_in_its_clause { origins.get(address.whole()) } else { none },
+    )
+  }
+
+  parts = if likeness is :opening_and_parts { text.parts_of(address) } else { List<Address>() }
+  :clause(words, parts.map(part => wording(text, part, origins)))
 }
 
 // Returns the words at `address`, with their references in the original numbering.
