@@ -4,7 +4,7 @@ import ./lettering { Address }
 import ./moves { Trail }
 import ./order
 import ./proposal { Proposal }
-import ./revision
+import ./revision { Revision }
 import ./struck { Archive, Origins, are_origins, keeps_origins }
 
 // `lineage` has the origins that last: those of the clauses that stayed or were put back. `origins`
@@ -50,14 +50,12 @@ spec fn is_fresh(origins: Origins, original: Proposal) -> Bool {
 pub fn History.amend(edit self, instructions: [Instruction]) {
   claim @original == old @original
   claim if fails { identical(self, old self) }
-  claim succeeds == (revision.apply(old @current, instructions) returns _)
-  claim if revision.apply(old @current, instructions) returns revised {
-    @current == revised.proposal
-  }
+  claim succeeds == ((old self).revise(instructions) returns _)
+  claim if (old self).revise(instructions) returns revised { @current == revised.proposal }
 
   // A clause keeps its lineage wherever it goes, and gains none, unless the text is the original
   // again.
-  claim if revision.apply(old @current, instructions) returns revised and @current != @original {
+  claim if (old self).revise(instructions) returns revised and @current != @original {
     every address, old_address in revised.old_addresses {
       @lineage.get(address) == (old @lineage).get(old_address)
     }
@@ -65,7 +63,7 @@ pub fn History.amend(edit self, instructions: [Instruction]) {
 
   claim if succeeds and @current == @original { is_fresh(@lineage, @original) }
 
-  revised = revision.apply(@current, instructions)
+  revised = @revise(instructions)
 
   // However the text came back to the original, there's nothing left to report.
   if revised.proposal == @original {
@@ -87,6 +85,12 @@ pub fn History.amend(edit self, instructions: [Instruction]) {
 
   @origins = @lineage
   _ = @archive.reinstate(@current, Set.of(addresses), edit @origins)
+}
+
+fn History.revise(self, instructions: [Instruction]) -> Revision {
+  added_parts =
+    @current.addresses().filter(address => address.is_part() and not @lineage.has(address))
+  revision.apply(@current, instructions, added_parts)
 }
 
 // Returns the same origins, each under the address that an amendment gave its clause.

@@ -1,6 +1,6 @@
 // Rewrites cross-references from one set of clause names to another.
 import ./lettering { Address }
-import ./references { OwnTitle, Piece }
+import ./references { Context, Piece }
 
 // A reference to a name that no clause or part has.
 pub data Dangling { name: Text }
@@ -46,9 +46,9 @@ pub spec fn is_renumbered(
   after: Str,
   before: Str,
   numbers: Map<Text, Address>,
-  own_title: OwnTitle,
+  context: Context,
 ) -> Bool {
-  references.pieces(before, own_title) returns pieces
+  references.pieces(before, context) returns pieces
     and (every piece in pieces {
       if piece is :reference(name) { numbers.has(name) }
     })
@@ -62,10 +62,10 @@ spec fn respelled(piece: Piece, numbers: Map<Text, Address>) -> [u8] {
   }
 }
 
-pub fn renumber_text(text: Str, numbers: Map<Text, Address>, own_title: OwnTitle) -> Text {
-  claim if succeeds { is_renumbered(result, text, numbers, own_title) }
+pub fn renumber_text(text: Str, numbers: Map<Text, Address>, context: Context) -> Text {
+  claim if succeeds { is_renumbered(result, text, numbers, context) }
 
-  pieces = references.pieces(text, own_title)
+  pieces = references.pieces(text, context)
   renumbered = renumber(pieces, numbers)
   prove every n in 0..=pieces.size {
     references.spelled(renumbered[..n]) == pieces[..n].flat_map(piece => respelled(piece, numbers))
@@ -91,10 +91,9 @@ test "each reference is renumbered once, and other numbers stay" {
     ("1(a)", Address { clause: 2, part: 3 }),
   ])
 
-  title = OwnTitle("Market")
-  expect renumber_text("1 stall: clauses 1, 2 and 1A", numbers, title)
+  expect renumber_text("1 stall: clauses 1, 2 and 1A", numbers, Context {})
     == "1 stall: clauses 3, 1 and 2"
-  expect renumber_text("clause 1(a)(i)", numbers, title) == "clause 2(c)(i)"
-  expect renumber_text("clause 3", numbers, title) fails Dangling { name: "3" }
-  expect renumber_text("clause 2(a)", numbers, title) fails Dangling { name: "2(a)" }
+  expect renumber_text("clause 1(a)(i)", numbers, Context {}) == "clause 2(c)(i)"
+  expect renumber_text("clause 3", numbers, Context {}) fails Dangling { name: "3" }
+  expect renumber_text("clause 2(a)", numbers, Context {}) fails Dangling { name: "2(a)" }
 }

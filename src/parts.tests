@@ -309,3 +309,39 @@ test "parts that were moved to a clause that stands in for their own are back in
     "Strike clause 3",
   ]) == [lasting]
 }
+
+test "a new part can be cited in any way that the combined amendment can write with a label" {
+  form = each(
+    "See clause N(i).",
+    "This clause N applies.",
+    "See clause N's end.",
+    "See clauses N, 1 and 3.",
+  )
+  past = history_of([
+    `Insert after clause 2(a): "queue;"`,
+    "Reword clause 1: \"{form.replace("N", "2(b)")}\"",
+  ])
+  expect printed(past, :amendment) == [
+    "Reword clause 1: \"{form.replace("N", "2A")}\"",
+    `Insert clause 2A after clause 2(a): "queue;"`,
+  ]
+}
+
+test "only a reference to a new part can't run into the next word" {
+  form = each("Use clause N-based fees.", "See clauses N,1 and 3.", "See clause NThen go.")
+  insertion = `Insert after clause 2(a): "queue;"`
+  expect combined([insertion, "Reword clause 1: \"{form.replace("N", "2(c)")}\""])[0]
+    == "Reword clause 1: \"{form.replace("N", "2(b)")}\""
+  expect combined([
+    insertion,
+    "\nReword clause 1: \"{form.replace("N", "2(b)")}\"",
+  ]) fails Rejection { line: 2, .. }
+}
+
+test "a bare letter can't continue a reference to a part's label" {
+  expect_refused(
+    `Insert clause 2A after clause 2(a): "queue;"`,
+    `Reword clause 1: "See clause 2A or (c)."`,
+    `"clause 2A or (c)" is unclear: list each part with its clause's number, as in "clauses 2(a) and 2(b)"`,
+  )
+}

@@ -2,7 +2,7 @@
 import unicode
 import ./lettering { Address, Part, max_parts }
 import ./numbering
-import ./references { OwnTitle }
+import ./references { Context, OwnTitle }
 import ./source { Rejection }
 import ./words
 
@@ -96,11 +96,11 @@ pub fn parse(text: Str) -> Proposal {
   }
 
   addresses = proposal.addresses()
-  (numbers, own_title) = (numbering.unchanged(addresses), proposal.own_title())
-  proposal.heading = heading.map(passage => finish(passage, numbers, own_title))
+  (numbers, context) = (numbering.unchanged(addresses), Context { own_title: proposal.own_title() })
+  proposal.heading = heading.map(passage => finish(passage, numbers, context))
   for address in addresses {
     passages = clauses[address.clause - 1]
-    finished = finish(passages[address.part], numbers, own_title)
+    finished = finish(passages[address.part], numbers, context)
     if finished.is_empty() {
       subject = if address.is_part() {
         "part"
@@ -186,8 +186,8 @@ fn start_clause(row: Str, number: Int, line: Int) -> Passage {
 }
 
 // Tidies a passage, and checks that its references can be followed.
-fn finish(passage: Passage, numbers: Map<Text, Address>, own_title: OwnTitle) -> Text {
-  numbering.renumber_text(words.tidy(passage.text), numbers, own_title) catch e {
+fn finish(passage: Passage, numbers: Map<Text, Address>, context: Context) -> Text {
+  numbering.renumber_text(words.tidy(passage.text), numbers, context) catch e {
     message = match e {
       references.Unclear(unclear) => unclear.message()
       numbering.Dangling(dangling) => "this refers to clause {dangling.name}, which doesn't exist"

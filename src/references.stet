@@ -22,6 +22,7 @@ pub table Doubt | advice: Str {
   spaced_letter | "write a part's letter with no space before it, as in \"clause 2(b)\""
   letter_first  | "write a part's clause and then its letter, as in \"clause 2(b)\""
   bare_letter   | "list each part with its clause's number, as in \"clauses 2(a) and 2(b)\""
+  run_on        | "put a space after the letter of a part that isn't in the original"
 }
 
 pub fn Unclear.message(self) -> Text { "\"{@phrase}\" is unclear: {@doubt.advice}" }
@@ -38,16 +39,25 @@ fn OwnTitle.has(self, title: [Str]) -> Bool { @key.contains(search_key(title)) }
 // Each token has a line to itself, so one key is found in another only as whole words.
 fn search_key(tokens: [Str]) -> Text { unicode.fold_full("\n{tokens.join("\n")}\n") }
 
-// `own_title` can only make words unclear. It never changes which are references.
-pub fn pieces(text: Str, own_title: OwnTitle = OwnTitle { key: "" }) -> List<Piece> {
+// What a reader has to know besides the text itself.
+pub data Context {
+  // This can only make words unclear. It never changes which are references.
+  own_title: OwnTitle = OwnTitle { key: "" },
+
+  // The labels and addresses of parts that aren't in the original. The combined amendment calls
+  // each by a label, so the words around a part's label have to read just as they do around "2(b)".
+  new_parts: Set<Text> = Set(),
+}
+
+pub fn pieces(text: Str, context: Context = Context {}) -> List<Piece> {
   claim if succeeds { spelled(result) == text }
 
   tokens = words.tokens(text)
   var is_reference = List.filled(tokens.size, false)
   for at in 0..tokens.size {
-    check_paragraph(tokens, at, own_title)
-    for name in cited_names(tokens, at, own_title) {
-      for inside in name..name_end(tokens, name) { is_reference[inside] = true }
+    check_paragraph(tokens, at, context.own_title)
+    for name in cited_names(tokens, at, context) {
+      for inside in name..name_end(tokens, name, context) { is_reference[inside] = true }
     }
   }
 
@@ -67,8 +77,13 @@ pub fn pieces(text: Str, own_title: OwnTitle = OwnTitle { key: "" }) -> List<Pie
 }
 
 // Returns the position after a name. That takes in a part's letter, but not the "(i)" in "2(b)(i)".
-fn name_end(tokens: [Str], name: Int) -> Int {
-  if is_letter(tokens, name + 1) { name + 1 + letter_tokens } else { name + 1 }
+fn name_end(tokens: [Str], name: Int, context: Context) -> Int {
+  has_letter = is_letter(tokens, name + 1) and not context.new_parts.has(tokens[name])
+  if has_letter { name + 1 + letter_tokens } else { name + 1 }
+}
+
+fn names_part(tokens: [Str], name: Int, context: Context) -> Bool {
+  is_letter(tokens, name + 1) or context.new_parts.has(tokens[name])
 }
 
 pub spec fn spelled(parts: [Piece]) -> [u8] {
@@ -117,7 +132,7 @@ fn run_at(tokens: [Str], head: Int) -> Run? {
 }
 
 // Returns the positions of the names that the word at `head` introduces, if any.
-fn cited_names(tokens: [Str], head: Size, own_title: OwnTitle) -> List<Int> {
+fn cited_names(tokens: [Str], head: Size, context: Context) -> List<Int> {
   run = run_at(tokens, head) else return []
 
   // The numbers after the list's end are quantities, as in "under clause 2, 30 stalls may open".
@@ -136,18 +151,19 @@ fn cited_names(tokens: [Str], head: Size, own_title: OwnTitle) -> List<Int> {
 
   end = skip_asides(tokens, names[names.size - 1] + 1)
   owner = owner_at(tokens, end)
-  if owner is :this_proposal { check_letters(tokens, head, names) }
+  if owner is :this_proposal { check_letters(tokens, head, names, context) }
 
   doubt: Doubt = match owner {
     :titled(first, after) => {
-      if not own_title.has(tokens[first..after]) { return [] }
+      if not context.own_title.has(tokens[first..after]) { return [] }
       fail unclear(tokens[head..after], :own_title)
     }
     :unknown => :document
     :this_proposal if run.links.has(:range) or is_range_to_clause(tokens, end) => :range
     :this_proposal if is_plural != (names.size > 1) or has_unclear_end => :list
     :this_proposal if run.links.count(link => link == :conjunction) > 1 => :list
-    :this_proposal if may_be_quantity(tokens, head) => :quantity
+    :this_proposal if may_be_quantity(tokens, head) and not names_part(tokens, names[0], context) =>
+      :quantity
     :this_proposal if may_share_owner(tokens, end) => :shared_owner
     :this_proposal => {
       check_surroundings(tokens, head, end)
@@ -186,22 +202,33 @@ fn check_surroundings(tokens: [Str], head: Size, end: Int) {
 
 // Checks that each letter in or beside a reference is joined to its clause's number. Any other
 // wouldn't follow its part.
-fn check_letters(tokens: [Str], head: Size, names: [Int]) {
+fn check_letters(tokens: [Str], head: Size, names: [Int], context: Context) {
   open = head - letter_tokens - 3
   if word_at(tokens, head - 2) == "of" and is_loose_letter(tokens, open) {
     fail unclear(tokens[open..names[0] + 1], :letter_first)
   }
 
   for name in names {
-    if is_letter(tokens, name + 1) {
-      bare = bare_letter_after(tokens, name) else continue
+    if not names_part(tokens, name, context) {
+      if word_at(tokens, name + 1) != " " or not is_letter(tokens, name + 2) { continue }
+      fail unclear(tokens[head..name + 2 + letter_tokens], :spaced_letter)
+    }
+
+    if bare_letter_after(tokens, name) is some(bare) {
       fail unclear(tokens[head..bare + letter_tokens], :bare_letter)
     }
 
-    if word_at(tokens, name + 1) == " " and is_letter(tokens, name + 2) {
-      fail unclear(tokens[head..name + 2 + letter_tokens], :spaced_letter)
+    end = name_end(tokens, name, context)
+    if context.new_parts.has(tokens[name..end].join("")) and would_join_label(tokens[end..]) {
+      fail unclear(tokens[head..].first_items(end - head + 2), :run_on)
     }
   }
+}
+
+// Whether a label would become one word with what follows it, as in "2A-based".
+fn would_join_label(following: [Str]) -> Bool {
+  text = "2A{following.first_items(4).join("")}"
+  words.tokens(text)[0] != "2A"
 }
 
 // Finds a letter that continues the reference at `name`, as in "2(a) or (b)" but not "2(a)(i)".

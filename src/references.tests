@@ -82,10 +82,15 @@ table Fragment | text: Str {
   up_to        | " up to clause "
   open         | "("
   close        | ")"
+  letter       | "(a)"
+  paragraph    | " paragraph "
 }
 
-fn renamed(parts: [Piece], name: Str) -> List<Piece> {
-  parts.map(part => if part is :reference(_) { Piece.reference(name) } else { part })
+fn renamed(parts: [Piece], clause_name: Str, part_name: Str) -> List<Piece> {
+  parts.map(part => {
+    :reference(name) = part else return part
+    Piece.reference(if name.ends_with(")") { part_name } else { clause_name })
+  })
 }
 
 test "renumbering never changes which words are references" (fragments: List<Fragment>) {
@@ -93,8 +98,25 @@ test "renumbering never changes which words are references" (fragments: List<Fra
   parts = pieces(text) catch _ { return }
   expect join(parts) == text
 
-  changed = renamed(parts, each("7", "2A"))
+  changed = renamed(parts, each("7", "2A"), "7(c)")
   expect pieces(join(changed)) == changed
+}
+
+fn expect_label_reads_alike(text: Str) {
+  parts = pieces(text, Context { new_parts: Set.of(["3(a)"]) }) catch _ { return }
+  labeled = parts.map(part => if part == :reference("3(a)") { Piece.reference("2B") } else { part })
+  expect pieces(join(labeled), Context { new_parts: Set.of(["2B"]) }) == labeled
+}
+
+test "a part's label reads just as its address does" (fragments: List<Fragment>) {
+  start = each("clause 3(a)", "this clause 3(a)", "clauses 3 and 3(a)", "clauses 3(a)")
+  expect_label_reads_alike(words.tidy(start + fragments.map(fragment => fragment.text).join("")))
+}
+
+test "a part's label reads just as its address does, whatever touches it" {
+  mark = each("", " ", "-", "‑", ".", ",", ":", "'", "’", "(", "%", "\u{301}")
+  next = each("", "s", "s x", "sx", "t", "X", "3", "3 and 4", "i)", "é")
+  expect_label_reads_alike("{each("clause", "this clause", "clauses")} 3(a){mark}{next}")
 }
 
 // The combined amendment has labels where the separate ones had numbers, and the other way round.
@@ -106,7 +128,9 @@ test "a label is refused wherever a number is" {
     "clause N up to clause 3",
     "clause 1 up to clause N",
   )
-  expect pieces(form.replace("N", each("2", "2A")), OwnTitle("Market Rules")) fails Unclear { .. }
+  expect pieces(form.replace("N", each("2", "2A")), Context {
+    own_title: OwnTitle("Market Rules"),
+  }) fails Unclear { .. }
 }
 
 test "a list isn't followed only in part" {
@@ -216,7 +240,9 @@ test "a letter that isn't joined to its clause's number is refused" {
     ("clauses 1, 2(a) and (b) and 5", :bare_letter),
   )
 
-  expect pieces("{each("", "See ")}{text}", OwnTitle("Market Rules")) fails Unclear { doubt, .. }
+  expect pieces("{each("", "See ")}{text}", Context {
+    own_title: OwnTitle("Market Rules"),
+  }) fails Unclear { doubt, .. }
 }
 
 test "a bare letter is refused, however it continues a reference to a part" {

@@ -5,7 +5,7 @@ import ./lettering { Address }
 import ./numbering { is_renumbered }
 import ./order { Group, Source }
 import ./proposal { Clause, Proposal }
-import ./references { OwnTitle }
+import ./references { Context }
 import ./source { Rejection }
 import ./wording { Replacement }
 import ./words
@@ -22,7 +22,12 @@ pub data Revision {
 // `line` is that of the first instruction that wrote any of its words.
 data Worded { text: Text, line: Int?, description: Text }
 
-pub fn apply(in_force: Proposal, instructions: [Instruction]) -> Revision {
+// `added_parts` are those in force that came from earlier amendments.
+pub fn apply(
+  in_force: Proposal,
+  instructions: [Instruction],
+  added_parts: [Address] = [],
+) -> Revision {
   claim if succeeds {
     order.arrange(in_force, instructions) returns groups
       and result.old_addresses == old_addresses(order.by_address(groups))
@@ -58,14 +63,19 @@ pub fn apply(in_force: Proposal, instructions: [Instruction]) -> Revision {
         in_force,
         instructions.map(each => aiming.aim(in_force, each)),
         result.new_numbers,
-        in_force.own_title(),
+        context_of(in_force, instructions, added_parts),
       )
     }
   }
 
   claim if succeeds {
     result.proposal.heading.size == in_force.heading.size and every at, text in in_force.heading {
-      is_renumbered(result.proposal.heading[at], text, result.new_numbers, in_force.own_title())
+      is_renumbered(
+        result.proposal.heading[at],
+        text,
+        result.new_numbers,
+        context_of(in_force, instructions, added_parts),
+      )
     }
   }
 
@@ -83,7 +93,7 @@ pub fn apply(in_force: Proposal, instructions: [Instruction]) -> Revision {
   targets = Targets {
     numbers: new_numbers(sources, instructions),
     strikes: strike_lines(in_force, instructions),
-    own_title: in_force.own_title(),
+    context: context_of(in_force, instructions, added_parts),
   }
 
   aimed = instructions.map(each => aiming.aim(in_force, each))
@@ -110,6 +120,17 @@ pub fn apply(in_force: Proposal, instructions: [Instruction]) -> Revision {
     old_addresses: old_addresses(sources),
     new_numbers: targets.numbers,
   }
+}
+
+fn context_of(in_force: Proposal, instructions: [Instruction], added_parts: [Address]) -> Context {
+  var new_parts = Set.of(added_parts.map(address => address.text()))
+  for instruction in instructions {
+    if instruction.action is :insert(some(label), place, _) and place.is_for_part() {
+      new_parts.add(label)
+    }
+  }
+
+  Context { own_title: in_force.own_title(), new_parts }
 }
 
 // Returns clauses that have as many parts as the groups, and these words.
@@ -169,15 +190,15 @@ spec fn is_amended(
   in_force: Proposal,
   instructions: [Instruction],
   numbers: Map<Text, Address>,
-  own_title: OwnTitle,
+  context: Context,
 ) -> Bool {
   match origin {
     :inserted(index) => instructions.get(index)?.action is some(:insert(_, _, new_words))
-      and is_renumbered(text, new_words, numbers, own_title)
+      and is_renumbered(text, new_words, numbers, context)
     :existing(address) => in_force.has(address)
       and edited_words(in_force.words_at(address), edits_of(address, instructions))
         is some(new_words)
-      and is_renumbered(text, new_words, numbers, own_title)
+      and is_renumbered(text, new_words, numbers, context)
   }
 }
 
@@ -325,13 +346,13 @@ fn inserted(instruction: Instruction) -> Worded {
 }
 
 // What became of each name that a reference may have: its new address, or the line that struck it.
-data Targets { numbers: Map<Text, Address>, strikes: Map<Text, Int>, own_title: OwnTitle }
+data Targets { numbers: Map<Text, Address>, strikes: Map<Text, Int>, context: Context }
 
 // Returns the text with its references in the new numbering.
 fn Targets.follow(self, worded: Worded) -> Text {
-  claim if succeeds { is_renumbered(result, worded.text, @numbers, @own_title) }
+  claim if succeeds { is_renumbered(result, worded.text, @numbers, @context) }
 
-  numbering.renumber_text(worded.text, @numbers, @own_title) catch e {
+  numbering.renumber_text(worded.text, @numbers, @context) catch e {
     message = match e {
       references.Unclear(unclear) => unclear.message()
       numbering.Dangling(dangling) => {
