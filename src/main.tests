@@ -250,3 +250,148 @@ test "wordings that are close to the refused ones are still followed" with scena
     expect run_command("p.txt a.txt --only text") == CommandResult { stdout: "{expected}\n" }
   })
 }
+
+const lettered = """
+  1. Stalls open at 8 am.
+  2. A trader must:
+     (a) hold a permit;
+     (b) pay the clerk £5 for each day; and
+     (c) clear the pitch
+         by 7 pm.
+  3. The clerk may:
+     (a) warn a trader who breaks clause 2(c);
+     (b) close a stall.
+  4. Clauses 1 and 2(b) do not apply to charities.
+  """
+
+// Amends the proposal above, and expects this output.
+fn expect_output(amendments: [Str], only: Str, expected: Str) {
+  with_tool(() => {
+    write_file("p.txt", "{lettered}\n")
+    var command = "p.txt"
+    for index, text in amendments {
+      write_file("{index}.txt", "{text}\n")
+      command.add(" {index}.txt")
+    }
+
+    expect run_command("{command} --only {only}") == CommandResult { stdout: "{expected}\n" }
+  })
+}
+
+test "parts are relettered, and references follow them in number and letter" with scenarios {
+  first = "Insert after clause 2(a): \"hold insurance;\"\nMove clause 1 to the end"
+  second = """
+    In clause 1, replace "7 pm" with "8 pm"
+    In clause 1(b), replace "hold" with "carry"
+    Reword the opening of clause 2: "An inspector may:"
+    """
+  expected = """
+    1. A trader must:
+       (a) hold a permit;
+       (b) carry insurance;
+       (c) pay the clerk £5 for each day; and
+       (d) clear the pitch by 8 pm.
+    2. An inspector may:
+       (a) warn a trader who breaks clause 1(d);
+       (b) close a stall.
+    3. Clauses 4 and 1(c) do not apply to charities.
+    4. Stalls open at 8 am.
+    """
+  expect_output([first, second], "text", expected)
+}
+
+test "a new clause is given parts by its label" with scenarios {
+  first = """
+    Insert clause 1A after clause 1: "At closing, and subject to clause 1B, a trader must:"
+    Move clause 2(c) to the end of clause 1A
+    Insert clause 1B at the start of clause 1A: "switch off any heater; and"
+    """
+  expected = """
+    1. Stalls open at 8 am.
+    2. At closing, and subject to clause 2(a), a trader must:
+       (a) switch off any heater; and
+       (b) clear the pitch by 7 pm.
+    3. A trader must:
+       (a) hold a permit;
+       (b) pay the clerk £5 for each day; and
+    4. The clerk may:
+       (a) warn a trader who breaks clause 2(b);
+       (b) close a stall.
+    5. Clauses 1 and 3(b) do not apply to charities.
+    """
+  expect_output([first], "text", expected)
+}
+
+test "the table has a row for each part" with scenarios {
+  first = "Move clause 3(b) to the end of clause 2\nStrike clause 3"
+  second = """
+    Insert before clause 2(a): "register;"
+    Insert at the start: "Dogs are not allowed."
+    """
+  expected = """
+    Old       New
+    1         2
+    2         3
+    2(a)      3(b)
+    2(b)      3(c)
+    2(c)      3(d)
+    3         struck
+    3(a)      struck
+    3(b)      3(e)
+    4         4
+    inserted  1
+    inserted  3(a)
+    """
+  expect_output([first, second], "numbers", expected)
+}
+
+test "the combined amendment names just the part that changed" with scenarios {
+  first = """
+    Strike clause 2(a)
+    Move clause 2(c) to the start of clause 3
+    In clause 2(b), replace "£5" with "£7"
+    """
+  second = """
+    Insert at the start of clause 2: "hold a permit;"
+    Move clause 3(a) after clause 2(a)
+    In clause 2, replace "£7" with "£6"
+    """
+  expected = """
+    In clause 2(b), replace "£5" with "£6"
+    Strike clause 3
+    """
+  expect_output([first, second, "Strike clause 3"], "amendment", expected)
+}
+
+test "a part that's cited can't be struck" with scenarios {
+  expect_refusal(
+    lettered,
+    "# Fees are dropped\nStrike clause 2(b)\n",
+    "a.txt:2: clause 4 refers to clause 2(b), which this strikes",
+  )
+}
+
+test "a quotation that's in two parts of its clause is ambiguous" with scenarios {
+  expect_refusal(
+    lettered,
+    "Move clause 1 to the end\nIn clause 3, replace \"a\" with \"any\"\n",
+    `a.txt:2: "a" is in this clause more than once; quote more words`,
+  )
+}
+
+test "a bare letter isn't left behind by its reference" with scenarios {
+  expect_refusal(
+    lettered,
+    "Insert at the end: \"A breach of clause 2(a) or (b) ends the permit.\"\n",
+    `a.txt:1: "clause 2(a) or (b)" is unclear: `
+      + `list each part with its clause's number, as in "clauses 2(a) and 2(b)"`,
+  )
+}
+
+test "a part that's out of turn is reported on its own line" with scenarios {
+  expect_refusal(
+    "1. Stalls open at 8 am.\n2. A trader must:\n   (a) hold a permit;\n   (c) clear the pitch.\n",
+    "Strike clause 1\n",
+    `p.txt:4: expected part (b); if "(c)" starts no part, put it at the end of the line before`,
+  )
+}

@@ -2,6 +2,7 @@
 """Runs the built program on inputs far larger than any real proposal."""
 import os
 import random
+import string
 import subprocess
 from pathlib import Path
 
@@ -50,6 +51,46 @@ def many_clauses(count, rounds):
     check(original, amendments, text())
 
 
+def many_parts(count, rounds):
+    """Every clause is full. Each round deals all the parts out afresh, and shuffles the clauses."""
+    letters = string.ascii_lowercase
+    order = list(range(count))
+    parts = list(range(count * len(letters)))
+    cited = [random.choice(parts) for _ in parts]
+
+    def held(clause):
+        return parts[clause * len(letters) :][: len(letters)]
+
+    def names():
+        return {
+            part: f"{index + 1}({letter})"
+            for index, clause in enumerate(order)
+            for letter, part in zip(letters, held(clause))
+        }
+
+    def text():
+        name, lines = names(), []
+        for index, clause in enumerate(order):
+            lines.append(f"{index + 1}. Row R{clause} has:\n")
+            for letter, part in zip(letters, held(clause)):
+                lines.append(f"   ({letter}) stall S{part} under clause {name[cited[part]]};\n")
+        return "".join(lines)
+
+    original, amendments = text(), []
+    for _ in range(rounds):
+        name, number = names(), {clause: index + 1 for index, clause in enumerate(order)}
+        random.shuffle(order)
+        random.shuffle(parts)
+        lines = []
+        for clause in order:
+            lines.append(f"Move clause {number[clause]} to the end")
+            for part in held(clause):
+                lines.append(f"Move clause {name[part]} to the end of clause {number[clause]}")
+        amendments.append(lines)
+
+    check(original, amendments, text())
+
+
 def long_clause(words, step):
     changed = " ".join("new" if at % step == step // 2 else word for at, word in enumerate(words))
     check(f"1. {' '.join(words)}\n", [[f'Reword clause 1: "{changed}"']], f"1. {changed}\n")
@@ -57,5 +98,6 @@ def long_clause(words, step):
 
 random.seed(1)
 many_clauses(count=20_000, rounds=10)
+many_parts(count=1_000, rounds=10)
 long_clause([f"w{at}" for at in range(50_000)], step=100)
 long_clause(["same"] * 10_000, step=2_000)
