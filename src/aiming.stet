@@ -4,10 +4,48 @@ import ./lettering { Address }
 import ./proposal { Proposal }
 import ./source { Rejection }
 import ./wording { Replacement }
+import ./words
 
-// Returns the same instruction, but a clause's address in a rewording or a replacement now means
+// Returns the same instructions, but a clause's address in a rewording or a replacement now means
 // its opening alone.
-pub fn aim(in_force: Proposal, instruction: Instruction) -> Instruction {
+pub fn aim_all(in_force: Proposal, instructions: [Instruction]) -> List<Instruction> {
+  claim if succeeds {
+    result.size == instructions.size and every at, each in instructions {
+      result[at].line == each.line and is_aimed(result[at].action, each.action, in_force)
+    }
+  }
+
+  instructions.map(each => aim(in_force, each))
+}
+
+spec fn is_aimed(aimed: Action, action: Action, in_force: Proposal) -> Bool {
+  match action {
+    :reword_opening(clause, new_words) => aimed == :reword(Address { clause }, new_words)
+    :reword(address, _) => aimed == action and not in_force.has_parts(address)
+    :replace(address, quoted, new_words) if in_force.has_parts(address) => aimed
+        is :replace(found, _, _)
+      and aimed == :replace(found, quoted, new_words)
+      and in_force.has(found)
+      and found.whole() == address
+      and is_nowhere_else(quoted, found, in_force)
+    else => aimed == action
+  }
+}
+
+// Whether the quoted words are absent from the rest of the clause.
+spec fn is_nowhere_else(quoted: Str, found: Address, in_force: Proposal) -> Bool {
+  every other: Address {
+    if in_force.has(other) and other.clause == found.clause and other != found {
+      words.locate(words.tokens(in_force.words_at(other)), words.tokens(quoted)) is :absent
+    }
+  }
+}
+
+fn aim(in_force: Proposal, instruction: Instruction) -> Instruction {
+  claim if succeeds {
+    result.line == instruction.line and is_aimed(result.action, instruction.action, in_force)
+  }
+
   line = instruction.line
   action: Action = match instruction.action {
     :reword_opening(clause, new_words) => :reword(Address { clause }, new_words)

@@ -3,9 +3,9 @@ import ./amendment { Instruction }
 import ./lettering { Address }
 import ./moves { Trail }
 import ./order
-import ./proposal { Proposal }
+import ./proposal { Origins, Proposal, are_origins }
 import ./revision { Revision }
-import ./struck { Archive, Origins, are_origins, keeps_origins }
+import ./struck { Archive, keeps_origins }
 
 // `lineage` has the origins that last: those of the clauses that stayed or were put back. `origins`
 // adds the new clauses that stand in for a struck one, which they do only while they have its
@@ -21,7 +21,7 @@ pub type History {
 }
   // No two current clauses are said to come from the same original one.
   claim are_origins(@origins, @current, @original)
-  claim keeps_origins(@origins, @lineage)
+  claim are_origins(@lineage, @current, @original) and keeps_origins(@origins, @lineage)
   claim @archive.first == @original
 
 pub fn History.new(original: Proposal) -> History {
@@ -73,6 +73,7 @@ pub fn History.amend(edit self, instructions: [Instruction]) {
 
   var arrivals = order.moved_addresses(instructions).filter_map(address => @lineage.get(address))
   @archive.record(@current, @lineage, Set.of(revised.old_addresses.values()))
+  proof carrying_keeps_origins(@lineage, revised, @current, @original)
   @lineage = carried(@lineage, revised.old_addresses)
   @current = revised.proposal
 
@@ -94,13 +95,33 @@ fn History.revise(self, instructions: [Instruction]) -> Revision {
 }
 
 // Returns the same origins, each under the address that an amendment gave its clause.
-fn carried(origins: Origins, old_addresses: Map<Address, Address>) -> Origins {
+fn carried(origins: Origins, old_addresses: Origins) -> Origins {
+  claim every address: Address {
+    result.get(address)
+      == if old_addresses.get(address) is some(old_address) {
+        origins.get(old_address)
+      } else {
+        none
+      }
+  }
+
   var kept = Origins()
   for address, old_address in old_addresses {
     if origins.get(old_address) is some(origin) { kept[address] = origin }
   }
 
   kept
+}
+
+proof fn carrying_keeps_origins(
+  origins: Origins,
+  revised: Revision,
+  in_force: Proposal,
+  original: Proposal,
+) {
+  require are_origins(origins, in_force, original)
+  require are_origins(revised.old_addresses, revised.proposal, in_force)
+  claim are_origins(carried(origins, revised.old_addresses), revised.proposal, original)
 }
 
 // Returns the original numbers of the clauses that remain, in the text's order.

@@ -11,6 +11,12 @@ pub Address is Shown {
   fn text(self) -> Text { "{@clause}{letter(@part)}" }
 }
 
+pub proof fn names_differ() {
+  claim every a: Address {
+    every b: Address { a == b or a.text() != b.text() }
+  }
+}
+
 pub fn Address.parse(text: Str) -> Address? {
   open = text.find('(') else return Address { clause: try text.to_int() }
   (part, "") = try strip_letter(text[open..]) else return none

@@ -10,11 +10,38 @@ pub type Source = existing(Address) | inserted(instruction: Size)
 // Where a clause of the amended text comes from, and each of its parts.
 pub data Group { source: Source, parts: List<Source> }
 
-pub fn arrange(in_force: Proposal, instructions: [Instruction]) -> List<Group> {
-  seats = line_up(in_force, instructions)
-  var members = Map<Source?, List<Source>>()
-  for seat in seats { members.get_or_insert(seat.holder, []).push(seat.source) }
+// What stands at an address of the amended text.
+pub spec fn source_at(groups: [Group], address: Address) -> Source? {
+  if not (1 <= address.clause <= groups.size) { return none }
+  group = groups[address.clause - 1]
+  if address.is_part() { group.parts.get(address.part - 1) } else { group.source }
+}
 
+pub fn arrange(in_force: Proposal, instructions: [Instruction]) -> List<Group> {
+  claim succeeds
+    == (line_up(in_force, instructions) returns all
+      and every clause in held_by(none, all) { held_by(clause, all).size <= max_parts })
+
+  claim if succeeds {
+    has_clear_addresses(in_force, instructions) and has_no_clash(instructions)
+  }
+
+  claim if succeeds {
+    every group in result { group.parts.size <= max_parts }
+  }
+
+  claim if succeeds { is_rightly_held(result, in_force, instructions) }
+  claim if succeeds { loses_nothing(result, in_force, instructions) }
+  claim if succeeds { repeats_nothing(result) }
+
+  // What's moved or new lands where it was sent, and the rest keep their order.
+  claim if succeeds {
+    are_in_order(result.map(group => group.source), instructions)
+      and every group in result { are_in_order(group.parts, instructions) }
+  }
+
+  seats = line_up(in_force, instructions)
+  members = by_holder(seats)
   groups = (members.get(none) else []).map(origin => Group {
     source: origin,
     parts: members.get(origin) else [],
@@ -24,7 +51,145 @@ pub fn arrange(in_force: Proposal, instructions: [Instruction]) -> List<Group> {
     if group.parts.size > max_parts { fail overcrowding(group, instructions) }
   }
 
+  prove every clause: Source? {
+    is_roll(held_by(clause, seats), clause, in_force, instructions)
+  } by {
+    holding_keeps_order(clause, seats, instructions)
+  }
+
+  prove is_roll(groups.map(group => group.source), none, in_force, instructions)
+  prove every group in groups { is_roll(group.parts, group.source, in_force, instructions) }
+  proof rolls_lose_nothing(groups, in_force, instructions)
   groups
+}
+
+// Nothing comes from nowhere, a clause stays a clause, and a part is in the clause where it
+// belongs.
+pub spec fn is_rightly_held(
+  groups: [Group],
+  in_force: Proposal,
+  instructions: [Instruction],
+) -> Bool {
+  every address: Address {
+    if source_at(groups, address) is some(origin) {
+      remains(origin, in_force, instructions)
+        and holder(origin, instructions)
+          == if address.is_part() { source_at(groups, address.whole()) } else { none }
+    }
+  }
+}
+
+pub spec fn loses_nothing(
+  groups: [Group],
+  in_force: Proposal,
+  instructions: [Instruction],
+) -> Bool {
+  every origin: Source {
+    if remains(origin, in_force, instructions) {
+      any address: Address { source_at(groups, address) == origin }
+    }
+  }
+}
+
+pub spec fn repeats_nothing(groups: [Group]) -> Bool {
+  every a: Address {
+    every b: Address {
+      a == b or source_at(groups, a) is none or source_at(groups, a) != source_at(groups, b)
+    }
+  }
+}
+
+// Whether these are just the parts that belong in `clause`, or with none the clauses, in order.
+spec fn is_roll(
+  sources: [Source],
+  clause: Source?,
+  in_force: Proposal,
+  instructions: [Instruction],
+) -> Bool {
+  are_in_order(sources, instructions) and every origin: Source {
+    sources.has(origin)
+      == (remains(origin, in_force, instructions) and holder(origin, instructions) == clause)
+  }
+}
+
+proof fn holding_keeps_order(clause: Source?, seats: [Seat], instructions: [Instruction]) {
+  require are_lined_up(seats, instructions)
+  claim are_in_order(held_by(clause, seats), instructions)
+  claim every origin: Source {
+    held_by(clause, seats).has(origin)
+      == seats.any(seat => seat.holder == clause and seat.source == origin)
+  }
+
+  if seats.last() is some(last) {
+    earlier = seats[..seats.size - 1]
+    holding_keeps_order(clause, earlier, instructions)
+    prove held_by(clause, seats)
+      == held_by(clause, earlier) + if last.holder == clause { [last.source] } else { [] }
+  }
+}
+
+proof fn rolls_lose_nothing(groups: [Group], in_force: Proposal, instructions: [Instruction]) {
+  require has_clear_addresses(in_force, instructions)
+  require is_roll(groups.map(group => group.source), none, in_force, instructions)
+  require every group in groups {
+    is_roll(group.parts, group.source, in_force, instructions) and group.parts.size <= max_parts
+  }
+
+  claim is_rightly_held(groups, in_force, instructions)
+  claim loses_nothing(groups, in_force, instructions)
+  claim repeats_nothing(groups)
+
+  prove every index, group in groups {
+    source_at(groups, Address { clause: index + 1 }) == group.source
+      and every at, origin in group.parts {
+        source_at(groups, Address { clause: index + 1, part: at + 1 }) == origin
+      }
+  }
+
+  prove every origin: Source {
+    if remains(origin, in_force, instructions) and holder(origin, instructions) is some(clause) {
+      groups.any(group => group.source == clause)
+    }
+  } by {
+    holder_remains(origin, in_force, instructions)
+  }
+}
+
+proof fn holder_remains(origin: Source, in_force: Proposal, instructions: [Instruction]) {
+  require has_clear_addresses(in_force, instructions) and remains(origin, in_force, instructions)
+  claim if holder(origin, instructions) is some(clause) {
+    remains(clause, in_force, instructions) and holder(clause, instructions) is none
+  }
+}
+
+spec fn are_lined_up(seats: [Seat], instructions: [Instruction]) -> Bool {
+  every j in 0..seats.size {
+    every i in 0..j {
+      seats[i].source != seats[j].source
+        and (seats[i].holder != seats[j].holder
+          or belongs_ahead(seats[i].source, seats[j].source, instructions))
+    }
+  }
+}
+
+spec fn are_in_order(sources: [Source], instructions: [Instruction]) -> Bool {
+  every j in 0..sources.size {
+    every i in 0..j {
+      sources[i] != sources[j] and belongs_ahead(sources[i], sources[j], instructions)
+    }
+  }
+}
+
+spec fn held_by(clause: Source?, seats: [Seat]) -> [Source] {
+  seats.filter(seat => seat.holder == clause).map(seat => seat.source)
+}
+
+fn by_holder(seats: [Seat]) -> Map<Source?, List<Source>> {
+  claim every clause: Source? { (result.get(clause) else []) == held_by(clause, seats) }
+
+  var members = Map<Source?, List<Source>>()
+  for seat in seats { members.get_or_insert(seat.holder, []).push(seat.source) }
+  members
 }
 
 // Blames the last instruction that brings a part to the clause.
@@ -50,10 +215,26 @@ fn overcrowding(group: Group, instructions: [Instruction]) -> Rejection {
 
 // Returns each source under the address that it has in the amended text.
 pub fn by_address(groups: [Group]) -> Map<Address, Source> {
+  claim every address: Address { result.get(address) == source_at(groups, address) }
+
   var sources = Map<Address, Source>()
   for index, group in groups {
+    invariant every address: Address {
+      sources.get(address)
+        == if address.clause <= index { source_at(groups, address) } else { none }
+    }
+
     sources[Address { clause: index + 1 }] = group.source
     for at, origin in group.parts {
+      invariant every address: Address {
+        sources.get(address)
+          == if address.clause <= index or (address.clause == index + 1 and address.part <= at) {
+            source_at(groups, address)
+          } else {
+            none
+          }
+      }
+
       sources[Address { clause: index + 1, part: at + 1 }] = origin
     }
   }
@@ -65,34 +246,27 @@ pub fn by_address(groups: [Group]) -> Map<Address, Source> {
 fn line_up(in_force: Proposal, instructions: [Instruction]) -> List<Seat> {
   claim succeeds == (has_clear_addresses(in_force, instructions) and has_no_clash(instructions))
 
-  // Each clause and part is there once unless it's struck, and so is each new one. Nothing else is.
+  claim if succeeds { are_all_seated(result, in_force, instructions) }
   claim if succeeds {
-    every origin: Source {
-      result.count(seat => seat.source == origin)
-        == if remains(origin, in_force, instructions) { 1 } else { 0 }
-    }
+    every seat in result { is_seated(seat, in_force, instructions) }
   }
 
-  claim if succeeds {
-    every seat in result { seat.holder == holder(seat.source, instructions) }
-  }
+  claim if succeeds { are_lined_up(result, instructions) }
 
-  // What's moved or new lands where it was sent, and the rest keep their order.
-  claim if succeeds {
-    every j in 0..result.size {
-      every i in 0..j {
-        if result[i].holder == result[j].holder {
-          belongs_ahead(result[i].source, result[j].source, instructions)
-        }
+  check_addresses(in_force, instructions)
+  check_clashes(in_force, instructions)
+
+  // The sort is stable, so those that are sent to one place stay in the order they're written.
+  var seats = sent_seats(in_force, instructions) + staying_seats(in_force, instructions)
+  seats.sort_by_int(seat => seat.rank)
+  prove every j in 0..seats.size {
+    every i in 0..j {
+      if seats[i].rank == seats[j].rank {
+        turn(seats[i], instructions) < turn(seats[j], instructions)
       }
     }
   }
 
-  check_addresses(in_force, instructions)
-
-  // The sort is stable, so those that are sent to one place stay in the order they're written.
-  var seats = assign_seats(in_force, instructions)
-  seats.sort_by_int(seat => seat.rank)
   seats
 }
 
@@ -239,13 +413,121 @@ spec fn is_ahead_of_place(first: Place, second: Place) -> Bool {
 // rank 3n + 1 unless it's moved, which leaves a rank on each side for what's put before and after.
 data Seat { holder: Source?, rank: Int, source: Source }
 
-fn assign_seats(in_force: Proposal, instructions: [Instruction]) -> List<Seat> {
+spec fn is_seated(seat: Seat, in_force: Proposal, instructions: [Instruction]) -> Bool {
+  remains(seat.source, in_force, instructions)
+    and seat.holder == holder(seat.source, instructions)
+    and match posting(seat.source, instructions) {
+      :stays(address) => seat.rank == 3 * address.position() + 1
+      :sent(place, _) =>
+        seat.rank == rank_of(place, in_force) and is_fixed(place, in_force, instructions)
+    }
+}
+
+// Those that stay take their turn after every instruction.
+spec fn turn(seat: Seat, instructions: [Instruction]) -> Int {
+  match posting(seat.source, instructions) {
+    :sent(_, index) => index
+    :stays(address) => instructions.size + address.key()
+  }
+}
+
+spec fn are_in_turn(seats: [Seat], instructions: [Instruction]) -> Bool {
+  every j in 0..seats.size {
+    every i in 0..j { turn(seats[i], instructions) < turn(seats[j], instructions) }
+  }
+}
+
+spec fn are_all_seated(seats: [Seat], in_force: Proposal, instructions: [Instruction]) -> Bool {
+  every origin: Source {
+    if remains(origin, in_force, instructions) { seats.any(seat => seat.source == origin) }
+  }
+}
+
+// Seats what's inserted or moved.
+fn sent_seats(in_force: Proposal, instructions: [Instruction]) -> List<Seat> {
+  proved require has_clear_addresses(in_force, instructions) and has_no_clash(instructions)
+  claim every seat in result {
+    is_seated(seat, in_force, instructions) and turn(seat, instructions) < instructions.size
+  }
+
+  claim are_in_turn(result, instructions)
+  claim every origin: Source {
+    if posting(origin, instructions) is :sent(_, _) and remains(origin, in_force, instructions) {
+      result.any(seat => seat.source == origin)
+    }
+  }
+
+  labels = labeled_clauses(instructions)
+  var seats = List<Seat>()
+  for index, instruction in instructions {
+    invariant every seat in seats {
+      is_seated(seat, in_force, instructions) and turn(seat, instructions) < index
+    }
+
+    invariant are_in_turn(seats, instructions)
+    invariant every origin: Source {
+      if posting(origin, instructions) is :sent(_, at)
+          and at < index
+          and remains(origin, in_force, instructions) {
+        seats.any(seat => seat.source == origin)
+      }
+    }
+
+    :insert(_, place, _) | :move(_, place) = instruction.action else continue
+    origin: Source = if instruction.action is :move(address, _) {
+      :existing(address)
+    } else {
+      :inserted(index)
+    }
+
+    prove posting(origin, instructions) == :sent(place, index)
+    prove remains(origin, in_force, instructions)
+    seats.push(Seat {
+      holder: holder_at(place, labels),
+      rank: rank_of(place, in_force),
+      source: origin,
+    })
+  }
+
+  seats
+}
+
+// Seats what's neither moved nor struck.
+fn staying_seats(in_force: Proposal, instructions: [Instruction]) -> List<Seat> {
+  claim every seat in result {
+    is_seated(seat, in_force, instructions) and turn(seat, instructions) >= instructions.size
+  }
+
+  claim are_in_turn(result, instructions)
+  claim every origin: Source {
+    if posting(origin, instructions) is :stays(_) and remains(origin, in_force, instructions) {
+      result.any(seat => seat.source == origin)
+    }
+  }
+
+  (moved, struck) = (moved_addresses(instructions), struck_addresses(instructions))
+  staying = in_force.addresses().filter(address => {
+    not moved.has(address) and not struck.has(address) and not struck.has(address.whole())
+  })
+
+  staying.map(address => Seat {
+    holder: clause_of(address),
+    rank: 3 * address.position() + 1,
+    source: :existing(address),
+  })
+}
+
+fn check_clashes(in_force: Proposal, instructions: [Instruction]) {
   proved require has_clear_addresses(in_force, instructions)
   claim succeeds == has_no_clash(instructions)
 
-  labels = labeled_clauses(instructions)
-  var seats = List<Seat>(), moved = Set<Address>(), struck = Set<Address>()
+  var moved = Set<Address>(), struck = Set<Address>()
   for index, instruction in instructions {
+    invariant every a: Address { struck.has(a) == is_struck(a, instructions[..index]) }
+    invariant every a: Address { moved.has(a) == is_moved(a, instructions[..index]) }
+    invariant every a in struck { in_force.has(a) }
+    invariant has_no_clash(instructions[..index])
+
     if clashing(instruction.action, in_force, moved, struck) is some(address) {
       fail Rejection {
         line: instruction.line,
@@ -253,28 +535,9 @@ fn assign_seats(in_force: Proposal, instructions: [Instruction]) -> List<Seat> {
       }
     }
 
-    match instruction.action {
-      :insert(_, place, _) => seats.push(seat_at(place, :inserted(index), in_force, labels))
-      :move(address, place) => {
-        moved.add(address)
-        seats.push(seat_at(place, :existing(address), in_force, labels))
-      }
-      :strike(address) => struck.add(address)
-      :reword(_, _) | :reword_opening(_, _) | :replace(_, _, _) => {}
-    }
+    if instruction.action is :move(address, _) { moved.add(address) }
+    if instruction.action is :strike(address) { struck.add(address) }
   }
-
-  for address in in_force.addresses() {
-    if not moved.has(address) and not struck.has(address) and not struck.has(address.whole()) {
-      seats.push(Seat {
-        holder: clause_of(address),
-        rank: 3 * address.position() + 1,
-        source: :existing(address),
-      })
-    }
-  }
-
-  seats
 }
 
 // Returns a clause or part that an action would move or strike for a second time.
@@ -291,16 +554,14 @@ fn clashing(
   in_force.parts_of(address).first_where(part => struck.has(part))
 }
 
-fn seat_at(place: Place, origin: Source, in_force: Proposal, labels: Map<Text, Size>) -> Seat {
-  rank = match place {
+fn rank_of(place: Place, in_force: Proposal) -> Int {
+  match place {
     :start | :start_of(_) => 0
     :before(address) => 3 * address.position()
     :after(address) => 3 * address.position() + 2
     :end => 3 * in_force.clauses.size + 3
     :end_of(_) => 3 * max_parts + 3
   }
-
-  Seat { holder: holder_at(place, labels), rank, source: origin }
 }
 
 fn holder_at(place: Place, labels: Map<Text, Size>) -> Source? {

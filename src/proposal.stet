@@ -25,6 +25,8 @@ pub fn Proposal.words_at(self, address: Address) -> Str {
 }
 
 pub fn Proposal.set_words(edit self, address: Address, take text: Text) {
+  claim every other: Address { @has(other) == (old self).has(other) }
+
   edit clause = @clauses[address.clause - 1]
   if address.is_part() { clause.parts[address.part - 1] = text } else { clause.opening = text }
 }
@@ -34,6 +36,10 @@ pub fn Proposal.has_parts(self, address: Address) -> Bool {
 }
 
 pub fn Proposal.parts_of(self, address: Address) -> List<Address> {
+  claim every other: Address {
+    result.has(other) == (@has(other) and other.is_part() and other.whole() == address)
+  }
+
   if not @has_parts(address) { return [] }
   List.filled_by(@clauses[address.clause - 1].parts.size, at => Address { ..address, part: at + 1 })
 }
@@ -44,12 +50,43 @@ pub fn Proposal.clause_addresses(self) -> List<Address> {
 
 // Returns every address, in the text's order.
 pub fn Proposal.addresses(self) -> List<Address> {
+  claim every address: Address { result.has(address) == @has(address) }
+  claim every j in 0..result.size {
+    every i in 0..j { result[i].key() < result[j].key() }
+  }
+
   var addresses = List<Address>()
   for index, clause in @clauses {
-    for part in 0..clause.parts.size + 1 { addresses.push(Address { clause: index + 1, part }) }
+    invariant every address: Address {
+      addresses.has(address) == (@has(address) and address.clause <= index)
+    }
+
+    for part in 0..clause.parts.size + 1 {
+      invariant every address: Address {
+        addresses.has(address)
+          == (@has(address)
+            and (address.clause <= index or (address.clause == index + 1 and address.part < part)))
+      }
+
+      addresses.push(Address { clause: index + 1, part })
+    }
   }
 
   addresses
+}
+
+// For each clause and part of one text that isn't new, its address in an earlier text.
+pub type Origins = Map<Address, Address>
+
+// Whether each origin leads from `current` to `earlier`, a part's to a part, and no two are the
+// same.
+pub spec fn are_origins(origins: Origins, current: Proposal, earlier: Proposal) -> Bool {
+  every address, origin in origins {
+    current.has(address)
+      and earlier.has(origin)
+      and address.is_part() == origin.is_part()
+      and every other, its_origin in origins { other == address or its_origin != origin }
+  }
 }
 
 // A paragraph of the heading, an opening or a part, and the line where it starts.

@@ -3,8 +3,8 @@ import ./aiming
 import ./amendment { Instruction }
 import ./lettering { Address }
 import ./numbering { is_renumbered }
-import ./order { Group, Source }
-import ./proposal { Clause, Proposal }
+import ./order { Group, Source, source_at }
+import ./proposal { Clause, Origins, Proposal, are_origins }
 import ./references { Context }
 import ./source { Rejection }
 import ./wording { Replacement }
@@ -12,11 +12,7 @@ import ./words
 
 // `old_addresses` has the address that each clause and part had before, unless it's new.
 // `new_numbers` has what a reference to each old address or label became.
-pub data Revision {
-  proposal: Proposal,
-  old_addresses: Map<Address, Address>,
-  new_numbers: Map<Text, Address>,
-}
+pub data Revision { proposal: Proposal, old_addresses: Origins, new_numbers: Map<Text, Address> }
 
 // An opening or a part with its new words, but with references that still use the old numbers.
 // `line` is that of the first instruction that wrote any of its words.
@@ -29,12 +25,11 @@ pub fn apply(
   added_parts: [Address] = [],
 ) -> Revision {
   claim if succeeds {
-    order.arrange(in_force, instructions) returns groups
-      and result.old_addresses == old_addresses(order.by_address(groups))
-      and every address: Address {
-        result.proposal.has(address) == order.by_address(groups).has(address)
-      }
+    order.arrange(in_force, instructions) returns groups and has_groups(result, groups)
   }
+
+  claim if succeeds { are_origins(result.old_addresses, result.proposal, in_force) }
+  claim if succeeds { keeps_parts(result.old_addresses, in_force, instructions) }
 
   // A reference to a clause or a part of the text in force points at that very one afterward.
   claim if succeeds {
@@ -56,16 +51,17 @@ pub fn apply(
   // Each opening and part has the words that the instructions give it, and then only its references
   // change.
   claim if succeeds {
-    every address, origin in order.by_address(order.arrange(in_force, instructions)) {
-      is_amended(
-        result.proposal.words_at(address),
-        origin,
-        in_force,
-        instructions.map(each => aiming.aim(in_force, each)),
-        result.new_numbers,
-        context_of(in_force, instructions, added_parts),
-      )
-    }
+    aiming.aim_all(in_force, instructions) returns aimed
+      and every address, origin in order.by_address(order.arrange(in_force, instructions)) {
+        is_amended(
+          result.proposal.words_at(address),
+          origin,
+          in_force,
+          aimed,
+          result.new_numbers,
+          context_of(in_force, instructions, added_parts),
+        )
+      }
   }
 
   claim if succeeds {
@@ -79,10 +75,11 @@ pub fn apply(
     }
   }
 
-  // An amendment is accepted only if each quotation occurs exactly once in its clause as it stood.
+  // An amendment is accepted only if each quotation occurs exactly once in the opening or the part
+  // that it's aimed at, as that stood.
   claim if succeeds {
-    every each in instructions {
-      if aiming.aim(in_force, each).action is :replace(address, quoted, _) {
+    aiming.aim_all(in_force, instructions) returns aimed and every each in aimed {
+      if each.action is :replace(address, quoted, _) {
         is_unambiguous(quoted, in_force.words_at(address))
       }
     }
@@ -96,18 +93,43 @@ pub fn apply(
     context: context_of(in_force, instructions, added_parts),
   }
 
-  aimed = instructions.map(each => aiming.aim(in_force, each))
+  aimed = aiming.aim_all(in_force, instructions)
   edits = edits_by_address(aimed, targets.strikes)
 
   var amended = Map<Address, Text>()
   for address, origin in sources {
+    invariant every done, its_source in sources {
+      _rest.has(done)
+        or (amended.get(done) is some(text)
+          and is_amended(text, its_source, in_force, aimed, targets.numbers, targets.context))
+    }
+
+    invariant every done, its_source in sources {
+      if not _rest.has(done) and its_source is :existing(kept) {
+        every each in aimed {
+          if each.action is :replace(quoted_at, quoted, _) and quoted_at == kept {
+            is_unambiguous(quoted, in_force.words_at(kept))
+          }
+        }
+      }
+    }
+
     worded = match origin {
-      :existing(old_address) => edited(in_force, old_address, edits.get(old_address) else [])
-      :inserted(index) => inserted(instructions[index])
+      :existing(kept) => edited(in_force, kept, edits.get(kept) else [])
+      :inserted(index) => inserted(aimed[index])
     }
 
     amended[address] = targets.follow(worded)
   }
+
+  // What's quoted exists and isn't struck, so the loop has come to it.
+  prove every each in aimed {
+    if each.action is :replace(address, _, _) {
+      order.remains(:existing(address), in_force, instructions)
+    }
+  }
+
+  proof lettering.names_differ()
 
   heading = in_force.heading.map(text => targets.follow(Worded {
     text,
@@ -115,10 +137,51 @@ pub fn apply(
     description: "the heading",
   }))
 
-  Revision {
+  revised = Revision {
     proposal: Proposal { heading, clauses: clauses_of(groups, amended) },
     old_addresses: old_addresses(sources),
     new_numbers: targets.numbers,
+  }
+
+  proof arranging_keeps_parts(groups, revised, in_force, instructions)
+  revised
+}
+
+// Each clause and part is still there unless it's struck, and a part that no instruction moves is
+// still in its own clause.
+spec fn keeps_parts(origins: Origins, in_force: Proposal, instructions: [Instruction]) -> Bool {
+  (every kept: Address {
+    (in_force.has(kept) and not order.is_removed(kept, instructions))
+      == any address: Address { origins.get(address) == kept }
+  })
+    and every address, kept in origins {
+      order.is_moved(kept, instructions) or origins.get(address.whole()) == kept.whole()
+    }
+}
+
+// Whether the revision has just the clauses and parts that the groups do.
+spec fn has_groups(revised: Revision, groups: [Group]) -> Bool {
+  every address: Address {
+    revised.proposal.has(address) == (source_at(groups, address) is not none)
+      and revised.old_addresses.get(address) == old_address(source_at(groups, address))
+  }
+}
+
+proof fn arranging_keeps_parts(
+  groups: [Group],
+  revised: Revision,
+  in_force: Proposal,
+  instructions: [Instruction],
+) {
+  require order.has_clear_addresses(in_force, instructions) and has_groups(revised, groups)
+  require order.is_rightly_held(groups, in_force, instructions)
+  require order.loses_nothing(groups, in_force, instructions) and order.repeats_nothing(groups)
+  claim are_origins(revised.old_addresses, revised.proposal, in_force)
+  claim keeps_parts(revised.old_addresses, in_force, instructions)
+
+  prove every kept: Address {
+    order.remains(:existing(kept), in_force, instructions)
+      == (in_force.has(kept) and not order.is_removed(kept, instructions))
   }
 }
 
@@ -135,6 +198,16 @@ fn context_of(in_force: Proposal, instructions: [Instruction], added_parts: [Add
 
 // Returns clauses that have as many parts as the groups, and these words.
 fn clauses_of(groups: [Group], texts: Map<Address, Text>) -> List<Clause> {
+  proved require every group in groups { group.parts.size <= lettering.max_parts }
+  claim result.size == groups.size
+  claim every index, clause in result {
+    clause.opening == texts.get(Address { clause: index + 1 })
+      and clause.parts.size == groups[index].parts.size
+      and every at, part in clause.parts {
+        part == texts.get(Address { clause: index + 1, part: at + 1 })
+      }
+  }
+
   List.filled_by(groups.size, index => Clause {
     opening: texts[Address { clause: index + 1 }],
     parts: List.filled_by(
@@ -144,10 +217,16 @@ fn clauses_of(groups: [Group], texts: Map<Address, Text>) -> List<Clause> {
   })
 }
 
-fn old_addresses(sources: Map<Address, Source>) -> Map<Address, Address> {
-  var addresses = Map<Address, Address>()
+spec fn old_address(origin: Source?) -> Address? {
+  if origin is some(:existing(address)) { address } else { none }
+}
+
+fn old_addresses(sources: Map<Address, Source>) -> Origins {
+  claim every address: Address { result.get(address) == old_address(sources.get(address)) }
+
+  var addresses = Origins()
   for address, origin in sources {
-    if origin is :existing(old_address) { addresses[address] = old_address }
+    if origin is :existing(kept) { addresses[address] = kept }
   }
 
   addresses
@@ -228,12 +307,31 @@ spec fn edits_of(address: Address, instructions: [Instruction]) -> [Instruction]
 
 // Maps each old address and each label to the address that its clause or part will have.
 fn new_numbers(sources: Map<Address, Source>, instructions: [Instruction]) -> Map<Text, Address> {
+  proved require every a, first in sources {
+    every b, second in sources { a == b or first != second }
+  }
+
   claim if succeeds { are_new_numbers(result, sources, instructions) }
 
+  proof lettering.names_differ()
   var numbers = Map<Text, Address>()
   for address, origin in sources {
+    invariant every name, at in numbers {
+      not _rest.has(at)
+        and sources.get(at) is some(its_source)
+        and is_called(name, its_source, instructions)
+    }
+
+    invariant every at, its_source in sources {
+      every name: Text {
+        if not _rest.has(at) and is_called(name, its_source, instructions) {
+          numbers.get(name) == at
+        }
+      }
+    }
+
     match origin {
-      :existing(old_address) => numbers[old_address.text()] = address
+      :existing(kept) => numbers[kept.text()] = address
       :inserted(index) => if instructions[index].action is :insert(some(label), _, _) {
         if numbers.has(label) {
           fail Rejection {
@@ -252,12 +350,32 @@ fn new_numbers(sources: Map<Address, Source>, instructions: [Instruction]) -> Ma
 
 // Returns the line that strikes each clause or part, by its name.
 fn strike_lines(in_force: Proposal, instructions: [Instruction]) -> Map<Text, Int> {
+  claim every address: Address {
+    if in_force.has(address) and order.is_removed(address, instructions) {
+      result.has(address.text())
+    }
+  }
+
   moved = order.moved_addresses(instructions)
   var lines = Map<Text, Int>()
-  for instruction in instructions {
+  for index, instruction in instructions {
+    invariant every other: Address {
+      if order.is_struck(other, instructions[..index])
+          or (in_force.has(other)
+            and not moved.has(other)
+            and order.is_struck(other.whole(), instructions[..index])) {
+        lines.has(other.text())
+      }
+    }
+
     :strike(address) = instruction.action else continue
     lines[address.text()] = instruction.line
-    for part in in_force.parts_of(address) {
+    spec before = lines
+    parts = in_force.parts_of(address)
+    for at, part in parts {
+      invariant every name, _ in before { lines.has(name) }
+      invariant every done in parts[..at] { moved.has(done) or lines.has(done.text()) }
+
       if not moved.has(part) { lines[part.text()] = instruction.line }
     }
   }

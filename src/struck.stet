@@ -6,23 +6,12 @@
 import diff
 import ./lettering { Address }
 import ./numbering
-import ./proposal { Proposal }
-
-// The original address of each current clause and part that isn't new.
-pub type Origins = Map<Address, Address>
+import ./proposal { Origins, Proposal, are_origins }
 
 // The original's words at first, and as each clause and part was last struck. References use the
 // original numbers, with 0 for any new clause and 0(a) for any new part.
 pub type Archive { pub readonly first: Proposal, last: Proposal }
-
-// Whether each origin leads from the current text to the original, and no two are the same.
-pub spec fn are_origins(origins: Origins, current: Proposal, original: Proposal) -> Bool {
-  every address, origin in origins {
-    current.has(address)
-      and original.has(origin)
-      and every other, its_origin in origins { other == address or its_origin != origin }
-  }
-}
+  claim every address: Address { @last.has(address) == @first.has(address) }
 
 // Whether every clause that had an origin still has the same one.
 pub spec fn keeps_origins(after: Origins, before: Origins) -> Bool {
@@ -53,6 +42,9 @@ pub fn Archive.reinstate(
 
   var reinstated = List<Address>()
   for pass in Pass.all {
+    invariant are_origins(origins, current, @first) and keeps_origins(origins, old origins)
+    invariant every address, _ in origins { (old origins).has(address) or eligible.has(address) }
+
     wordings = if pass.is_by_first_words { @first } else { @last }
     reinstated += match_up(wordings, pass.likeness, current, eligible, edit origins)
   }
@@ -117,6 +109,10 @@ fn match_up(
 
   var reinstated = List<Address>()
   for (old_index, index) in pairs(before, after) {
+    invariant every _, origin in origins { remaining.has(origin) }
+    invariant are_origins(origins, current, wordings) and keeps_origins(origins, old origins)
+    invariant every address, _ in origins { (old origins).has(address) or eligible.has(address) }
+
     (origin, address) = (old_addresses[old_index], addresses[index])
     if candidates.has(address) and not origins.has(address) {
       // The pairs come from a diff, which isn't proved.
@@ -134,6 +130,9 @@ fn match_up(
 }
 
 fn identity(text: Proposal, address: Address, origins: Origins, likeness: Likeness) -> Identity {
+  claim (result is :remaining(_)) == origins.has(address)
+  claim origins.has(address) or (result is :part(_, _)) == address.is_part()
+
   if origins.get(address) is some(origin) { return :remaining(origin) }
 
   words = wording(text, address, origins)

@@ -131,9 +131,17 @@ fn find(tokens: [Str], replacement: Replacement) -> Splice {
 
 // Searches each text separately, and returns the index of the one that has the only match.
 pub fn only_match(texts: [Text], replacement: Replacement) -> Size {
+  claim succeeds == any at in 0..texts.size { is_only_in(replacement.quoted, texts, at) }
+  claim if succeeds {
+    result < texts.size and is_only_in(replacement.quoted, texts, result)
+  }
+
   quoted = words.tokens(replacement.quoted)
   var found: Size? = none
   for at, text in texts {
+    invariant is_only_in(replacement.quoted, texts[..at], found else -1)
+    invariant if found is some(index) { index < at }
+
     match words.locate(words.tokens(text), quoted) {
       :absent => {}
       :once(_) if found is none => found = at
@@ -142,6 +150,16 @@ pub fn only_match(texts: [Text], replacement: Replacement) -> Size {
   }
 
   found else fail replacement.rejection(absent)
+}
+
+pub spec fn is_only_in(quoted: Str, texts: [Text], index: Int) -> Bool {
+  every at, text in texts {
+    match words.locate(words.tokens(text), words.tokens(quoted)) {
+      :absent => at != index
+      :once(_) => at == index
+      :ambiguous => false
+    }
+  }
 }
 
 const absent = "isn't in this clause"
