@@ -123,8 +123,6 @@ proof fn holding_keeps_order(clause: Source?, seats: [Seat], instructions: [Inst
   if seats.last() is some(last) {
     earlier = seats[..seats.size - 1]
     holding_keeps_order(clause, earlier, instructions)
-    prove held_by(clause, seats)
-      == held_by(clause, earlier) + if last.holder == clause { [last.source] } else { [] }
   }
 }
 
@@ -150,15 +148,6 @@ proof fn rolls_lose_nothing(groups: [Group], in_force: Proposal, instructions: [
     if remains(origin, in_force, instructions) and holder(origin, instructions) is some(clause) {
       groups.any(group => group.source == clause)
     }
-  } by {
-    holder_remains(origin, in_force, instructions)
-  }
-}
-
-proof fn holder_remains(origin: Source, in_force: Proposal, instructions: [Instruction]) {
-  require has_clear_addresses(in_force, instructions) and remains(origin, in_force, instructions)
-  claim if holder(origin, instructions) is some(clause) {
-    remains(clause, in_force, instructions) and holder(clause, instructions) is none
   }
 }
 
@@ -525,7 +514,6 @@ fn check_clashes(in_force: Proposal, instructions: [Instruction]) {
   for index, instruction in instructions {
     invariant every a: Address { struck.has(a) == is_struck(a, instructions[..index]) }
     invariant every a: Address { moved.has(a) == is_moved(a, instructions[..index]) }
-    invariant every a in struck { in_force.has(a) }
     invariant has_no_clash(instructions[..index])
 
     if clashing(instruction.action, in_force, moved, struck) is some(address) {

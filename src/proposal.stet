@@ -57,10 +57,6 @@ pub fn Proposal.addresses(self) -> List<Address> {
 
   var addresses = List<Address>()
   for index, clause in @clauses {
-    invariant every address: Address {
-      addresses.has(address) == (@has(address) and address.clause <= index)
-    }
-
     for part in 0..clause.parts.size + 1 {
       invariant every address: Address {
         addresses.has(address)

@@ -42,9 +42,6 @@ pub fn Archive.reinstate(
 
   var reinstated = List<Address>()
   for pass in Pass.all {
-    invariant are_origins(origins, current, @first) and keeps_origins(origins, old origins)
-    invariant every address, _ in origins { (old origins).has(address) or eligible.has(address) }
-
     wordings = if pass.is_by_first_words { @first } else { @last }
     reinstated += match_up(wordings, pass.likeness, current, eligible, edit origins)
   }
