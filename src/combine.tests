@@ -112,6 +112,18 @@ test "struck clauses that are alike keep their order when they're put back elsew
   expect origins_of(past) == [3, 4, 5, 1, 2]
 }
 
+test "struck clauses that are alike keep their order when one is put back and one stands in" {
+  lasting = `In clause 1, replace "A" with "C"`
+  var past = History(proposal.parse("1. A stall\n2. Reserved.\n3. Reserved.\n4. B."))
+  past.amend(amendment.parse(`Strike clause 2. Strike clause 3. Insert after clause 1: "Soon."`))
+  past.amend(
+    amendment.parse(
+      "{lasting} Reword clause 2: \"Reserved.\" Insert {each("after", "before")} clause 2: \"Reserved.\""
+    )
+  )
+  expect combined_text(past) == "{lasting}\n"
+}
+
 test "a clause that cited a new one is put back only if it cites a new one again" {
   (cited, origin) = each((4, some(1)), (3, none))
   past = history_of([

@@ -99,10 +99,17 @@ fn match_up(
 
   (old_addresses, addresses) = (wordings.addresses(), current.addresses())
   before = old_addresses.map(address => identity(wordings, address, remaining, likeness))
-  after = addresses.map(address => {
-    if not origins.has(address) and not candidates.has(address) { return Identity.ineligible }
-    identity(current, address, origins, likeness)
-  })
+  var after = addresses.map(address => identity(current, address, origins, likeness))
+  shared = enough_for_all(
+    before,
+    after,
+    Set.of(candidates.map(address => identity(current, address, origins, likeness))),
+  )
+  for at, address in addresses {
+    if not origins.has(address) and not candidates.has(address) and not shared.has(after[at]) {
+      after[at] = :ineligible
+    }
+  }
 
   var reinstated = List<Address>()
   for (old_index, index) in pairs(before, after) {
@@ -124,6 +131,22 @@ fn match_up(
   }
 
   reinstated
+}
+
+// Returns the `wanted` identities that `after` has no more of than `before` does. A new clause with
+// one of those may be paired even if it can only stand in, since it leaves a match for each that's
+// put back. So those that are alike keep their order.
+fn enough_for_all(before: [Identity], after: [Identity], wanted: Set<Identity>) -> Set<Identity> {
+  var spare = Map.of(wanted.keys(), each => (each, 0))
+  for each in before {
+    if spare.has(each) { spare[each] += 1 }
+  }
+
+  for each in after {
+    if spare.has(each) { spare[each] -= 1 }
+  }
+
+  Set.of(spare.filter((_, count) => count >= 0).keys())
 }
 
 fn identity(text: Proposal, address: Address, origins: Origins, likeness: Likeness) -> Identity {
