@@ -1,8 +1,8 @@
 # Notes
 
 ## Open questions
-- **Is a struck clause put back if only its opening is?** We assume so, since its parts may follow in
-  a later amendment. So a new clause with a struck one's opening and other parts counts as that
+- **Is a struck clause put back if only its opening is?** We assume so, since its parts may follow
+  in a later amendment. So a new clause with a struck one's opening and other parts counts as that
   clause, with its parts changed.
 - **Is "(b)" a bare letter after a reference to a whole clause?** We assume not, so "(a) pay under
   clause 2, or (b) leave" is accepted as before. After "clause 2(a)", it's rejected.
@@ -31,7 +31,7 @@
 - A struck clause that's inserted again is the same clause, if it has its original words or those it
   had when it was struck. It then counts as unchanged or moved, in the table too. If two struck
   clauses had the same words, we prefer the one that had them in the original, and then the one
-  whose place it's in.
+  whose place it's in. They keep their order if one is put back and another stands in.
 - A new clause that was inserted before the strike, or that's reworded to match, stands in for the
   struck one only while it has those words and the clause itself hasn't been put back.
 - If the order can be explained in two ways, we list as few moves as we can of clauses that were
@@ -57,14 +57,16 @@
   of the lease". In "clause 2, 30 stalls", only the 2 is a reference.
 - A list with no "and" or "or", as in "clauses 2, 3", has to end its sentence. "Clause 2, 3." is
   rejected, and so are "clause 2 above and 4 below" and "under this clause 3 stalls open".
-- It's unclear whose clause is meant in "clause 2 and clause 3 of the Roads Act", "of that proposal",
-  "of Proposal 17" and any title that ends in "Proposal" or "Draft", so those are rejected too.
-  "Clause no. 3" is never a reference, so it can always name another document's clause.
-- The title that's looked for in the heading ends at the first word without a capital, and leaves out
-  a possessive before it. So it's "Rules" in both "the Rules of Order" and "the Council's Rules".
-  Words stand together in the heading if only white space is between them.
-- Before a reference, "ACT" and "SCHEDULE" count too, and the number and the comma may come in either
-  order. Only the very words "of this proposal" then make it ours, and not "of this Schedule".
+- It's unclear whose clause is meant in "clause 2 and clause 3 of the Roads Act", "of that
+  proposal", "of Proposal 17" and any title that ends in "Proposal" or "Draft", so those are
+  rejected too. "Clause no. 3" is never a reference, so it can always name another document's
+  clause.
+- The title that's looked for in the heading ends at the first word without a capital, and leaves
+  out a possessive before it. So it's "Rules" in both "the Rules of Order" and "the Council's
+  Rules". Words stand together in the heading if only white space is between them.
+- Before a reference, "ACT" and "SCHEDULE" count too, and the number and the comma may come in
+  either order. Only the very words "of this proposal" then make it ours, and not "of this
+  Schedule".
 - "As well as" and "up to clause" count as straight after a reference even past its "(a)", "(Fees)",
   "above" or "below".
 - A reference that only followed its clause isn't listed as a change.
@@ -92,16 +94,17 @@
 - A place may be beside a part whose clause is moved, but not beside one whose clause is struck.
 - Striking a clause and also one of its parts strikes that part twice, so it's rejected. So is
   changing a part's words, unless the amendment moves it out.
-- `In clause 2, replace` counts as a change to just the opening or the part where its words are found.
-- Whether a clause has parts, for `Reword clause 2`, goes by the text before the amendment. The limit
-  of 26 goes by the text after it.
-- A new clause has no letters until its amendment ends, so "clause 2A(a)" is rejected. Give the part a
-  label. If 2A is a part's label, the "(i)" in "clause 2A(i)" is just words.
+- `In clause 2, replace` counts as a change to just the opening or the part where its words are
+  found.
+- Whether a clause has parts, for `Reword clause 2`, goes by the text before the amendment. The
+  limit of 26 goes by the text after it.
+- A new clause has no letters until its amendment ends, so "clause 2A(a)" is rejected. Give the part
+  a label. If 2A is a part's label, the "(i)" in "clause 2A(i)" is just words.
 - A reference to a part that isn't in the original can't run into the next word, as in "clause
   2(b)-based" or "clauses 2(b),3 and 4". The combined amendment couldn't write that with a label.
-- A struck part may be put back in any clause. Of two that had the same words, we prefer the one that
-  had them in the original, then the one whose clause it's in, and then the one whose place it's in.
-  Of two struck clauses with the same opening, we prefer one whose parts came back with it.
+- A struck part may be put back in any clause. Of two that had the same words, we prefer the one
+  that had them in the original, then the one whose clause it's in, and then the one whose place
+  it's in. Of two struck clauses with the same opening, we prefer one whose parts came back with it.
 - The combined amendment rewords an opening whole if all of it also occurs in one of the parts.
 - A bare letter continues a reference to a part after a space, a comma, a semicolon, "and", "or", a
   range's word or dash, "as well as" or "up to", even past a "(i)", "(Fees)", "above" or "below".
@@ -110,9 +113,10 @@
   "the provision(s) of clause 2" isn't a letter.
 
 ### Limits
-- Any title in the heading's first paragraph may be ours. So if "Made under clause 2 of the Roads Act"
-  is in that paragraph, it's rejected, and so is each other reference to that Act. A blank line that
-  makes it a second paragraph mends it.
+- Any title in the heading's first paragraph may be ours. So if "Made under clause 2 of the Roads
+  Act" is in that paragraph, it's rejected, and so is each other reference to that Act. A blank line
+  that makes it a second paragraph mends it.
 - Near misses get no warning. Under the heading "Market Rules", "clause 2 of the Draft Market Rules"
   and "CLAUSE 2 OF THE RULES APPLIES" are another document's. The last number isn't followed in
-  "clauses 1 and 3, as well as 2", "clause 1 of this proposal as well as 2" or "clause 1, 2(b) apply".
+  "clauses 1 and 3, as well as 2", "clause 1 of this proposal as well as 2" or "clause 1, 2(b)
+  apply".

@@ -44,13 +44,26 @@ It's 2 for a wrong command line or an unreadable file, and 3 if the output could
 
 ## A proposal
 A proposal is UTF-8 text: an optional heading, and then clauses that start at the margin with `1.`,
-`2.` and so on. Indent a clause's further lines. Line breaks and extra spaces in a clause aren't kept.
-An indented line that starts with the next clause's number and a point is rejected.
+`2.` and so on. Indent a clause's further lines. Line breaks and extra spaces in a clause aren't
+kept. An indented line that starts with the next clause's number and a point is rejected.
+
+An indented line that starts with one small letter in brackets begins a **part**. The words before
+(a) are the clause's **opening**, and further lines belong to the last part.
+```
+2. A trader must:
+   (a) hold a permit; and
+   (b) clear the pitch
+       by 7 pm.
+```
+Letters run from (a) to at most (z), and one out of turn is rejected. So is an empty opening or
+part. A letter in the middle of a line makes no part. The final text gives each part its own line,
+and doesn't adjust punctuation when parts move. The table has a row for each part.
 
 A file with no clauses, such as one that's numbered `1)`, `2)`, is rejected at line 1. An amendment
 may still strike every clause, and a later one insert more.
 
-A cross-reference is written as `clause 3`, `clause 3(a)` or `clauses 2, 3 and 5`. Other forms, such
+A cross-reference is written as `clause 3`, `clause 3(a)` or `clauses 2, 3(a) and 5`. It follows a
+part in both number and letter, and is rejected if there's no such part. Other forms, such
 as `section 3` and `clause three`, are ordinary words and **aren't renumbered**. Nor is a reference
 that's followed by a document's title, as in `clause 3 of the Roads Act`. So name another document
 after the number and not before it, and call this one `this proposal`. A range, as in
@@ -68,9 +81,15 @@ replacement leaves:
 - **A list or a range that goes on,** as in `clauses 1 and 3 as well as 2`. That's a reference
   followed straight away by `as well as` and a number, or by `up to clause` and a number. Write a
   list, as in `clauses 1, 2 and 3`.
+- **A letter apart from its number,** as in `clause 2 (b)`, `paragraph (b)`, `(b) of clause 2`,
+  `clause 2(a) or (b)` and `clause 2(a) to (c)`. Write `clause 2(b)` or `clauses 2(a) and 2(b)`.
+  These are left alone if another document's title follows.
 
 **These rules go no further.** Other wordings, such as `clause 2 in the Roads Act`, are taken as
 ours, and are renumbered with no warning. `Between clause 1 and clause 3` names just those two.
+Other letters are ordinary words, and **aren't relettered** or warned of. That includes `item (b)`,
+`(b) above`, `clause 2(B)`, the `(b)` in `clause 2(a) but not (b)`, and the `(i)` in
+`clause 2(b)(i)`.
 
 ## An amendment
 ```
@@ -86,54 +105,81 @@ A place is `before clause N`, `after clause N`, the start or the end. To delete 
 with `""`. Inside quotes, write `\"` for a quote and `\\` for a backslash. Curly quotes may be
 used instead, and they nest.
 
-Every number and quotation in an amendment, even in its new words, refers to the text as it stood
-**before that amendment**. Quoted words have to occur in their clause exactly once, as whole words
-and in the same case. Straight and curly apostrophes are different, so `can't` doesn't find `can’t`.
+An instruction may name a part wherever it names a clause:
+```
+Insert clause 2A after clause 2(a): "a new part, which this amendment may cite as clause 2A;"
+Move clause 2(c) to the end of clause 5A
+Strike clause 3(b)
+Reword clause 2(b): "pay the clerk;"
+Reword the opening of clause 2: "Every trader must:"
+```
+- A part's place is beside a part, or `the start of clause N` or `the end of clause N`. Those two
+  may name a new clause by its label. A part can't go to a clause's place, or the reverse.
+- A moved clause takes along its parts, and any that are sent into it. Striking a clause strikes
+  each part that the amendment doesn't move out, and no part may be sent into it.
+- `In clause 2, replace` searches the opening and each part separately, and needs one match in all.
+  Plain `Reword clause 2` is rejected if it has parts.
+
+The combined amendment names the part that changed, in the original lettering. It leaves out a part
+that was only relettered, or that only moved or was struck with its clause.
+
+Every number, letter and quotation in an amendment, even in its new words, refers to the text as it
+stood **before that amendment**. Quoted words have to occur in their clause exactly once, as whole
+words and in the same case. Straight and curly apostrophes are different, so `can't` doesn't find
+`can’t`.
 
 ## What's proved, checked and tested
 **Checked on every run that prints the combined amendment:** it's first read back and applied to the
 original, and has to give exactly the final text and the same table. If it didn't, the command would
 stop and print no result.
 
-**Checked whenever a new clause counts as a struck one:** it has the words that were recorded for
-that one, and no other clause already stands for it.
+**Checked whenever a new clause or part counts as a struck one:** it has the words that were
+recorded for that one, and no other already stands for it.
 
 **Proved,** for runs that don't crash, and from the instructions as they were parsed:
-- **Order.** After an amendment, each clause appears exactly once unless it's struck, each new one
-  appears once, and there are no others. A moved or new clause lands where it was sent, and the rest
-  keep their order. This step rejects an amendment just when it names a missing clause, puts
-  something beside a clause that it moves, or moves or strikes a clause twice.
-- **Quotations.** An amendment is accepted only if each quotation occurs exactly once in its clause
-  as it stood. A clause's replacements are accepted just when that's so and no two overlap. The new
-  words then take the quoted ones' place, and apart from spaces nothing else changes. Where a word
-  ends, the spacing at the joins, and the last step that tidies white space are only tested.
-- **References.** After an amendment, each reference has the new number of the very clause that it
-  named, in the heading, in old words and in new ones. Nothing else changes in the heading, or in a
-  clause whose words aren't amended. Deciding which words are references is only tested, and so is
-  that the same ones are found again after renumbering.
-- **The table.** A clause from the original, or one that was put back, keeps its origin through
-  every amendment. No two clauses share an origin, and a rejected amendment changes nothing. If the
-  text comes back to the original, the record starts afresh. Each original clause's new number, or
-  "struck", agrees with that record. Whether a new clause counts as a struck one, and printing the
-  table, are only tested.
+- **Order.** After an amendment, each clause and part appears exactly once unless it's struck, by
+  name or with its clause. Each new one appears once, and there are no others. A part stays in its
+  own clause unless it's moved. What's moved or new lands where it was sent, and the rest keep their
+  order. This step rejects an amendment just when it:
+  - names a missing clause or part, or sends a part to a label that no new clause has
+  - puts something beside what it moves, or a part into a clause that it strikes
+  - moves a part to a clause's place, or the reverse
+  - moves or strikes something twice, or strikes both a clause and one of its parts
+  - leaves a clause with more than 26 parts.
+- **Quotations.** An amendment is accepted only if each quotation occurs exactly once in the part
+  that it names, or in the named clause's opening and parts, as they stood. The replacements in one
+  opening or part are accepted just when each occurs there once and no two overlap. The new words
+  then take the quoted ones' place, and apart from spaces nothing else changes. Where a word ends,
+  the spacing at the joins, and the last step that tidies white space are only tested.
+- **References.** After an amendment, each reference has the new number and letter of the very
+  clause or part that it named, in the heading, in old words and in new ones. Nothing else changes
+  in the heading, or in an opening or a part whose words aren't amended. Deciding which words are
+  references is only tested. So is that the same ones are found again after renumbering, and that
+  the second part is spelled "(b)".
+- **The table.** A clause or part from the original, or one that was put back, keeps its origin
+  through every amendment. No two share an origin, a part's is always a part, and a rejected
+  amendment changes nothing. If the text comes back to the original, the record starts afresh. Each
+  original one's new number and letter, or "struck", agrees with that record. Whether a new one
+  counts as a struck one, and printing the table, are only tested.
 - **Undone moves.** When the record of moves is given an order that it already holds, it goes back
   to just what it was then. Giving it each order, and choosing from it which moves to list, are only
   tested.
 - **Rejections.** Nothing but the help is printed to standard output until every file has been read
   and parsed, and every amendment applied. A proposal file is accepted only if it has a clause.
-  Where each clause starts is only tested.
+  Where each clause and part starts is only tested.
 
 **Only tested:** everything else. That includes the file formats, the exit codes, the other reasons
 to reject an amendment, that a valid one passes every step, that the files are taken in the order
 given, and that the printed final text is the one that was worked out.
 - Random series of amendments are compared with a plain model, which has a heading, punctuation,
-  lists of references and several changes to one clause.
+  lists of references and several changes to one clause. A second model has parts.
 - That undone changes cancel is tested by undoing everything at once, and by running a history with
   and without one change that's undone among others that last. The second leaves out the cases where
-  it's unclear what was undone, for which NOTES.md has the rules.
+  it's unclear what was undone, for which NOTES.md has the rules. For parts, the second tries one
+  move or strike after one move that lasts.
 - Lists, quantities and documents' names are put together in many ways, and each has to be read as
   it was meant or else rejected. NOTES.md has wordings that are still misread.
-- The three kinds of rejected wording above are tried in each place where references are read, along
+- The four kinds of rejected wording above are tried in each place where references are read, along
   with wordings close to them that have to be accepted. Clauses are indented and numbered in many
   ways, and each has to be kept, or else the file rejected.
-- A script runs 10 amendments that each move all of 20,000 clauses.
+- A script runs 10 amendments that each move all of 20,000 clauses, and 10 that move 26,000 parts.

@@ -1,4 +1,4 @@
-// Follows the original's clauses through successive amendments.
+// Follows the original's clauses and parts through successive amendments.
 import ./amendment { Instruction }
 import ./lettering { Address }
 import ./moves { Trail }
@@ -19,7 +19,7 @@ pub type History {
   part_trail: Trail,
   archive: Archive,
 }
-  // No two current clauses are said to come from the same original one.
+  // No two current clauses or parts are said to come from the same original one.
   claim are_origins(@origins, @current, @original)
   claim are_origins(@lineage, @current, @original) and keeps_origins(@origins, @lineage)
   claim @archive.first == @original
@@ -53,8 +53,8 @@ pub fn History.amend(edit self, instructions: [Instruction]) {
   claim succeeds == ((old self).revise(instructions) returns _)
   claim if (old self).revise(instructions) returns revised { @current == revised.proposal }
 
-  // A clause keeps its lineage wherever it goes, and gains none, unless the text is the original
-  // again.
+  // A clause or a part keeps its lineage wherever it goes, and gains none, unless the text is the
+  // original again.
   claim if (old self).revise(instructions) returns revised and @current != @original {
     every address, old_address in revised.old_addresses {
       @lineage.get(address) == (old @lineage).get(old_address)
@@ -94,7 +94,7 @@ fn History.revise(self, instructions: [Instruction]) -> Revision {
   revision.apply(@current, instructions, added_parts)
 }
 
-// Returns the same origins, each under the address that an amendment gave its clause.
+// Returns the same origins, each under the address that an amendment gave its clause or part.
 fn carried(origins: Origins, old_addresses: Origins) -> Origins {
   claim every address: Address {
     result.get(address)
@@ -163,7 +163,7 @@ pub fn History.moved(self) -> Set<Address> {
   }))
 }
 
-// Returns the current address of each original clause, unless it was struck.
+// Returns the current address of each original clause and part, unless it was struck.
 pub fn History.current_addresses(self) -> Map<Address, Address> {
   claim every origin, address in result { @origins.get(address) == origin }
   claim every address, origin in @origins { result.get(origin) == address }
