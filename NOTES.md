@@ -6,6 +6,9 @@
   clause, with its parts changed.
 - **Is "(b)" a bare letter after a reference to a whole clause?** We assume not, so "(a) pay under
   clause 2, or (b) leave" is accepted as before. After "clause 2(a)", it's rejected.
+- **Is "Schedule 1, paragraph (b)" another document's?** It may be ours, as in "Despite Schedule 1,
+  paragraph (b) applies", so we reject it, like "Schedule 1, clause 2". "Paragraph (b) of Schedule
+  1" is left alone.
 
 ## Rules that must always hold
 1. Whenever the separate amendments are accepted, the combined amendment is accepted too. Applied to

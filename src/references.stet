@@ -20,7 +20,7 @@ pub table Doubt | advice: Str {
   own_title     | "the heading has that title, so write \"of this proposal\", or else \"clause no.\""
   named_first   | "write \"of this proposal\", or the other document's name, after the number"
   spaced_letter | "write a part's letter with no space before it, as in \"clause 2(b)\""
-  letter_first  | "write a part's clause and then its letter, as in \"clause 2(b)\""
+  letter_first  | "write a part as in \"clause 2(b)\", or else the other document's title after it"
   bare_letter   | "list each part with its clause's number, as in \"clauses 2(a) and 2(b)\""
   run_on        | "put a space after the letter of a part that isn't in the original"
 }

@@ -234,6 +234,7 @@ test "a letter that isn't joined to its clause's number is refused" {
     ("paragraph (b) of the Market Rules", :letter_first),
     ("paragraph (b)(ii) of Clause 2", :letter_first),
     ("paragraph (b) of section 3", :letter_first),
+    ("Schedule 1, paragraph (b)", :letter_first),
     ("(b) of clause 2", :letter_first),
     ("parts (r) and (s) of Clauses 2 and 3", :letter_first),
     ("clauses 2(a) and (b)", :bare_letter),
