@@ -1,19 +1,19 @@
 # Notes
 
 ## Open questions
-- **Is a struck clause put back if only its opening is?** We assume so, since its parts may follow
-  in a later amendment. So a new clause with a struck one's opening and other parts counts as that
-  clause, with its parts changed.
-- **Is "(b)" a bare letter after a reference to a whole clause?** We assume not, so "(a) pay under
-  clause 2, or (b) leave" is accepted as before. After "clause 2(a)", it's rejected.
-- **Is "Schedule 1, paragraph (b)" another document's?** It may be ours, as in "Despite Schedule 1,
-  paragraph (b) applies", so we reject it, like "Schedule 1, clause 2". "Paragraph (b) of Schedule
-  1" is left alone.
+- **May an amendment change which clauses a range covers?** Renumbering just the ends of "clauses 2
+  to 4" would silently drop clause 3 if it's moved away or struck, and take in any clause that's put
+  between them. That breaks rule 2, so we reject the amendment unless it also writes the range
+  again. Should an insertion or a strike inside a range be accepted without that?
+- **What does a range in new words cover, if the same amendment changes what's between its ends?**
+  We assume whatever is between them afterward. Rule 1 needs that, since the combined amendment has
+  to write a later range in the original numbering. After a move, it may even say "clauses 4 to 2".
 
 ## Rules that must always hold
 1. Whenever the separate amendments are accepted, the combined amendment is accepted too. Applied to
    the original, it gives exactly the text that they give, applied in order.
-2. A cross-reference keeps pointing at the same clause or part, wherever it or its clause goes.
+2. A cross-reference keeps pointing at the same clause or part, wherever it or its clause goes. So a
+   range keeps covering the same clauses.
 3. An instruction whose quoted words are absent or ambiguous is rejected, and never guessed at.
 4. No clause or part is lost, repeated or put out of order, and no part is put in another clause,
    unless an instruction says so.
@@ -21,6 +21,7 @@
 6. The table gives each original clause's and part's real number and letter in the final text, or
    says that it was struck.
 7. If any instruction is rejected, nothing is printed that could be taken for a result.
+8. A range with an end that isn't a clause is rejected, and never guessed at.
 
 ## Other rules
 - References aren't marked up. "Between clause 1 and clause 3" names just those two.
@@ -28,7 +29,6 @@
 - A new numbering comes into force at the end of each amendment.
 - An amendment that leaves a reference to a struck clause is rejected. A later one can't mend it.
 - A proposal with a sub-clause such as 2.1 is rejected. A clause may have parts, but a part may not.
-- For now, a range such as "clauses 2 to 4" is rejected, since a move can change what it covers.
 - For now, the heading can't be amended. Its references are renumbered, so a clause that it refers
   to can't be struck.
 - A struck clause that's inserted again is the same clause, if it has its original words or those it
@@ -105,15 +105,33 @@
   a label. If 2A is a part's label, the "(i)" in "clause 2A(i)" is just words.
 - A reference to a part that isn't in the original can't run into the next word, as in "clause
   2(b)-based" or "clauses 2(b),3 and 4". The combined amendment couldn't write that with a label.
+- A struck clause is put back if its opening is. With other parts, it counts as that clause with its
+  parts changed.
 - A struck part may be put back in any clause. Of two that had the same words, we prefer the one
   that had them in the original, then the one whose clause it's in, and then the one whose place
   it's in. Of two struck clauses with the same opening, we prefer one whose parts came back with it.
 - The combined amendment rewords an opening whole if all of it also occurs in one of the parts.
 - A bare letter continues a reference to a part after a space, a comma, a semicolon, "and", "or", a
   range's word or dash, "as well as" or "up to", even past a "(i)", "(Fees)", "above" or "below".
+- A bare letter is refused only after a reference to a part, so "(a) pay under clause 2, or (b)
+  leave" is accepted.
+- "Schedule 1, paragraph (b)" is rejected, like "Schedule 1, clause 2". "Paragraph (b) of Schedule
+  1" is left alone.
 - "Paragraphs (a) and (b)" is rejected like "paragraph (b)". Either is another document's only if a
   title or "clause no." follows, as in "paragraph (b) of section 3 of the Roads Act". The "(s)" in
   "the provision(s) of clause 2" isn't a letter.
+
+### Ranges
+- A range's ends have to stay its ends. The clauses between them may change places, and all of its
+  clauses may move together.
+- A replacement that gives a range another end makes a new range. One that leaves both ends as they
+  were writes it again only if one quotation takes in both.
+- A range in the heading can't be written again, so what it covers can't change.
+- If a range ends up with its original ends and other clauses between them, the combined amendment
+  rewords its opening or part whole, even with the same words.
+- In deciding whether a struck clause or part is put back, ranges are compared by their ends.
+- Nothing but "to" may stand between a range's numbers, and no bracket may touch the second. So
+  "clauses 2 (Fees) to 4" and "clauses 2 to 4(1)" are rejected.
 
 ### Limits
 - Any title in the heading's first paragraph may be ours. So if "Made under clause 2 of the Roads
@@ -121,5 +139,5 @@
   that makes it a second paragraph mends it.
 - Near misses get no warning. Under the heading "Market Rules", "clause 2 of the Draft Market Rules"
   and "CLAUSE 2 OF THE RULES APPLIES" are another document's. The last number isn't followed in
-  "clauses 1 and 3, as well as 2", "clause 1 of this proposal as well as 2" or "clause 1, 2(b)
-  apply".
+  "clauses 1 and 3, as well as 2", "clause 1 of this proposal as well as 2", "clause 1, 2(b)
+  apply" or "clauses 2 to 4, 6 apply".
