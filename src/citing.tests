@@ -151,3 +151,29 @@ test "a letter that wouldn't follow its part is refused" {
   if site is :leftover and text.contains("paragraph") { return }  // It's refused in the proposal.
   expect amended("Market Rules", site, "See {text}") fails Rejection { line: site.line, .. }
 }
+
+test "a range is followed wherever references are read" {
+  marked = each(
+    "See clauses <2> to <3>.",
+    "See the Act, clauses <2> to <3> of this proposal",
+    "See clauses 1 to 9 of the Roads Act",
+  )
+  expect_right("Market Rules", marked)
+}
+
+test "a range is refused wherever it's read, if its ends or the words around it are wrong" {
+  text = each(
+    "clauses 2 to 9",
+    "clauses 3 to 2",
+    "clauses 2 to 2",
+    "clauses 2 to 3(a)",
+    "clauses 3(a) to 3(b)",
+    "clauses 2 to 3 (a)",
+    "clauses 2 to 3 of the Rules",
+    "clauses 2 to 3 of the lease",
+    "the Act, clauses 2 to 3",
+    "clauses 2 to 3 as well as 1",
+    "clauses 2 to 3 and clause 5 of the Roads Act",
+  )
+  expect_refused("Market Rules", "See {text}")
+}

@@ -3,10 +3,12 @@
 // It compares the two texts clause by clause, and doesn't look at the instructions that led from
 // one to the other. So successive edits merge, and those that were undone leave no trace.
 import ./amendment { Action, Place }
+import ./coverage { Shift }
 import ./differences
 import ./history { History }
 import ./lettering { Address }
 import ./numbering
+import ./references
 import ./revision
 
 // Returns the combined amendment, as it's printed.
@@ -38,6 +40,7 @@ type Comparison {
   moved: Set<Address>,
   kept: Set<Address>,
   names: Map<Address, Text>,
+  shift: Shift,
 }
 
 // An action, and the original clause or part at or after which a reader will come to its effect.
@@ -50,6 +53,7 @@ fn actions(past: History) -> List<Action> {
     moved,
     kept: Set.of(past.origins.values()),
     names: names_of(past, moved),
+    shift: Shift(past.original, past.current, past.origins),
   }
 
   comparison.changes(past.original.clause_addresses(), past.current.clause_addresses(), :start)
@@ -74,8 +78,7 @@ fn Comparison.changes(
         place = :after(origin)
       }
 
-      parts = @past.original.parts_of(origin).map(part => "{@past.original.words_at(part)}")
-      found += differences.describe(origin, @past.original.words_at(origin), text, parts)
+      found += @word_changes(origin, address, text)
     } else {
       found.push(:insert(@names[address], place, text))
     }
@@ -92,6 +95,19 @@ fn Comparison.changes(
 
   entries.sort_by_int(entry => entry.position)
   entries.map(entry => entry.action)
+}
+
+// `text` has the words that are now at `address`, in the original numbering.
+fn Comparison.word_changes(self, origin: Address, address: Address, text: Str) -> List<Action> {
+  before = @past.original.words_at(origin)
+  parts = @past.original.parts_of(origin).map(part => "{@past.original.words_at(part)}")
+
+  // A range may come to cover other clauses only if it's written again, even in the same words.
+  if @shift.upset(references.ranges(before), @past.current.words_at(address)) is not none {
+    return [differences.rewording(origin, text, parts)]
+  }
+
+  differences.describe(origin, before, text, parts)
 }
 
 // A struck clause never comes here, so the parts that went with it aren't listed.

@@ -40,7 +40,11 @@ pub fn describe(address: Address, before: Str, after: Str, parts: [Text] = []) -
     }
   }
 
-  [if parts.is_empty() { :reword(address, after) } else { :reword_opening(address.clause, after) }]
+  [rewording(address, after, parts)]
+}
+
+pub fn rewording(address: Address, after: Str, parts: [Text]) -> Action {
+  if parts.is_empty() { :reword(address, after) } else { :reword_opening(address.clause, after) }
 }
 
 fn align(before: Str, after: Str) -> Alignment {

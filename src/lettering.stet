@@ -36,6 +36,17 @@ pub fn Address.position(self) -> Int {
 // A number that no other address has, and that rises in the text's order.
 pub fn Address.key(self) -> Int { @clause * (max_parts + 1) + @part }
 
+// The clauses from one number to another, with both included.
+pub data Range { first: Int, last: Int }
+
+pub Range is Shown {
+  fn text(self) -> Text { "clauses {@first} to {@last}" }
+}
+
+pub fn Range.has(self, clause: Int?) -> Bool {
+  clause is some(number) and @first <= number <= @last
+}
+
 // Returns a part's letter in its brackets, or nothing for the clause itself.
 pub fn letter(part: Part) -> Text {
   if part == 0 { "" } else { "({Char(u8('a' + part - 1))})" }

@@ -69,7 +69,8 @@ test "no part is printed, whichever file is rejected and for whatever reason" wi
     "Strike clause 9",
     "Strike clause 3",
     `In clause 1, replace "noon" with "9"`,
-    `Reword clause 1: "See clauses 2 to 3."`,
+    `Reword clause 1: "See clauses 2 through 3."`,
+    `Reword clause 1: "See clauses 3 to 2."`,
     "\u{1b}",
   )
 
@@ -216,7 +217,7 @@ test "a range with \"up to\" doesn't lose a clause" with scenarios {
     "{market_rules}3. Dogs are not allowed.\n4. Clause 1 up to clause 3 apply on Sundays.\n",
     "Move clause 2 to the end\n",
     `p.txt:6: "Clause 1 up to clause 3" is unclear: `
-      + "a range of clauses can't be followed, so list them",
+      + `write a range by itself and of whole clauses, as in "clauses 2 to 4", or else list them`,
   )
 }
 

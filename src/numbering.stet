@@ -1,5 +1,5 @@
 // Rewrites cross-references from one set of clause names to another.
-import ./lettering { Address }
+import ./lettering { Address, Range }
 import ./references { Context, Piece }
 
 // A reference to a name that no clause or part has.
@@ -72,6 +72,13 @@ pub fn renumber_text(text: Str, numbers: Map<Text, Address>, context: Context) -
   }
 
   references.join(renumbered)
+}
+
+pub const forward_rule = "a range's first number must be lower than its second"
+
+// Finds a range that breaks that rule, in words that have been renumbered.
+pub fn backward_range(text: Str) -> Range? {
+  references.ranges(text).first_where(range => range.first >= range.last)
 }
 
 // The reverse of `renumber_text`: each reference is given a name for the address that it has now.

@@ -220,7 +220,7 @@ fn start_clause(row: Str, number: Int, line: Int) -> Passage {
 
 // Tidies a passage, and checks that its references can be followed.
 fn finish(passage: Passage, numbers: Map<Text, Address>, context: Context) -> Text {
-  numbering.renumber_text(words.tidy(passage.text), numbers, context) catch e {
+  text = numbering.renumber_text(words.tidy(passage.text), numbers, context) catch e {
     message = match e {
       references.Unclear(unclear) => unclear.message()
       numbering.Dangling(dangling) => "this refers to clause {dangling.name}, which doesn't exist"
@@ -228,6 +228,13 @@ fn finish(passage: Passage, numbers: Map<Text, Address>, context: Context) -> Te
 
     fail Rejection { line: passage.line, message }
   }
+
+  if numbering.backward_range(text) is some(range) {
+    message = "this refers to {range}, but {numbering.forward_rule}"
+    fail Rejection { line: passage.line, message }
+  }
+
+  text
 }
 
 // Writes the proposal so that `parse` reads it back.

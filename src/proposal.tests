@@ -32,7 +32,20 @@ test "rejects a first clause that's indented or isn't clause 1" {
 }
 
 test "rejects a reference that can't be followed" {
-  reference = each("clause 3", "clause 0", "clause 02", "clause 1.1", "clause 1A", "clauses 1 to 2")
+  reference = each(
+    "clause 3",
+    "clause 0",
+    "clause 02",
+    "clause 1.1",
+    "clause 1A",
+    "clause 1 to 2",
+    "clauses 0 to 2",
+    "clauses 1 to 3",
+    "clauses 1 to 1A",
+    "clauses 1 to 02",
+    "clauses 1 to 1",
+    "clauses 2 to 1",
+  )
   expect parse("1. Fees.\n2. See\n  {reference}.") fails Rejection { line: 2, .. }
   expect parse("See {reference}\n1. Fees.\n2. Hours.") fails Rejection { line: 1, .. }
 }

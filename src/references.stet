@@ -1,8 +1,10 @@
-// Finds the cross-references in a text, as in "clause 3" and "clauses 2, 4(a) and 5".
+// Finds the cross-references in a text, as in "clause 3", "clauses 2, 4(a) and 5" and "clauses 2 to
+// 4".
 //
 // Any word that starts with a digit counts as a clause's name here. So renumbering never changes
 // which words are references, and one like "3.1" is rejected later because it names no clause.
 import unicode
+import ./lettering { Range }
 import ./words
 
 // A text is its pieces, joined. A reference holds only a name, such as "3", "3(b)" or "2A".
@@ -12,7 +14,7 @@ pub type Piece = plain(Text) | reference(Text)
 pub data Unclear { phrase: Text, doubt: Doubt }
 
 pub table Doubt | advice: Str {
-  range         | "a range of clauses can't be followed, so list them"
+  range         | "write a range by itself and of whole clauses, as in \"clauses 2 to 4\", or else list them"
   list          | "write a list as in \"clauses 2, 3 and 5\", and spell out any other number"
   quantity      | "put a comma before a quantity, or leave out the word before \"clause\""
   document      | "write \"of this proposal\", or else a title such as \"the Lease\", or \"clause no.\""
@@ -105,6 +107,38 @@ pub fn join(parts: [Piece]) -> Text {
   text
 }
 
+// Returns the ranges in words whose references have all been checked and given their numbers.
+pub fn ranges(text: Str) -> List<Range> {
+  // Most words have none, and this is far quicker than splitting them.
+  if not text.lower_ascii().contains("clauses") { return [] }
+
+  tokens = words.tokens(text)
+  var found = List<Range>()
+  for head in 0..tokens.size {
+    (first, last) = range_ends(tokens, head) else continue
+    if owner_at(tokens, skip_asides(tokens, last + 1)) is :this_proposal {
+      found.push(Range { first: clause_number(tokens[first]), last: clause_number(tokens[last]) })
+    }
+  }
+
+  found
+}
+
+fn clause_number(name: Str) -> Int { name.to_int() else panic("the text in force has no labels") }
+
+// Returns the positions of the two numbers, if the words at `head` are as in "clauses 2 to 4".
+fn range_ends(tokens: [Str], head: Int) -> (Int, Int)? {
+  first = try number_after(tokens, head, ["clauses"])
+  (first, try number_after(tokens, skip_space(tokens, first + 1), ["to"]))
+}
+
+// Whether these names are just the two ends of a range, and each is a whole clause.
+fn is_plain_range(tokens: [Str], head: Int, names: [Int], context: Context) -> Bool {
+  names is [first, last]
+    and range_ends(tokens, head) == (first, last)
+    and not names.any(name => names_part(tokens, name, context) or tokens.get(name + 1) == "(")
+}
+
 // What stands between two numbers of a list.
 type Link = comma | conjunction | range
 
@@ -159,7 +193,9 @@ fn cited_names(tokens: [Str], head: Size, context: Context) -> List<Int> {
       fail unclear(tokens[head..after], :own_title)
     }
     :unknown => :document
-    :this_proposal if run.links.has(:range) or is_range_to_clause(tokens, end) => :range
+    :this_proposal if run.links.has(:range) and not is_plain_range(tokens, head, names, context) =>
+      :range
+    :this_proposal if is_range_to_clause(tokens, end) => :range
     :this_proposal if is_plural != (names.size > 1) or has_unclear_end => :list
     :this_proposal if run.links.count(link => link == :conjunction) > 1 => :list
     :this_proposal if may_be_quantity(tokens, head) and not names_part(tokens, names[0], context) =>

@@ -51,7 +51,25 @@ test "leaves another document's clauses alone" {
 }
 
 test "refuses to guess" {
-  range = each("clauses 2 to 4", "clauses 2–4", "clauses 1, 2 through 4", "clause 2 to clause 4")
+  range = each(
+    "clause 2 to 4",
+    "clauses 2 through 4",
+    "clauses 2 to clause 4",
+    "clauses 2(a) to 4",
+    "clauses 2 to 4(b)",
+    "clauses 2 to 4(1)",
+    "clauses 2 (Fees) to 4",
+    "clauses 2, to 4",
+    "clauses 2 to 4 to 6",
+    "clauses 1 and 3 to 5",
+    "clauses 1, 3 to 5",
+    "clauses 2 to 4 and 6",
+    "clauses 2 to 4 above, 6 or 7",
+    "clauses 2 to 4, 6 to 8",
+    "clauses 2–4",
+    "clauses 1, 2 through 4",
+    "clause 2 to clause 4",
+  )
   expect pieces("See {range} now") fails Unclear { doubt: :range, .. }
 
   list = each("clause 2 or 5 pounds", "clauses 2 as well as 3", "clauses 2 and 3, 4 and 5")
@@ -73,6 +91,8 @@ table Fragment | text: Str {
   hyphen       | "-"
   possessive   | "'s"
   conjunction  | " and "
+  to           | " to "
+  range        | " clauses 3 to 3"
   owner        | " of "
   this         | " this"
   above        | " above"
@@ -278,4 +298,24 @@ test "another document's letters are left alone" {
 
   text = "{citation} of {each("the Roads Act", "Schedule 1")}"
   expect mark(text) == text
+}
+
+test "a range's ends are references, and the words around it are read as for any other" {
+  marked = each(
+    "Clauses <2> to <4> apply to 3 stalls",
+    "CLAUSES <2> TO <4>",
+    "(clauses <2> to <4> (Trading) above)",
+    "Under clauses <2> to <4>, 30 stalls open",
+    "clause <1> and clauses <2> to <4> and clause <6>",
+    "the Act, clauses <2> to <4> of this proposal, not clauses 5 to 1 (Fees) of the Roads Act",
+  )
+
+  expect mark(unmark(marked)) == marked
+  expect ranges(unmark(marked)) == [Range { first: 2, last: 4 }]
+}
+
+test "the ranges are just the references that are joined by \"to\"" (fragments: List<Fragment>) {
+  text = words.tidy("clauses 3 to 3" + fragments.map(fragment => fragment.text).join(""))
+  parts = renamed(pieces(text) catch _ { return }, "7", "7(c)")
+  expect ranges(join(parts)).size == mark(join(parts)).count("> to <")
 }

@@ -1,7 +1,8 @@
 // Applies one amendment to the text in force.
 import ./aiming
 import ./amendment { Instruction }
-import ./lettering { Address }
+import ./coverage { Shift, Upset }
+import ./lettering { Address, Range }
 import ./numbering { is_renumbered }
 import ./order { Group, Source, source_at }
 import ./proposal { Clause, Origins, Proposal, are_origins }
@@ -144,6 +145,7 @@ pub fn apply(
   }
 
   proof arranging_keeps_parts(groups, revised, in_force, instructions)
+  check_ranges(in_force, revised, Changes { instructions, sources, edits })
   revised
 }
 
@@ -486,4 +488,76 @@ fn Targets.follow(self, worded: Worded) -> Text {
     line = worded.line else panic("the references in force were checked when they were written")
     fail Rejection { line, message }
   }
+}
+
+// What an amendment does: where each clause and part comes from, and what changes each old one's
+// words.
+type Changes {
+  instructions: [Instruction],
+  sources: read Map<Address, Source>,
+  edits: read Map<Address, List<Instruction>>,
+}
+
+// Checks that each old range covers the clauses that it did, and that each new one runs forward.
+fn check_ranges(in_force: Proposal, revised: Revision, changes: Changes) {
+  shift = Shift(in_force, revised.proposal, revised.old_addresses)
+  for at, text in in_force.heading {
+    if shift.upset(references.ranges(text), revised.proposal.heading[at]) is some(upset) {
+      fail changes.rejection(upset, "the heading")
+    }
+  }
+
+  for address, kept in revised.old_addresses {
+    ranges = untouched_ranges(in_force.words_at(kept), changes.edits.get(kept) else [])
+    if shift.upset(ranges, revised.proposal.words_at(address)) is some(upset) {
+      advice = "have this amendment write that range again, or list the clauses"
+      fail changes.rejection(upset, "clause {kept}; {advice}")
+    }
+  }
+
+  for address, origin in changes.sources {
+    range = numbering.backward_range(revised.proposal.words_at(address)) else continue
+    line = match origin {
+      :existing(kept) => changes.edits[kept][0].line
+      :inserted(index) => changes.instructions[index].line
+    }
+
+    message = "after this amendment, its words would refer to {range}, but {numbering.forward_rule}"
+    fail Rejection { line, message }
+  }
+}
+
+// Returns the ranges in `text` that these edits don't write again.
+fn untouched_ranges(text: Str, edits: [Instruction]) -> List<Range> {
+  if edits.any(each => each.action is :reword(_, _)) { return [] }
+  references.ranges(text)
+}
+
+fn Changes.rejection(self, upset: Upset, place: Str) -> Rejection {
+  Rejection {
+    line: @line_behind(upset),
+    message: "this changes what \"{upset.range}\" covers in {place}",
+  }
+}
+
+// Returns the line that inserts, moves or strikes the stray, or else one that moves an end past it.
+fn Changes.line_behind(self, upset: Upset) -> Int {
+  stray = match upset.stray {
+    :lost(number) => number
+    :gained(number) => match @sources[Address { clause: number }] {
+      :existing(kept) => kept.clause
+      :inserted(index) => return @instructions[index].line
+    }
+  }
+
+  @line_that_takes(stray)
+    else @line_that_takes(upset.range.first)
+    else @line_that_takes(upset.range.last)
+    else panic("clauses that aren't moved or struck keep their order")
+}
+
+fn Changes.line_that_takes(self, clause: Int) -> Int? {
+  @instructions.first_where(each => {
+    each.action is :move(address, _) | :strike(address) and address == Address { clause }
+  })?.line
 }

@@ -71,7 +71,10 @@ test "rejects instructions that clash, or that leave a clause unusable" {
     `In clause 1, replace "at" with "clause"`,
     `Reword clause 4: "See clause 5."`,
     `Insert at the end: "See clause 4B."`,
-    `Insert at the end: "See clauses 1 to 3."`,
+    `Insert at the end: "See clauses 1 through 3."`,
+    `Reword clause 4: "See clauses 3 to 1."`,
+    `In clause 4, replace "dogs" with "clauses 1 to 5"`,
+    `Insert at the end: "See clauses 4A to 3."`,
   )
 
   expect amend("Insert clause 4A at the end: \"a\"\n{second}") fails Rejection { line: 2, .. }
