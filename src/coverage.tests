@@ -148,3 +148,36 @@ test "a change inside a range leaves no trace once it's undone" {
       + `Reword clause 5: "Clauses 2 to 3 do not apply to charities."`,
   ]) == [lasting]
 }
+
+test "a replacement writes a range again if it quotes both ends, or changes one" {
+  (quoted, new_words, range) = each(
+    ("2 to 4", "2 to 4", "2 to 3"),
+    ("Clauses 2 to 4 do", "Clauses 2 to 4 do", "2 to 3"),
+    ("4", "5", "2 to 4"),
+  )
+
+  text = "Strike clause 3\nIn clause 6, replace \"{quoted}\" with \"{new_words}\""
+  expect history_of([text]).current.text().contains("Clauses {range} do not")
+  expect combined([text]).size == 2
+}
+
+test "a replacement that only touches a range doesn't let it lose a clause" {
+  (quoted, new_words) =
+    each(("Clauses 2", "But clauses 2"), ("4 do not", "4 never"), ("charities", "clauses 2 to 4"))
+  expect history_of([
+    "Strike clause 3\nIn clause 6, replace \"{quoted}\" with \"{new_words}\"",
+  ]) fails Rejection { line: 1, .. }
+}
+
+test "a range that's cited twice has to be written again twice" {
+  sixth = "Read clauses 2 to 4 and obey clauses 2 to 4."
+  first = `In clause 6, replace "2 to 4 and" with "2 to 4 and"`
+  second = `In clause 6, replace "2 to 4." with "2 to 4."`
+  expect history_of(["Strike clause 3\n{each(first, second)}"], sixth) fails Rejection {
+    line: 1,
+    ..,
+  }
+
+  expect combined(["Strike clause 3\n{first}\n{second}"], sixth)
+    == ["Strike clause 3", "Reword clause 6: \"{sixth}\""]
+}

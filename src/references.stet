@@ -107,21 +107,29 @@ pub fn join(parts: [Piece]) -> Text {
   text
 }
 
-// Returns the ranges in words whose references have all been checked and given their numbers.
-pub fn ranges(text: Str) -> List<Range> {
+// Returns the ranges in words whose references have all been checked and given their numbers. It
+// leaves out a range if one of the `quotations` takes in both of its ends.
+pub fn ranges(text: Str, quotations: [Str] = []) -> List<Range> {
   // Most words have none, and this is far quicker than splitting them.
   if not text.lower_ascii().contains("clauses") { return [] }
 
   tokens = words.tokens(text)
+  quoted = quotations.filter_map(quotation => span_of(tokens, words.tokens(quotation)))
   var found = List<Range>()
   for head in 0..tokens.size {
     (first, last) = range_ends(tokens, head) else continue
+    if quoted.any(((start, end)) => start <= first and last < end) { continue }
     if owner_at(tokens, skip_asides(tokens, last + 1)) is :this_proposal {
       found.push(Range { first: clause_number(tokens[first]), last: clause_number(tokens[last]) })
     }
   }
 
   found
+}
+
+fn span_of(tokens: [Str], quoted: [Str]) -> (Int, Int)? {
+  :once(start) = words.locate(tokens, quoted) else return none
+  (start, start + quoted.size)
 }
 
 fn clause_number(name: Str) -> Int { name.to_int() else panic("the text in force has no labels") }

@@ -530,7 +530,10 @@ fn check_ranges(in_force: Proposal, revised: Revision, changes: Changes) {
 // Returns the ranges in `text` that these edits don't write again.
 fn untouched_ranges(text: Str, edits: [Instruction]) -> List<Range> {
   if edits.any(each => each.action is :reword(_, _)) { return [] }
-  references.ranges(text)
+
+  quotations =
+    edits.filter_map(each => if each.action is :replace(_, quoted, _) { quoted } else { none })
+  references.ranges(text, quotations)
 }
 
 fn Changes.rejection(self, upset: Upset, place: Str) -> Rejection {
