@@ -132,6 +132,8 @@
 - In deciding whether a struck clause or part is put back, ranges are compared by their ends.
 - Nothing but "to" may stand between a range's numbers, and no bracket may touch the second. So
   "clauses 2 (Fees) to 4" and "clauses 2 to 4(1)" are rejected.
+- "Clauses 2 to 4 inclusive" is rejected if it goes on as in "and 6" or "of the Roads Act", which
+  would otherwise be missed. "(Inclusive)" is read like any other words in brackets.
 
 ### Limits
 - Any title in the heading's first paragraph may be ours. So if "Made under clause 2 of the Roads

@@ -15,6 +15,7 @@ pub data Unclear { phrase: Text, doubt: Doubt }
 
 pub table Doubt | advice: Str {
   range         | "write a range by itself and of whole clauses, as in \"clauses 2 to 4\", or else list them"
+  inclusive     | "put \"inclusive\" in brackets, or leave it out"
   list          | "write a list as in \"clauses 2, 3 and 5\", and spell out any other number"
   quantity      | "put a comma before a quantity, or leave out the word before \"clause\""
   document      | "write \"of this proposal\", or else a title such as \"the Lease\", or \"clause no.\""
@@ -204,6 +205,7 @@ fn cited_names(tokens: [Str], head: Size, context: Context) -> List<Int> {
     :this_proposal if run.links.has(:range) and not is_plain_range(tokens, head, names, context) =>
       :range
     :this_proposal if is_range_to_clause(tokens, end) => :range
+    :this_proposal if names.any(name => is_hyphenated_range(tokens[name])) => :range
     :this_proposal if is_plural != (names.size > 1) or has_unclear_end => :list
     :this_proposal if run.links.count(link => link == :conjunction) > 1 => :list
     :this_proposal if may_be_quantity(tokens, head) and not names_part(tokens, names[0], context) =>
@@ -211,6 +213,7 @@ fn cited_names(tokens: [Str], head: Size, context: Context) -> List<Int> {
     :this_proposal if may_share_owner(tokens, end) => :shared_owner
     :this_proposal => {
       check_surroundings(tokens, head, end)
+      if run.links.has(:range) { check_inclusive(tokens, head, end) }
       return names
     }
   }
@@ -241,6 +244,15 @@ fn check_surroundings(tokens: [Str], head: Size, end: Int) {
 
   if number_after(tokens, end, ["up", "to", "clause"]) is some(last) {
     fail unclear(tokens[head..last + 1], :range)
+  }
+}
+
+// Checks that an "inclusive" after a range doesn't hide its owner, or the rest of a list.
+fn check_inclusive(tokens: [Str], head: Size, end: Int) {
+  next = skip_words(tokens, skip_comma(tokens, end), ["inclusive"]) else return
+  goes_on = link_at(tokens, next) is some((_, at)) and is_name(tokens, at)
+  if goes_on or owner_at(tokens, skip_comma(tokens, next)) is not :this_proposal {
+    fail unclear(tokens[head..next], :inclusive)
   }
 }
 
@@ -388,6 +400,11 @@ fn is_range_to_clause(tokens: [Str], at: Int) -> Bool {
   link is :range and word_at(tokens, next) == "clause" and is_name(tokens, next + 2)
 }
 
+// Whether a name is like "2-4", which is all one token.
+fn is_hyphenated_range(name: Str) -> Bool {
+  ["-", "‐", "‑"].any(hyphen => name.cut_text(hyphen).1 is some(rest) and rest[0].is_digit())
+}
+
 type Owner = this_proposal | titled(start: Int, end: Int) | unknown
 
 // Says whose clauses a list names, from the words after it, such as "of the Roads Act".
@@ -485,6 +502,8 @@ fn skip_words(tokens: [Str], start: Int, expected: [Str]) -> Int? {
 fn skip_space(tokens: [Str], at: Int) -> Int {
   if tokens.get(at) == " " { at + 1 } else { at }
 }
+
+fn skip_comma(tokens: [Str], at: Int) -> Int { skip_words(tokens, at, [","]) else at }
 
 fn is_name(tokens: [Str], at: Int) -> Bool { tokens.get(at) is some(word) and word[0].is_digit() }
 

@@ -24,7 +24,7 @@ test "finds each reference, and no other number" {
     "Under clauses <2> and <3>, 30 stalls open",
     "clause <2> or clause <3> and the fee",
     "clause <2> of this proposal, clause <3> of the Proposal",
-    "clause <3.1> and clauses <2-4> and <6>",
+    "clause <3.1> and clauses <2-x> and <6>",
     "clause <2> (unclosed and 3",
     "clause <2> of this proposal and clause 3 of the Roads Act",
     "Despite clause <2>, clause 3 of the Roads Act applies",
@@ -42,6 +42,8 @@ test "leaves another document's clauses alone" {
     "clause 12 of the Roads Act",
     "clause 2(a) of Schedule 1",
     "clauses 2 to 4 of that Act",
+    "clauses 2 to 4 (inclusive) of the Roads Act",
+    "clauses 2-4 of the Roads Act",
     "clause 2 or 3 of the Lease",
     "clause 2 of the City Council's Lease and clause 3 of the Draft Roads Bill",
     "clause no. 2 of the Parking Proposal",
@@ -66,6 +68,10 @@ test "refuses to guess" {
     "clauses 2 to 4 and 6",
     "clauses 2 to 4 above, 6 or 7",
     "clauses 2 to 4, 6 to 8",
+    "clauses 2-4",
+    "clause 2‑4",
+    "clauses 2A‐4",
+    "clauses 2-4 and 6",
     "clauses 2–4",
     "clauses 1, 2 through 4",
     "clause 2 to clause 4",
@@ -304,6 +310,8 @@ test "a range's ends are references, and the words around it are read as for any
   marked = each(
     "Clauses <2> to <4> apply to 3 stalls",
     "CLAUSES <2> TO <4>",
+    "clauses <2> to <4> inclusive apply",
+    "clauses <2> to <4>, inclusive, of this proposal",
     "(clauses <2> to <4> (Trading) above)",
     "Under clauses <2> to <4>, 30 stalls open",
     "clause <1> and clauses <2> to <4> and clause <6>",
@@ -318,4 +326,12 @@ test "the ranges are just the references that are joined by \"to\"" (fragments: 
   text = words.tidy("clauses 3 to 3" + fragments.map(fragment => fragment.text).join(""))
   parts = renamed(pieces(text) catch _ { return }, "7", "7(c)")
   expect ranges(join(parts)).size == mark(join(parts)).count("> to <")
+}
+
+test "\"inclusive\" doesn't hide a range's owner, or the rest of a list" {
+  rest = each(" of the Roads Act", " of the lease", " and 6", ", 6 and 7")
+  expect pieces("clauses 2 to 4{each(" inclusive", ", Inclusive,")}{rest}") fails Unclear {
+    doubt: :inclusive,
+    ..,
+  }
 }
