@@ -212,12 +212,14 @@ test "a list that goes on with \"as well as\" isn't followed in part" with scena
   )
 }
 
+const range_advice =
+  `write a range by itself and of whole clauses, as in "clauses 2 to 4", or else list them`
+
 test "a range with \"up to\" doesn't lose a clause" with scenarios {
   expect_refusal(
     "{market_rules}3. Dogs are not allowed.\n4. Clause 1 up to clause 3 apply on Sundays.\n",
     "Move clause 2 to the end\n",
-    `p.txt:6: "Clause 1 up to clause 3" is unclear: `
-      + `write a range by itself and of whole clauses, as in "clauses 2 to 4", or else list them`,
+    `p.txt:6: "Clause 1 up to clause 3" is unclear: ` + range_advice,
   )
 }
 
@@ -265,10 +267,10 @@ const lettered = """
   4. Clauses 1 and 2(b) do not apply to charities.
   """
 
-// Amends the proposal above, and expects this output.
-fn expect_output(amendments: [Str], only: Str, expected: Str) {
+// Amends a proposal, and expects this output.
+fn expect_output(amendments: [Str], only: Str, expected: Str, original: Str = lettered) {
   with_tool(() => {
-    write_file("p.txt", "{lettered}\n")
+    write_file("p.txt", "{original}\n")
     var command = "p.txt"
     for index, text in amendments {
       write_file("{index}.txt", "{text}\n")
@@ -394,5 +396,121 @@ test "a part that's out of turn is reported on its own line" with scenarios {
     "1. Stalls open at 8 am.\n2. A trader must:\n   (a) hold a permit;\n   (c) clear the pitch.\n",
     "Strike clause 1\n",
     `p.txt:4: expected part (b); if "(c)" starts no part, put it at the end of the line before`,
+  )
+}
+
+const ranged = """
+  1. Stalls open at 8 am.
+  2. Traders need a permit.
+  3. The fee is £5 a day.
+  4. Pitches are cleared by 7 pm.
+  5. Dogs are not allowed.
+  6. Clauses 2 to 4 do not apply to charities.
+  """
+
+test "a range's ends follow their clauses" with scenarios {
+  first = """
+    Insert at the start: "The market is on Saturdays."
+    Insert after clause 1: "Stalls close at 6 pm."
+    """
+  second = "Move clause 2 to the end\nStrike clause 7\nIn clause 5, replace \"£5\" with \"£6\""
+  expected = """
+    1. The market is on Saturdays.
+    2. Stalls close at 6 pm.
+    3. Traders need a permit.
+    4. The fee is £6 a day.
+    5. Pitches are cleared by 7 pm.
+    6. Clauses 3 to 5 do not apply to charities.
+    7. Stalls open at 8 am.
+    """
+  expect_output([first, second], "text", expected, ranged)
+}
+
+test "a range that was only renumbered isn't in the combined amendment" with scenarios {
+  amendments = ["Strike clause 1", `In clause 2, replace "£5" with "£6"`]
+  expected = "Strike clause 1\nIn clause 3, replace \"£5\" with \"£6\""
+  expect_output(amendments, "amendment", expected, ranged)
+}
+
+test "our ranges are renumbered in the heading and in a part, and an Act's isn't" with scenarios {
+  original = """
+    Saturday Market
+
+    Traders should read clauses 2 to 3.
+
+    1. Stalls open at 8 am.
+    2. Traders need a permit.
+    3. The fee is £5 a day.
+    4. The clerk may enforce:
+       (a) clauses 1 to 3 of this proposal; and
+       (b) clauses 2 to 4 of the Roads Act.
+    """
+  expected = """
+    Saturday Market
+
+    Traders should read clauses 3 to 4.
+
+    1. Dogs are not allowed.
+    2. Stalls open at 8 am.
+    3. Traders need a permit.
+    4. The fee is £5 a day.
+    5. The clerk may enforce:
+       (a) clauses 2 to 4 of this proposal; and
+       (b) clauses 2 to 4 of the Roads Act.
+    """
+  expect_output([`Insert at the start: "Dogs are not allowed."`], "text", expected, original)
+}
+
+test "a range in new words may end at a label" with scenarios {
+  first = """
+    Insert clause 5A after clause 5: "Music is not allowed."
+    Insert at the end: "The clerk enforces clauses 4 to 5A."
+    """
+  expected = """
+    1. Traders need a permit.
+    2. The fee is £5 a day.
+    3. Pitches are cleared by 7 pm.
+    4. Dogs are not allowed.
+    5. Music is not allowed.
+    6. Clauses 1 to 3 do not apply to charities.
+    7. The clerk enforces clauses 3 to 5.
+    """
+  expect_output([first, "Strike clause 1"], "text", expected, ranged)
+}
+
+test "a range is quoted and replaced in the numbering in force" with scenarios {
+  second = """
+    In clause 5, replace "Clauses 1 to 3" with "Clauses 1 to 2"
+    Move clause 6 to the start
+    """
+  expect_output(
+    ["Move clause 1 to the end", second],
+    "text",
+    ranged.replace("2 to 4", "2 to 3"),
+    ranged,
+  )
+}
+
+test "a range that runs backward is rejected" with scenarios {
+  expect_refusal(
+    ranged.replace("2 to 4", "4 to 2"),
+    `In clause 3, replace "£5" with "£6"`,
+    "p.txt:6: this refers to clauses 4 to 2, but a range's first number must be lower than its second",
+  )
+}
+
+test "a range whose end doesn't exist is rejected" with scenarios {
+  expect_refusal(
+    ranged,
+    "# Enforcement\nInsert at the end: \"The clerk enforces clauses 2 to 9.\"\n",
+    "a.txt:2: the new clause refers to clause 9, which doesn't exist",
+  )
+}
+
+test "a range inside a list is rejected" with scenarios {
+  expect_refusal(
+    ranged.replace("2 to 4", "1 and 3 to 5"),
+    `In clause 3, replace "£5" with "£6"`,
+    "p.txt:6: \"Clauses 1 and 3 to 5\" is unclear: {range_advice}",
   )
 }

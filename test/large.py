@@ -91,6 +91,27 @@ def many_parts(count, rounds):
     check(original, amendments, text())
 
 
+def many_ranges(count, rounds):
+    """Every clause cites them all. Each round puts one first, and shuffles those between the ends."""
+    order, notices = list(range(count)), []
+
+    def text():
+        cited = f"clauses {len(notices) + 1} to {len(notices) + count}"
+        clauses = notices + [f"Stall S{stall} obeys {cited}." for stall in order]
+        return "".join(f"{index + 1}. {words}\n" for index, words in enumerate(clauses))
+
+    original, amendments = text(), []
+    for _ in range(rounds):
+        number = {stall: len(notices) + index + 1 for index, stall in enumerate(order)}
+        order[1:-1] = random.sample(order[1:-1], count - 2)
+        last = number[order[-1]]
+        lines = [f"Move clause {number[stall]} before clause {last}" for stall in order[1:-1]]
+        amendments.append(lines + ['Insert at the start: "Notice."'])
+        notices.append("Notice.")
+
+    check(original, amendments, text())
+
+
 def long_clause(words, step):
     changed = " ".join("new" if at % step == step // 2 else word for at, word in enumerate(words))
     check(f"1. {' '.join(words)}\n", [[f'Reword clause 1: "{changed}"']], f"1. {changed}\n")
@@ -99,5 +120,6 @@ def long_clause(words, step):
 random.seed(1)
 many_clauses(count=20_000, rounds=10)
 many_parts(count=1_000, rounds=10)
+many_ranges(count=20_000, rounds=10)
 long_clause([f"w{at}" for at in range(50_000)], step=100)
 long_clause(["same"] * 10_000, step=2_000)
