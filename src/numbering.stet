@@ -76,8 +76,14 @@ pub fn renumber_text(text: Str, numbers: Map<Text, Address>, context: Context) -
 
 pub const forward_rule = "a range's first number must be lower than its second"
 
+pub spec fn run_forward(ranges: [Range]) -> Bool {
+  every range in ranges { range.first < range.last }
+}
+
 // Finds a range that breaks that rule, in words that have been renumbered.
 pub fn backward_range(text: Str) -> Range? {
+  claim (result is none) == run_forward(references.ranges(text))
+
   references.ranges(text).first_where(range => range.first >= range.last)
 }
 

@@ -1,9 +1,9 @@
 // Applies one amendment to the text in force.
 import ./aiming
 import ./amendment { Instruction }
-import ./coverage { Shift, Upset }
+import ./coverage { Shift, Upset, are_intact }
 import ./lettering { Address, Range }
-import ./numbering { is_renumbered }
+import ./numbering { is_renumbered, run_forward }
 import ./order { Group, Source, source_at }
 import ./proposal { Clause, Origins, Proposal, are_origins }
 import ./references { Context }
@@ -82,6 +82,36 @@ pub fn apply(
     aiming.aim_all(in_force, instructions) returns aimed and every each in aimed {
       if each.action is :replace(address, quoted, _) {
         is_unambiguous(quoted, in_force.words_at(address))
+      }
+    }
+  }
+
+  // A range covers the very clauses that it did, unless the amendment writes it again.
+  claim if succeeds {
+    aiming.aim_all(in_force, instructions) returns aimed
+      and every address, kept in result.old_addresses {
+        are_intact(
+          untouched_ranges(in_force.words_at(kept), edits_of(kept, aimed)),
+          references.ranges(result.proposal.words_at(address)),
+          result.old_addresses,
+        )
+      }
+  }
+
+  claim if succeeds {
+    every at, text in in_force.heading {
+      are_intact(
+        references.ranges(text),
+        references.ranges(result.proposal.heading[at]),
+        result.old_addresses,
+      )
+    }
+  }
+
+  claim if succeeds {
+    every address: Address {
+      if result.proposal.has(address) {
+        run_forward(references.ranges(result.proposal.words_at(address)))
       }
     }
   }
@@ -500,6 +530,30 @@ type Changes {
 
 // Checks that each old range covers the clauses that it did, and that each new one runs forward.
 fn check_ranges(in_force: Proposal, revised: Revision, changes: Changes) {
+  proved require revised.proposal.heading.size == in_force.heading.size
+  proved require are_origins(revised.old_addresses, revised.proposal, in_force)
+  spec is_heading_intact = every at, text in in_force.heading {
+    are_intact(
+      references.ranges(text),
+      references.ranges(revised.proposal.heading[at]),
+      revised.old_addresses,
+    )
+  }
+
+  spec are_clauses_intact = every address, kept in revised.old_addresses {
+    are_intact(
+      untouched_ranges(in_force.words_at(kept), changes.edits.get(kept) else []),
+      references.ranges(revised.proposal.words_at(address)),
+      revised.old_addresses,
+    )
+  }
+
+  spec all_run_forward = every address, _ in changes.sources {
+    run_forward(references.ranges(revised.proposal.words_at(address)))
+  }
+
+  claim succeeds == (is_heading_intact and are_clauses_intact and all_run_forward)
+
   shift = Shift(in_force, revised.proposal, revised.old_addresses)
   for at, text in in_force.heading {
     if shift.upset(references.ranges(text), revised.proposal.heading[at]) is some(upset) {
@@ -529,6 +583,8 @@ fn check_ranges(in_force: Proposal, revised: Revision, changes: Changes) {
 
 // Returns the ranges in `text` that these edits don't write again.
 fn untouched_ranges(text: Str, edits: [Instruction]) -> List<Range> {
+  claim if edits.is_empty() { result == references.ranges(text) }
+
   if edits.any(each => each.action is :reword(_, _)) { return [] }
 
   quotations =
