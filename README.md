@@ -66,11 +66,17 @@ A cross-reference is written as `clause 3`, `clause 3(a)` or `clauses 2, 3(a) an
 part in both number and letter, and is rejected if there's no such part. Other forms, such
 as `section 3` and `clause three`, are ordinary words and **aren't renumbered**. Nor is a reference
 that's followed by a document's title, as in `clause 3 of the Roads Act`. So name another document
-after the number and not before it, and call this one `this proposal`. A range, as in
-`clauses 2 to 4`, is rejected.
+after the number and not before it, and call this one `this proposal`.
+
+A **range** is written as `clauses 2 to 4`, and refers to those three clauses. Its two ends are
+renumbered, and the words around it are read as for any reference. It's rejected if an end doesn't
+exist, or if its first number isn't lower than its second.
 
 These are rejected too, in the heading, in a clause, in new words and in the words that a
 replacement leaves:
+- **Another form of range:** `clauses 2-4`, `clauses 2 through 4`, `clause 2 to 4`,
+  `clause 2 to clause 4`, one with a part as an end, and one inside a list, as in
+  `clauses 1 and 3 to 5`. Write `clauses 2 to 4` or `clause 1 and clauses 3 to 5`, or list them.
 - **The proposal's own title,** as in `clause 2 of the Rules` under the heading `Market Rules`.
   That's any title whose capitalized words also stand together in the heading's first paragraph, as
   whole words and in any case. Write `of this proposal`, which always means ours. For another
@@ -89,7 +95,8 @@ replacement leaves:
 ours, and are renumbered with no warning. `Between clause 1 and clause 3` names just those two.
 Other letters are ordinary words, and **aren't relettered** or warned of. That includes `item (b)`,
 `(b) above`, `clause 2(B)`, the `(b)` in `clause 2(a) but not (b)`, and the `(i)` in
-`clause 2(b)(i)`.
+`clause 2(b)(i)`. The 6 in `clauses 2 to 4, 6 apply` is taken for a quantity, as the 30 is in
+`under clauses 2 to 4, 30 stalls open`.
 
 ## An amendment
 ```
@@ -128,6 +135,17 @@ stood **before that amendment**. Quoted words have to occur in their clause exac
 words and in the same case. Straight and curly apostrophes are different, so `can't` doesn't find
 `can’t`.
 
+**A range keeps its clauses.** An amendment is rejected if it moves a clause into or out of a range,
+inserts or strikes one inside it, or moves an end past another of its clauses. To do any of those,
+have the same amendment write the range again, by a rewording or a replacement:
+```
+Insert after clause 2: "Traders need insurance."
+In clause 6, replace "Clauses 2 to 4" with "Clauses 2 to 4"
+```
+That gives `Clauses 2 to 5`, since a range in new words covers whatever is between its ends
+**after** the amendment. Either end may be a new clause's label, and the first has to come before
+the second by then. The combined amendment leaves out a range that was only renumbered.
+
 ## What's proved, checked and tested
 **Checked on every run that prints the combined amendment:** it's first read back and applied to the
 original, and has to give exactly the final text and the same table. If it didn't, the command would
@@ -156,6 +174,11 @@ recorded for that one, and no other already stands for it.
   in the heading, or in an opening or a part whose words aren't amended. Deciding which words are
   references is only tested. So is that the same ones are found again after renumbering, and that
   the second part is spelled "(b)".
+- **Ranges.** A range that's still there with its two ends after an amendment covers the very clauses
+  that it did, unless the amendment wrote it again. Every range in the amended clauses has the lower
+  number first. This step rejects an amendment for nothing else. Finding the ranges, and deciding
+  which ones an amendment wrote again, are only tested. So are refusing a part as an end, and the
+  checks on a proposal file's ranges.
 - **The table.** A clause or part from the original, or one that was put back, keeps its origin
   through every amendment. No two share an origin, a part's is always a part, and a rejected
   amendment changes nothing. If the text comes back to the original, the record starts afresh. Each
@@ -172,14 +195,16 @@ recorded for that one, and no other already stands for it.
 to reject an amendment, that a valid one passes every step, that the files are taken in the order
 given, and that the printed final text is the one that was worked out.
 - Random series of amendments are compared with a plain model, which has a heading, punctuation,
-  lists of references and several changes to one clause. A second model has parts.
+  lists of references and several changes to one clause. A second model has parts, and a third
+  has ranges.
 - That undone changes cancel is tested by undoing everything at once, and by running a history with
   and without one change that's undone among others that last. The second leaves out the cases where
   it's unclear what was undone, for which NOTES.md has the rules. For parts, the second tries one
   move or strike after one move that lasts.
 - Lists, quantities and documents' names are put together in many ways, and each has to be read as
   it was meant or else rejected. NOTES.md has wordings that are still misread.
-- The four kinds of rejected wording above are tried in each place where references are read, along
+- The five kinds of rejected wording above are tried in each place where references are read, along
   with wordings close to them that have to be accepted. Clauses are indented and numbered in many
   ways, and each has to be kept, or else the file rejected.
-- A script runs 10 amendments that each move all of 20,000 clauses, and 10 that move 26,000 parts.
+- A script runs 10 amendments that each move all of 20,000 clauses, 10 that move 26,000 parts, and
+  10 on 20,000 ranges that each cover 20,000 clauses.

@@ -2,7 +2,7 @@
 //
 // Two wordings match if they have the same words and refer to the same remaining clauses and parts.
 // Struck and new ones aren't told apart as targets, since those that cite each other may return
-// together.
+// together. A range is compared by its two ends.
 import diff
 import ./lettering { Address }
 import ./numbering
