@@ -111,8 +111,7 @@ pub fn join(parts: [Piece]) -> Text {
 // Returns the ranges in words whose references have all been checked and given their numbers. It
 // leaves out a range if one of the `quotations` takes in both of its ends.
 pub fn ranges(text: Str, quotations: [Str] = []) -> List<Range> {
-  // Most words have none, and this is far quicker than splitting them.
-  if not text.lower_ascii().contains("clauses") { return [] }
+  if not may_have_range(text) { return [] }
 
   tokens = words.tokens(text)
   quoted = quotations.filter_map(quotation => span_of(tokens, words.tokens(quotation)))
@@ -126,6 +125,16 @@ pub fn ranges(text: Str, quotations: [Str] = []) -> List<Range> {
   }
 
   found
+}
+
+// Most texts have no range, and this is far quicker than splitting them into tokens.
+fn may_have_range(text: [u8]) -> Bool {
+  link = " to "
+  for at in link.size..text.size {
+    if text[at].is_digit() and text[at - link.size..at].equals_no_case_ascii(link) { return true }
+  }
+
+  false
 }
 
 fn span_of(tokens: [Str], quoted: [Str]) -> (Int, Int)? {
