@@ -174,11 +174,11 @@ recorded for that one, and no other already stands for it.
   in the heading, or in an opening or a part whose words aren't amended. Deciding which words are
   references is only tested. So is that the same ones are found again after renumbering, and that
   the second part is spelled "(b)".
-- **Ranges.** A range that's still there with its two ends after an amendment covers the very clauses
-  that it did, unless the amendment wrote it again. Every range in the amended clauses has the lower
-  number first. This step rejects an amendment for nothing else. Finding the ranges, and deciding
-  which ones an amendment wrote again, are only tested. So are refusing a part as an end, and the
-  checks on a proposal file's ranges.
+- **Ranges.** A range that's still there with its two ends after an amendment covers the very
+  clauses that it did, unless the amendment wrote it again. Every range in the amended clauses has
+  the lower number first. This step rejects an amendment for nothing else. Finding the ranges, and
+  deciding which ones an amendment wrote again, are only tested. So are refusing a part as an end,
+  and the checks on a proposal file's ranges.
 - **The table.** A clause or part from the original, or one that was put back, keeps its origin
   through every amendment. No two share an origin, a part's is always a part, and a rejected
   amendment changes nothing. If the text comes back to the original, the record starts afresh. Each

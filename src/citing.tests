@@ -161,8 +161,13 @@ test "a range is followed wherever references are read" {
   expect_right("Market Rules", marked)
 }
 
-test "a range is refused wherever it's read, if its ends or the words around it are wrong" {
+test "a range is refused wherever it's read, if its form, its ends or its owner are wrong" {
   text = each(
+    "clauses 2-3",
+    "clauses 2 through 3",
+    "clause 2 to 3",
+    "clause 2 to clause 3",
+    "clauses 1 and 2 to 3",
     "clauses 2 to 9",
     "clauses 3 to 2",
     "clauses 2 to 2",
