@@ -152,9 +152,11 @@ original, and has to give exactly the final text and the same table. If it didn'
 stop and print no result.
 
 **Checked whenever a new clause or part counts as a struck one:** it has the words that were
-recorded for that one, and no other already stands for it.
+recorded for that one, and no other already stands for it. For a clause, only the opening has to
+match.
 
-**Proved,** for runs that don't crash, and from the instructions as they were parsed:
+**Proved,** from the instructions as they were parsed. It isn't proved that the command never
+crashes, and these rules say nothing about a run that does.
 - **Order.** After an amendment, each clause and part appears exactly once unless it's struck, by
   name or with its clause. Each new one appears once, and there are no others. A part stays in its
   own clause unless it's moved. What's moved or new lands where it was sent, and the rest keep their
@@ -164,32 +166,35 @@ recorded for that one, and no other already stands for it.
   - moves a part to a clause's place, or the reverse
   - moves or strikes something twice, or strikes both a clause and one of its parts
   - leaves a clause with more than 26 parts.
-- **Quotations.** An amendment is accepted only if each quotation occurs exactly once in the part
-  that it names, or in the named clause's opening and parts, as they stood. The replacements in one
-  opening or part are accepted just when each occurs there once and no two overlap. The new words
-  then take the quoted ones' place, and apart from spaces nothing else changes. Where a word ends,
-  the spacing at the joins, and the last step that tidies white space are only tested.
-- **References.** After an amendment, each reference has the new number and letter of the very
-  clause or part that it named, in the heading, in old words and in new ones. Nothing else changes
-  in the heading, or in an opening or a part whose words aren't amended. Deciding which words are
-  references is only tested. So is that the same ones are found again after renumbering, and that
-  the second part is spelled "(b)".
-- **Ranges.** A range that's still there with its two ends after an amendment covers the very
-  clauses that it did, unless the amendment wrote it again. Every range in the amended clauses has
-  the lower number first. This step rejects an amendment for nothing else. Finding the ranges, and
-  deciding which ones an amendment wrote again, are only tested. So are refusing a part as an end,
-  and the checks on a proposal file's ranges.
-- **The table.** A clause or part from the original, or one that was put back, keeps its origin
-  through every amendment. No two share an origin, a part's is always a part, and a rejected
-  amendment changes nothing. If the text comes back to the original, the record starts afresh. Each
-  original one's new number and letter, or "struck", agrees with that record. Whether a new one
-  counts as a struck one, and printing the table, are only tested.
-- **Undone moves.** When the record of moves is given an order that it already holds, it goes back
-  to just what it was then. Giving it each order, and choosing from it which moves to list, are only
-  tested.
+- **Quotations.** An amendment is accepted only if each quotation occurs exactly once in the clause
+  or part that it names, as that stood. The step that replaces words rejects them just when a
+  quotation doesn't occur once, or two overlap. The new words take the quoted ones' place, and apart
+  from spaces nothing else changes. Where a word ends, the spacing at the joins, and the last step
+  that tidies white space are only tested.
+- **References.** After an amendment, each reference that was found has the new number and letter of
+  the very clause or part that it named, in the heading, in old words and in new ones. Nothing else
+  changes in the heading, or in an opening or a part whose words aren't amended. That parts are
+  lettered (a), (b) and so on is only tested.
+- **Ranges.** A range that's found both before and after an amendment covers the same clauses,
+  unless the amendment wrote it again or gave it another end. Afterward, each range that's found in
+  a clause has the lower number first. The check on ranges rejects an amendment only for breaking
+  one of those two rules. Deciding which ranges were written again is only tested. So are refusing a
+  part as an end, and the checks on a proposal file's ranges.
+- **The table.** Each original clause and part is followed through every amendment until it's
+  struck, and again once it's put back. Its row gives the place that it was followed to. No two get
+  the same new number, and a part never becomes a clause. If the text comes back to the original,
+  each has its old number again. Whether a new one counts as a struck one, and so takes over its
+  row, is only tested. So is printing the table.
+- **Undone moves.** That these cancel is only tested, apart from one step: when an earlier order
+  comes again, the record of moves goes back to just what it was then. Giving that record each
+  order, and choosing from it which moves to list, aren't proved.
 - **Rejections.** Nothing but the help is printed to standard output until every file has been read
   and parsed, and every amendment applied. A proposal file is accepted only if it has a clause.
   Where each clause and part starts is only tested.
+
+**Finding references and ranges is only tested,** and so is finding the same ones again after
+renumbering. The proofs still hold if one of ours is missed, or if another document's is taken for
+ours. NOTES.md and REVIEWS.md have wordings where that happens.
 
 **Only tested:** everything else. That includes the file formats, the exit codes, the other reasons
 to reject an amendment, that a valid one passes every step, that the files are taken in the order
