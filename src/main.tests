@@ -514,3 +514,13 @@ test "a range inside a list is rejected" with scenarios {
     "p.txt:6: \"Clauses 1 and 3 to 5\" is unclear: {range_advice}",
   )
 }
+
+test "a clause's closing words aren't struck with its last part" with scenarios {
+  expect_refusal(
+    "1. A trader who:\n   (a) sells food; or\n   (b) sells drink,\n   must hold a permit.\n"
+      + "2. Dogs are not allowed.\n",
+    "Strike clause 1(b)\n",
+    `p.txt:4: indent this line further than "(b)" if it continues that part, `
+      + "or else move closing words into the clause's opening",
+  )
+}
