@@ -150,3 +150,28 @@ test "rejects a reference to a part that isn't there, at the line of the part th
     "1. Pay:\n  (a) under clause {each("1(b)", "2(a)")}\n2. Go (a) now"
   ) fails Rejection { line: 2, .. }
 }
+
+// White space, and the column that it reaches.
+fn each_indent() -> (Str, Int) {
+  each(
+    (" ", 1),
+    ("\u{a0}\u{a0}", 2),
+    ("   ", 3),
+    ("\t", 8),
+    ("   \t", 8),
+    ("        ", 8),
+    ("\t ", 9),
+    ("        \t", 16),
+  )
+}
+
+test "a part takes just the lines that are indented past its own bracket, and others are refused" {
+  ((part_indent, bracket), (indent, column)) = (each_indent(), each_indent())
+  before = "1. Pay\n at once:\n  (a) cash\n{part_indent}(b) by\n\t\t\tbank\n{each("", "\t\t\t\n")}"
+  text = "{before}{indent}card\n{each("", " (c) later", "2. Go\n home")}"
+  if column > bracket {
+    expect parse(text).clauses[0].parts[1] == "by bank card"
+  } else {
+    expect parse(text) fails Rejection { line: before.count("\n") + 1, .. }
+  }
+}
