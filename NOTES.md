@@ -94,6 +94,8 @@
   parts too. A part never counts as a struck clause, or the reverse.
 - A part's letter is one of a to z. A line that starts "(A)" or "(ii)" is just more words, but one
   that starts "(i)" is a part, and is rejected unless it follows (h).
+- A line that starts with a part's letter begins a part, however far it's indented. In an indent,
+  any white space but a tab is one column.
 - A place may be beside a part whose clause is moved, but not beside one whose clause is struck.
 - Striking a clause and also one of its parts strikes that part twice, so it's rejected. So is
   changing a part's words, unless the amendment moves it out.

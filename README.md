@@ -48,13 +48,17 @@ A proposal is UTF-8 text: an optional heading, and then clauses that start at th
 kept. An indented line that starts with the next clause's number and a point is rejected.
 
 An indented line that starts with one small letter in brackets begins a **part**. The words before
-(a) are the clause's **opening**, and further lines belong to the last part.
+(a) are the clause's **opening**.
 ```
 2. A trader must:
    (a) hold a permit; and
    (b) clear the pitch
        by 7 pm.
 ```
+A part's further lines must be indented further than its opening bracket, even past a blank line.
+A tab reaches the next multiple of eight columns. So **closing words** after a clause's parts are
+rejected. Move them into the opening.
+
 Letters run from (a) to at most (z), and one out of turn is rejected. So is an empty opening or
 part. A letter in the middle of a line makes no part. The final text gives each part its own line,
 and doesn't adjust punctuation when parts move. The table has a row for each part.

@@ -85,8 +85,9 @@ pub spec fn are_origins(origins: Origins, current: Proposal, earlier: Proposal) 
   }
 }
 
-// A paragraph of the heading, an opening or a part, and the line where it starts.
-data Passage { line: Int, text: Text }
+// A paragraph of the heading, an opening or a part, and the line where it starts. Only a part has
+// an `indent`, which its further lines have to pass.
+data Passage { line: Int, text: Text, indent: Int = 0 }
 
 pub fn parse(text: Str) -> Proposal {
   claim if succeeds { not result.clauses.is_empty() }
@@ -104,7 +105,7 @@ pub fn parse(text: Str) -> Proposal {
     is_indented = not row.starts_with(content)
     if is_indented and not clauses.is_empty() {
       check_further_line(content, clauses.size, line)
-      add_line(edit clauses[clauses.size - 1], content, line)
+      add_line(edit clauses[clauses.size - 1], content, indent_of(row), line)
     } else if is_numbered(content) or not clauses.is_empty() {
       clauses.push([start_clause(row, clauses.size + 1, line)])
     } else if is_in_paragraph {
@@ -152,10 +153,30 @@ pub fn parse(text: Str) -> Proposal {
   proposal
 }
 
+const tab_columns = 8
+
+// Returns how many columns of white space a line starts with.
+fn indent_of(row: Str) -> Int {
+  var columns = 0
+  for c in row.chars {
+    if not c.is_space() { break }
+    columns = if c == '\t' { (columns + 1).round_up(tab_columns) } else { columns + 1 }
+  }
+
+  columns
+}
+
 // Adds an indented line to a clause's passages.
-fn add_line(edit passages: List<Passage>, content: Str, line: Int) {
+fn add_line(edit passages: List<Passage>, content: Str, indent: Int, line: Int) {
   (part, text) = lettering.strip_letter(content) else {
-    passages[passages.size - 1].text.add(" {content}")
+    last = passages.size - 1
+    if indent <= passages[last].indent {
+      message = "indent this line further than \"{lettering.letter(last)}\" "
+        + "if it continues that part, or else move closing words into the clause's opening"
+      fail Rejection { line, message }
+    }
+
+    passages[last].text.add(" {content}")
     return
   }
 
@@ -168,7 +189,7 @@ fn add_line(edit passages: List<Passage>, content: Str, line: Int) {
     fail Rejection { line, message }
   }
 
-  passages.push(Passage { line, text })
+  passages.push(Passage { line, text, indent })
 }
 
 // Whether a line looks like a first clause, even a misnumbered one. A date such as 7.1.2027

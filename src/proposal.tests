@@ -117,7 +117,7 @@ test "however clauses are numbered, each is kept or the file is refused at its f
 
 test "an indented letter begins a part, which takes the lines after it" {
   proposal =
-    parse("1. Pay\n at once:\n (a)cash\n\n  or card;\n\t(b)\n  (ii) on (c) time\n2. (a) Go")
+    parse("1. Pay\n at once:\n (a)cash\n\n  or card;\n\t(b)\n\t  (ii) on (c) time\n2. (a) Go")
   expect proposal.clauses == [
     Clause { opening: "Pay at once:", parts: ["cash or card;", "(ii) on (c) time"] },
     Clause { opening: "(a) Go" },
