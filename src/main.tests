@@ -524,3 +524,51 @@ test "a clause's closing words aren't struck with its last part" with scenarios 
       + "or else move closing words into the clause's opening",
   )
 }
+
+const six_clauses = """
+  1. Stalls open at 8 am.
+  2. Traders need a permit.
+  3. The fee is £5 a day.
+  4. Pitches are cleared by 7 pm.
+  5. Dogs are not allowed.
+  6. The clerk keeps a register.
+  """
+
+const saturdays = `Insert at the start: "The market is on Saturdays."`
+
+test "another document's list that starts with a range doesn't crash the command" with scenarios {
+  list = each("12 to 14 and 16 of the Roads Act", "2.1 to 2.4 and 6 of the Lease")
+  original = "1. Clauses {list} apply."
+  expect_output([""], "text", original, original)
+}
+
+test "another document's list that starts with a range blocks no amendment" with scenarios {
+  first = "Strike clause 3\nInsert after clause 3: \"Pitches are free.\""
+  second = """
+    Insert at the end: "Clauses 12 to 14 and 16 of the Roads Act apply."
+    Insert at the end: "Clauses 2.1 to 2.4 and 6 of the Lease apply."
+    """
+  expected = """
+    1. The market is on Saturdays.
+    2. Stalls open at 8 am.
+    3. Traders need a permit.
+    4. Pitches are free.
+    5. Pitches are cleared by 7 pm.
+    6. Dogs are not allowed.
+    7. The clerk keeps a register.
+    8. Clauses 2 to 4 and 6 of the Roads Act apply.
+    9. Clauses 12 to 14 and 16 of the Roads Act apply.
+    10. Clauses 2.1 to 2.4 and 6 of the Lease apply.
+    """
+  original = "{six_clauses}\n7. Clauses 2 to 4 and 6 of the Roads Act apply."
+  expect_output([first, second, saturdays], "text", expected, original)
+}
+
+test "a range isn't taken for ours if only commas and numbers come before a title" with scenarios {
+  expect_refusal(
+    "{six_clauses}\n7. Clauses 2 to 4, 6, 8 of the Roads Act apply.\n",
+    saturdays,
+    `p.txt:7: "Clauses 2 to 4, 6, 8 of the Roads Act" is unclear: write "of this proposal" `
+      + `after the range, or else write it as in "clauses 2 to 4 and 6 of the Lease"`,
+  )
+}
