@@ -182,3 +182,26 @@ test "a range is refused wherever it's read, if its form, its ends or its owner 
   )
   expect_refused("Market Rules", "See {text}")
 }
+
+test "another document's list is left alone, wherever its ranges are and whatever they name" {
+  range = each("1 to 3", "3 to 1", "12 to 14", "2.1 to 4A")
+  form = each("R", "R and 6", "R (Fees), 6 or 7(a)", "R, R", "R and R", "R to 9", "6, R and 7")
+  expect_right("Market Rules", "See clauses {form.replace("R", range)} of the Roads Act")
+}
+
+test "a range is refused if only commas and numbers come between it and a title" {
+  between = each(", 6", ", 6, 8", " (Fees), 6(a), 8.1 above", ", 6,", ",")
+  title = each("the Roads Act", "Schedule 1", "the Traders", "the Rules")
+  expect_refused("Market Rules", "See clauses 2 to 3{between} of {title}")
+}
+
+test "a range is still ours if its numbers lead to no title" {
+  rest = each(
+    ", 30 stalls open",
+    ", 5 of the traders vote",
+    ", 5 members of the Council vote",
+    "; 5 of the Traders vote",
+    " of this proposal, 5 of the Traders vote",
+  )
+  expect_right("Market Rules", "Under clauses <2> to <3>{rest}")
+}
