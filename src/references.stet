@@ -16,6 +16,7 @@ pub data Unclear { phrase: Text, doubt: Doubt }
 pub table Doubt | advice: Str {
   range         | "write a range by itself and of whole clauses, as in \"clauses 2 to 4\", or else list them"
   inclusive     | "put \"inclusive\" in brackets, or leave it out"
+  range_owner   | "write \"of this proposal\" after the range, or else write it as in \"clauses 2 to 4 and 6 of the Lease\""
   list          | "write a list as in \"clauses 2, 3 and 5\", and spell out any other number"
   quantity      | "put a comma before a quantity, or leave out the word before \"clause\""
   document      | "write \"of this proposal\", or else a title such as \"the Lease\", or \"clause no.\""
@@ -119,7 +120,9 @@ pub fn ranges(text: Str, quotations: [Str] = []) -> List<Range> {
   for head in 0..tokens.size {
     (first, last) = range_ends(tokens, head) else continue
     if quoted.any(((start, end)) => start <= first and last < end) { continue }
-    if owner_at(tokens, skip_asides(tokens, last + 1)) is :this_proposal {
+
+    run = run_at(tokens, head) else panic("a range starts a run")
+    if owner_at(tokens, list_in(run, tokens, head).end) is :this_proposal {
       found.push(Range { first: clause_number(tokens[first]), last: clause_number(tokens[last]) })
     }
   }
@@ -183,25 +186,33 @@ fn run_at(tokens: [Str], head: Int) -> Run? {
   run
 }
 
-// Returns the positions of the names that the word at `head` introduces, if any.
-fn cited_names(tokens: [Str], head: Size, context: Context) -> List<Int> {
-  run = run_at(tokens, head) else return []
+// The numbers of a run that name clauses, and the position of the words that say whose they are.
+data NameList { names: List<Int>, end: Int }
 
-  // The numbers after the list's end are quantities, as in "under clause 2, 30 stalls may open".
-  is_plural = tokens[head].equals_no_case_ascii("clauses")
+// The numbers after the list's end are quantities, as in "under clause 2, 30 stalls may open".
+fn list_in(run: Run, tokens: [Str], head: Size) -> NameList {
   var names = run.names
   if run.links.find_last_where(link => link != :comma) is some(last) {
     names.truncate(last + 2)
-  } else if not is_plural {
+  } else if not is_plural(tokens[head]) {
     names.truncate(1)
   }
 
-  // But a quantity seldom ends a sentence, and a list with no "and" may go on unless it does.
+  NameList { end: skip_asides(tokens, names[names.size - 1] + 1), names }
+}
+
+fn is_plural(word: Str) -> Bool { word.equals_no_case_ascii("clauses") }
+
+// Returns the positions of the names that the word at `head` introduces, if any.
+fn cited_names(tokens: [Str], head: Size, context: Context) -> List<Int> {
+  run = run_at(tokens, head) else return []
+  NameList { names, end } = list_in(run, tokens, head)
+
+  // A quantity seldom ends a sentence, and a list with no "and" may go on unless it does.
   ends_sentence = word_at(tokens, run.end) is "" | "." | "!" | "?" | ":" | ")" | "]"
   has_quantity = names.size < run.names.size
   has_unclear_end = run.links.last() == :comma and has_quantity == ends_sentence
 
-  end = skip_asides(tokens, names[names.size - 1] + 1)
   owner = owner_at(tokens, end)
   if owner is :this_proposal { check_letters(tokens, head, names, context) }
 
@@ -215,7 +226,7 @@ fn cited_names(tokens: [Str], head: Size, context: Context) -> List<Int> {
       :range
     :this_proposal if is_range_to_clause(tokens, end) => :range
     :this_proposal if names.any(name => is_hyphenated_range(tokens[name])) => :range
-    :this_proposal if is_plural != (names.size > 1) or has_unclear_end => :list
+    :this_proposal if is_plural(tokens[head]) != (names.size > 1) or has_unclear_end => :list
     :this_proposal if run.links.count(link => link == :conjunction) > 1 => :list
     :this_proposal if may_be_quantity(tokens, head) and not names_part(tokens, names[0], context) =>
       :quantity
