@@ -22,6 +22,8 @@
    says that it was struck.
 7. If any instruction is rejected, nothing is printed that could be taken for a result.
 8. A range with an end that isn't a clause is rejected, and never guessed at.
+9. Words that are read as another document's reference are never renumbered, and never block an
+   amendment or crash the command.
 
 ## Other rules
 - References aren't marked up. "Between clause 1 and clause 3" names just those two.
@@ -134,6 +136,9 @@
 - In deciding whether a struck clause or part is put back, ranges are compared by their ends.
 - Nothing but "to" may stand between a range's numbers, and no bracket may touch the second. So
   "clauses 2 (Fees) to 4" and "clauses 2 to 4(1)" are rejected.
+- A range that leads to a title by only commas and numbers is rejected even past a "(Fees)" or
+  "above", even if the title is our own, and even with no number, as in "clauses 2 to 4, of the Roads
+  Act". A semicolon isn't a comma here.
 - "Clauses 2 to 4 inclusive" is rejected if it goes on as in "and 6" or "of the Roads Act", which
   would otherwise be missed. "(Inclusive)" is read like any other words in brackets.
 

@@ -74,13 +74,17 @@ after the number and not before it, and call this one `this proposal`.
 
 A **range** is written as `clauses 2 to 4`, and refers to those three clauses. Its two ends are
 renumbered, and the words around it are read as for any reference. It's rejected if an end doesn't
-exist, or if its first number isn't lower than its second.
+exist, or if its first number isn't lower than its second. Another document's list may have ranges
+anywhere, so `clauses 2 to 4 and 6 of the Roads Act` is ordinary words.
 
 These are rejected too, in the heading, in a clause, in new words and in the words that a
 replacement leaves:
 - **Another form of range:** `clauses 2-4`, `clauses 2 through 4`, `clause 2 to 4`,
   `clause 2 to clause 4`, one with a part as an end, and one inside a list, as in
   `clauses 1 and 3 to 5`. Write `clauses 2 to 4` or `clause 1 and clauses 3 to 5`, or list them.
+- **A range, then only commas and numbers, and then a title,** as in
+  `clauses 2 to 4, 6, 8 of the Roads Act` and `clauses 2 to 4, 5 of the Traders`. Write
+  `of this proposal` after our range, or `and` before the last number of another document's list.
 - **The proposal's own title,** as in `clause 2 of the Rules` under the heading `Market Rules`.
   That's any title whose capitalized words also stand together in the heading's first paragraph, as
   whole words and in any case. Write `of this proposal`, which always means ours. For another

@@ -233,7 +233,11 @@ fn cited_names(tokens: [Str], head: Size, context: Context) -> List<Int> {
     :this_proposal if may_share_owner(tokens, end) => :shared_owner
     :this_proposal => {
       check_surroundings(tokens, head, end)
-      if run.links.has(:range) { check_inclusive(tokens, head, end) }
+      if run.links.has(:range) {
+        check_range_owner(tokens, head, end)
+        check_inclusive(tokens, head, end)
+      }
+
       return names
     }
   }
@@ -264,6 +268,15 @@ fn check_surroundings(tokens: [Str], head: Size, end: Int) {
 
   if number_after(tokens, end, ["up", "to", "clause"]) is some(last) {
     fail unclear(tokens[head..last + 1], :range)
+  }
+}
+
+// Checks that a range doesn't start another document's list, as in "2 to 4, 6, 8 of the Lease".
+fn check_range_owner(tokens: [Str], head: Size, end: Int) {
+  var at = end
+  while number_after(tokens, at, [","]) is some(number) { at = skip_asides(tokens, number + 1) }
+  if owner_at(tokens, skip_comma(tokens, at)) is :titled(_, after) {
+    fail unclear(tokens[head..after], :range_owner)
   }
 }
 
