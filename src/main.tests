@@ -572,3 +572,16 @@ test "a range isn't taken for ours if only commas and numbers come before a titl
       + `after the range, or else write it as in "clauses 2 to 4 and 6 of the Lease"`,
   )
 }
+
+test "\"inclusive\" doesn't hide the words after a range" with scenarios {
+  (range, rest) = each(
+    ("Clauses 2 to 4 inclusive", " as well as 6"),
+    ("Clauses 2 to 4 inclusive", " (Fees) of the Roads Act"),
+    ("Clauses 2 to 4, both inclusive", ", of the Roads Act"),
+  )
+  expect_refusal(
+    "{six_clauses}\n7. {range}{rest} apply.\n",
+    saturdays,
+    "p.txt:7: \"{range}\" is unclear: put \"inclusive\" in brackets, or leave it out",
+  )
+}
