@@ -335,3 +335,54 @@ test "\"inclusive\" doesn't hide a range's owner, or the rest of a list" {
     ..,
   }
 }
+
+fn has_our_range(text: Str) -> Bool {
+  (mark(text) catch _ { return false }).contains("<2> to <4>")
+}
+
+// A comma after the words may go with them, or with the rest of the sentence.
+fn expect_inclusive_hides_nothing(rest: Str) {
+  range = "clauses 2 to 4{each("", " (Fees)")}"
+  (inclusive, comma) = (each("inclusive", "Both Inclusive"), each("", ","))
+  if not has_our_range("{range}{rest}") or not has_our_range("{range}{comma}{rest}") {
+    expect pieces("{range}{each(" ", ", ")}{inclusive}{comma}{rest}") fails Unclear { .. }
+  }
+}
+
+test "an inclusive range is refused unless it's ours without that word" (
+  fragments: [Fragment?; 6],
+) {
+  rest = words.tidy(fragments.filter_map(fragment => fragment?.text).join(""))
+  expect_inclusive_hides_nothing(" {rest}")
+}
+
+// Random fragments seldom make these.
+test "an inclusive range is refused for each thing that may not follow a range" {
+  rest = each(
+    " as well as 6",
+    " up to clause 6",
+    " to clause 6",
+    " (Fees) and 6",
+    " above of the Roads Act",
+    " of the lease",
+    " and clause 6 of the Roads Act",
+    ", 6, 8 of the Roads Act",
+    ", 6.",
+    ",6 and 7",
+    " (b)",
+  )
+  expect not has_our_range("clauses 2 to 4{rest}")
+  expect_inclusive_hides_nothing(rest)
+}
+
+test "an inclusive range is ours if nothing unclear follows it" {
+  inclusive = each(" inclusive", ", inclusive,", " both inclusive", ", both inclusive,")
+  rest = each("", " apply", " (Fees) of this proposal", " and clauses <6> to <7> inclusive")
+  marked = "clause 9 of the Lease, clauses <2> to <4>{inclusive}{rest}"
+  expect mark(unmark(marked)) == marked
+}
+
+test "a quantity may follow \"both inclusive\", but not \"inclusive\" alone" {
+  expect has_our_range("Under clauses 2 to 4, both inclusive, 30 stalls open")
+  expect pieces("Under clauses 2 to 4 inclusive, 30 stalls open") fails Unclear { .. }
+}
