@@ -139,8 +139,9 @@
 - A range that leads to a title by only commas and numbers is rejected even past a "(Fees)" or
   "above", even if the title is our own, and even with no number, as in "clauses 2 to 4, of the Roads
   Act". A semicolon isn't a comma here.
-- "Clauses 2 to 4 inclusive" is rejected if it goes on as in "and 6" or "of the Roads Act", which
-  would otherwise be missed. "(Inclusive)" is read like any other words in brackets.
+- A comma after "inclusive" may be that word's or the sentence's, so the range has to be ours both
+  with it and without it. "(Inclusive)" is read like any other words in brackets.
+- "Clauses 2 to 4 inclusive, 30 stalls" is rejected, though it's accepted with "both inclusive".
 
 ### Limits
 - Any title in the heading's first paragraph may be ours. So if "Made under clause 2 of the Roads

@@ -85,6 +85,9 @@ replacement leaves:
 - **A range, then only commas and numbers, and then a title,** as in
   `clauses 2 to 4, 6, 8 of the Roads Act` and `clauses 2 to 4, 5 of the Traders`. Write
   `of this proposal` after our range, or `and` before the last number of another document's list.
+- **A range with `inclusive` or `both inclusive`,** with or without commas, wherever it would be
+  rejected or be another document's without them. That includes `clauses 2 to 4 inclusive as well as
+  6` and `clauses 2 to 4, both inclusive, of the Roads Act`. Write `(inclusive)`, or leave it out.
 - **The proposal's own title,** as in `clause 2 of the Rules` under the heading `Market Rules`.
   That's any title whose capitalized words also stand together in the heading's first paragraph, as
   whole words and in any case. Write `of this proposal`, which always means ours. For another
@@ -216,7 +219,7 @@ given, and that the printed final text is the one that was worked out.
   move or strike after one move that lasts.
 - Lists, quantities and documents' names are put together in many ways, and each has to be read as
   it was meant or else rejected. NOTES.md has wordings that are still misread.
-- The five kinds of rejected wording above are tried in each place where references are read, along
+- The kinds of rejected wording above are all tried in each place where references are read, along
   with wordings close to them that have to be accepted. Clauses are indented and numbered in many
   ways, and each has to be kept, or else the file rejected.
 - A script runs 10 amendments that each move all of 20,000 clauses, 10 that move 26,000 parts, and

@@ -178,6 +178,8 @@ test "a range is refused wherever it's read, if its form, its ends or its owner 
     "clauses 2 to 3 of the lease",
     "the Act, clauses 2 to 3",
     "clauses 2 to 3 as well as 1",
+    "clauses 2 to 3 inclusive as well as 1",
+    "clauses 2 to 3, both inclusive, of the Roads Act",
     "clauses 2 to 3 and clause 5 of the Roads Act",
   )
   expect_refused("Market Rules", "See {text}")

@@ -65,6 +65,8 @@ pub fn pieces(text: Str, context: Context = Context {}) -> List<Piece> {
     }
   }
 
+  check_without_inclusive(tokens, context)
+
   var found = List<Piece>(), pending = ""
   for at, token in tokens {
     invariant spelled(found) + pending == tokens[..at].join("")
@@ -280,12 +282,55 @@ fn check_range_owner(tokens: [Str], head: Size, end: Int) {
   }
 }
 
-// Checks that an "inclusive" after a range doesn't hide its owner, or the rest of a list.
+// Checks that an "inclusive" after a range doesn't lead on to a number, even to a quantity.
 fn check_inclusive(tokens: [Str], head: Size, end: Int) {
   next = skip_words(tokens, skip_comma(tokens, end), ["inclusive"]) else return
-  goes_on = link_at(tokens, next) is some((_, at)) and is_name(tokens, at)
-  if goes_on or owner_at(tokens, skip_comma(tokens, next)) is not :this_proposal {
+  if link_at(tokens, next) is some((_, at)) and is_name(tokens, at) {
     fail unclear(tokens[head..next], :inclusive)
+  }
+}
+
+// The "inclusive" or "both inclusive" after the range at `head`, with any comma and space before
+// it.
+data Inclusive { head: Int, start: Int, end: Int }
+
+fn inclusive_at(tokens: [Str], head: Size) -> Inclusive? {
+  (_, last) = try range_ends(tokens, head)
+  next = skip_asides(tokens, last + 1)
+  first = skip_comma(tokens, next)
+  word = skip_words(tokens, first, ["both"]) else first
+  ("inclusive", number) = word_at(tokens, word).cut(',') else return none
+
+  // With no space, as in "inclusive,6", a number is hidden in the same token.
+  if number is not none { fail unclear(tokens[head..word + 1], :inclusive) }
+  Inclusive { head, start: if tokens[next - 1] == " " { next - 1 } else { next }, end: word + 1 }
+}
+
+// Checks that each range would still be ours without its "inclusive".
+fn check_without_inclusive(tokens: [Str], context: Context) {
+  var found = List<Inclusive>()
+  for head in 0..tokens.size {
+    if inclusive_at(tokens, head) is some(inclusive) { found.push(inclusive) }
+  }
+
+  if found.is_empty() { return }
+
+  // A comma after the word may go with it, or with the rest of the sentence.
+  var dropped = Set<Int>()
+  for drops_comma in [false, true] {
+    for each in found {
+      for at in each.start..each.end { dropped.add(at) }
+      comma = skip_space(tokens, each.end)
+      if drops_comma and tokens.get(comma) == "," { dropped.extend([each.end, comma]) }
+    }
+
+    kept = List.filled_by(tokens.size, at => at).filter(at => not dropped.has(at))
+    rest = kept.map(at => tokens[at])
+    for each in found {
+      head = kept.partition_point(at => at < each.head)
+      is_ours = (cited_names(rest, head, context).size > 0) catch _ { false }
+      if not is_ours { fail unclear(tokens[each.head..each.end], :inclusive) }
+    }
   }
 }
 
