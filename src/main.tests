@@ -585,3 +585,42 @@ test "\"inclusive\" doesn't hide the words after a range" with scenarios {
     "p.txt:7: \"{range}\" is unclear: put \"inclusive\" in brackets, or leave it out",
   )
 }
+
+test "a reference's letter isn't replaced as if it were a word" with scenarios {
+  expect_refusal(
+    "1. A trader must:\n   (a) pay the fee; and\n   (b) clear the pitch.\n"
+      + "2. A breach of clause 1(a) ends the permit.\n",
+    `In clause 2, replace "a" with "any"`,
+    `a.txt:1: "a" isn't in this clause`,
+  )
+}
+
+test "a word is found beside a reference's letter, and a letter with its brackets" with scenarios {
+  original = """
+    1. A trader
+       must:
+       (a) pay the fee; and
+       (b) clear the pitch
+        by 7 pm.
+    2. Breaking clause 1(a) ends a permit.
+    3. The clerk enforces clause 1(a).
+    4. Clauses 1 to 3 inclusive apply to charities.
+    5. Under clauses 1 to 3, 30 stalls open.
+    """
+  first = """
+    In clause 2, replace "a" with "any"
+    In clause 3, replace "(a)" with "(b)"
+    {saturdays}
+    """
+  expected = """
+    1. The market is on Saturdays.
+    2. A trader must:
+       (a) pay the fee; and
+       (b) clear the pitch by 7 pm.
+    3. Breaking clause 2(a) ends any permit.
+    4. The clerk enforces clause 2(b).
+    5. Clauses 2 to 4 inclusive apply to charities.
+    6. Under clauses 2 to 4, 30 stalls open.
+    """
+  expect_output([first], "text", expected, original)
+}
