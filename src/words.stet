@@ -83,10 +83,24 @@ fn is_word_char(c: Char) -> Bool {
     or unicode.category(c) is :nonspacing_mark | :spacing_mark | :enclosing_mark
 }
 
+// Whether this token is a letter such as the "a" in "clause 1(a)", "section 3A(a)" or "s.3(a)".
+pub fn is_cited_letter(text: [Str], at: Int) -> Bool {
+  2 <= at < text.size - 1
+    and text[at - 1] == "("
+    and text[at + 1] == ")"
+    and text[at].bytes is ['a'..='z']
+    and text[at - 2].bytes.any(byte => byte.is_digit())
+}
+
 pub type Occurrence = absent | once(at: Size) | ambiguous
 
+// An occurrence has the quoted tokens, and both brackets of each cited letter that's among them.
 pub spec fn occurs_at(text: [Str], quoted: [Str], at: Int) -> Bool {
-  0 <= at <= text.size - quoted.size and text[at..at + quoted.size] == quoted
+  0 <= at <= text.size - quoted.size
+    and text[at..at + quoted.size] == quoted
+    and every letter in at..at + quoted.size {
+      if is_cited_letter(text, letter) { at <= letter - 1 and letter + 1 < at + quoted.size }
+    }
 }
 
 // Looks for quoted tokens in a text's. Occurrences that overlap each count.

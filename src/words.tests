@@ -31,3 +31,19 @@ test "tidying leaves one space wherever there were any, and changes nothing else
   spelled = solid.map(part => part.map(c => "{c}").join(""))
   expect tidy(" {spelled.join(each(" ", "\t\r\n", "\u{a0} "))}\n") == spelled.join(" ")
 }
+
+test "any stretch of a reference is found, unless it has the letter and lacks a bracket" {
+  pieces = ["see", " ", each("3", "12A", "2.1", "s.3"), "(", each("a", "z"), ")", " ", "now"]
+  start = each(0..pieces.size)
+  quoted = pieces[start..each(start + 1..=pieces.size)]
+  is_cut = quoted.has(pieces[4]) and not (quoted.has("(") and quoted.has(")"))
+  expect (look(pieces.join(""), quoted.join("")) is :absent) == is_cut
+}
+
+test "anything else in brackets is a word" {
+  (text, quoted) =
+    each(("3 (a)", "a"), ("fee(s)", "s"), ("3(A)", "A"), ("3(ii)", "ii"), ("3(b)(i)", "i"))
+  expect look(text, quoted) is :once(_)
+}
+
+expect look("(a) and clause 1(a)", "(a)") == :ambiguous
