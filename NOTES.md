@@ -55,6 +55,8 @@
 - A label is a number and capital letters. It's used once in its amendment, and means nothing after.
 - Hyphenated words, contractions and numbers such as 5.50 and 8:30 are each one word in a quotation.
   But a final "'s" stands apart, so "it" is found in "it's".
+- The number before a letter in brackets may be any word with a digit, so "a" isn't found in "3A(a)"
+  or "s.3(a)". But "i" is found in "2(b)(i)", since its brackets touch no number.
 - A replacement never lets two words touch, and leaves no space after `( [ “ ‘` or before closing
   punctuation where it joins the old words. That's any of `. , ; : ! ? ) ] ” ’` with no word right
   after it. A space that's written before such a mark is kept.

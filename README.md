@@ -144,7 +144,8 @@ that was only relettered, or that only moved or was struck with its clause.
 Every number, letter and quotation in an amendment, even in its new words, refers to the text as it
 stood **before that amendment**. Quoted words have to occur in their clause exactly once, as whole
 words and in the same case. Straight and curly apostrophes are different, so `can't` doesn't find
-`can’t`.
+`can’t`. One small letter in brackets that touch a number, as in `clause 1(a)` or `section 3(a)`, is
+found only by a quotation that takes in both brackets. So `(a)` finds it, and `a` doesn't.
 
 **A range keeps its clauses.** An amendment is rejected if it moves a clause into or out of a range,
 inserts or strikes one inside it, or moves an end past another of its clauses. To do any of those,

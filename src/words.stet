@@ -130,7 +130,7 @@ pub fn locate(text: [Str], quoted: [Str]) -> Occurrence {
       if occurs_at(text, quoted, earlier) { first == earlier }
     }
 
-    if text[at..at + quoted.size] == quoted {
+    if text[at..at + quoted.size] == quoted and not cuts_letter(text, at, at + quoted.size) {
       if first is not none { return :ambiguous }
 
       first = at
@@ -138,4 +138,9 @@ pub fn locate(text: [Str], quoted: [Str]) -> Occurrence {
   }
 
   if first is some(place) { :once(place) } else { :absent }
+}
+
+// Whether these tokens take in a cited letter without one of its brackets.
+fn cuts_letter(text: [Str], start: Int, end: Int) -> Bool {
+  start < end and (is_cited_letter(text, start) or is_cited_letter(text, end - 1))
 }
