@@ -207,3 +207,13 @@ test "a range is still ours if its numbers lead to no title" {
   )
   expect_right("Market Rules", "Under clauses <2> to <3>{rest}")
 }
+
+test "a letter that the heading cites is never its title, however it's relettered" {
+  other = "See clause 7 of {each("B", "A", "C")}"
+  var past = History(proposal.parse("Rules on clause 1(a)\n1. {other}\n  (a) Pay."))
+  for _ in 0..3 {
+    past.amend(amendment.parse("Insert at the start of clause 1: \"{other}\""))
+  }
+
+  expect_as_meant(past, other)
+}
