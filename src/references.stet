@@ -35,7 +35,15 @@ pub fn Unclear.message(self) -> Text { "\"{@phrase}\" is unclear: {@doubt.advice
 pub type OwnTitle { key: Text }
 
 pub fn OwnTitle.new(paragraph: Str) -> OwnTitle {
-  OwnTitle { key: search_key(words.tokens(words.tidy(paragraph))) }
+  text = words.tidy(paragraph)
+  var tokens = words.tokens(text)
+
+  // A cited letter is no word, and relettering mustn't change which titles are ours.
+  for at in 0..tokens.size {
+    if words.is_cited_letter(tokens, at) { tokens[at] = "" }
+  }
+
+  OwnTitle { key: search_key(tokens) }
 }
 
 fn OwnTitle.has(self, title: [Str]) -> Bool { @key.contains(search_key(title)) }
