@@ -624,3 +624,56 @@ test "a word is found beside a reference's letter, and a letter with its bracket
     """
   expect_output([first], "text", expected, original)
 }
+
+test "a clause that's put back with the one it cites isn't taken for another" with scenarios {
+  original = """
+    1. Stalls open at 8 am.
+    2. Charities are exempt from clause 3.
+    3. The fee is £5.
+    4. Charities are exempt from clause 5.
+    5. Traders need insurance.
+    6. Dogs are not allowed.
+    """
+  first = "Strike clause 2\nStrike clause 3\nStrike clause 4\nStrike clause 5"
+  second = """
+    Insert after clause 1: "Charities are exempt from clause 1A."
+    Insert clause 1A after clause 1: "Traders need insurance."
+    """
+  (only, expected) = each(
+    ("amendment", "Strike clause 2\nStrike clause 3"),
+    ("numbers", "Old  New\n1    1\n2    struck\n3    struck\n4    2\n5    3\n6    4"),
+  )
+  expect_output([first, second], only, expected, original)
+}
+
+test "a new clause that cites another doesn't take a struck one's row" with scenarios {
+  original = """
+    1. Stalls open at 8 am.
+    2. The fee is £5.
+    3. Clause 2 does not apply to charities.
+    4. Dogs are not allowed.
+    """
+  second = """
+    Insert clause 9A at the end: "Traders need insurance."
+    Insert at the end: "Clause 9A does not apply to charities."
+    """
+  third = """
+    Insert clause 1A after clause 1: "The fee is £5."
+    Insert after clause 1: "Clause 1A does not apply to charities."
+    """
+  combined = """
+    Insert clause 4A after clause 4: "Traders need insurance."
+    Insert clause 4B after clause 4: "Clause 4A does not apply to charities."
+    """
+  numbers = """
+    Old       New
+    1         1
+    2         2
+    3         3
+    4         4
+    inserted  5
+    inserted  6
+    """
+  (only, expected) = each(("amendment", combined), ("numbers", numbers))
+  expect_output(["Strike clause 2\nStrike clause 3", second, third], only, expected, original)
+}
