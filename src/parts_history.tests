@@ -118,7 +118,7 @@ test "two changes to one clause and its parts agree with the model, for every pa
 
 // Returns the amendment that makes the text into `wanted`, by moving and rewording all that it has
 // of that, inserting the rest, and striking what's over. `in_force` names them.
-fn restoring(in_force: Draft, wanted: Draft) -> Text {
+pub fn restoring(in_force: Draft, wanted: Draft) -> Text {
   var lines = List<Text>()
   for each in wanted.provisions {
     (name, text) = (in_force.name_of(each.id), in_force.spell(each.items))
