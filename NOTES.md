@@ -38,7 +38,13 @@
   clauses had the same words, we prefer the one that had them in the original, and then the one
   whose place it's in. They keep their order if one is put back and another stands in.
 - A new clause that was inserted before the strike, or that's reworded to match, stands in for the
-  struck one only while it has those words and the clause itself hasn't been put back.
+  struck one only while it has those words and the clause itself hasn't been put back. One that has
+  a struck one's words only by citing such a stand-in is a stand-in too.
+- A new clause has a struck one's words only if its references name the same clauses and parts,
+  whether those are the original's or were added since. Those put back along with it count, even if
+  they cite each other.
+- If a clause that's put back could be either of two struck ones, a reference to it from another
+  that's put back with it decides which. But the preferences for words, place and parts come first.
 - If the order can be explained in two ways, we list as few moves as we can of clauses that were
   moved. After a clause goes and comes back, that may be another list than if it had never gone, but
   only if another clause was meanwhile moved, struck or put back. The final text and the table are

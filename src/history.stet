@@ -72,7 +72,7 @@ pub fn History.amend(edit self, instructions: [Instruction]) {
   }
 
   var arrivals = order.moved_addresses(instructions).filter_map(address => @lineage.get(address))
-  @archive.record(@current, @lineage, Set.of(revised.old_addresses.values()))
+  @archive.record(@current, @lineage, revised.old_addresses)
   proof carrying_keeps_origins(@lineage, revised, @current, @original)
   @lineage = carried(@lineage, revised.old_addresses)
   @current = revised.proposal
@@ -80,7 +80,8 @@ pub fn History.amend(edit self, instructions: [Instruction]) {
   // A clause that's put back may be in another place.
   addresses = @current.addresses()
   inserted = addresses.filter(address => not revised.old_addresses.has(address))
-  arrivals += @archive.reinstate(@current, Set.of(inserted), edit @lineage)
+  @archive.put_back(@current, inserted, edit @lineage)
+  arrivals += inserted.filter_map(address => @lineage.get(address))
   @clause_trail.update(clause_order(@current, @lineage), clause_numbers(arrivals))
   @part_trail.update(part_order(@original, @current, @lineage), part_keys(arrivals))
 

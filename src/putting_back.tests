@@ -113,3 +113,93 @@ test "what's put back leaves no trace, if what it cites tells it from the others
       == report.write(case.history([:struck, :back_later]), none)
   }
 }
+
+fn combined(original: Str, amendments: [Str]) -> List<Text> {
+  var past = History(proposal.parse(original))
+  for text in amendments { past.amend(amendment.parse(text)) }
+  report.write(past, :amendment).lines().map(line => "{line}")
+}
+
+fn strikes(numbers: [Int]) -> Text { numbers.map(number => "Strike clause {number}").join("\n") }
+
+test "clauses with one opening are told apart by what their parts cite" {
+  original = "1. Exempt:\n (a) pay\n (b) clauses 1(a) and 2\n2. Fee\n"
+    + "3. Exempt:\n (a) pay\n (b) clauses 3(a) and 4\n4. Permit"
+  (cited, gone) = each(("Fee", [3, 4]), ("Permit", [1, 2]))
+  back = """
+    Insert clause 1A at the end: "Exempt:"
+    Insert clause 1B at the end of clause 1A: "pay"
+    Insert at the end of clause 1A: "clauses 1B and 1C"
+    Insert clause 1C at the end: "{cited}"
+    """
+  expect combined(original, [strikes([1, 2, 3, 4]), back]).join("\n") == strikes(gone)
+}
+
+test "of two struck clauses that are as good as each other, the one that's cited is put back" {
+  (cited, gone) = each((1, 2), (2, 1))
+  (letter, label) = each(("", "1A"), ("(a)", "1B"))
+  original = "1. Must:\n (a) pay\n2. Must:\n (a) pay\n3. See clause {cited}{letter}"
+  back = """
+    Insert clause 1A at the end: "Must:"
+    Insert clause 1B at the end of clause 1A: "pay"
+    Insert at the end: "See clause {label}"
+    """
+  expect combined(original, [strikes([1, 2, 3]), back]) == ["Strike clause {gone}"]
+}
+
+test "a reference doesn't take a clause from its own place, or a part from its own clause" {
+  expect combined("1. Spare\n2. Fee\n3. Spare\n4. See clause 3", [
+    strikes([1, 3, 4]),
+    `Insert clause 1A at the start: "Spare" Insert at the end: "See clause 1A"`,
+  ]) == [`Insert clause 2A after clause 2: "See clause 1"`, "Strike clause 3", "Strike clause 4"]
+
+  expect combined("1. Must:\n (a) pay\n2. May:\n (a) pay\n3. See clause 2(a)", [
+    strikes([1, 2, 3]),
+    `Insert clause 1A at the end: "Must:" Insert clause 1B at the end of clause 1A: "pay"`
+      + `Insert at the end: "See clause 1B"`,
+  ]) == [`Insert clause 1A after clause 1: "See clause 1(a)"`, "Strike clause 2", "Strike clause 3"]
+}
+
+test "a reference doesn't give a clause's row to a copy that's somewhere else" {
+  expect combined("1. Spare\n2. Fee\n3. See clause 1", [
+    strikes([1, 3]),
+    `Insert at the start: "Spare" Insert clause 1A at the end: "Spare"`
+      + `Insert at the end: "See clause 1A"`,
+  ])
+    == [
+      `Insert clause 2A after clause 2: "Spare"`,
+      `Insert clause 2B after clause 2: "See clause 2A"`,
+      "Strike clause 3",
+    ]
+}
+
+test "clauses that are alike keep their order, though a reference went from one to the other" {
+  change = `In clause 1, replace "clause 2" with "clause 3"`
+  expect combined("1. See clause 2\n2. Spare\n3. Spare", [
+    change,
+    strikes([1, 2, 3]),
+    `Insert at the end: "See clause 1A" Insert at the end: "Spare"`
+      + `Insert clause 1A at the end: "Spare"`,
+  ]) == [change]
+}
+
+test "a clause that cited an added one is put back only if it cites that very one" {
+  cited = each(2, 3)
+  lines = combined("1. Hours\n2. Fee", [
+    `Insert clause 2A at the end: "Cats" Insert at the end: "Dogs" Reword clause 1: "See clause 2A"`,
+    strikes([1, 3]),
+    `Insert after clause 1: "Cats"`,
+    `Reword clause 2: "Hens"`,
+    "Insert at the start: \"See clause {cited}\"",
+  ])
+  expect lines.has("Strike clause 1") == (cited == 3)
+}
+
+test "a clause that cites a stand-in counts as a struck one only while that stands in" {
+  original = "1. Fee\n2. See clause 1\n3. Hours\n4. Dogs"
+  (first, citing) =
+    (strikes([1, 2, 4]) + ` Insert at the start: "Soon"`, `Insert after clause 1: "See clause 1"`)
+  (change, undoing) = (`Reword clause 1: "Fee"`, `Reword clause 1: "Soon"`)
+  expect combined(original, [first, change, citing]) == ["Strike clause 4"]
+  expect combined(original, [first, change, citing, undoing]) == combined(original, [first, citing])
+}
