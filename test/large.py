@@ -112,6 +112,25 @@ def many_ranges(count, rounds):
     check(original, amendments, text())
 
 
+def many_put_back(count):
+    """Each clause only cites the next. All are struck, and then put back shuffled."""
+    order = list(range(count))
+
+    def words(clause, names):
+        return f"See clause {names[clause + 1]}." if clause + 1 < count else "The end."
+
+    def text():
+        number = {clause: index + 1 for index, clause in enumerate(order)}
+        return "".join(f"{number[clause]}. {words(clause, number)}\n" for clause in order)
+
+    original, strikes = text(), [f"Strike clause {clause + 1}" for clause in order]
+    labels = [f"{clause}A" for clause in order]
+    random.shuffle(order)
+    back = [f'Insert clause {labels[each]} at the end: "{words(each, labels)}"' for each in order]
+    check(original, [strikes, back], text())
+    assert all(line.startswith("Move") for line in Path("combined").read_text().splitlines())
+
+
 def long_clause(words, step):
     changed = " ".join("new" if at % step == step // 2 else word for at, word in enumerate(words))
     check(f"1. {' '.join(words)}\n", [[f'Reword clause 1: "{changed}"']], f"1. {changed}\n")
@@ -121,5 +140,6 @@ random.seed(1)
 many_clauses(count=20_000, rounds=10)
 many_parts(count=1_000, rounds=10)
 many_ranges(count=20_000, rounds=10)
+many_put_back(count=20_000)
 long_clause([f"w{at}" for at in range(50_000)], step=100)
 long_clause(["same"] * 10_000, step=2_000)
