@@ -1,14 +1,5 @@
 # Notes
 
-## Open questions
-- **May an amendment change which clauses a range covers?** Renumbering just the ends of "clauses 2
-  to 4" would silently drop clause 3 if it's moved away or struck, and take in any clause that's put
-  between them. That breaks rule 2, so we reject the amendment unless it also writes the range
-  again. Should an insertion or a strike inside a range be accepted without that?
-- **What does a range in new words cover, if the same amendment changes what's between its ends?**
-  We assume whatever is between them afterward. Rule 1 needs that, since the combined amendment has
-  to write a later range in the original numbering. After a move, it may even say "clauses 4 to 2".
-
 ## Rules that must always hold
 1. Whenever the separate amendments are accepted, the combined amendment is accepted too. Applied to
    the original, it gives exactly the text that they give, applied in order.
@@ -134,6 +125,10 @@
   "the provision(s) of clause 2" isn't a letter.
 
 ### Ranges
+- An amendment that changes which clauses a range covers is rejected, unless it also writes the
+  range again. That includes an insertion or a strike inside it.
+- A range in new words covers whatever is between its ends after the amendment. The combined
+  amendment writes it in the original numbering, so after a move it may even say "clauses 4 to 2".
 - A range's ends have to stay its ends. The clauses between them may change places, and all of its
   clauses may move together.
 - A replacement that gives a range another end makes a new range. One that leaves both ends as they
@@ -159,3 +154,28 @@
   and "CLAUSE 2 OF THE RULES APPLIES" are another document's. The last number isn't followed in
   "clauses 1 and 3, as well as 2", "clause 1 of this proposal as well as 2", "clause 1, 2(b)
   apply" or "clauses 2 to 4, 6 apply".
+- Nor is it followed in "clauses 2 to 5, except 3", "clause 2 up to 4", "clause 2 to and including
+  4" or "clause 2 (or 3)". Nothing is renumbered in "clause(s) 2 to 4", "sub-clause 2(b)", "section
+  3", "clause 2 of Part 1", "notice under clause 2 of Sunday openings" or "under clause 1, 5 to 10 of
+  the Traders", so those clauses can be struck too.
+- Letters aren't followed in "(b) above", "clause 1(a) but not (b)", "clause 2(a and b)" or "clause
+  2, part (b)". A label that's in no reference, as in "paragraph 1A", reaches the final text.
+- Another document's numbers are taken for ours in "clause 2 in the Roads Act", "the Lease, clause
+  2", "the Roads Act (clause 2)", "the Roads Act's clause 2", "the Lease and clause 2 thereof",
+  "clause 2 [Fees] of the Lease", "clauses 2 to 4; 6 of the Lease" and "clauses 2 to 5, except clause
+  3, of the Roads Act". If that exception is in brackets, just its 3 is.
+- A replacement that quotes a range only as context, or changes an end, also lets it gain or lose
+  clauses with no warning. So does a range in a new clause.
+- An indented subheading or signature is read as more of an opening that it follows.
+- A stock opening such as "A trader must:" can make an unrelated new clause count as a struck one,
+  even after the real one is put back. One that's put back with an extra part may count as another
+  that had its opening.
+- Among struck clauses that are alike even in what they cite, a choice isn't gone back on. So one
+  that cites them may count as new, though another choice would have put it back. Thousands of those
+  that cite each other in circles are slow to put back.
+- Two slips with quotes, as in `"Uno.”` and a later `“Tres."`, swallow the instructions between them.
+- Where a word ends can surprise. "5" isn't found in "No.5", and nor is part of a Chinese phrase.
+  Replacing a final "'s", or deleting a word beside a straight quote, can leave a stray space.
+- An emoji with a variation selector hides the word that touches it, from quotations and as a
+  reference. Deleting just the emoji gives a text that's rejected if it's read again.
+- Changing every tenth word of a clause of 50,000 takes from 10 seconds to over a minute.

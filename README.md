@@ -158,14 +158,18 @@ That gives `Clauses 2 to 5`, since a range in new words covers whatever is betwe
 **after** the amendment. Either end may be a new clause's label, and the first has to come before
 the second by then. The combined amendment leaves out a range that was only renumbered.
 
+**Careful: any rewording writes its ranges again,** even one that's only meant to change another
+word. So does a replacement whose quotation takes in both of a range's ends. If the same amendment
+moves, inserts or strikes a clause between those ends, the range gains or loses it with no warning.
+
 ## What's proved, checked and tested
 **Checked on every run that prints the combined amendment:** it's first read back and applied to the
 original, and has to give exactly the final text and the same table. If it didn't, the command would
 stop and print no result.
 
 **Checked whenever a new clause or part counts as a struck one:** it has the words that were
-recorded for that one, and no other already stands for it. For a clause, only the opening has to
-match.
+recorded for that one, apart from its references, and no other already stands for it. For a clause,
+only the opening has to match. That its references name the same clauses is only tested.
 
 **Proved,** from the instructions as they were parsed. It isn't proved that the command never
 crashes, and these rules say nothing about a run that does.
@@ -181,8 +185,9 @@ crashes, and these rules say nothing about a run that does.
 - **Quotations.** An amendment is accepted only if each quotation occurs exactly once in the clause
   or part that it names, as that stood. The step that replaces words rejects them just when a
   quotation doesn't occur once, or two overlap. The new words take the quoted ones' place, and apart
-  from spaces nothing else changes. Where a word ends, the spacing at the joins, and the last step
-  that tidies white space are only tested.
+  from spaces nothing else changes. A quotation that has a cited letter without both brackets
+  doesn't count as occurring. Which letters are cited, where a word ends, the spacing at the joins,
+  and the last step that tidies white space are only tested.
 - **References.** After an amendment, each reference that was found has the new number and letter of
   the very clause or part that it named, in the heading, in old words and in new ones. Nothing else
   changes in the heading, or in an opening or a part whose words aren't amended. That parts are
@@ -206,7 +211,7 @@ crashes, and these rules say nothing about a run that does.
 
 **Finding references and ranges is only tested,** and so is finding the same ones again after
 renumbering. The proofs still hold if one of ours is missed, or if another document's is taken for
-ours. NOTES.md and REVIEWS.md have wordings where that happens.
+ours. NOTES.md has wordings where that happens.
 
 **Only tested:** everything else. That includes the file formats, the exit codes, the other reasons
 to reject an amendment, that a valid one passes every step, that the files are taken in the order
@@ -218,10 +223,13 @@ given, and that the printed final text is the one that was worked out.
   and without one change that's undone among others that last. The second leaves out the cases where
   it's unclear what was undone, for which NOTES.md has the rules. For parts, the second tries one
   move or strike after one move that lasts.
+- Random clauses and parts that cite each other are struck and put back. That must never count as a
+  change of words, and must leave no trace unless two are alike even in what they cite.
 - Lists, quantities and documents' names are put together in many ways, and each has to be read as
   it was meant or else rejected. NOTES.md has wordings that are still misread.
 - The kinds of rejected wording above are all tried in each place where references are read, along
   with wordings close to them that have to be accepted. Clauses are indented and numbered in many
   ways, and each has to be kept, or else the file rejected.
 - A script runs 10 amendments that each move all of 20,000 clauses, 10 that move 26,000 parts, and
-  10 on 20,000 ranges that each cover 20,000 clauses.
+  10 on 20,000 ranges that each cover 20,000 clauses. It also puts back 20,000 that each cite the
+  next.
