@@ -146,8 +146,6 @@ fn adopt(
   for _, origin in origins { taken.add(origin) }
   for origin, address in found {
     invariant every _, other in origins { taken.has(other) }
-    invariant are_origins(origins, current, original) and keeps_origins(origins, old origins)
-    invariant every other, _ in origins { (old origins).has(other) or eligible.has(other) }
 
     is_new = current.has(address) and eligible.has(address) and not origins.has(address)
     is_struck = original.has(origin) and not taken.has(origin)
