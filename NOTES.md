@@ -156,14 +156,14 @@
   apply" or "clauses 2 to 4, 6 apply".
 - Nor is it followed in "clauses 2 to 5, except 3", "clause 2 up to 4", "clause 2 to and including
   4" or "clause 2 (or 3)". Nothing is renumbered in "clause(s) 2 to 4", "sub-clause 2(b)", "section
-  3", "clause 2 of Part 1", "notice under clause 2 of Sunday openings" or "under clause 1, 5 to 10 of
-  the Traders", so those clauses can be struck too.
+  3", "clause 2 of Part 1", "notice under clause 2 of Sunday openings" or "under clause 1, 5 to 10
+  of the Traders", so those clauses can be struck too.
 - Letters aren't followed in "(b) above", "clause 1(a) but not (b)", "clause 2(a and b)" or "clause
   2, part (b)". A label that's in no reference, as in "paragraph 1A", reaches the final text.
 - Another document's numbers are taken for ours in "clause 2 in the Roads Act", "the Lease, clause
   2", "the Roads Act (clause 2)", "the Roads Act's clause 2", "the Lease and clause 2 thereof",
-  "clause 2 [Fees] of the Lease", "clauses 2 to 4; 6 of the Lease" and "clauses 2 to 5, except clause
-  3, of the Roads Act". If that exception is in brackets, just its 3 is.
+  "clause 2 [Fees] of the Lease", "clauses 2 to 4; 6 of the Lease" and "clauses 2 to 5, except
+  clause 3, of the Roads Act". If that exception is in brackets, just its 3 is.
 - A replacement that quotes a range only as context, or changes an end, also lets it gain or lose
   clauses with no warning. So does a range in a new clause.
 - An indented subheading or signature is read as more of an opening that it follows.
@@ -173,7 +173,8 @@
 - Among struck clauses that are alike even in what they cite, a choice isn't gone back on. So one
   that cites them may count as new, though another choice would have put it back. Thousands of those
   that cite each other in circles are slow to put back.
-- Two slips with quotes, as in `"Uno.”` and a later `“Tres."`, swallow the instructions between them.
+- Two slips with quotes, as in `"Uno.”` and a later `“Tres."`, swallow the instructions between
+  them.
 - Where a word ends can surprise. "5" isn't found in "No.5", and nor is part of a Chinese phrase.
   Replacing a final "'s", or deleting a word beside a straight quote, can leave a stray space.
 - An emoji with a variation selector hides the word that touches it, from quotations and as a
