@@ -170,9 +170,11 @@
 - A stock opening such as "A trader must:" can make an unrelated new clause count as a struck one,
   even after the real one is put back. One that's put back with an extra part may count as another
   that had its opening.
-- Among struck clauses that are alike even in what they cite, a choice isn't gone back on. So one
-  that cites them may count as new, though another choice would have put it back. Thousands of those
-  that cite each other in circles are slow to put back.
+- Among struck clauses that are alike, in their original words or their last, a choice isn't gone
+  back on. So one of them, or one that cites them, may count as new, though another choice would
+  have put it back. Say that clauses 1 and 2 are both "Fee.", clause 1 is reworded to "Dog.", and
+  both are struck and then put back. "Dog." is listed as new, and clause 2 as struck.
+- Thousands of clauses that are alike and cite each other in circles are slow to put back.
 - Two slips with quotes, as in `"Uno.”` and a later `“Tres."`, swallow the instructions between
   them.
 - Where a word ends can surprise. "5" isn't found in "No.5", and nor is part of a Chinese phrase.
