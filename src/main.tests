@@ -4,9 +4,69 @@ import server/scenarios { CommandResult, run_command, write_file }
 const market =
   "Market\n\n1. Stalls open at 8 am.\n2. Traders pay under clause 3.\n3. The fee is £5.\n"
 
+const market_rules = "Market Rules\n\n1. Stalls open at 8 am.\n2. The fee is £5.\n"
+
+const lettered = """
+  1. Stalls open at 8 am.
+  2. A trader must:
+     (a) hold a permit;
+     (b) pay the clerk £5 for each day; and
+     (c) clear the pitch
+         by 7 pm.
+  3. The clerk may:
+     (a) warn a trader who breaks clause 2(c);
+     (b) close a stall.
+  4. Clauses 1 and 2(b) do not apply to charities.
+  """
+
+const five_clauses = """
+  1. Stalls open at 8 am.
+  2. Traders need a permit.
+  3. The fee is £5 a day.
+  4. Pitches are cleared by 7 pm.
+  5. Dogs are not allowed.
+  """
+
+const six_clauses = "{five_clauses}\n6. The clerk keeps a register."
+const ranged = "{five_clauses}\n6. Clauses 2 to 4 do not apply to charities."
+
+const saturdays = `Insert at the start: "The market is on Saturdays."`
+
+const own_title_advice =
+  `the heading has that title, so write "of this proposal", or else "clause no."`
+
+const range_advice =
+  `write a range by itself and of whole clauses, as in "clauses 2 to 4", or else list them`
+
 fn with_tool(scene: fn()) {
   scenarios.run(main, autostart: false, files: [("market", market)], scene)
 }
+
+// Expects a rejection with this message, and no result.
+fn expect_refusal(original: Str, instructions: Str, message: Str) {
+  with_tool(() => {
+    write_file("p.txt", original)
+    write_file("a.txt", instructions)
+    expect run_command("p.txt a.txt --only text")
+      == CommandResult { exit_code: 1, stderr: "amend: {message}\n" }
+  })
+}
+
+// Amends a proposal, and expects this output.
+fn expect_output(original: Str, amendments: [Str], only: Str, expected: Str) {
+  with_tool(() => {
+    write_file("p.txt", "{original}\n")
+    var command = "p.txt"
+    for index, text in amendments {
+      write_file("{index}.txt", "{text}\n")
+      command.add(" {index}.txt")
+    }
+
+    expect run_command("{command} --only {only}") == CommandResult { stdout: "{expected}\n" }
+  })
+}
+
+// The command line and the output
 
 test "prints a proposal" with scenarios {
   with_tool(() => {
@@ -102,6 +162,8 @@ test "a missing file or operand exits with 2" with scenarios {
   })
 }
 
+// Reading files
+
 test "an instruction after a comment is carried out, though lines end in a bare CR" with scenarios {
   with_tool(() => {
     write_file("first", "# Second reading\rStrike clause 1\r")
@@ -147,20 +209,41 @@ test "a quotation is ambiguous, though its accent is encoded in two ways" with s
   })
 }
 
-// Expects a rejection with this message, and no result.
-fn expect_refusal(original: Str, instructions: Str, message: Str) {
-  with_tool(() => {
-    write_file("p.txt", original)
-    write_file("a.txt", instructions)
-    expect run_command("p.txt a.txt --only text")
-      == CommandResult { exit_code: 1, stderr: "amend: {message}\n" }
-  })
+test "an indented last clause isn't struck with the one before" with scenarios {
+  expect_refusal(
+    "1. Stalls open at 8 am.\n 2. The fee is £5.\n",
+    "Strike clause 1\n",
+    `p.txt:2: put "2." at the margin if it starts a clause, or else at the end of the line before`,
+  )
 }
 
-const market_rules = "Market Rules\n\n1. Stalls open at 8 am.\n2. The fee is £5.\n"
+test "a proposal that's numbered another way isn't run together as a heading" with scenarios {
+  expect_refusal(
+    "Market Rules\n\n1) Stalls open at 8 am.\n2) The fee is £5.\n",
+    "Insert at the end: \"Dogs are not allowed.\"\n",
+    `p.txt:1: this proposal has no clauses; start each at the margin with "1.", "2." and so on`,
+  )
+}
 
-const own_title_advice =
-  `the heading has that title, so write "of this proposal", or else "clause no."`
+test "a part that's out of turn is reported on its own line" with scenarios {
+  expect_refusal(
+    "1. Stalls open at 8 am.\n2. A trader must:\n   (a) hold a permit;\n   (c) clear the pitch.\n",
+    "Strike clause 1\n",
+    `p.txt:4: expected part (b); if "(c)" starts no part, put it at the end of the line before`,
+  )
+}
+
+test "a clause's closing words aren't struck with its last part" with scenarios {
+  expect_refusal(
+    "1. A trader who:\n   (a) sells food; or\n   (b) sells drink,\n   must hold a permit.\n"
+      + "2. Dogs are not allowed.\n",
+    "Strike clause 1(b)\n",
+    `p.txt:4: indent this line further than "(b)" if it continues that part, `
+      + "or else move closing words into the clause's opening",
+  )
+}
+
+// Whose reference it is
 
 test "the proposal's own title isn't taken for another document's" with scenarios {
   expect_refusal(
@@ -187,21 +270,44 @@ test "a clause of a document that's named first isn't renumbered" with scenarios
   )
 }
 
-test "an indented last clause isn't struck with the one before" with scenarios {
+test "another document's list that starts with a range doesn't crash the command" with scenarios {
+  list = each("12 to 14 and 16 of the Roads Act", "2.1 to 2.4 and 6 of the Lease")
+  original = "1. Clauses {list} apply."
+  expect_output(original, [""], "text", original)
+}
+
+test "another document's list that starts with a range blocks no amendment" with scenarios {
+  first = "Strike clause 3\nInsert after clause 3: \"Pitches are free.\""
+  second = """
+    Insert at the end: "Clauses 12 to 14 and 16 of the Roads Act apply."
+    Insert at the end: "Clauses 2.1 to 2.4 and 6 of the Lease apply."
+    """
+  expected = """
+    1. The market is on Saturdays.
+    2. Stalls open at 8 am.
+    3. Traders need a permit.
+    4. Pitches are free.
+    5. Pitches are cleared by 7 pm.
+    6. Dogs are not allowed.
+    7. The clerk keeps a register.
+    8. Clauses 2 to 4 and 6 of the Roads Act apply.
+    9. Clauses 12 to 14 and 16 of the Roads Act apply.
+    10. Clauses 2.1 to 2.4 and 6 of the Lease apply.
+    """
+  original = "{six_clauses}\n7. Clauses 2 to 4 and 6 of the Roads Act apply."
+  expect_output(original, [first, second, saturdays], "text", expected)
+}
+
+test "a range isn't taken for ours if only commas and numbers come before a title" with scenarios {
   expect_refusal(
-    "1. Stalls open at 8 am.\n 2. The fee is £5.\n",
-    "Strike clause 1\n",
-    `p.txt:2: put "2." at the margin if it starts a clause, or else at the end of the line before`,
+    "{six_clauses}\n7. Clauses 2 to 4, 6, 8 of the Roads Act apply.\n",
+    saturdays,
+    `p.txt:7: "Clauses 2 to 4, 6, 8 of the Roads Act" is unclear: write "of this proposal" `
+      + `after the range, or else write it as in "clauses 2 to 4 and 6 of the Lease"`,
   )
 }
 
-test "a proposal that's numbered another way isn't run together as a heading" with scenarios {
-  expect_refusal(
-    "Market Rules\n\n1) Stalls open at 8 am.\n2) The fee is £5.\n",
-    "Insert at the end: \"Dogs are not allowed.\"\n",
-    `p.txt:1: this proposal has no clauses; start each at the margin with "1.", "2." and so on`,
-  )
-}
+// Wordings that are refused
 
 test "a list that goes on with \"as well as\" isn't followed in part" with scenarios {
   expect_refusal(
@@ -212,14 +318,41 @@ test "a list that goes on with \"as well as\" isn't followed in part" with scena
   )
 }
 
-const range_advice =
-  `write a range by itself and of whole clauses, as in "clauses 2 to 4", or else list them`
-
 test "a range with \"up to\" doesn't lose a clause" with scenarios {
   expect_refusal(
     "{market_rules}3. Dogs are not allowed.\n4. Clause 1 up to clause 3 apply on Sundays.\n",
     "Move clause 2 to the end\n",
     `p.txt:6: "Clause 1 up to clause 3" is unclear: ` + range_advice,
+  )
+}
+
+test "a range inside a list is rejected" with scenarios {
+  expect_refusal(
+    ranged.replace("2 to 4", "1 and 3 to 5"),
+    `In clause 3, replace "£5" with "£6"`,
+    "p.txt:6: \"Clauses 1 and 3 to 5\" is unclear: {range_advice}",
+  )
+}
+
+test "\"inclusive\" doesn't hide the words after a range" with scenarios {
+  (range, rest) = each(
+    ("Clauses 2 to 4 inclusive", " as well as 6"),
+    ("Clauses 2 to 4 inclusive", " (Fees) of the Roads Act"),
+    ("Clauses 2 to 4, both inclusive", ", of the Roads Act"),
+  )
+  expect_refusal(
+    "{six_clauses}\n7. {range}{rest} apply.\n",
+    saturdays,
+    "p.txt:7: \"{range}\" is unclear: put \"inclusive\" in brackets, or leave it out",
+  )
+}
+
+test "a bare letter isn't left behind by its reference" with scenarios {
+  expect_refusal(
+    lettered,
+    "Insert at the end: \"A breach of clause 2(a) or (b) ends the permit.\"\n",
+    `a.txt:1: "clause 2(a) or (b)" is unclear: `
+      + `list each part with its clause's number, as in "clauses 2(a) and 2(b)"`,
   )
 }
 
@@ -254,32 +387,7 @@ test "wordings that are close to the refused ones are still followed" with scena
   })
 }
 
-const lettered = """
-  1. Stalls open at 8 am.
-  2. A trader must:
-     (a) hold a permit;
-     (b) pay the clerk £5 for each day; and
-     (c) clear the pitch
-         by 7 pm.
-  3. The clerk may:
-     (a) warn a trader who breaks clause 2(c);
-     (b) close a stall.
-  4. Clauses 1 and 2(b) do not apply to charities.
-  """
-
-// Amends a proposal, and expects this output.
-fn expect_output(amendments: [Str], only: Str, expected: Str, original: Str = lettered) {
-  with_tool(() => {
-    write_file("p.txt", "{original}\n")
-    var command = "p.txt"
-    for index, text in amendments {
-      write_file("{index}.txt", "{text}\n")
-      command.add(" {index}.txt")
-    }
-
-    expect run_command("{command} --only {only}") == CommandResult { stdout: "{expected}\n" }
-  })
-}
+// Parts
 
 test "parts are relettered, and references follow them in number and letter" with scenarios {
   first = "Insert after clause 2(a): \"hold insurance;\"\nMove clause 1 to the end"
@@ -300,7 +408,7 @@ test "parts are relettered, and references follow them in number and letter" wit
     3. Clauses 4 and 1(c) do not apply to charities.
     4. Stalls open at 8 am.
     """
-  expect_output([first, second], "text", expected)
+  expect_output(lettered, [first, second], "text", expected)
 }
 
 test "a new clause is given parts by its label" with scenarios {
@@ -322,7 +430,7 @@ test "a new clause is given parts by its label" with scenarios {
        (b) close a stall.
     5. Clauses 1 and 3(b) do not apply to charities.
     """
-  expect_output([first], "text", expected)
+  expect_output(lettered, [first], "text", expected)
 }
 
 test "the table has a row for each part" with scenarios {
@@ -345,7 +453,7 @@ test "the table has a row for each part" with scenarios {
     inserted  1
     inserted  3(a)
     """
-  expect_output([first, second], "numbers", expected)
+  expect_output(lettered, [first, second], "numbers", expected)
 }
 
 test "the combined amendment names just the part that changed" with scenarios {
@@ -363,7 +471,7 @@ test "the combined amendment names just the part that changed" with scenarios {
     In clause 2(b), replace "£5" with "£6"
     Strike clause 3
     """
-  expect_output([first, second, "Strike clause 3"], "amendment", expected)
+  expect_output(lettered, [first, second, "Strike clause 3"], "amendment", expected)
 }
 
 test "a part that's cited can't be struck" with scenarios {
@@ -379,210 +487,6 @@ test "a quotation that's in two parts of its clause is ambiguous" with scenarios
     lettered,
     "Move clause 1 to the end\nIn clause 3, replace \"a\" with \"any\"\n",
     `a.txt:2: "a" is in this clause more than once; quote more words`,
-  )
-}
-
-test "a bare letter isn't left behind by its reference" with scenarios {
-  expect_refusal(
-    lettered,
-    "Insert at the end: \"A breach of clause 2(a) or (b) ends the permit.\"\n",
-    `a.txt:1: "clause 2(a) or (b)" is unclear: `
-      + `list each part with its clause's number, as in "clauses 2(a) and 2(b)"`,
-  )
-}
-
-test "a part that's out of turn is reported on its own line" with scenarios {
-  expect_refusal(
-    "1. Stalls open at 8 am.\n2. A trader must:\n   (a) hold a permit;\n   (c) clear the pitch.\n",
-    "Strike clause 1\n",
-    `p.txt:4: expected part (b); if "(c)" starts no part, put it at the end of the line before`,
-  )
-}
-
-const ranged = """
-  1. Stalls open at 8 am.
-  2. Traders need a permit.
-  3. The fee is £5 a day.
-  4. Pitches are cleared by 7 pm.
-  5. Dogs are not allowed.
-  6. Clauses 2 to 4 do not apply to charities.
-  """
-
-test "a range's ends follow their clauses" with scenarios {
-  first = """
-    Insert at the start: "The market is on Saturdays."
-    Insert after clause 1: "Stalls close at 6 pm."
-    """
-  second = "Move clause 2 to the end\nStrike clause 7\nIn clause 5, replace \"£5\" with \"£6\""
-  expected = """
-    1. The market is on Saturdays.
-    2. Stalls close at 6 pm.
-    3. Traders need a permit.
-    4. The fee is £6 a day.
-    5. Pitches are cleared by 7 pm.
-    6. Clauses 3 to 5 do not apply to charities.
-    7. Stalls open at 8 am.
-    """
-  expect_output([first, second], "text", expected, ranged)
-}
-
-test "a range that was only renumbered isn't in the combined amendment" with scenarios {
-  amendments = ["Strike clause 1", `In clause 2, replace "£5" with "£6"`]
-  expected = "Strike clause 1\nIn clause 3, replace \"£5\" with \"£6\""
-  expect_output(amendments, "amendment", expected, ranged)
-}
-
-test "our ranges are renumbered in the heading and in a part, and an Act's isn't" with scenarios {
-  original = """
-    Saturday Market
-
-    Traders should read clauses 2 to 3.
-
-    1. Stalls open at 8 am.
-    2. Traders need a permit.
-    3. The fee is £5 a day.
-    4. The clerk may enforce:
-       (a) clauses 1 to 3 of this proposal; and
-       (b) clauses 2 to 4 of the Roads Act.
-    """
-  expected = """
-    Saturday Market
-
-    Traders should read clauses 3 to 4.
-
-    1. Dogs are not allowed.
-    2. Stalls open at 8 am.
-    3. Traders need a permit.
-    4. The fee is £5 a day.
-    5. The clerk may enforce:
-       (a) clauses 2 to 4 of this proposal; and
-       (b) clauses 2 to 4 of the Roads Act.
-    """
-  expect_output([`Insert at the start: "Dogs are not allowed."`], "text", expected, original)
-}
-
-test "a range in new words may end at a label" with scenarios {
-  first = """
-    Insert clause 5A after clause 5: "Music is not allowed."
-    Insert at the end: "The clerk enforces clauses 4 to 5A."
-    """
-  expected = """
-    1. Traders need a permit.
-    2. The fee is £5 a day.
-    3. Pitches are cleared by 7 pm.
-    4. Dogs are not allowed.
-    5. Music is not allowed.
-    6. Clauses 1 to 3 do not apply to charities.
-    7. The clerk enforces clauses 3 to 5.
-    """
-  expect_output([first, "Strike clause 1"], "text", expected, ranged)
-}
-
-test "a range is quoted and replaced in the numbering in force" with scenarios {
-  second = """
-    In clause 5, replace "Clauses 1 to 3" with "Clauses 1 to 2"
-    Move clause 6 to the start
-    """
-  expect_output(
-    ["Move clause 1 to the end", second],
-    "text",
-    ranged.replace("2 to 4", "2 to 3"),
-    ranged,
-  )
-}
-
-test "a range that runs backward is rejected" with scenarios {
-  expect_refusal(
-    ranged.replace("2 to 4", "4 to 2"),
-    `In clause 3, replace "£5" with "£6"`,
-    "p.txt:6: this refers to clauses 4 to 2, but a range's first number must be lower than its second",
-  )
-}
-
-test "a range whose end doesn't exist is rejected" with scenarios {
-  expect_refusal(
-    ranged,
-    "# Enforcement\nInsert at the end: \"The clerk enforces clauses 2 to 9.\"\n",
-    "a.txt:2: the new clause refers to clause 9, which doesn't exist",
-  )
-}
-
-test "a range inside a list is rejected" with scenarios {
-  expect_refusal(
-    ranged.replace("2 to 4", "1 and 3 to 5"),
-    `In clause 3, replace "£5" with "£6"`,
-    "p.txt:6: \"Clauses 1 and 3 to 5\" is unclear: {range_advice}",
-  )
-}
-
-test "a clause's closing words aren't struck with its last part" with scenarios {
-  expect_refusal(
-    "1. A trader who:\n   (a) sells food; or\n   (b) sells drink,\n   must hold a permit.\n"
-      + "2. Dogs are not allowed.\n",
-    "Strike clause 1(b)\n",
-    `p.txt:4: indent this line further than "(b)" if it continues that part, `
-      + "or else move closing words into the clause's opening",
-  )
-}
-
-const six_clauses = """
-  1. Stalls open at 8 am.
-  2. Traders need a permit.
-  3. The fee is £5 a day.
-  4. Pitches are cleared by 7 pm.
-  5. Dogs are not allowed.
-  6. The clerk keeps a register.
-  """
-
-const saturdays = `Insert at the start: "The market is on Saturdays."`
-
-test "another document's list that starts with a range doesn't crash the command" with scenarios {
-  list = each("12 to 14 and 16 of the Roads Act", "2.1 to 2.4 and 6 of the Lease")
-  original = "1. Clauses {list} apply."
-  expect_output([""], "text", original, original)
-}
-
-test "another document's list that starts with a range blocks no amendment" with scenarios {
-  first = "Strike clause 3\nInsert after clause 3: \"Pitches are free.\""
-  second = """
-    Insert at the end: "Clauses 12 to 14 and 16 of the Roads Act apply."
-    Insert at the end: "Clauses 2.1 to 2.4 and 6 of the Lease apply."
-    """
-  expected = """
-    1. The market is on Saturdays.
-    2. Stalls open at 8 am.
-    3. Traders need a permit.
-    4. Pitches are free.
-    5. Pitches are cleared by 7 pm.
-    6. Dogs are not allowed.
-    7. The clerk keeps a register.
-    8. Clauses 2 to 4 and 6 of the Roads Act apply.
-    9. Clauses 12 to 14 and 16 of the Roads Act apply.
-    10. Clauses 2.1 to 2.4 and 6 of the Lease apply.
-    """
-  original = "{six_clauses}\n7. Clauses 2 to 4 and 6 of the Roads Act apply."
-  expect_output([first, second, saturdays], "text", expected, original)
-}
-
-test "a range isn't taken for ours if only commas and numbers come before a title" with scenarios {
-  expect_refusal(
-    "{six_clauses}\n7. Clauses 2 to 4, 6, 8 of the Roads Act apply.\n",
-    saturdays,
-    `p.txt:7: "Clauses 2 to 4, 6, 8 of the Roads Act" is unclear: write "of this proposal" `
-      + `after the range, or else write it as in "clauses 2 to 4 and 6 of the Lease"`,
-  )
-}
-
-test "\"inclusive\" doesn't hide the words after a range" with scenarios {
-  (range, rest) = each(
-    ("Clauses 2 to 4 inclusive", " as well as 6"),
-    ("Clauses 2 to 4 inclusive", " (Fees) of the Roads Act"),
-    ("Clauses 2 to 4, both inclusive", ", of the Roads Act"),
-  )
-  expect_refusal(
-    "{six_clauses}\n7. {range}{rest} apply.\n",
-    saturdays,
-    "p.txt:7: \"{range}\" is unclear: put \"inclusive\" in brackets, or leave it out",
   )
 }
 
@@ -622,8 +526,107 @@ test "a word is found beside a reference's letter, and a letter with its bracket
     5. Clauses 2 to 4 inclusive apply to charities.
     6. Under clauses 2 to 4, 30 stalls open.
     """
-  expect_output([first], "text", expected, original)
+  expect_output(original, [first], "text", expected)
 }
+
+// Ranges
+
+test "a range's ends follow their clauses" with scenarios {
+  first = """
+    Insert at the start: "The market is on Saturdays."
+    Insert after clause 1: "Stalls close at 6 pm."
+    """
+  second = "Move clause 2 to the end\nStrike clause 7\nIn clause 5, replace \"£5\" with \"£6\""
+  expected = """
+    1. The market is on Saturdays.
+    2. Stalls close at 6 pm.
+    3. Traders need a permit.
+    4. The fee is £6 a day.
+    5. Pitches are cleared by 7 pm.
+    6. Clauses 3 to 5 do not apply to charities.
+    7. Stalls open at 8 am.
+    """
+  expect_output(ranged, [first, second], "text", expected)
+}
+
+test "a range that was only renumbered isn't in the combined amendment" with scenarios {
+  amendments = ["Strike clause 1", `In clause 2, replace "£5" with "£6"`]
+  expected = "Strike clause 1\nIn clause 3, replace \"£5\" with \"£6\""
+  expect_output(ranged, amendments, "amendment", expected)
+}
+
+test "our ranges are renumbered in the heading and in a part, and an Act's isn't" with scenarios {
+  original = """
+    Saturday Market
+
+    Traders should read clauses 2 to 3.
+
+    1. Stalls open at 8 am.
+    2. Traders need a permit.
+    3. The fee is £5 a day.
+    4. The clerk may enforce:
+       (a) clauses 1 to 3 of this proposal; and
+       (b) clauses 2 to 4 of the Roads Act.
+    """
+  expected = """
+    Saturday Market
+
+    Traders should read clauses 3 to 4.
+
+    1. Dogs are not allowed.
+    2. Stalls open at 8 am.
+    3. Traders need a permit.
+    4. The fee is £5 a day.
+    5. The clerk may enforce:
+       (a) clauses 2 to 4 of this proposal; and
+       (b) clauses 2 to 4 of the Roads Act.
+    """
+  expect_output(original, [`Insert at the start: "Dogs are not allowed."`], "text", expected)
+}
+
+test "a range in new words may end at a label" with scenarios {
+  first = """
+    Insert clause 5A after clause 5: "Music is not allowed."
+    Insert at the end: "The clerk enforces clauses 4 to 5A."
+    """
+  expected = """
+    1. Traders need a permit.
+    2. The fee is £5 a day.
+    3. Pitches are cleared by 7 pm.
+    4. Dogs are not allowed.
+    5. Music is not allowed.
+    6. Clauses 1 to 3 do not apply to charities.
+    7. The clerk enforces clauses 3 to 5.
+    """
+  expect_output(ranged, [first, "Strike clause 1"], "text", expected)
+}
+
+test "a range is quoted and replaced in the numbering in force" with scenarios {
+  second = """
+    In clause 5, replace "Clauses 1 to 3" with "Clauses 1 to 2"
+    Move clause 6 to the start
+    """
+  expected = ranged.replace("2 to 4", "2 to 3")
+  expect_output(ranged, ["Move clause 1 to the end", second], "text", expected)
+}
+
+test "a range that runs backward is rejected" with scenarios {
+  expect_refusal(
+    ranged.replace("2 to 4", "4 to 2"),
+    `In clause 3, replace "£5" with "£6"`,
+    "p.txt:6: this refers to clauses 4 to 2, but a range's first number must be lower than its second",
+  )
+}
+
+test "a range whose end doesn't exist is rejected" with scenarios {
+  expect_refusal(
+    ranged,
+    "# Enforcement\nInsert at the end: \"The clerk enforces clauses 2 to 9.\"\n",
+    "a.txt:2: the new clause refers to clause 9, which doesn't exist",
+  )
+}
+
+// Putting back
 
 test "a clause that's put back with the one it cites isn't taken for another" with scenarios {
   original = """
@@ -643,7 +646,7 @@ test "a clause that's put back with the one it cites isn't taken for another" wi
     ("amendment", "Strike clause 2\nStrike clause 3"),
     ("numbers", "Old  New\n1    1\n2    struck\n3    struck\n4    2\n5    3\n6    4"),
   )
-  expect_output([first, second], only, expected, original)
+  expect_output(original, [first, second], only, expected)
 }
 
 test "a new clause that cites another doesn't take a struck one's row" with scenarios {
@@ -675,5 +678,5 @@ test "a new clause that cites another doesn't take a struck one's row" with scen
     inserted  6
     """
   (only, expected) = each(("amendment", combined), ("numbers", numbers))
-  expect_output(["Strike clause 2\nStrike clause 3", second, third], only, expected, original)
+  expect_output(original, ["Strike clause 2\nStrike clause 3", second, third], only, expected)
 }
