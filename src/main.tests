@@ -27,8 +27,10 @@ const five_clauses = """
   5. Dogs are not allowed.
   """
 
+const three_clauses = "1. Stalls open at 8 am.\n2. The fee is £5.\n3. Dogs are not allowed."
 const six_clauses = "{five_clauses}\n6. The clerk keeps a register."
 const ranged = "{five_clauses}\n6. Clauses 2 to 4 do not apply to charities."
+const ranged_fifth = ranged.replace("5. Dogs are not allowed.\n6.", "5.")
 
 const saturdays = `Insert at the start: "The market is on Saturdays."`
 
@@ -52,8 +54,8 @@ fn expect_refusal(original: Str, instructions: Str, message: Str) {
   })
 }
 
-// Amends a proposal, and expects this output.
-fn expect_output(original: Str, amendments: [Str], only: Str, expected: Str) {
+// Amends a proposal, and expects this section of the output, or with none all of it.
+fn expect_output(original: Str, amendments: [Str], only: Str?, expected: Str) {
   with_tool(() => {
     write_file("p.txt", "{original}\n")
     var command = "p.txt"
@@ -62,7 +64,8 @@ fn expect_output(original: Str, amendments: [Str], only: Str, expected: Str) {
       command.add(" {index}.txt")
     }
 
-    expect run_command("{command} --only {only}") == CommandResult { stdout: "{expected}\n" }
+    if only is some(section) { command.add(" --only {section}") }
+    expect run_command(command) == CommandResult { stdout: "{expected}\n" }
   })
 }
 
@@ -159,6 +162,15 @@ test "a missing file or operand exits with 2" with scenarios {
       == CommandResult { exit_code: 2, stderr: "amend: \"x\": no such file or folder\n" }
     expect run_command("").exit_code == 2
     expect run_command("--help").stdout.contains("usage")
+  })
+}
+
+test "no result is printed if a later amendment's file is missing" with scenarios {
+  with_tool(() => {
+    write_file("p.txt", three_clauses)
+    write_file("a.txt", "Strike clause 3\n")
+    expect run_command("p.txt a.txt missing.txt")
+      == CommandResult { exit_code: 2, stderr: "amend: \"missing.txt\": no such file or folder\n" }
   })
 }
 
@@ -305,6 +317,30 @@ test "a range isn't taken for ours if only commas and numbers come before a titl
     `p.txt:7: "Clauses 2 to 4, 6, 8 of the Roads Act" is unclear: write "of this proposal" `
       + `after the range, or else write it as in "clauses 2 to 4 and 6 of the Lease"`,
   )
+}
+
+test "a title that's only a letter is still another document's after relettering" with scenarios {
+  original = """
+    Rules on clause 1(a)
+
+    1. A trader must:
+       (a) obey clause 7 of B.
+    2. The fee is £5.
+    3. Clauses 1 to 2, both inclusive, apply on Sundays.
+    """
+  first = `Insert at the start of clause 1: "hold a permit; and"`
+  second = `Insert at the start: "Stalls open at 8 am."`
+  expected = """
+    Rules on clause 2(b)
+
+    1. Stalls open at 8 am.
+    2. A trader must:
+       (a) hold a permit; and
+       (b) obey clause 7 of B.
+    3. The fee is £5.
+    4. Clauses 2 to 3, both inclusive, apply on Sundays.
+    """
+  expect_output(original, [first, second], "text", expected)
 }
 
 // Wordings that are refused
@@ -626,6 +662,48 @@ test "a range whose end doesn't exist is rejected" with scenarios {
   )
 }
 
+test "an insertion inside a range is rejected at its own line" with scenarios {
+  expect_refusal(
+    ranged_fifth,
+    "In clause 3, replace \"£5\" with \"£6\"\nInsert after clause 2: \"Traders need insurance.\"\n",
+    `a.txt:2: this changes what "clauses 2 to 4" covers in clause 5; `
+      + "have this amendment write that range again, or list the clauses",
+  )
+}
+
+test "a range that's written again takes in a new clause" with scenarios {
+  first = """
+    Insert after clause 2: "Traders need insurance."
+    In clause 5, replace "Clauses 2 to 4" with "Clauses 2 to 4"
+    """
+  expected = """
+    Combined amendment, in the original numbering
+    =============================================
+    Insert clause 2A after clause 2: "Traders need insurance."
+    Reword clause 5: "Clauses 2 to 4 do not apply to charities."
+
+    Final text
+    ==========
+    1. Stalls open at 8 am.
+    2. Traders need a permit.
+    3. Traders need insurance.
+    4. The fee is £5 a day.
+    5. Pitches are cleared by 7 pm.
+    6. Clauses 2 to 5 do not apply to charities.
+
+    Old and new numbers
+    ===================
+    Old       New
+    1         1
+    2         2
+    3         4
+    4         5
+    5         6
+    inserted  3
+    """
+  expect_output(ranged_fifth, [first], none, expected)
+}
+
 // Putting back
 
 test "a clause that's put back with the one it cites isn't taken for another" with scenarios {
@@ -679,4 +757,68 @@ test "a new clause that cites another doesn't take a struck one's row" with scen
     """
   (only, expected) = each(("amendment", combined), ("numbers", numbers))
   expect_output(original, ["Strike clause 2\nStrike clause 3", second, third], only, expected)
+}
+
+test "a clause that's moved, struck and put back leaves no changes" with scenarios {
+  first = "# First reading\nMove clause 3 to the start\nIn clause 2, replace “£5” with “£6”"
+  second = "Strike clause 1\nIn clause 3, replace \"£6\" with \"£5\""
+  third = `Insert at the end: "Dogs are not allowed."`
+  expect_output(three_clauses, [first, second, third], "amendment", "# No changes.")
+}
+
+test "clauses that cite each other are put back together" with scenarios {
+  original = """
+    1. Stalls open at 8 am.
+    2. A permit needs the fee in clause 3.
+    3. The fee for a permit under clause 2 is £5.
+    4. Dogs are not allowed.
+    """
+  first = "Strike clause 2\nStrike clause 3\nStrike clause 4"
+  second = """
+    Insert clause 1A at the end: "A permit needs the fee in clause 1B."
+    Insert clause 1B at the end: "The fee for a permit under clause 1A is £5."
+    """
+  expect_output(original, [first, second], "amendment", "Strike clause 4")
+}
+
+test "a new clause that's reworded to match a struck one stands in for it" with scenarios {
+  first = `Insert at the start: "Cats are not allowed."`
+  second = "Strike clause 4\nIn clause 1, replace \"Cats\" with \"Dogs\""
+  expected = """
+    Combined amendment, in the original numbering
+    =============================================
+    Move clause 3 to the start
+
+    Final text
+    ==========
+    1. Dogs are not allowed.
+    2. Stalls open at 8 am.
+    3. The fee is £5.
+
+    Old and new numbers
+    ===================
+    Old  New
+    1    2
+    2    3
+    3    1
+    """
+  expect_output(three_clauses, [first, second], none, expected)
+}
+
+test "a clause is put back along with the added one that it cited" with scenarios {
+  first = """
+    Insert clause 3A at the end: "Charities pay half."
+    Reword clause 2: "Subject to clause 3A, the fee is £5."
+    """
+  third = """
+    Insert after clause 1: "Subject to clause 2A, the fee is £5."
+    Insert clause 2A at the end: "Charities pay half."
+    """
+  expected = "Old       New\n1         1\n2         2\n3         3\ninserted  4"
+  expect_output(
+    three_clauses,
+    [first, "Strike clause 2\nStrike clause 4", third],
+    "numbers",
+    expected,
+  )
 }
