@@ -1,14 +1,10 @@
 import ./amendment
 import ./combine
+import ./helpers { old_numbers }
 import ./model { Clause, Draft, Extras, Phrase, Spot, Step, Steps }
 import ./proposal
 import ./report
 import ./source { Rejection }
-
-// Each current clause's original number, or none if it's new.
-fn History.old_numbers(self) -> List<Int?> {
-  @current.addresses().map(address => @origins.get(address)?.clause)
-}
 
 // For each original clause, the model's clause that last stood for it. The model counts one that's
 // put back as new, so this holds the program's choice to the rule in NOTES.md. The ids of the
@@ -64,7 +60,7 @@ fn run_both(original: Draft, amendments: [Steps]) -> (Draft, History) {
       latest = original.clauses
     }
 
-    expect_origins(original, edit latest, draft, first_new_id, past.old_numbers())
+    expect_origins(original, edit latest, draft, first_new_id, old_numbers(past))
   }
 
   (draft, past)
@@ -87,11 +83,11 @@ fn expect_agreement(original: Draft, amendments: [Steps]) {
 
   var rows: List<Text> = ["Old New"]
   for old_number in original.ids() {
-    new: Text = if past.old_numbers().find(old_number) is some(at) { "{at + 1}" } else { "struck" }
+    new: Text = if old_numbers(past).find(old_number) is some(at) { "{at + 1}" } else { "struck" }
     rows.push("{old_number} {new}")
   }
 
-  for at, origin in past.old_numbers() {
+  for at, origin in old_numbers(past) {
     if origin is none { rows.push("inserted {at + 1}") }
   }
 
@@ -148,17 +144,17 @@ test "whatever was done, undoing it leaves only the change that lasts" (
   // This draft has the current numbering, and only serves to name the original clauses.
   in_force = Draft {
     ..original,
-    clauses: past.old_numbers().map(origin => model.Clause { id: origin else 0, items: [] }),
+    clauses: old_numbers(past).map(origin => model.Clause { id: origin else 0, items: [] }),
   }
 
   var undoing = List<Text>()
-  for index, origin in past.old_numbers() {
+  for index, origin in old_numbers(past) {
     if origin is none { undoing.push("Strike clause {index + 1}") }
   }
 
   for clause in original.clauses {
     (name, text) = (in_force.name_of(clause.id), in_force.spell(clause.items))
-    if past.old_numbers().has(clause.id) {
+    if old_numbers(past).has(clause.id) {
       undoing.push("Move {name} to the end. Reword {name}: \"{text}\"")
     } else {
       undoing.push("Insert {name} at the end: \"{text}\"")

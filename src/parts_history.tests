@@ -116,38 +116,6 @@ test "two changes to one clause and its parts agree with the model, for every pa
   run.expect_report()
 }
 
-// Returns the amendment that makes the text into `wanted`, by moving and rewording all that it has
-// of that, inserting the rest, and striking what's over. `in_force` names them.
-pub fn restoring(in_force: Draft, wanted: Draft) -> Text {
-  var lines = List<Text>()
-  for each in wanted.provisions {
-    (name, text) = (in_force.name_of(each.id), in_force.spell(each.items))
-    place: Text = if each.holder is some(id) {
-      "the end of clause {in_force.name_of(id)}"
-    } else {
-      "the end"
-    }
-
-    opening = if each.holder is none { "the opening of " } else { "" }
-    lines.push(
-      if in_force.get(each.id) is none {
-        "Insert clause {name} at {place}: \"{text}\""
-      } else {
-        "Move clause {name} to {place}. Reword {opening}clause {name}: \"{text}\""
-      }
-    )
-  }
-
-  for each in in_force.provisions {
-    goes_with_clause = each.holder is some(id) and wanted.get(id) is none
-    if wanted.get(each.id) is none and not goes_with_clause {
-      lines.push("Strike clause {in_force.name_of(each.id)}")
-    }
-  }
-
-  lines.join("\n")
-}
-
 test "whatever was done to the parts, undoing it leaves only the change that lasts" (
   amendments: List<Steps>,
 ) {
@@ -169,7 +137,7 @@ test "whatever was done to the parts, undoing it leaves only the change that las
     items: [],
   })
 
-  undoing = restoring(Draft { ..run.draft, provisions }, original)
+  undoing = Draft { ..run.draft, provisions }.amendment_to(original)
   run.submit("{undoing}\nInsert at the end: \"Lasting.\"")
   expect run.printed(:amendment) == "Insert clause 3A after clause 3: \"Lasting.\"\n"
 }

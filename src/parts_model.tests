@@ -77,6 +77,38 @@ pub fn Draft.text(self) -> Text {
   text
 }
 
+// Returns the amendment that makes this draft into `wanted`, by moving and rewording all that it
+// has of that, inserting the rest, and striking what's over.
+pub fn Draft.amendment_to(self, wanted: Draft) -> Text {
+  var lines = List<Text>()
+  for each in wanted.provisions {
+    (name, text) = (@name_of(each.id), @spell(each.items))
+    place: Text = if each.holder is some(id) {
+      "the end of clause {@name_of(id)}"
+    } else {
+      "the end"
+    }
+
+    opening = if each.holder is none { "the opening of " } else { "" }
+    lines.push(
+      if @get(each.id) is none {
+        "Insert clause {name} at {place}: \"{text}\""
+      } else {
+        "Move clause {name} to {place}. Reword {opening}clause {name}: \"{text}\""
+      }
+    )
+  }
+
+  for each in @provisions {
+    goes_with_clause = each.holder is some(id) and wanted.get(id) is none
+    if wanted.get(each.id) is none and not goes_with_clause {
+      lines.push("Strike clause {@name_of(each.id)}")
+    }
+  }
+
+  lines.join("\n")
+}
+
 // An amendment's file, and the draft that it should give, or none if it should be rejected.
 pub data Outcome { instructions: Text, draft: Draft? }
 

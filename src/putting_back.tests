@@ -2,8 +2,8 @@
 // those back.
 import sim
 import ./amendment
+import ./helpers { combined }
 import ./history { History }
-import ./parts_history { restoring }
 import ./parts_model { Draft, Item, Provision }
 import ./proposal
 import ./report
@@ -72,7 +72,7 @@ fn Case.history(self, stages: [Fate]) -> History {
   for stage in stages {
     provisions = @all.filter(each => Int(@fates[each.id]) >= Int(stage)) + [lasting]
     next = Draft { provisions, next_id: @all.size + 1 }
-    past.amend(amendment.parse(restoring(draft, next)))
+    past.amend(amendment.parse(draft.amendment_to(next)))
     draft = next
   }
 
@@ -112,12 +112,6 @@ test "what's put back leaves no trace, if what it cites tells it from the others
     expect report.write(case.history(there_and_back), none)
       == report.write(case.history([:struck, :back_later]), none)
   }
-}
-
-fn combined(original: Str, amendments: [Str]) -> List<Text> {
-  var past = History(proposal.parse(original))
-  for text in amendments { past.amend(amendment.parse(text)) }
-  report.write(past, :amendment).lines().map(line => "{line}")
 }
 
 fn strikes(numbers: [Int]) -> Text { numbers.map(number => "Strike clause {number}").join("\n") }

@@ -1,6 +1,7 @@
 // Runs two histories side by side. They have the same amendments, but one also has a change that's
 // later undone. A reader mustn't be able to tell them apart.
 import ./amendment
+import ./helpers { history_of }
 import ./history { History }
 import ./model { Draft, Item, Outcome, Phrase, Spot, Step, Steps }
 import ./proposal
@@ -212,12 +213,6 @@ test "a clause that goes and comes back changes no listed move, whatever was mov
   expect shuffle.listed_moves() == expected
 }
 
-fn report_after(amendments: [Text]) -> Text {
-  var past = History(proposal.parse("1. c1\n2. c2\n3. c3\n4. c4"))
-  for text in amendments { past.amend(amendment.parse(text)) }
-  report.write(past, none)
-}
-
 test "an undone change leaves no trace, even if a new clause has another's words" {
   (at, copied) = (each(1..=4), each("c1", "c2", "c3", "c4", "other"))
   first = "Insert before clause {at}: \"{copied}\". Strike clause 4"
@@ -234,6 +229,8 @@ test "an undone change leaves no trace, even if a new clause has another's words
 
   // With this, no change brings back the original text, which would undo `first` too.
   lasting: Text = `Insert at the end: "Lasting."`
-  expect report_after([first, lasting, change, lasting, undone])
-    == report_after([first, lasting, lasting])
+  text = "1. c1\n2. c2\n3. c3\n4. c4"
+  changed = history_of(text, [first, lasting, change, lasting, undone])
+  plain = history_of(text, [first, lasting, lasting])
+  expect report.write(changed, none) == report.write(plain, none)
 }
