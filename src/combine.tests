@@ -1,11 +1,4 @@
-import ./helpers { combined, history_of, old_numbers }
-
-const market = """
-  1. Stalls open at 8 am.
-  2. Traders pay under clause 3.
-  3. The fee is £5.
-  4. No dogs.
-  """
+import ./helpers { combined, history_of, market }
 
 test "addresses are resolved to the original's numbers" {
   expect combined(market, ["Strike clause 1", "Strike clause 3"])
@@ -68,60 +61,6 @@ test "nothing is reported if the text comes back to the original by a roundabout
   ]) == ["# No changes."]
 }
 
-test "a clause that's put back is the same clause from then on" {
-  expect combined(market, ["Strike clause 4", `Insert at the start: "No dogs."`])
-    == ["Move clause 4 to the start"]
-
-  (reword, strike) = (`Reword clause 4: "No cats."`, "Strike clause 4")
-  (dogs, cats) = (`Insert at the end: "No dogs."`, `Insert at the end: "No cats."`)
-  expect combined(market, [reword, strike, dogs]) == ["# No changes."]
-  expect combined(market, each([strike, dogs, reword], [reword, strike, cats]))
-    == [`In clause 4, replace "dogs." with "cats."`]
-}
-
-test "the same words about another clause make another clause" {
-  expect combined(market, [
-    "Strike clause 2",
-    `Insert after clause 1: "Traders pay under clause 3."`,
-  ]) == [`Insert clause 1A after clause 1: "Traders pay under clause 4."`, "Strike clause 2"]
-}
-
-test "of two struck clauses that are alike, the one in that place is put back" {
-  (place, still_struck) = each(("start", 3), ("end", 1))
-  expect combined("1. Reserved.\n2. No dogs.\n3. Reserved.", [
-    "Strike clause 1. Strike clause 3",
-    "Insert at the {place}: \"Reserved.\"",
-  ]) == ["Strike clause {still_struck}"]
-}
-
-test "struck clauses that are alike keep their order when they're put back elsewhere" {
-  past = history_of("1. Reserved.\n2. Reserved.\n3. A.\n4. B.\n5. C.", [
-    "Strike clause 1. Strike clause 2",
-    `Insert at the end: "Reserved." Insert at the end: "Reserved."`,
-  ])
-  expect old_numbers(past) == [3, 4, 5, 1, 2]
-}
-
-test "struck clauses that are alike keep their order when one is put back and one stands in" {
-  lasting = `In clause 1, replace "A" with "C"`
-  side = each("after", "before")
-  expect combined("1. A stall\n2. Reserved.\n3. Reserved.\n4. B.", [
-    `Strike clause 2. Strike clause 3. Insert after clause 1: "Soon."`,
-    "{lasting} Reword clause 2: \"Reserved.\" Insert {side} clause 2: \"Reserved.\"",
-  ]) == [lasting]
-}
-
-test "a clause that cited a new one is put back only if it cites a new one again" {
-  (cited, origin) = each((4, some(1)), (3, none))
-  past = history_of(market, [
-    `Insert clause 4A at the end: "No cats." Reword clause 1: "See clause 4A."`,
-    "Strike clause 1",
-    "Insert at the start: \"See clause {cited}.\"",
-  ])
-
-  expect old_numbers(past)[0] == origin
-}
-
 test "labels start again from A after each clause that stays" {
   expect combined(market, [
     `Insert at the start: "a" Insert at the start: "b" Insert at the end: "c"`,
@@ -177,37 +116,11 @@ test "the final check refuses an amendment with other words, other numbers or a 
   expect not is_equivalent("Strike clause 1. {extra}", past)
 }
 
-test "a moved clause that's struck and put back is still the one that moved" {
-  lasting = [
-    "Move clause 1 after clause 2",
-    "Move clause 3 to the start",
-    "Move clause 2 to the start",
-  ]
-
-  undone = ["Strike clause 3", `Insert after clause 2: "Stalls open at 8 am."`]
-  expect combined(market, lasting) == ["Move clause 1 after clause 3"]
-  expect combined(market, lasting[..] + undone) == ["Move clause 1 after clause 3"]
-}
-
 test "moves that went round in a circle aren't blamed for a later one" {
   var past = history_of("1. A.\n2. B.\n3. C.\n4. D.\n5. E.", ["Move clause 3 to the start"])
   for _ in 0..3 { past.amend(amendment.parse("Move clause 3 to the end")) }
   past.amend(amendment.parse("Move clause 1 after clause 2"))
   expect combined_text(past) == "Move clause 3 after clause 1\n"
-}
-
-test "a clause that's struck and put back isn't confused with an earlier copy of it" {
-  copying = `Insert clause 0A at the start: "No dogs."`
-  expect combined(market, [copying, "Strike clause 5", `Insert at the end: "No dogs."`])
-    == [copying]
-}
-
-test "a new clause that had a struck one's words for a while is still new" {
-  expect combined(market, [
-    `Insert at the start: "No cats." Strike clause 4`,
-    `In clause 1, replace "cats" with "dogs"`,
-    `In clause 1, replace "dogs" with "cats"`,
-  ]) == [`Insert clause 0A at the start: "No cats."`, "Strike clause 4"]
 }
 
 test "an amendment may strike every clause, and a later one insert more" {

@@ -1,21 +1,8 @@
 // Amends a proposal whose clauses have lettered parts.
-import ./helpers { combined, history_of }
+import ./helpers { combined, history_of, lettered_market }
 import ./history { History }
 import ./report
 import ./source { Rejection }
-
-const market = """
-  Fees are in clause 2(b).
-
-  1. Stalls open at 8 am.
-  2. A trader must:
-     (a) hold a permit;
-     (b) pay £5 a day; and
-     (c) leave by 7 pm.
-  3. The clerk may:
-     (a) warn under clause 2(c)(i);
-     (b) close a stall.
-  """
 
 // Returns the lines that are printed, with single spaces.
 fn printed(past: History, section: report.Part) -> List<Text> {
@@ -24,11 +11,11 @@ fn printed(past: History, section: report.Part) -> List<Text> {
 
 // Expects the second line to be rejected with this message.
 fn expect_refused(first: Str, second: Str, message: Str) {
-  expect history_of(market, ["{first}\n{second}"]) fails Rejection { line: 2, message }
+  expect history_of(lettered_market, ["{first}\n{second}"]) fails Rejection { line: 2, message }
 }
 
 test "a moved clause takes its parts along, and references follow them" {
-  past = history_of(market, ["Move clause 2 to the start"])
+  past = history_of(lettered_market, ["Move clause 2 to the start"])
   expect printed(past, :amendment) == ["Move clause 2 to the start"]
   expect printed(past, :text) == [
     "Fees are in clause 1(b).",
@@ -45,14 +32,14 @@ test "a moved clause takes its parts along, and references follow them" {
 }
 
 test "a struck clause takes its parts along, and each has a row in the table" {
-  past = history_of(market, ["Strike clause 3. Strike clause 1"])
+  past = history_of(lettered_market, ["Strike clause 3. Strike clause 1"])
   expect printed(past, :amendment) == ["Strike clause 1", "Strike clause 3"]
   expect printed(past, :numbers).join(", ")
     == "Old New, 1 struck, 2 1, 2(a) 1(a), 2(b) 1(b), 2(c) 1(c), 3 struck, 3(a) struck, 3(b) struck"
 }
 
 test "a clause can't be struck while one of its parts is cited" {
-  expect history_of(market, ["Strike clause 3\nStrike clause 2"]) fails Rejection {
+  expect history_of(lettered_market, ["Strike clause 3\nStrike clause 2"]) fails Rejection {
     line: 2,
     message: "the heading refers to clause 2(b), which this strikes",
   }
@@ -60,7 +47,7 @@ test "a clause can't be struck while one of its parts is cited" {
 
 test "new words can't cite a part that isn't there" {
   cited = each("1(a)", "2(d)", "3A(a)")
-  expect history_of(market, [
+  expect history_of(lettered_market, [
     "\nInsert clause 3A at the end: \"See clause {cited}.\"",
   ]) fails Rejection {
     line: 2,
@@ -69,7 +56,7 @@ test "new words can't cite a part that isn't there" {
 }
 
 test "a change is listed under the part that it's in, however the instruction named it" {
-  expect combined(market, [
+  expect combined(lettered_market, [
     "Move clause 2 to the start",
     "In clause {each("1", "1(b)")}, replace \"day\" with \"week\"",
     `Reword clause 3(b): "fine under clause 1(a)."`,
@@ -82,7 +69,7 @@ test "a change is listed under the part that it's in, however the instruction na
 }
 
 test "a quotation needs just one match in what's searched, and can't cross into a part" {
-  expect combined(market, [`In clause 2(a), replace "a" with "any"`])
+  expect combined(lettered_market, [`In clause 2(a), replace "a" with "any"`])
     == [`In clause 2(a), replace "a" with "any"`]
 
   (name, quoted, problem) = each(
@@ -97,9 +84,10 @@ test "a quotation needs just one match in what's searched, and can't cross into 
 test "an opening is reworded apart from its parts" {
   opening = `Reword the opening of clause 3: "An inspector can:"`
   in_part = `In clause 3, replace "warn" with "fine"`
-  expect combined(market, ["{opening} {in_part}"])
+  expect combined(lettered_market, ["{opening} {in_part}"])
     == [opening, `In clause 3(a), replace "warn" with "fine"`]
-  expect combined(market, [`Reword the opening of clause 1: "Go."`]) == [`Reword clause 1: "Go."`]
+  expect combined(lettered_market, [`Reword the opening of clause 1: "Go."`])
+    == [`Reword clause 1: "Go."`]
 }
 
 test "rejects changes of words that clash, or that leave nothing" {
@@ -134,7 +122,7 @@ test "rejects changes of words that clash, or that leave nothing" {
 
 // Returns the rows of the table for the parts that were in clause 2, and the new ones.
 fn rows(amendment_text: Str) -> Text {
-  lines = printed(history_of(market, [amendment_text]), :numbers)
+  lines = printed(history_of(lettered_market, [amendment_text]), :numbers)
   lines.filter(line => line.starts_with("2(") or line.starts_with("inserted")).join(", ")
 }
 
@@ -152,7 +140,7 @@ test "parts that are sent to one gap land in the order of their places, and then
 }
 
 test "a reference follows its part to another clause, and so does one to a label" {
-  past = history_of(market, [
+  past = history_of(lettered_market, [
     """
       Move clause 2(b) to the end of clause 1
       Insert clause 1A after clause 1: "Under clauses 2(c) and 1B:"
@@ -174,7 +162,7 @@ test "a reference follows its part to another clause, and so does one to a label
 
 test "a part that's moved out of a struck clause lasts, and its words may change" {
   rescue = "Strike clause 3. Move clause 3(b) after clause 2(a)"
-  expect combined(market, [
+  expect combined(lettered_market, [
     "{rescue}. In clause {each("3", "3(b)")}, replace \"close\" with \"shut\"",
   ])
     == [
@@ -185,7 +173,7 @@ test "a part that's moved out of a struck clause lasts, and its words may change
 }
 
 test "a part is listed as struck unless its own clause is" {
-  expect combined(market, [
+  expect combined(lettered_market, [
     "Strike clause 3(a)",
     "Move clause 2(a) to the end of clause 3",
     "Strike clause 3",
@@ -193,13 +181,13 @@ test "a part is listed as struck unless its own clause is" {
 }
 
 test "a part that's only relettered isn't listed" {
-  expect combined(market, ["Strike clause 2(a)", `Insert after clause 2(a): "queue;"`])
+  expect combined(lettered_market, ["Strike clause 2(a)", `Insert after clause 2(a): "queue;"`])
     == ["Strike clause 2(a)", `Insert clause 2A after clause 2(b): "queue;"`]
 }
 
 test "a part that goes and comes back isn't listed, wherever its clause went meanwhile" {
   (away, now_at) = each(("to the end of clause 2", "1(c)"), ("before clause 3(a)", "3(a)"))
-  expect combined(market, [
+  expect combined(lettered_market, [
     "Move clause 2(a) {away}",
     "Move clause 2 to the start",
     "Move clause {now_at} to the start of clause 1",
@@ -224,87 +212,18 @@ test "rejects a place that's unclear, gone or of the wrong kind, and two fates f
     ("", "Strike clause 2(c)"),
   )
 
-  expect history_of(market, ["{first}\n{second}"]) fails Rejection { line: 2, .. }
+  expect history_of(lettered_market, ["{first}\n{second}"]) fails Rejection { line: 2, .. }
 }
 
 test "an amendment may leave a clause with 26 parts, and no more" {
   filling = List.filled_by(23, at => "Insert at the end of clause 2: \"p{at}\"").join("\n")
   extra = each(`Insert after clause 2(a): "x"`, "Move clause 3(b) to the start of clause 2")
-  expect history_of(market, [
+  expect history_of(lettered_market, [
     filling,
     "{extra}\nMove clause 2(z) before clause 2(y)",
   ]) fails Rejection { line: 1, message: "a clause can't have more than 26 parts" }
 
-  expect combined(market, [filling, "{extra}. Strike clause 2(z)"]).size == 23
-}
-
-const lasting = `In clause 1, replace "Stalls" with "Shops"`
-
-test "a part that's put back is the same part, with its first words or its last" {
-  (strike, back) = ("Strike clause 2(a)", `Insert at the start of clause 2: "hold a permit;"`)
-  expect combined(market, [lasting, strike, back]) == [lasting]
-  expect combined(market, [strike, `Insert at the end of clause 3: "hold a permit;"`])
-    == ["Move clause 2(a) after clause 3(b)"]
-
-  reworded = `In clause 2(a), replace "permit;" with "pass;"`
-  expect combined(market, [lasting, reworded, strike, back]) == [lasting]
-  expect combined(market, [reworded, strike, back.replace("permit", "pass")]) == [reworded]
-}
-
-test "a clause is put back with its parts, at once or by steps, or with only some" {
-  opening = `Insert clause 2A at the end: "The clerk may:"`
-  warn = `Insert at the end of clause N: "warn under clause 2(c)(i);"`
-  close = `Insert at the end of clause N: "close a stall."`
-  at_once = "{opening} {warn} {close}".replace("N:", "2A:")
-  expect combined(market, [lasting, "Strike clause 3", at_once]) == [lasting]
-  expect combined(market, [
-    lasting,
-    "Strike clause 3",
-    opening,
-    "{warn} {close}".replace("N:", "3:"),
-  ]) == [lasting]
-  expect combined(market, ["Strike clause 3", opening, close.replace("N:", "3:")])
-    == ["Strike clause 3(a)"]
-}
-
-test "a part is never taken for a struck clause, nor a clause for a struck part" {
-  expect combined(market, [
-    "Strike clause 1",
-    `Insert at the end of clause 2: "Stalls open at 8 am."`,
-  ]) == ["Strike clause 1", `Insert clause 3A after clause 3(b): "Stalls open at 8 am."`]
-  expect combined(market, ["Strike clause 3(b)", `Insert at the end: "close a stall."`])
-    == ["Strike clause 3(b)", `Insert clause 3A after clause 3: "close a stall."`]
-}
-
-const alike = "1. Must:\n (a) pay\n (b) A\n2. Must:\n (a) pay\n (b) B\n3. C\n4. D\n5. E\n6. F\n7. G"
-
-test "of two struck clauses with one opening, the one whose parts come too is put back" {
-  (words, back, gone) = each(("A", 1, 2), ("B", 2, 1))
-  past = history_of(alike, [
-    "Strike clause 1. Strike clause 2",
-    `Insert clause 5A at the end: "Must:" Insert at the end of clause 5A: "pay"`
-      + "Insert at the end of clause 5A: \"{words}\"",
-  ])
-  expect printed(past, :amendment) == ["Strike clause {gone}", "Move clause {back} after clause 7"]
-}
-
-test "of two struck parts that are alike, the one from that clause is put back" {
-  (back, gone) = each((1, 2), (2, 1))
-  past = history_of(alike, [
-    "Strike clause 1(a). Strike clause 2(a). Move clause {back} to the end",
-    `Insert at the start of clause 7: "pay"`,
-  ])
-  expect printed(past, :amendment)
-    == ["Strike clause {gone}(a)", "Move clause {back} after clause 7"]
-}
-
-test "parts that were moved to a clause that stands in for their own are back in place" {
-  expect combined(market, [
-    lasting,
-    `Insert clause 3A at the end: "The clerk may:"`
-      + "Move clause 3(a) to the end of clause 3A. Move clause 3(b) to the end of clause 3A",
-    "Strike clause 3",
-  ]) == [lasting]
+  expect combined(lettered_market, [filling, "{extra}. Strike clause 2(z)"]).size == 23
 }
 
 test "a new part can be cited in any way that the combined amendment can write with a label" {
@@ -314,7 +233,7 @@ test "a new part can be cited in any way that the combined amendment can write w
     "See clause N's end.",
     "See clauses N, 1 and 3.",
   )
-  past = history_of(market, [
+  past = history_of(lettered_market, [
     `Insert after clause 2(a): "queue;"`,
     "Reword clause 1: \"{form.replace("N", "2(b)")}\"",
   ])
@@ -327,9 +246,11 @@ test "a new part can be cited in any way that the combined amendment can write w
 test "only a reference to a new part can't run into the next word" {
   form = each("Use clause N-based fees.", "See clauses N,1 and 3.", "See clause NThen go.")
   insertion = `Insert after clause 2(a): "queue;"`
-  expect combined(market, [insertion, "Reword clause 1: \"{form.replace("N", "2(c)")}\""])[0]
-    == "Reword clause 1: \"{form.replace("N", "2(b)")}\""
-  expect combined(market, [
+  expect combined(lettered_market, [
+    insertion,
+    "Reword clause 1: \"{form.replace("N", "2(c)")}\"",
+  ])[0] == "Reword clause 1: \"{form.replace("N", "2(b)")}\""
+  expect combined(lettered_market, [
     insertion,
     "\nReword clause 1: \"{form.replace("N", "2(b)")}\"",
   ]) fails Rejection { line: 2, .. }
