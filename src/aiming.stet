@@ -3,7 +3,7 @@ import ./amendment { Action, Instruction }
 import ./lettering { Address }
 import ./proposal { Proposal }
 import ./source { Rejection }
-import ./wording { Replacement }
+import ./replacing { Replacement }
 import ./words
 
 // Returns the same instructions, but a clause's address in a rewording or a replacement now means
@@ -55,8 +55,12 @@ fn aim(in_force: Proposal, instruction: Instruction) -> Instruction {
     }
     :replace(address, quoted, new_words) if in_force.has_parts(address) => {
       clause = in_force.clauses[address.clause - 1]
-      part =
-        wording.only_match([clause.opening] + clause.parts, Replacement { line, quoted, new_words })
+      part = replacing.only_match([clause.opening] + clause.parts, Replacement {
+        line,
+        quoted,
+        new_words,
+      })
+
       :replace(Address { ..address, part }, quoted, new_words)
     }
     else => instruction.action

@@ -6,11 +6,11 @@ import ./words
 
 // Numbers and letters, here and in any new words, are those in force before the amendment.
 pub type Action =
-  | insert(label: Label?, place: Place, wording: Text)
+  | insert(label: Label?, place: Place, new_words: Text)
   | move(Address, place: Place)
   | strike(Address)
-  | reword(Address, wording: Text)
-  | reword_opening(clause: Int, wording: Text)
+  | reword(Address, new_words: Text)
+  | reword_opening(clause: Int, new_words: Text)
   | replace(Address, quoted: Text, replacement: Text)
 
 // A new clause's or part's name, such as 2A. It ends in a capital, so it's never an address.
@@ -65,14 +65,14 @@ fn Parser.action(edit self) -> Action {
 
 fn Parser.insertion(edit self) -> Action {
   next = @keyword(["clause", "before", "after", "at"])
-  if next != "clause" { return :insert(none, @place(next), @wording()) }
+  if next != "clause" { return :insert(none, @place(next), @new_words()) }
 
   label = @word()
   if not is_label(label) {
     fail @mistake("a new clause's label is a number and capital letters, such as 2A")
   }
 
-  :insert(label, @place(@keyword(["before", "after", "at"])), @wording())
+  :insert(label, @place(@keyword(["before", "after", "at"])), @new_words())
 }
 
 fn is_label(word: Str) -> Bool {
@@ -81,7 +81,9 @@ fn is_label(word: Str) -> Bool {
 }
 
 fn Parser.rewording(edit self) -> Action {
-  if @keyword(["clause", "the"]) == "clause" { return :reword(@address_from(@word()), @wording()) }
+  if @keyword(["clause", "the"]) == "clause" {
+    return :reword(@address_from(@word()), @new_words())
+  }
 
   _ = @keyword(["opening"])
   _ = @keyword(["of"])
@@ -90,7 +92,7 @@ fn Parser.rewording(edit self) -> Action {
     fail @mistake("a part has no opening, so write \"Reword clause {address}\"")
   }
 
-  :reword_opening(address.clause, @wording())
+  :reword_opening(address.clause, @new_words())
 }
 
 fn Parser.replacement(edit self) -> Action {
@@ -155,11 +157,11 @@ fn Parser.address_from(edit self, number: Str) -> Address {
   Address { clause, part }
 }
 
-fn Parser.wording(edit self) -> Text {
+fn Parser.new_words(edit self) -> Text {
   _ = @scanner.eat_token(":")
-  wording = words.tidy(@quotation())
-  if wording.is_empty() { fail @mistake("a clause needs some words") }
-  wording
+  new_words = words.tidy(@quotation())
+  if new_words.is_empty() { fail @mistake("a clause needs some words") }
+  new_words
 }
 
 fn Parser.quotation(edit self) -> Text {

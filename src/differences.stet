@@ -4,7 +4,7 @@
 import diff
 import ./amendment { Action }
 import ./lettering { Address }
-import ./wording { Replacement }
+import ./replacing { Replacement }
 import ./words
 
 // Changes with no more than this many words between them read better as one.
@@ -31,7 +31,7 @@ pub fn describe(address: Address, before: Str, after: Str, parts: [Text] = []) -
     replacements = alignment.replacements(tokens)
 
     // Replacing adjusts the spaces around punctuation, so it can't produce every wording.
-    replaced = wording.replace_all(before, replacements) catch _ {
+    replaced = replacing.replace_all(before, replacements) catch _ {
       panic("the quotations are unique, and don't overlap")
     }
 

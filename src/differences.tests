@@ -70,5 +70,5 @@ test "the actions give the new words exactly" (
     Replacement { line: 1, quoted, new_words }
   })
 
-  expect wording.replace_all(before, replacements) == after
+  expect replacing.replace_all(before, replacements) == after
 }

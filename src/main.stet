@@ -1,4 +1,4 @@
-// amend PROPOSAL AMENDMENT... [--only PART]
+// amend PROPOSAL AMENDMENT... [--only SECTION]
 //
 // Reads the files that the command line names, and prints the result. No other module uses a port.
 import cli
@@ -18,7 +18,7 @@ claim never uses io.with_stdout except [run]
 data Options {
   proposal: cli.File,          // the original text
   amendments: List<cli.File>,  // the amendments, oldest first
-  only: report.Part?,          // print just this part, without its title
+  only: report.Section?,       // print just this part, without its title
 }
 
 Options is cli.Cli {

@@ -86,7 +86,7 @@ test "each amendment uses the numbering that the one before it left" with scenar
   })
 }
 
-test "prints every part under its title" with scenarios {
+test "prints every section under its title" with scenarios {
   with_tool(() => {
     write_file("first", `Move clause 3 to the start. Insert at the start: "No dogs."`)
     write_file("second", "Strike clause 3")
@@ -126,7 +126,7 @@ test "a rejected instruction is reported, and no result is printed" with scenari
   })
 }
 
-test "no part is printed, whichever file is rejected and for whatever reason" with scenarios {
+test "no section is printed, whichever file is rejected and for whatever reason" with scenarios {
   mistake = each(
     "Strike clause",
     "Strike clause 9",

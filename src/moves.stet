@@ -1,11 +1,12 @@
 // Decides which moves still matter.
+//
+// Clauses have one trail and parts have another, so an item here may be either. Each goes by a
+// number that rises in the original's order: a clause's own number, or a part's `Address.key`. An
+// `order` has the items that remain, as they now stand.
 import diff
 
 // The orders that led to the current one, each with the places that explain it. Coming back to one
-// forgets everything since, so the same clauses count as moved as did then.
-//
-// Each `order` here has the original numbers of the clauses that remain, in the text's order.
-// Parts have a trail of their own, in which each goes by a number too.
+// forgets everything since, so the same items count as moved as did then.
 pub type Trail { stages: List<Stage> }
   claim @stages.size > 0
   claim every j in 0..@stages.size {
@@ -39,44 +40,49 @@ pub fn Trail.update(edit self, order: [Int], arrivals: Set<Int>) {
   @stages.push(Stage { order, places })
 }
 
-// Returns the clauses that the combined amendment has to move. Here `order` also has the
+// Returns the items that the combined amendment has to move. Here `order` also has the
 // `stand_ins`, which no stage records, and which may be anywhere.
 pub fn Trail.moved(self, order: [Int], stand_ins: Set<Int>) -> Set<Int> {
   @stages[@stages.size - 1].places.moved(order, stand_ins)
 }
 
-// Where the original's clauses stand, on a scale that no amendment changes. Clause n is at home at
+// Where the original's items stand, on a scale that no amendment changes. Item n is at home at
 // 2n, and one that's been moved stands at the odd number between two homes. A home stays where it
-// is while its clause is away or struck, so a clause that goes and comes back leaves no trace.
+// is while its item is away or struck, so an item that goes and comes back leaves no trace.
 type Places { away: Map<Int, Int> = Map() }
 
 fn Places.new() -> Places { Places {} }
 
-fn home(clause: Int) -> Int { 2 * clause }
+fn home(item: Int) -> Int { 2 * item }
 
-fn Places.of(self, clause: Int) -> Int { @away.get(clause) else home(clause) }
+// Where an item that didn't land at home stands, if the one before it is at `place`. After a home
+// that's the next gap. After another that's away it's the same gap, since one more is a home.
+fn just_after(place: Int) -> Int {
+  if place % 2 == 0 { place + 1 } else { place }
+}
+
+fn Places.of(self, item: Int) -> Int { @away.get(item) else home(item) }
 
 fn Places.update(edit self, order: [Int], arrivals: Set<Int>) {
-  claim every clause, _ in @away { (old @away).has(clause) or arrivals.has(clause) }
+  claim every item, _ in @away { (old @away).has(item) or arrivals.has(item) }
 
-  wanted = order.map(clause => if arrivals.has(clause) { home(clause) } else { @of(clause) })
-  strays = still_needed(wanted, Set.of(arrivals.map(clause => home(clause))))
+  wanted = order.map(item => if arrivals.has(item) { home(item) } else { @of(item) })
+  strays = still_needed(wanted, Set.of(arrivals.map(item => home(item))))
 
   @away.clear()
   var place = 0
-  for at, clause in order {
-    // A clause that didn't land at home stands just after the one before it.
-    place = if strays.has(wanted[at]) { place | 1 } else { wanted[at] }
-    if place != home(clause) { @away[clause] = place }
+  for at, item in order {
+    place = if strays.has(wanted[at]) { just_after(place) } else { wanted[at] }
+    if place != home(item) { @away[item] = place }
   }
 
   @settle(order)
 }
 
-// Sends home each run of clauses, such as 3, 4 and 5, that only changed places with each other and
+// Sends home each run of items, such as 3, 4 and 5, that only changed places with each other and
 // are in order again.
 fn Places.settle(edit self, order: [Int]) {
-  claim every clause, _ in @away { (old @away).has(clause) }
+  claim every item, _ in @away { (old @away).has(item) }
 
   var start = 0
   for at, last in order {
@@ -87,7 +93,7 @@ fn Places.settle(edit self, order: [Int]) {
     has_no_intruder = (start == 0 or @of(order[start - 1]) < home(first))
       and (at + 1 == order.size or home(last) < @of(order[at + 1]))
     if is_among_its_homes and has_no_intruder {
-      for clause in order[start..at + 1] { _ = @away.swap_remove(clause) }
+      for item in order[start..at + 1] { _ = @away.swap_remove(item) }
     }
 
     start = at + 1
@@ -95,25 +101,25 @@ fn Places.settle(edit self, order: [Int]) {
 }
 
 fn Places.moved(self, order: [Int], stand_ins: Set<Int>) -> Set<Int> {
-  claim every clause in result { @away.has(clause) or stand_ins.has(clause) }
+  claim every item in result { @away.has(item) or stand_ins.has(item) }
 
   still_needed(order, Set.of(@away.keys()).union(stand_ins))
 }
 
 // Only the `suspects` in `order` may be out of place. Returns as few of those as it takes to
-// explain the order. So a clause that nobody moved is never said to have moved, even if that would
+// explain the order. So an item that nobody moved is never said to have moved, even if that would
 // be shorter.
 fn still_needed(order: [Int], suspects: Set<Int>) -> Set<Int> {
-  claim every clause in result { suspects.has(clause) }
+  claim every item in result { suspects.has(item) }
 
-  // A suspect can only be back in place if it's between the same two unmoved clauses as before.
-  unmoved = order.filter(clause => not suspects.has(clause))
+  // A suspect can only be back in place if it's between the same two unmoved items as before.
+  unmoved = order.filter(item => not suspects.has(item))
   var near_home = List<Int>(), unmoved_before = 0
-  for clause in order {
-    if not suspects.has(clause) {
+  for item in order {
+    if not suspects.has(item) {
       unmoved_before += 1
-    } else if unmoved.partition_point(other => other < clause) == unmoved_before {
-      near_home.push(clause)
+    } else if unmoved.partition_point(other => other < item) == unmoved_before {
+      near_home.push(item)
     }
   }
 

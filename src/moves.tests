@@ -21,7 +21,7 @@ test "the fewest moves are kept, but only of clauses that were moved" {
 fn away_after(amendments: [(List<Int>, List<Int>)]) -> List<(Int, Int)> {
   var places = Places()
   for (order, arrivals) in amendments { places.update(order, Set.of(arrivals)) }
-  places.away.map((clause, place) => (clause, place)).sorted()
+  places.away.map((item, place) => (item, place)).sorted()
 }
 
 test "clauses that are sent to one gap all stand between the same two homes" {

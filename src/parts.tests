@@ -5,7 +5,7 @@ import ./report
 import ./source { Rejection }
 
 // Returns the lines that are printed, with single spaces.
-fn printed(past: History, section: report.Part) -> List<Text> {
+fn printed(past: History, section: report.Section) -> List<Text> {
   report.write(past, section).lines().map(line => line.words().list().join(" "))
 }
 

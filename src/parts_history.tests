@@ -36,7 +36,7 @@ fn Run.amend(edit self, steps: [Step]) {
   @draft = if next.text() == original.text() { original } else { next }
 }
 
-fn Run.printed(self, section: report.Part) -> Text { report.write(@past, section) }
+fn Run.printed(self, section: report.Section) -> Text { report.write(@past, section) }
 
 fn Run.table(self) -> List<List<Text>> {
   @printed(:numbers).lines()[1..].map(line => line.words().map(word => "{word}"))

@@ -3,20 +3,22 @@ import unicode
 import ./combine
 import ./history { History }
 
-pub table Part | title: Str {
-  amendment    | "Combined amendment, in the original numbering"
-  text         | "Final text"
-  numbers      | "Old and new numbers"
+pub table Section | title: Str {
+  amendment       | "Combined amendment, in the original numbering"
+  text            | "Final text"
+  numbers         | "Old and new numbers"
 }
 
-// A part that's printed alone has no title, so that it can be saved and read again.
-pub fn write(past: History, only: Part?) -> Text {
-  if only is some(part) { return body(past, part) }
-  Part.all.map(part => "{part.title}\n{"=".repeat(part.title.size)}\n{body(past, part)}").join("\n")
+// A section that's printed alone has no title, so that it can be saved and read again.
+pub fn write(past: History, only: Section?) -> Text {
+  if only is some(section) { return body(past, section) }
+  Section.all
+    .map(section => "{section.title}\n{"=".repeat(section.title.size)}\n{body(past, section)}")
+    .join("\n")
 }
 
-fn body(past: History, part: Part) -> Text {
-  match part {
+fn body(past: History, section: Section) -> Text {
+  match section {
     :amendment => combine.combined_text(past)
     :text => past.current.text()
     :numbers => number_table(past)

@@ -8,7 +8,7 @@ import ./order { Group, Source, source_at }
 import ./proposal { Clause, Origins, Proposal, are_origins }
 import ./references { Context }
 import ./source { Rejection }
-import ./wording { Replacement }
+import ./replacing { Replacement }
 import ./words
 
 // `old_addresses` has the address that each clause and part had before, unless it's new.
@@ -17,7 +17,7 @@ pub data Revision { proposal: Proposal, old_addresses: Origins, new_numbers: Map
 
 // An opening or a part with its new words, but with references that still use the old numbers.
 // `line` is that of the first instruction that wrote any of its words.
-data Worded { text: Text, line: Int?, description: Text }
+data PendingText { text: Text, line: Int?, description: Text }
 
 // `added_parts` are those in force that came from earlier amendments.
 pub fn apply(
@@ -145,12 +145,12 @@ pub fn apply(
       }
     }
 
-    worded = match origin {
+    pending = match origin {
       :existing(kept) => edited(in_force, kept, edits.get(kept) else [])
       :inserted(index) => inserted(aimed[index])
     }
 
-    amended[address] = targets.follow(worded)
+    amended[address] = targets.follow(pending)
   }
 
   // What's quoted exists and isn't struck, so the loop has come to it.
@@ -162,7 +162,7 @@ pub fn apply(
 
   proof lettering.names_differ()
 
-  heading = in_force.heading.map(text => targets.follow(Worded {
+  heading = in_force.heading.map(text => targets.follow(PendingText {
     text,
     line: none,
     description: "the heading",
@@ -318,7 +318,7 @@ spec fn edited_words(text: Text, edits: [Instruction]) -> Text? {
   if edits.size == 0 { return text }
   if edits.size == 1 and edits[0].action is :reword(_, new_words) { return new_words }
   if edits.any(each => each.action is not :replace(_, _, _)) { return none }
-  if wording.replace_all(text, edits.map(each => as_replacement(each))) returns amended {
+  if replacing.replace_all(text, edits.map(each => as_replacement(each))) returns amended {
     amended
   } else {
     none
@@ -450,7 +450,7 @@ fn edits_by_address(
   edits
 }
 
-fn edited(in_force: Proposal, address: Address, edits: [Instruction]) -> Worded {
+fn edited(in_force: Proposal, address: Address, edits: [Instruction]) -> PendingText {
   claim if succeeds {
     edited_words(in_force.words_at(address), edits) == result.text
   }
@@ -464,10 +464,11 @@ fn edited(in_force: Proposal, address: Address, edits: [Instruction]) -> Worded 
   }
 
   text = in_force.words_at(address)
-  first = edits.first() else return Worded { text, line: none, description: "clause {address}" }
+  first = edits.first()
+    else return PendingText { text, line: none, description: "clause {address}" }
   description = "the new wording of clause {address}"
   if first.action is :reword(_, new_words) and edits.size == 1 {
-    return Worded { text: new_words, line: first.line, description }
+    return PendingText { text: new_words, line: first.line, description }
   }
 
   replacements = edits.map(instruction => {
@@ -480,33 +481,33 @@ fn edited(in_force: Proposal, address: Address, edits: [Instruction]) -> Worded 
     Replacement { line, quoted, new_words }
   })
 
-  amended = wording.replace_all(text, replacements)
+  amended = replacing.replace_all(text, replacements)
   if amended.is_empty() {
     problem = if in_force.has_parts(address) { "no opening" } else { "no words; strike it" }
     fail Rejection { line: first.line, message: "clause {address} would have {problem}" }
   }
 
-  Worded { text: amended, line: first.line, description }
+  PendingText { text: amended, line: first.line, description }
 }
 
-fn inserted(instruction: Instruction) -> Worded {
+fn inserted(instruction: Instruction) -> PendingText {
   :insert(_, place, text) = instruction.action else panic("only an insertion makes a new clause")
   description = if place.is_for_part() { "the new part" } else { "the new clause" }
-  Worded { text, line: instruction.line, description }
+  PendingText { text, line: instruction.line, description }
 }
 
 // What became of each name that a reference may have: its new address, or the line that struck it.
 data Targets { numbers: Map<Text, Address>, strikes: Map<Text, Int>, context: Context }
 
 // Returns the text with its references in the new numbering.
-fn Targets.follow(self, worded: Worded) -> Text {
-  claim if succeeds { is_renumbered(result, worded.text, @numbers, @context) }
+fn Targets.follow(self, pending: PendingText) -> Text {
+  claim if succeeds { is_renumbered(result, pending.text, @numbers, @context) }
 
-  numbering.renumber_text(worded.text, @numbers, @context) catch e {
+  numbering.renumber_text(pending.text, @numbers, @context) catch e {
     message = match e {
       references.Unclear(unclear) => unclear.message()
       numbering.Dangling(dangling) => {
-        citation = "{worded.description} refers to clause {dangling.name}"
+        citation = "{pending.description} refers to clause {dangling.name}"
         if @strikes.get(dangling.name) is some(line) {
           fail Rejection { line, message: "{citation}, which this strikes" }
         }
@@ -515,7 +516,7 @@ fn Targets.follow(self, worded: Worded) -> Text {
       }
     }
 
-    line = worded.line else panic("the references in force were checked when they were written")
+    line = pending.line else panic("the references in force were checked when they were written")
     fail Rejection { line, message }
   }
 }
