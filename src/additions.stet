@@ -1,6 +1,6 @@
 // Follows the clauses and parts that amendments added. They have no row to take back, but a struck
 // clause may have cited one, and it's the same clause again only if it cites that very one.
-import ./lettering { Address }
+import ./addressing { Address }
 import ./proposal { Origins, Proposal }
 import ./together { Holders, Id, Profile, Words }
 

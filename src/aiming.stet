@@ -1,9 +1,9 @@
 // Works out whose words an instruction changes: a clause's opening, or one of its parts.
+import ./addressing { Address }
 import ./amendment { Action, Instruction }
-import ./lettering { Address }
 import ./proposal { Proposal }
-import ./source { Rejection }
 import ./replacing { Replacement }
+import ./source { Rejection }
 import ./words
 
 // Returns the same instructions, but a clause's address in a rewording or a replacement now means

@@ -1,6 +1,7 @@
 // An amendment's instructions, and their file format.
 import scan
-import ./lettering { Address, Part }
+import ./addressing { Address }
+import ./lettering { Part }
 import ./source { Rejection }
 import ./words
 

@@ -2,11 +2,11 @@
 //
 // It compares the two texts clause by clause, and doesn't look at the instructions that led from
 // one to the other. So successive edits merge, and those that were undone leave no trace.
+import ./addressing { Address }
 import ./amendment { Action, Place }
 import ./coverage { Shift }
 import ./differences
 import ./history { History }
-import ./lettering { Address }
 import ./numbering
 import ./references
 import ./revision

@@ -1,7 +1,8 @@
 // Checks which clauses a range covers. Only its ends are renumbered, so a change between them would
 // make it mean other clauses with no word of warning.
-import ./lettering { Address, Range }
+import ./addressing { Address }
 import ./proposal { Origins, Proposal, are_origins }
+import ./ranges { Range }
 import ./references
 
 // Whether each of `ranges` covers the same clauses as any of the `later` ones that has its ends.

@@ -2,8 +2,8 @@
 //
 // A word here is whatever stands between two spaces, so a reader sees "£5." and not just "5".
 import diff
+import ./addressing { Address }
 import ./amendment { Action }
-import ./lettering { Address }
 import ./replacing { Replacement }
 import ./words
 

@@ -1,6 +1,6 @@
 // Follows the original's clauses and parts through successive amendments.
+import ./addressing { Address }
 import ./amendment { Instruction }
-import ./lettering { Address }
 import ./moves { Trail }
 import ./order
 import ./proposal { Origins, Proposal, are_origins }

@@ -1,5 +1,6 @@
 // Rewrites cross-references from one set of clause names to another.
-import ./lettering { Address, Range }
+import ./addressing { Address }
+import ./ranges { Range }
 import ./references { Context, Piece }
 
 // A reference to a name that no clause or part has.

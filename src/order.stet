@@ -1,6 +1,7 @@
 // Works out which clauses and parts an amendment leaves, and in what order.
+import ./addressing { Address }
 import ./amendment { Action, Host, Instruction, Place }
-import ./lettering { Address, max_parts }
+import ./lettering { max_parts }
 import ./proposal { Proposal }
 import ./source { Rejection }
 

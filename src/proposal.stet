@@ -1,6 +1,7 @@
 // A numbered proposal, and its file format.
 import unicode
-import ./lettering { Address, Part, max_parts }
+import ./addressing { Address }
+import ./lettering { Part, max_parts }
 import ./numbering
 import ./references { Context, OwnTitle }
 import ./source { Rejection }

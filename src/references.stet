@@ -4,7 +4,8 @@
 // Any word that starts with a digit counts as a clause's name here. So renumbering never changes
 // which words are references, and one like "3.1" is rejected later because it names no clause.
 import unicode
-import ./lettering { Range }
+import ./lettering { is_letter, letter_size }
+import ./ranges { Range }
 import ./words
 
 // A text is its pieces, joined. A reference holds only a name, such as "3", "3(b)" or "2A".
@@ -93,7 +94,7 @@ pub fn pieces(text: Str, context: Context = Context {}) -> List<Piece> {
 // Returns the position after a name. That takes in a part's letter, but not the "(i)" in "2(b)(i)".
 fn name_end(tokens: [Str], name: Int, context: Context) -> Int {
   has_letter = is_letter(tokens, name + 1) and not context.new_parts.has(tokens[name])
-  if has_letter { name + 1 + letter_tokens } else { name + 1 }
+  if has_letter { name + 1 + letter_size } else { name + 1 }
 }
 
 fn names_part(tokens: [Str], name: Int, context: Context) -> Bool {
@@ -345,7 +346,7 @@ fn check_without_inclusive(tokens: [Str], context: Context) {
 // Checks that each letter in or beside a reference is joined to its clause's number. Any other
 // wouldn't follow its part.
 fn check_letters(tokens: [Str], head: Size, names: [Int], context: Context) {
-  open = head - letter_tokens - 3
+  open = head - letter_size - 3
   if word_at(tokens, head - 2) == "of" and is_loose_letter(tokens, open) {
     fail unclear(tokens[open..names[0] + 1], :letter_first)
   }
@@ -353,11 +354,11 @@ fn check_letters(tokens: [Str], head: Size, names: [Int], context: Context) {
   for name in names {
     if not names_part(tokens, name, context) {
       if word_at(tokens, name + 1) != " " or not is_letter(tokens, name + 2) { continue }
-      fail unclear(tokens[head..name + 2 + letter_tokens], :spaced_letter)
+      fail unclear(tokens[head..name + 2 + letter_size], :spaced_letter)
     }
 
     if bare_letter_after(tokens, name) is some(bare) {
-      fail unclear(tokens[head..bare + letter_tokens], :bare_letter)
+      fail unclear(tokens[head..bare + letter_size], :bare_letter)
     }
 
     end = name_end(tokens, name, context)
@@ -397,7 +398,7 @@ fn check_paragraph(tokens: [Str], head: Size, own_title: OwnTitle) {
   open = skip_space(tokens, head + 1)
   if is_loose_letter(tokens, open)
       and not leads_to_other_document(tokens, skip_asides(tokens, open), own_title) {
-    fail unclear(tokens[head..open + letter_tokens], :letter_first)
+    fail unclear(tokens[head..open + letter_size], :letter_first)
   }
 }
 
@@ -415,17 +416,6 @@ fn leads_to_other_document(tokens: [Str], start: Int, own_title: OwnTitle) -> Bo
   }
 
   false
-}
-
-// A letter and its two brackets.
-const letter_tokens = 3
-
-fn is_letter(tokens: [Str], open: Int) -> Bool {
-  tokens.get(open) == "("
-    and tokens.get(open + 1) is some(word)
-    and word.size == 1
-    and word[0] is 'a'..='z'
-    and tokens.get(open + 2) == ")"
 }
 
 // Whether there's a letter here that isn't a word's ending, as in "provision(s)".

@@ -1,14 +1,16 @@
 // Applies one amendment to the text in force.
+import ./addressing { Address }
 import ./aiming
 import ./amendment { Instruction }
 import ./coverage { Shift, Upset, are_intact }
-import ./lettering { Address, Range }
+import ./lettering
 import ./numbering { is_renumbered, run_forward }
 import ./order { Group, Source, source_at }
 import ./proposal { Clause, Origins, Proposal, are_origins }
+import ./ranges { Range }
 import ./references { Context }
-import ./source { Rejection }
 import ./replacing { Replacement }
+import ./source { Rejection }
 import ./words
 
 // `old_addresses` has the address that each clause and part had before, unless it's new.
@@ -160,7 +162,7 @@ pub fn apply(
     }
   }
 
-  proof lettering.names_differ()
+  proof addressing.names_differ()
 
   heading = in_force.heading.map(text => targets.follow(PendingText {
     text,
@@ -345,7 +347,7 @@ fn new_numbers(sources: Map<Address, Source>, instructions: [Instruction]) -> Ma
 
   claim if succeeds { are_new_numbers(result, sources, instructions) }
 
-  proof lettering.names_differ()
+  proof addressing.names_differ()
   var numbers = Map<Text, Address>()
   for address, origin in sources {
     invariant every name, at in numbers {

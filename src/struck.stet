@@ -4,7 +4,7 @@
 // be put back along with them. A range is compared by its two ends.
 import diff
 import ./additions { Additions }
-import ./lettering { Address }
+import ./addressing { Address }
 import ./numbering
 import ./proposal { Origins, Proposal, are_origins }
 import ./together { Holders, Profile, Question, Words }

@@ -3,7 +3,7 @@
 // To take a new clause for a struck one, each clause that it cites has to be taken for the one that
 // the struck one cited, and so on. So one pair decides all that it leads to, even around a circle.
 import graph
-import ./lettering { Address }
+import ./addressing { Address }
 import ./numbering
 import ./proposal { Origins, Proposal }
 

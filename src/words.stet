@@ -1,5 +1,6 @@
 // The words of a clause.
 import unicode
+import ./lettering
 
 // Line breaks and runs of spaces mean nothing in a clause or a quotation, so both are kept with a
 // single space between words.
@@ -85,11 +86,7 @@ fn is_word_char(c: Char) -> Bool {
 
 // Whether this token is a letter such as the "a" in "clause 1(a)", "section 3A(a)" or "s.3(a)".
 pub fn is_cited_letter(text: [Str], at: Int) -> Bool {
-  2 <= at < text.size - 1
-    and text[at - 1] == "("
-    and text[at + 1] == ")"
-    and text[at].bytes is ['a'..='z']
-    and text[at - 2].bytes.any(byte => byte.is_digit())
+  at >= 2 and lettering.is_letter(text, at - 1) and text[at - 2].bytes.any(byte => byte.is_digit())
 }
 
 pub type Occurrence = absent | once(at: Size) | ambiguous
