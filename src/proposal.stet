@@ -3,7 +3,8 @@ import unicode
 import ./addressing { Address }
 import ./lettering { Part, max_parts }
 import ./numbering
-import ./references { Context, OwnTitle }
+import ./references { Context }
+import ./references/ownership { OwnTitle }
 import ./source { Rejection }
 import ./words
 

@@ -3,9 +3,15 @@
 //
 // Any word that starts with a digit counts as a clause's name here. So renumbering never changes
 // which words are references, and one like "3.1" is rejected later because it names no clause.
-import unicode
 import ./lettering { is_letter, letter_size }
 import ./ranges { Range }
+import ./references/citations { Citation, citation_at, is_plural, link_at, range_ends, skip_asides }
+import ./references/ownership {
+  OwnTitle, document_before, leads_to_other_document, may_share_owner, owner_at,
+}
+import ./references/stepping {
+  closing_bracket, is_name, number_after, skip_comma, skip_space, skip_words, word_at,
+}
 import ./words
 
 // A text is its pieces, joined. A reference holds only a name, such as "3", "3(b)" or "2A".
@@ -32,30 +38,10 @@ pub table Doubt | advice: Str {
 
 pub fn Unclear.message(self) -> Text { "\"{@phrase}\" is unclear: {@doubt.advice}" }
 
-// The first paragraph of the proposal's heading. Any run of its words may be what staff call it.
-pub type OwnTitle { key: Text }
-
-pub fn OwnTitle.new(paragraph: Str) -> OwnTitle {
-  text = words.tidy(paragraph)
-  var tokens = words.tokens(text)
-
-  // A cited letter is no word, and relettering mustn't change which titles are ours.
-  for at in 0..tokens.size {
-    if words.is_cited_letter(tokens, at) { tokens[at] = "" }
-  }
-
-  OwnTitle { key: search_key(tokens) }
-}
-
-fn OwnTitle.has(self, title: [Str]) -> Bool { @key.contains(search_key(title)) }
-
-// Each token has a line to itself, so one key is found in another only as whole words.
-fn search_key(tokens: [Str]) -> Text { unicode.fold_full("\n{tokens.join("\n")}\n") }
-
 // What a reader has to know besides the text itself.
 pub data Context {
   // This can only make words unclear. It never changes which are references.
-  own_title: OwnTitle = OwnTitle { key: "" },
+  own_title: OwnTitle = ownership.no_title,
 
   // The labels and addresses of parts that aren't in the original. The combined amendment calls
   // each by a label, so the words around a part's label have to read just as they do around "2(b)".
@@ -132,8 +118,8 @@ pub fn ranges(text: Str, quotations: [Str] = []) -> List<Range> {
     (first, last) = range_ends(tokens, head) else continue
     if quoted.any(((start, end)) => start <= first and last < end) { continue }
 
-    run = run_at(tokens, head) else panic("a range starts a run")
-    if owner_at(tokens, list_in(run, tokens, head).end) is :this_proposal {
+    citation = citation_at(tokens, head) else panic("a range is a citation")
+    if owner_at(tokens, citation.end) is :this_proposal {
       found.push(Range { first: clause_number(tokens[first]), last: clause_number(tokens[last]) })
     }
   }
@@ -158,12 +144,6 @@ fn span_of(tokens: [Str], quoted: [Str]) -> (Int, Int)? {
 
 fn clause_number(name: Str) -> Int { name.to_int() else panic("the text in force has no labels") }
 
-// Returns the positions of the two numbers, if the words at `head` are as in "clauses 2 to 4".
-fn range_ends(tokens: [Str], head: Int) -> (Int, Int)? {
-  first = try number_after(tokens, head, ["clauses"])
-  (first, try number_after(tokens, skip_space(tokens, first + 1), ["to"]))
-}
-
 // Whether these names are just the two ends of a range, and each is a whole clause.
 fn is_plain_range(tokens: [Str], head: Int, names: [Int], context: Context) -> Bool {
   names is [first, last]
@@ -171,53 +151,9 @@ fn is_plain_range(tokens: [Str], head: Int, names: [Int], context: Context) -> B
     and not names.any(name => names_part(tokens, name, context) or tokens.get(name + 1) == "(")
 }
 
-// What stands between two numbers of a list.
-type Link = comma | conjunction | range
-
-// The positions of some numbers, the links between them, and the position of what follows the last.
-data Run { names: List<Int>, links: List<Link>, end: Int }
-
-// Reads the numbers after the word "clause" or "clauses", if that's what is at `head`.
-fn run_at(tokens: [Str], head: Int) -> Run? {
-  word = try tokens.get(head)
-  if not word.equals_no_case_ascii("clause") and not word.equals_no_case_ascii("clauses") {
-    return none
-  }
-
-  first = skip_space(tokens, head + 1)
-  if not is_name(tokens, first) { return none }
-
-  var run = Run { names: [first], links: [], end: skip_asides(tokens, first + 1) }
-  while link_at(tokens, run.end) is some((link, next)) and is_name(tokens, next) {
-    run.names.push(next)
-    run.links.push(link)
-    run.end = skip_asides(tokens, next + 1)
-  }
-
-  run
-}
-
-// The numbers of a run that name clauses, and the position of the words that say whose they are.
-data NameList { names: List<Int>, end: Int }
-
-// The numbers after the list's end are quantities, as in "under clause 2, 30 stalls may open".
-fn list_in(run: Run, tokens: [Str], head: Size) -> NameList {
-  var names = run.names
-  if run.links.find_last_where(link => link != :comma) is some(last) {
-    names.truncate(last + 2)
-  } else if not is_plural(tokens[head]) {
-    names.truncate(1)
-  }
-
-  NameList { end: skip_asides(tokens, names[names.size - 1] + 1), names }
-}
-
-fn is_plural(word: Str) -> Bool { word.equals_no_case_ascii("clauses") }
-
 // Returns the positions of the names that the word at `head` introduces, if any.
 fn cited_names(tokens: [Str], head: Size, context: Context) -> List<Int> {
-  run = run_at(tokens, head) else return []
-  NameList { names, end } = list_in(run, tokens, head)
+  Citation { run, names, end, .. } = citation_at(tokens, head) else return []
 
   // A quantity seldom ends a sentence, and a list with no "and" may go on unless it does.
   ends_sentence = word_at(tokens, run.end) is "" | "." | "!" | "?" | ":" | ")" | "]"
@@ -402,49 +338,10 @@ fn check_paragraph(tokens: [Str], head: Size, own_title: OwnTitle) {
   }
 }
 
-// Whether the words go on as in "of Schedule 1" or "of section 3 of the Roads Act".
-fn leads_to_other_document(tokens: [Str], start: Int, own_title: OwnTitle) -> Bool {
-  var at = start
-  while skip_words(tokens, at, ["of"]) is some(division) {
-    if skip_words(tokens, division, ["clause", "no", "."]) is not none { return true }
-    if run_at(tokens, division) is none and owner_at(tokens, at) is :titled(first, after) {
-      return not own_title.has(tokens[first..after])
-    }
-
-    number = skip_space(tokens, division + 1)
-    at = skip_asides(tokens, if is_name(tokens, number) { number + 1 } else { number })
-  }
-
-  false
-}
-
 // Whether there's a letter here that isn't a word's ending, as in "provision(s)".
 fn is_loose_letter(tokens: [Str], open: Int) -> Bool {
   is_letter(tokens, open)
     and not (tokens[open + 1] == "s" and open > 0 and words.would_merge(tokens[open - 1], "s"))
-}
-
-// Finds an "Act" or a "Schedule" before `head`, with at most a number and a comma between.
-fn document_before(tokens: [Str], head: Size) -> Int? {
-  var at: Int = head, has_number = false, has_comma = false
-  loop {
-    at -= if tokens.get(at - 1) == " " { 2 } else { 1 }
-    if is_name(tokens, at) and not has_number {
-      has_number = true
-    } else if tokens.get(at) == "," and not has_comma {
-      has_comma = true
-    } else {
-      break
-    }
-  }
-
-  if word_at(tokens, at) is "act" | "schedule" and is_capitalized(tokens, at) { at } else { none }
-}
-
-// Returns the position of the number, if the text goes on with these words and a number.
-fn number_after(tokens: [Str], start: Int, expected: [Str]) -> Int? {
-  at = try skip_words(tokens, start, expected)
-  if is_name(tokens, at) { at } else { none }
 }
 
 // Whether "clause" is complete without the number after it, as in "under this clause 3 stalls
@@ -452,22 +349,6 @@ fn number_after(tokens: [Str], start: Int, expected: [Str]) -> Int? {
 fn may_be_quantity(tokens: [Str], head: Size) -> Bool {
   word_at(tokens, head - 2) is "this" | "each" | "every" | "any"
     and word_at(tokens, head + 3) is " " | "%"
-}
-
-// Reads a link, and returns it with the position of what follows.
-fn link_at(tokens: [Str], start: Int) -> (Link, Int)? {
-  var link: Link? = none, at = start
-  loop {
-    found: Link = match word_at(tokens, at) {
-      "," | ";" => link else :comma
-      "and" | "or" | "nor" | "&" | "/" => :conjunction
-      "to" | "through" | "-" | "‐" | "‑" | "‒" | "–" | "—" | "―" | "−" => :range
-      else => return (try link, at)
-    }
-
-    link = found
-    at = skip_space(tokens, at + 1)
-  }
 }
 
 // Whether the words go on as in "clause 2 to clause 4".
@@ -480,108 +361,3 @@ fn is_range_to_clause(tokens: [Str], at: Int) -> Bool {
 fn is_hyphenated_range(name: Str) -> Bool {
   ["-", "‐", "‑"].any(hyphen => name.cut_text(hyphen).1 is some(rest) and rest[0].is_digit())
 }
-
-type Owner = this_proposal | titled(start: Int, end: Int) | unknown
-
-// Says whose clauses a list names, from the words after it, such as "of the Roads Act".
-fn owner_at(tokens: [Str], start: Int) -> Owner {
-  if word_at(tokens, start) != "of" { return :this_proposal }
-
-  var first = skip_space(tokens, start + 1)
-  article = word_at(tokens, first)
-  if article is "the" | "that" | "this" { first = skip_space(tokens, first + 1) }
-
-  // "This year's Act", "that proposal" and "Proposal 17" may all be another document.
-  next = skip_space(tokens, first + 1)
-  if article == "this" {
-    return if is_possessive(tokens, next) { :unknown } else { :this_proposal }
-  }
-
-  if word_at(tokens, first) == "proposal" {
-    goes_on = is_possessive(tokens, next) or is_name(tokens, next) or is_capitalized(tokens, next)
-    return if article == "that" or goes_on { :unknown } else { :this_proposal }
-  }
-
-  titled_owner(tokens, first)
-}
-
-// Reads the title that starts here. One such as "Market Proposal" may be ours under any heading.
-fn titled_owner(tokens: [Str], start: Int) -> Owner {
-  var at = start, first = start, end = start
-  while is_capitalized(tokens, at) {
-    end = at + 1
-    at = skip_space(tokens, end)
-
-    // In "the Council's Lease", the title is what follows.
-    if is_possessive(tokens, at) {
-      at = skip_space(tokens, at + 2)
-      first = at
-    }
-  }
-
-  is_title = first < end
-    and word_at(tokens, end - 1) is not "proposal" | "draft"
-    and word_at(tokens, at) is not "proposal" | "draft"
-    and word_at(tokens, start) != "these"
-  if is_title { :titled(first, end) } else { :unknown }
-}
-
-// Whether the words go on as in "clause 2 and clause 3 of the Roads Act".
-fn may_share_owner(tokens: [Str], at: Int) -> Bool {
-  some((:conjunction, next)) = link_at(tokens, at) else return false
-  run_at(tokens, next) is some(run) and owner_at(tokens, run.end) is :titled(_, _)
-}
-
-fn is_capitalized(tokens: [Str], at: Int) -> Bool {
-  tokens.get(at) is some(word) and unicode.is_upper(word.char_list()[0])
-}
-
-fn is_possessive(tokens: [Str], at: Int) -> Bool {
-  word_at(tokens, at) is "'" | "’" and word_at(tokens, at + 1) == "s"
-}
-
-// Skips what may follow a clause's number, as in "3(a) and (b)", "3 (Fees)" or "3 above".
-fn skip_asides(tokens: [Str], start: Int) -> Int {
-  var end = skip_space(tokens, start)
-  loop {
-    if word_at(tokens, end) is "above" | "below" { end = skip_space(tokens, end + 1) }
-    open = if link_at(tokens, end) is some((_, next)) { next } else { end }
-    close = closing_bracket(tokens, open) else return end
-    end = skip_space(tokens, close + 1)
-  }
-}
-
-fn closing_bracket(tokens: [Str], open: Int) -> Int? {
-  if word_at(tokens, open) != "(" { return none }
-
-  var depth = 0
-  for at in open..tokens.size {
-    if tokens[at] == "(" { depth += 1 }
-    if tokens[at] == ")" { depth -= 1 }
-    if depth == 0 { return at }
-  }
-
-  none
-}
-
-// Returns the position of what follows these words, if they're at `start` in any case.
-fn skip_words(tokens: [Str], start: Int, expected: [Str]) -> Int? {
-  var at = start
-  for word in expected {
-    if not (try tokens.get(at)).equals_no_case_ascii(word) { return none }
-    at = skip_space(tokens, at + 1)
-  }
-
-  at
-}
-
-fn skip_space(tokens: [Str], at: Int) -> Int {
-  if tokens.get(at) == " " { at + 1 } else { at }
-}
-
-fn skip_comma(tokens: [Str], at: Int) -> Int { skip_words(tokens, at, [","]) else at }
-
-fn is_name(tokens: [Str], at: Int) -> Bool { tokens.get(at) is some(word) and word[0].is_digit() }
-
-// Returns a token in lower case, or "" past the end of the text.
-fn word_at(tokens: [Str], at: Int) -> Text { (tokens.get(at) else "").lower_ascii() }
