@@ -1,7 +1,8 @@
 // Rewrites cross-references from one set of clause names to another.
 import ./addressing { Address }
 import ./ranges { Range }
-import ./references { Context, Piece }
+import ./references { Piece }
+import ./references/context { Context }
 
 // A reference to a name that no clause or part has.
 pub data Dangling { name: Text }

@@ -3,7 +3,8 @@ import unicode
 import ./addressing { Address }
 import ./lettering { Part, max_parts }
 import ./numbering
-import ./references { Context }
+import ./references/context { Context }
+import ./references/doubts { Unclear }
 import ./references/ownership { OwnTitle }
 import ./source { Rejection }
 import ./words
@@ -245,7 +246,7 @@ fn start_clause(row: Str, number: Int, line: Int) -> Passage {
 fn finish(passage: Passage, numbers: Map<Text, Address>, context: Context) -> Text {
   text = numbering.renumber_text(words.tidy(passage.text), numbers, context) catch e {
     message = match e {
-      references.Unclear(unclear) => unclear.message()
+      Unclear(unclear) => unclear.message()
       numbering.Dangling(dangling) => "this refers to clause {dangling.name}, which doesn't exist"
     }
 

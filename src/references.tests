@@ -1,3 +1,6 @@
+import ./references/doubts { Doubt, Unclear }
+import ./references/ownership { OwnTitle }
+
 // Puts each reference in angle brackets.
 fn mark(text: Str) -> Text {
   pieces(text)

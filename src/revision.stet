@@ -8,7 +8,9 @@ import ./numbering { is_renumbered, run_forward }
 import ./order { Group, Source, source_at }
 import ./proposal { Clause, Origins, Proposal, are_origins }
 import ./ranges { Range }
-import ./references { Context }
+import ./references
+import ./references/context { Context }
+import ./references/doubts { Unclear }
 import ./replacing { Replacement }
 import ./source { Rejection }
 import ./words
@@ -507,7 +509,7 @@ fn Targets.follow(self, pending: PendingText) -> Text {
 
   numbering.renumber_text(pending.text, @numbers, @context) catch e {
     message = match e {
-      references.Unclear(unclear) => unclear.message()
+      Unclear(unclear) => unclear.message()
       numbering.Dangling(dangling) => {
         citation = "{pending.description} refers to clause {dangling.name}"
         if @strikes.get(dangling.name) is some(line) {
