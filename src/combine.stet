@@ -8,7 +8,7 @@ import ./coverage { Shift }
 import ./differences
 import ./history { History }
 import ./numbering
-import ./references
+import ./references/ranges { ranges_in }
 import ./revision
 
 // Returns the combined amendment, as it's printed.
@@ -103,7 +103,7 @@ fn Comparison.word_changes(self, origin: Address, address: Address, text: Str) -
   parts = @past.original.parts_of(origin).map(part => "{@past.original.words_at(part)}")
 
   // A range may come to cover other clauses only if it's written again, even in the same words.
-  if @shift.upset(references.ranges(before), @past.current.words_at(address)) is not none {
+  if @shift.upset(ranges_in(before), @past.current.words_at(address)) is not none {
     return [differences.rewording(origin, text, parts)]
   }
 

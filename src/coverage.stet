@@ -1,9 +1,131 @@
-// Checks which clauses a range covers. Only its ends are renumbered, so a change between them would
-// make it mean other clauses with no word of warning.
+// Checks that an amendment leaves each range covering the clauses that it did. Only a range's ends
+// are renumbered, so a change between them would make it mean other clauses with no word of
+// warning.
 import ./addressing { Address }
+import ./amendment { Instruction }
+import ./order { Source }
 import ./proposal { Origins, Proposal, are_origins }
-import ./ranges { Range }
-import ./references
+import ./references/ranges {
+  Range, backward_range, forward_rule, may_have_range, mentions, ranges_in, run_forward,
+}
+import ./source { Rejection }
+import ./words
+
+// What an amendment does: where each clause and part comes from, and what changes each old one's
+// words.
+pub data Changes {
+  instructions: [Instruction],
+  sources: read Map<Address, Source>,
+  edits: read Map<Address, List<Instruction>>,
+}
+
+// Checks that each old range covers the clauses that it did, and that each new one runs forward.
+pub fn check_ranges(
+  in_force: Proposal,
+  amended: Proposal,
+  old_addresses: Origins,
+  changes: Changes,
+) {
+  proved require amended.heading.size == in_force.heading.size
+  proved require are_origins(old_addresses, amended, in_force)
+  spec is_heading_intact = every at, text in in_force.heading {
+    are_intact(ranges_in(text), ranges_in(amended.heading[at]), old_addresses)
+  }
+
+  spec are_clauses_intact = every address, kept in old_addresses {
+    are_intact(
+      untouched_ranges(in_force.words_at(kept), changes.edits.get(kept) else []),
+      ranges_in(amended.words_at(address)),
+      old_addresses,
+    )
+  }
+
+  spec all_run_forward = every address, _ in changes.sources {
+    run_forward(ranges_in(amended.words_at(address)))
+  }
+
+  claim succeeds == (is_heading_intact and are_clauses_intact and all_run_forward)
+
+  shift = Shift(in_force, amended, old_addresses)
+  for at, text in in_force.heading {
+    if shift.upset(ranges_in(text), amended.heading[at]) is some(upset) {
+      fail changes.rejection(upset, "the heading")
+    }
+  }
+
+  for address, kept in old_addresses {
+    ranges = untouched_ranges(in_force.words_at(kept), changes.edits.get(kept) else [])
+    if shift.upset(ranges, amended.words_at(address)) is some(upset) {
+      advice = "have this amendment write that range again, or list the clauses"
+      fail changes.rejection(upset, "clause {kept}; {advice}")
+    }
+  }
+
+  for address, origin in changes.sources {
+    range = backward_range(amended.words_at(address)) else continue
+    line = match origin {
+      :existing(kept) => changes.edits[kept][0].line
+      :inserted(index) => changes.instructions[index].line
+    }
+
+    message = "after this amendment, its words would refer to {range}, but {forward_rule}"
+    fail Rejection { line, message }
+  }
+}
+
+// Returns the ranges in `text` that these edits don't write again. A rewording writes them all, and
+// a replacement writes one if its quotation takes in both ends.
+pub fn untouched_ranges(text: Str, edits: [Instruction]) -> List<Range> {
+  claim if edits.is_empty() { result == ranges_in(text) }
+
+  if edits.is_empty() { return ranges_in(text) }
+  if edits.any(each => each.action is :reword(_, _)) or not may_have_range(text) { return [] }
+
+  tokens = words.tokens(text)
+  quoted = edits.filter_map(each => {
+    :replace(_, quotation, _) = each.action else return none
+    span_of(tokens, words.tokens(quotation))
+  })
+
+  mentions(tokens).filter_map(mention => {
+    is_quoted = quoted.any(((start, end)) => start <= mention.first_at and mention.last_at < end)
+    if is_quoted { none } else { mention.range }
+  })
+}
+
+fn span_of(tokens: [Str], quoted: [Str]) -> (Int, Int)? {
+  :once(start) = words.locate(tokens, quoted) else return none
+  (start, start + quoted.size)
+}
+
+fn Changes.rejection(self, upset: Upset, place: Str) -> Rejection {
+  Rejection {
+    line: @line_behind(upset),
+    message: "this changes what \"{upset.range}\" covers in {place}",
+  }
+}
+
+// Returns the line that inserts, moves or strikes the stray, or else one that moves an end past it.
+fn Changes.line_behind(self, upset: Upset) -> Int {
+  stray = match upset.stray {
+    :lost(number) => number
+    :gained(number) => match @sources[Address { clause: number }] {
+      :existing(kept) => kept.clause
+      :inserted(index) => return @instructions[index].line
+    }
+  }
+
+  @line_that_takes(stray)
+    else @line_that_takes(upset.range.first)
+    else @line_that_takes(upset.range.last)
+    else panic("clauses that aren't moved or struck keep their order")
+}
+
+fn Changes.line_that_takes(self, clause: Int) -> Int? {
+  @instructions.first_where(each => {
+    each.action is :move(address, _) | :strike(address) and address == Address { clause }
+  })?.line
+}
 
 // Whether each of `ranges` covers the same clauses as any of the `later` ones that has its ends.
 pub spec fn are_intact(ranges: [Range], later: [Range], origins: Origins) -> Bool {
@@ -80,13 +202,13 @@ pub data Upset { range: Range, stray: Stray }
 pub fn Shift.upset(self, ranges: [Range], later_words: Str) -> Upset? {
   claim every origins: Origins {
     if @agrees_with(origins) {
-      (result is none) == are_intact(ranges, references.ranges(later_words), origins)
+      (result is none) == are_intact(ranges, ranges_in(later_words), origins)
     }
   }
 
   if ranges.is_empty() { return none }
 
-  later = references.ranges(later_words)
+  later = ranges_in(later_words)
   for range in ranges {
     if @stray(range, later) is some(stray) { return Upset { range, stray } }
   }

@@ -1,6 +1,5 @@
 // Rewrites cross-references from one set of clause names to another.
 import ./addressing { Address }
-import ./ranges { Range }
 import ./references { Piece }
 import ./references/context { Context }
 
@@ -74,19 +73,6 @@ pub fn renumber_text(text: Str, numbers: Map<Text, Address>, context: Context) -
   }
 
   references.join(renumbered)
-}
-
-pub const forward_rule = "a range's first number must be lower than its second"
-
-pub spec fn run_forward(ranges: [Range]) -> Bool {
-  every range in ranges { range.first < range.last }
-}
-
-// Finds a range that breaks that rule, in words that have been renumbered.
-pub fn backward_range(text: Str) -> Range? {
-  claim (result is none) == run_forward(references.ranges(text))
-
-  references.ranges(text).first_where(range => range.first >= range.last)
 }
 
 // The reverse of `renumber_text`: each reference is given a name for the address that it has now.

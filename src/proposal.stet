@@ -6,6 +6,7 @@ import ./numbering
 import ./references/context { Context }
 import ./references/doubts { Unclear }
 import ./references/ownership { OwnTitle }
+import ./references/ranges
 import ./source { Rejection }
 import ./words
 
@@ -253,8 +254,8 @@ fn finish(passage: Passage, numbers: Map<Text, Address>, context: Context) -> Te
     fail Rejection { line: passage.line, message }
   }
 
-  if numbering.backward_range(text) is some(range) {
-    message = "this refers to {range}, but {numbering.forward_rule}"
+  if ranges.backward_range(text) is some(range) {
+    message = "this refers to {range}, but {ranges.forward_rule}"
     fail Rejection { line: passage.line, message }
   }
 

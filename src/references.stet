@@ -3,10 +3,7 @@
 //
 // Any word that starts with a digit counts as a clause's name here. So renumbering never changes
 // which words are references, and one like "3.1" is rejected later because it names no clause.
-import ./ranges { Range }
-import ./references/citations { citation_at, range_ends }
 import ./references/context { Context }
-import ./references/ownership { owner_at }
 import ./references/refusals
 import ./words
 
@@ -55,41 +52,3 @@ pub fn join(parts: [Piece]) -> Text {
 
   text
 }
-
-// Returns the ranges in words whose references have all been checked and given their numbers. It
-// leaves out a range if one of the `quotations` takes in both of its ends.
-pub fn ranges(text: Str, quotations: [Str] = []) -> List<Range> {
-  if not may_have_range(text) { return [] }
-
-  tokens = words.tokens(text)
-  quoted = quotations.filter_map(quotation => span_of(tokens, words.tokens(quotation)))
-  var found = List<Range>()
-  for head in 0..tokens.size {
-    (first, last) = range_ends(tokens, head) else continue
-    if quoted.any(((start, end)) => start <= first and last < end) { continue }
-
-    citation = citation_at(tokens, head) else panic("a range is a citation")
-    if owner_at(tokens, citation.end) is :this_proposal {
-      found.push(Range { first: clause_number(tokens[first]), last: clause_number(tokens[last]) })
-    }
-  }
-
-  found
-}
-
-// Most texts have no range, and this is far quicker than splitting them into tokens.
-fn may_have_range(text: [u8]) -> Bool {
-  link = " to "
-  for at in link.size..text.size {
-    if text[at].is_digit() and text[at - link.size..at].equals_no_case_ascii(link) { return true }
-  }
-
-  false
-}
-
-fn span_of(tokens: [Str], quoted: [Str]) -> (Int, Int)? {
-  :once(start) = words.locate(tokens, quoted) else return none
-  (start, start + quoted.size)
-}
-
-fn clause_number(name: Str) -> Int { name.to_int() else panic("the text in force has no labels") }

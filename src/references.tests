@@ -1,5 +1,6 @@
 import ./references/doubts { Doubt, Unclear }
 import ./references/ownership { OwnTitle }
+import ./references/ranges { Range, ranges_in }
 
 // Puts each reference in angle brackets.
 fn mark(text: Str) -> Text {
@@ -322,13 +323,13 @@ test "a range's ends are references, and the words around it are read as for any
   )
 
   expect mark(unmark(marked)) == marked
-  expect ranges(unmark(marked)) == [Range { first: 2, last: 4 }]
+  expect ranges_in(unmark(marked)) == [Range { first: 2, last: 4 }]
 }
 
 test "the ranges are just the references that are joined by \"to\"" (fragments: List<Fragment>) {
   text = words.tidy("clauses 3 to 3" + fragments.map(fragment => fragment.text).join(""))
   parts = renamed(pieces(text) catch _ { return }, "7", "7(c)")
-  expect ranges(join(parts)).size == mark(join(parts)).count("> to <")
+  expect ranges_in(join(parts)).size == mark(join(parts)).count("> to <")
 }
 
 test "\"inclusive\" doesn't hide a range's owner, or the rest of a list" {

@@ -2,15 +2,14 @@
 import ./addressing { Address }
 import ./aiming
 import ./amendment { Instruction }
-import ./coverage { Shift, Upset, are_intact }
+import ./coverage { Changes, are_intact, untouched_ranges }
 import ./lettering
-import ./numbering { is_renumbered, run_forward }
+import ./numbering { is_renumbered }
 import ./order { Group, Source, source_at }
 import ./proposal { Clause, Origins, Proposal, are_origins }
-import ./ranges { Range }
-import ./references
 import ./references/context { Context }
 import ./references/doubts { Unclear }
+import ./references/ranges { ranges_in, run_forward }
 import ./replacing { Replacement }
 import ./source { Rejection }
 import ./words
@@ -96,7 +95,7 @@ pub fn apply(
       and every address, kept in result.old_addresses {
         are_intact(
           untouched_ranges(in_force.words_at(kept), edits_of(kept, aimed)),
-          references.ranges(result.proposal.words_at(address)),
+          ranges_in(result.proposal.words_at(address)),
           result.old_addresses,
         )
       }
@@ -104,19 +103,13 @@ pub fn apply(
 
   claim if succeeds {
     every at, text in in_force.heading {
-      are_intact(
-        references.ranges(text),
-        references.ranges(result.proposal.heading[at]),
-        result.old_addresses,
-      )
+      are_intact(ranges_in(text), ranges_in(result.proposal.heading[at]), result.old_addresses)
     }
   }
 
   claim if succeeds {
     every address: Address {
-      if result.proposal.has(address) {
-        run_forward(references.ranges(result.proposal.words_at(address)))
-      }
+      if result.proposal.has(address) { run_forward(ranges_in(result.proposal.words_at(address))) }
     }
   }
 
@@ -179,7 +172,8 @@ pub fn apply(
   }
 
   proof arranging_keeps_parts(groups, revised, in_force, instructions)
-  check_ranges(in_force, revised, Changes { instructions, sources, edits })
+  changes = Changes { instructions, sources, edits }
+  coverage.check_ranges(in_force, revised.proposal, revised.old_addresses, changes)
   revised
 }
 
@@ -523,105 +517,4 @@ fn Targets.follow(self, pending: PendingText) -> Text {
     line = pending.line else panic("the references in force were checked when they were written")
     fail Rejection { line, message }
   }
-}
-
-// What an amendment does: where each clause and part comes from, and what changes each old one's
-// words.
-type Changes {
-  instructions: [Instruction],
-  sources: read Map<Address, Source>,
-  edits: read Map<Address, List<Instruction>>,
-}
-
-// Checks that each old range covers the clauses that it did, and that each new one runs forward.
-fn check_ranges(in_force: Proposal, revised: Revision, changes: Changes) {
-  proved require revised.proposal.heading.size == in_force.heading.size
-  proved require are_origins(revised.old_addresses, revised.proposal, in_force)
-  spec is_heading_intact = every at, text in in_force.heading {
-    are_intact(
-      references.ranges(text),
-      references.ranges(revised.proposal.heading[at]),
-      revised.old_addresses,
-    )
-  }
-
-  spec are_clauses_intact = every address, kept in revised.old_addresses {
-    are_intact(
-      untouched_ranges(in_force.words_at(kept), changes.edits.get(kept) else []),
-      references.ranges(revised.proposal.words_at(address)),
-      revised.old_addresses,
-    )
-  }
-
-  spec all_run_forward = every address, _ in changes.sources {
-    run_forward(references.ranges(revised.proposal.words_at(address)))
-  }
-
-  claim succeeds == (is_heading_intact and are_clauses_intact and all_run_forward)
-
-  shift = Shift(in_force, revised.proposal, revised.old_addresses)
-  for at, text in in_force.heading {
-    if shift.upset(references.ranges(text), revised.proposal.heading[at]) is some(upset) {
-      fail changes.rejection(upset, "the heading")
-    }
-  }
-
-  for address, kept in revised.old_addresses {
-    ranges = untouched_ranges(in_force.words_at(kept), changes.edits.get(kept) else [])
-    if shift.upset(ranges, revised.proposal.words_at(address)) is some(upset) {
-      advice = "have this amendment write that range again, or list the clauses"
-      fail changes.rejection(upset, "clause {kept}; {advice}")
-    }
-  }
-
-  for address, origin in changes.sources {
-    range = numbering.backward_range(revised.proposal.words_at(address)) else continue
-    line = match origin {
-      :existing(kept) => changes.edits[kept][0].line
-      :inserted(index) => changes.instructions[index].line
-    }
-
-    message = "after this amendment, its words would refer to {range}, but {numbering.forward_rule}"
-    fail Rejection { line, message }
-  }
-}
-
-// Returns the ranges in `text` that these edits don't write again.
-fn untouched_ranges(text: Str, edits: [Instruction]) -> List<Range> {
-  claim if edits.is_empty() { result == references.ranges(text) }
-
-  if edits.any(each => each.action is :reword(_, _)) { return [] }
-
-  quotations =
-    edits.filter_map(each => if each.action is :replace(_, quoted, _) { quoted } else { none })
-  references.ranges(text, quotations)
-}
-
-fn Changes.rejection(self, upset: Upset, place: Str) -> Rejection {
-  Rejection {
-    line: @line_behind(upset),
-    message: "this changes what \"{upset.range}\" covers in {place}",
-  }
-}
-
-// Returns the line that inserts, moves or strikes the stray, or else one that moves an end past it.
-fn Changes.line_behind(self, upset: Upset) -> Int {
-  stray = match upset.stray {
-    :lost(number) => number
-    :gained(number) => match @sources[Address { clause: number }] {
-      :existing(kept) => kept.clause
-      :inserted(index) => return @instructions[index].line
-    }
-  }
-
-  @line_that_takes(stray)
-    else @line_that_takes(upset.range.first)
-    else @line_that_takes(upset.range.last)
-    else panic("clauses that aren't moved or struck keep their order")
-}
-
-fn Changes.line_that_takes(self, clause: Int) -> Int? {
-  @instructions.first_where(each => {
-    each.action is :move(address, _) | :strike(address) and address == Address { clause }
-  })?.line
 }
