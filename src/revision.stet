@@ -3,24 +3,18 @@ import ./addressing { Address }
 import ./aiming
 import ./amendment { Instruction }
 import ./coverage { Changes, are_intact, untouched_ranges }
+import ./editing { PendingText, edited_words, edits_of, is_unambiguous }
 import ./lettering
 import ./numbering { is_renumbered }
 import ./order { Group, Source, source_at }
 import ./proposal { Clause, Origins, Proposal, are_origins }
 import ./references/context { Context }
-import ./references/doubts { Unclear }
 import ./references/ranges { ranges_in, run_forward }
-import ./replacing { Replacement }
-import ./source { Rejection }
-import ./words
+import ./renaming { Targets, are_new_numbers, context_of }
 
 // `old_addresses` has the address that each clause and part had before, unless it's new.
 // `new_numbers` has what a reference to each old address or label became.
 pub data Revision { proposal: Proposal, old_addresses: Origins, new_numbers: Map<Text, Address> }
-
-// An opening or a part with its new words, but with references that still use the old numbers.
-// `line` is that of the first instruction that wrote any of its words.
-data PendingText { text: Text, line: Int?, description: Text }
 
 // `added_parts` are those in force that came from earlier amendments.
 pub fn apply(
@@ -116,13 +110,13 @@ pub fn apply(
   groups = order.arrange(in_force, instructions)
   sources = order.by_address(groups)
   targets = Targets {
-    numbers: new_numbers(sources, instructions),
-    strikes: strike_lines(in_force, instructions),
+    numbers: renaming.new_numbers(sources, instructions),
+    strikes: renaming.strike_lines(in_force, instructions),
     context: context_of(in_force, instructions, added_parts),
   }
 
   aimed = aiming.aim_all(in_force, instructions)
-  edits = edits_by_address(aimed, targets.strikes)
+  edits = editing.edits_by_address(aimed, targets.strikes)
 
   var amended = Map<Address, Text>()
   for address, origin in sources {
@@ -143,8 +137,8 @@ pub fn apply(
     }
 
     pending = match origin {
-      :existing(kept) => edited(in_force, kept, edits.get(kept) else [])
-      :inserted(index) => inserted(aimed[index])
+      :existing(kept) => editing.edited(in_force, kept, edits.get(kept) else [])
+      :inserted(index) => editing.inserted(aimed[index])
     }
 
     amended[address] = targets.follow(pending)
@@ -215,17 +209,6 @@ proof fn arranging_keeps_parts(
   }
 }
 
-fn context_of(in_force: Proposal, instructions: [Instruction], added_parts: [Address]) -> Context {
-  var new_parts = Set.of(added_parts.map(address => address.text()))
-  for instruction in instructions {
-    if instruction.action is :insert(some(label), place, _) and place.is_for_part() {
-      new_parts.add(label)
-    }
-  }
-
-  Context { own_title: in_force.own_title(), new_parts }
-}
-
 // Returns clauses that have as many parts as the groups, and these words.
 fn clauses_of(groups: [Group], texts: Map<Address, Text>) -> List<Clause> {
   proved require every group in groups { group.parts.size <= lettering.max_parts }
@@ -262,36 +245,6 @@ fn old_addresses(sources: Map<Address, Source>) -> Origins {
   addresses
 }
 
-spec fn is_unambiguous(quoted: Str, text: Str) -> Bool {
-  words.locate(words.tokens(text), words.tokens(quoted)) is :once(_)
-}
-
-// Whether `name` is the old address or the label of what comes from `origin`.
-spec fn is_called(name: Str, origin: Source, instructions: [Instruction]) -> Bool {
-  match origin {
-    :existing(address) => name == address.text()
-    :inserted(index) => index < instructions.size
-      and instructions[index].action is :insert(some(label), _, _)
-      and label == name
-  }
-}
-
-// Whether each name leads to the clause or part that has it, and no other name is listed.
-spec fn are_new_numbers(
-  numbers: Map<Text, Address>,
-  sources: Map<Address, Source>,
-  instructions: [Instruction],
-) -> Bool {
-  (every name, address in numbers {
-    sources.get(address) is some(origin) and is_called(name, origin, instructions)
-  })
-    and every address, origin in sources {
-      every name: Text {
-        if is_called(name, origin, instructions) { numbers.get(name) == address }
-      }
-    }
-}
-
 // Whether `text` is what the opening or part from `origin` should say after the amendment.
 spec fn is_amended(
   text: Str,
@@ -308,213 +261,5 @@ spec fn is_amended(
       and edited_words(in_force.words_at(address), edits_of(address, instructions))
         is some(new_words)
       and is_renumbered(text, new_words, numbers, context)
-  }
-}
-
-// A clause's words after its edits, or none if those have to be rejected.
-spec fn edited_words(text: Text, edits: [Instruction]) -> Text? {
-  if edits.size == 0 { return text }
-  if edits.size == 1 and edits[0].action is :reword(_, new_words) { return new_words }
-  if edits.any(each => each.action is not :replace(_, _, _)) { return none }
-  if replacing.replace_all(text, edits.map(each => as_replacement(each))) returns amended {
-    amended
-  } else {
-    none
-  }
-}
-
-spec fn as_replacement(instruction: Instruction) -> Replacement {
-  match instruction.action {
-    :replace(_, quoted, new_words) => Replacement { line: instruction.line, quoted, new_words }
-    else => Replacement { line: instruction.line, quoted: "", new_words: "" }
-  }
-}
-
-// The instructions that change the words at an address.
-spec fn edits_of(address: Address, instructions: [Instruction]) -> [Instruction] {
-  instructions.filter(each => each.action is :reword(a, _) | :replace(a, _, _) and a == address)
-}
-
-// Maps each old address and each label to the address that its clause or part will have.
-fn new_numbers(sources: Map<Address, Source>, instructions: [Instruction]) -> Map<Text, Address> {
-  proved require every a, first in sources {
-    every b, second in sources { a == b or first != second }
-  }
-
-  claim if succeeds { are_new_numbers(result, sources, instructions) }
-
-  proof addressing.names_differ()
-  var numbers = Map<Text, Address>()
-  for address, origin in sources {
-    invariant every name, at in numbers {
-      not _rest.has(at)
-        and sources.get(at) is some(its_source)
-        and is_called(name, its_source, instructions)
-    }
-
-    invariant every at, its_source in sources {
-      every name: Text {
-        if not _rest.has(at) and is_called(name, its_source, instructions) {
-          numbers.get(name) == at
-        }
-      }
-    }
-
-    match origin {
-      :existing(kept) => numbers[kept.text()] = address
-      :inserted(index) => if instructions[index].action is :insert(some(label), _, _) {
-        if numbers.has(label) {
-          fail Rejection {
-            line: instructions[index].line,
-            message: "another new clause is also called {label}",
-          }
-        }
-
-        numbers[label] = address
-      }
-    }
-  }
-
-  numbers
-}
-
-// Returns the line that strikes each clause or part, by its name.
-fn strike_lines(in_force: Proposal, instructions: [Instruction]) -> Map<Text, Int> {
-  claim every address: Address {
-    if in_force.has(address) and order.is_removed(address, instructions) {
-      result.has(address.text())
-    }
-  }
-
-  moved = order.moved_addresses(instructions)
-  var lines = Map<Text, Int>()
-  for index, instruction in instructions {
-    invariant every other: Address {
-      if order.is_struck(other, instructions[..index])
-          or (in_force.has(other)
-            and not moved.has(other)
-            and order.is_struck(other.whole(), instructions[..index])) {
-        lines.has(other.text())
-      }
-    }
-
-    :strike(address) = instruction.action else continue
-    lines[address.text()] = instruction.line
-    spec before = lines
-    parts = in_force.parts_of(address)
-    for at, part in parts {
-      invariant every name, _ in before { lines.has(name) }
-      invariant every done in parts[..at] { moved.has(done) or lines.has(done.text()) }
-
-      if not moved.has(part) { lines[part.text()] = instruction.line }
-    }
-  }
-
-  lines
-}
-
-// Groups the instructions that change existing words.
-fn edits_by_address(
-  instructions: [Instruction],
-  strikes: Map<Text, Int>,
-) -> Map<Address, List<Instruction>> {
-  claim if succeeds {
-    every address: Address {
-      (result.get(address) else []) == edits_of(address, instructions)
-    }
-  }
-
-  claim if succeeds {
-    every each in instructions {
-      if each.action is :reword(address, _) | :replace(address, _, _) {
-        not strikes.has(address.text())
-      }
-    }
-  }
-
-  var edits = Map<Address, List<Instruction>>()
-  for instruction in instructions {
-    :reword(address, _) | :replace(address, _, _) = instruction.action else continue
-    if strikes.has(address.text()) {
-      fail Rejection {
-        line: instruction.line,
-        message: "this amendment also strikes clause {address}",
-      }
-    }
-
-    edits.get_or_insert(address, []).push(instruction)
-  }
-
-  edits
-}
-
-fn edited(in_force: Proposal, address: Address, edits: [Instruction]) -> PendingText {
-  claim if succeeds {
-    edited_words(in_force.words_at(address), edits) == result.text
-  }
-
-  claim if succeeds {
-    every each in edits {
-      if each.action is :replace(_, quoted, _) {
-        is_unambiguous(quoted, in_force.words_at(address))
-      }
-    }
-  }
-
-  text = in_force.words_at(address)
-  first = edits.first()
-    else return PendingText { text, line: none, description: "clause {address}" }
-  description = "the new wording of clause {address}"
-  if first.action is :reword(_, new_words) and edits.size == 1 {
-    return PendingText { text: new_words, line: first.line, description }
-  }
-
-  replacements = edits.map(instruction => {
-    line = instruction.line
-    :replace(_, quoted, new_words) = instruction.action else fail Rejection {
-      line,
-      message: "another instruction also changes clause {address}'s words",
-    }
-
-    Replacement { line, quoted, new_words }
-  })
-
-  amended = replacing.replace_all(text, replacements)
-  if amended.is_empty() {
-    problem = if in_force.has_parts(address) { "no opening" } else { "no words; strike it" }
-    fail Rejection { line: first.line, message: "clause {address} would have {problem}" }
-  }
-
-  PendingText { text: amended, line: first.line, description }
-}
-
-fn inserted(instruction: Instruction) -> PendingText {
-  :insert(_, place, text) = instruction.action else panic("only an insertion makes a new clause")
-  description = if place.is_for_part() { "the new part" } else { "the new clause" }
-  PendingText { text, line: instruction.line, description }
-}
-
-// What became of each name that a reference may have: its new address, or the line that struck it.
-data Targets { numbers: Map<Text, Address>, strikes: Map<Text, Int>, context: Context }
-
-// Returns the text with its references in the new numbering.
-fn Targets.follow(self, pending: PendingText) -> Text {
-  claim if succeeds { is_renumbered(result, pending.text, @numbers, @context) }
-
-  numbering.renumber_text(pending.text, @numbers, @context) catch e {
-    message = match e {
-      Unclear(unclear) => unclear.message()
-      numbering.Dangling(dangling) => {
-        citation = "{pending.description} refers to clause {dangling.name}"
-        if @strikes.get(dangling.name) is some(line) {
-          fail Rejection { line, message: "{citation}, which this strikes" }
-        }
-
-        "{citation}, which doesn't exist"
-      }
-    }
-
-    line = pending.line else panic("the references in force were checked when they were written")
-    fail Rejection { line, message }
   }
 }

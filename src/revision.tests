@@ -1,3 +1,5 @@
+import ./source { Rejection }
+
 const market = """
   Fees are in clause 3.
 
