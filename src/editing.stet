@@ -91,6 +91,11 @@ pub fn inserted(instruction: Instruction) -> PendingText {
   PendingText { text, line: instruction.line, description }
 }
 
+// No instruction changes the heading's words.
+pub fn in_heading(text: Str) -> PendingText {
+  PendingText { text, line: none, description: "the heading" }
+}
+
 // The instructions that change the words at an address.
 pub spec fn edits_of(address: Address, instructions: [Instruction]) -> [Instruction] {
   instructions.filter(each => each.action is :reword(a, _) | :replace(a, _, _) and a == address)
