@@ -3,9 +3,9 @@ import ./addressing { Address }
 import ./amendment { Instruction }
 import ./moves { Trail }
 import ./order
-import ./proposal { Origins, Proposal, are_origins }
+import ./proposal { Origins, Proposal, are_origins, keeps_origins }
+import ./putting_back/archive { Archive }
 import ./revision { Revision }
-import ./struck { Archive, keeps_origins }
 
 // `lineage` has the origins that last: those of the clauses that stayed or were put back. `origins`
 // adds the new clauses that stand in for a struck one, which they do only while they have its

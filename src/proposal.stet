@@ -89,6 +89,11 @@ pub spec fn are_origins(origins: Origins, current: Proposal, earlier: Proposal) 
   }
 }
 
+// Whether every clause that had an origin still has the same one.
+pub spec fn keeps_origins(after: Origins, before: Origins) -> Bool {
+  every address, origin in before { after.get(address) == origin }
+}
+
 // A paragraph of the heading, an opening or a part, and the line where it starts. Only a part has
 // an `indent`, which its further lines have to pass.
 data Passage { line: Int, text: Text, indent: Int = 0 }

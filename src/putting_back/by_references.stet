@@ -3,92 +3,66 @@
 // To take a new clause for a struck one, each clause that it cites has to be taken for the one that
 // the struck one cited, and so on. So one pair decides all that it leads to, even around a circle.
 import graph
-import ./addressing { Address }
-import ./numbering
-import ./proposal { Origins, Proposal }
+import ../addressing { Address }
+import ../proposal { Origins }
+import ./ids { AddressesById, Id, IdsByAddress }
+import ./template { Template }
 
-// A clause's or a part's lasting name: its original address, or one past the original's end.
-pub type Id = Address
+// `templates` are the ways to match it, best first, so any that take in a clause's parts come
+// before those of its opening. A struck one's cite ids. `gap` is the remaining one that it comes
+// after.
+pub data Profile { templates: List<Template>, gap: Id? = none, is_added: Bool = false }
 
-// The current address of each clause and part that's in force.
-pub type Holders = Map<Id, Address>
-
-// Some words apart from their references, and what those references name.
-pub data Words { shape: Text, cited: List<Address> }
-
-pub fn Words.new(text: Proposal, addresses: [Address]) -> Words {
-  var shape = "", cited = List<Address>()
-  for address in addresses {
-    if address.is_part() { shape.add("\n") }
-    shape.add(numbering.rename_text(text.words_at(address), each => {
-      cited.push(each)
-      if each.is_part() { "0(a)" } else { "0" }
-    }))
-  }
-
-  Words { shape, cited }
-}
-
-// Returns a struck one's words in the current numbering, if all that they cite is in force.
-pub fn Words.in_force(self, holders: Holders) -> Words? {
-  cited = @cited.filter_map(id => holders.get(id))
-  if cited.size == @cited.size { Words { shape: @shape, cited } } else { none }
-}
-
-// `wordings` are the ways to match it, best first, so any that take in a clause's parts come before
-// those of its opening. A struck one's cite ids. `gap` is the remaining one that it comes after.
-pub data Profile { wordings: List<Words>, gap: Id? = none, is_added: Bool = false }
-
-fn Profile.own_words(self) -> read Words { @wordings[@wordings.size - 1] }
+fn Profile.own_template(self) -> read Template { @templates[@templates.size - 1] }
 
 // A pair is better for matching in a better way, and then for being in the same place.
 fn fit(new: Profile, struck: Profile) -> (Int, Bool) {
-  best = struck.wordings.find_where(words => new.wordings.any(each => each.shape == words.shape))
-  (struck.wordings.size - (best else panic("a pair has words in common")), new.gap == struck.gap)
+  best = struck.templates.find_where(words => new.templates.any(each => each.shape == words.shape))
+  (struck.templates.size - (best else panic("a pair has words in common")), new.gap == struck.gap)
 }
 
 // The new ones that may be taken for struck ones. `guess` pairs them as if all that isn't in force
 // were one clause, so it knows their places and parts, but may be wrong about what they cite.
-pub data Question {
+pub data Candidates {
   new: Map<Address, Profile>,
   struck: Map<Id, Profile>,
-  holders: Holders,
+  in_force: AddressesById,
   guess: Origins,
 }
 
 // Returns the new ones whose references don't bear out the guess, even with those `found`.
-pub fn Question.wrong_guesses(self, found: Holders) -> List<Address> {
-  var holders = @holders
-  for address, id in @guess { holders[id] = address }
-  for id, address in found { holders[id] = address }
+pub fn Candidates.wrong_guesses(self, found: AddressesById) -> List<Address> {
+  var addresses = @in_force
+  for address, id in @guess { addresses[id] = address }
+  for id, address in found { addresses[id] = address }
 
   @new.keys().filter(address => {
     id = @guess.get(address) else return false
-    @new[address].wordings.any(words => {
-      alike = @struck[id].wordings.filter(each => each.shape == words.shape)
-      alike.size > 0 and not alike.any(each => each.in_force(holders) == words)
+    @new[address].templates.any(words => {
+      alike = @struck[id].templates.filter(each => each.shape == words.shape)
+      alike.size > 0 and not alike.any(each => each.in_force(addresses) == words)
     })
   })
 }
 
 // Returns the struck ones that are back, and that another which is back cites.
-pub fn Question.cited_returns(self) -> Holders {
-  var search = Search { question: self }
+pub fn Candidates.cited_returns(self) -> AddressesById {
+  var search = Search { candidates: self }
   search.index_struck()
   order = search.narrow_down()
   search.choose_favorites()
 
   // Where there's a choice it's made once, so those with the least choice go first, and then those
   // that lead to the most.
-  var citing = List<(Address, Words)>()
+  var citing = List<(Address, Template)>()
   for address in reverse order {
-    for words in @new[address].wordings {
+    for words in @new[address].templates {
       if words.cited.any(cited => @new.has(cited)) { citing.push((address, words)) }
     }
   }
 
   keys = citing.map(((address, words)) => {
-    (search.options(words, search.only_id).size, words == @new[address].own_words())
+    (search.options(words, search.only_id).size, words == @new[address].own_template())
   })
 
   for at in List.filled_by(citing.size, at => at).sorted_by(at => keys[at]) {
@@ -99,7 +73,7 @@ pub fn Question.cited_returns(self) -> Holders {
 }
 
 type Search {
-  question: read Question,
+  candidates: read Candidates,
 
   // The struck ones that have each shape and cite a given id, or under none, all that have it.
   alike: Map<Text, Map<Id?, List<Id>>> = Map(),
@@ -107,19 +81,19 @@ type Search {
   // For each new one, those that can't match unless it does.
   citers: Map<Address, List<Address>> = Map(),
   ruled_out: Set<Address> = Set(),
-  only_id: Origins = Map(),
+  only_id: IdsByAddress = Map(),
 
   // The guesses that are borne out however far they're followed, both ways round.
   favorites: Origins = Map(),
-  favored: Holders = Map(),
+  favored: AddressesById = Map(),
 
-  found: Holders = Map(),
+  found: AddressesById = Map(),
   found_origins: Origins = Map(),
 }
 
 fn Search.index_struck(edit self) {
-  for id, profile in @question.struck {
-    for words in profile.wordings {
+  for id, profile in @candidates.struck {
+    for words in profile.templates {
       edit lists = @alike.get_or_insert(words.shape, Map())
       for at in 0..=words.cited.size {
         edit ids = lists.get_or_insert(words.cited.get(at), [])
@@ -130,7 +104,7 @@ fn Search.index_struck(edit self) {
 }
 
 // Returns struck ones that include all with these words, if the addresses in `ids` have those ids.
-fn Search.options(self, words: Words, ids: Origins) -> [Id] {
+fn Search.options(self, words: Template, ids: IdsByAddress) -> [Id] {
   from self
 
   lists = @alike.get(words.shape) else return []
@@ -142,35 +116,35 @@ fn Search.options(self, words: Words, ids: Origins) -> [Id] {
 // Finds the new ones that can have one id or none, so that a long chain of clauses that are alike
 // isn't followed from each of its links. Returns the new ones, each after those that it cites.
 fn Search.narrow_down(edit self) -> List<Address> {
-  var held = Map<Address, List<Id>>(), edges = List<(Address, Address)>()
-  for _, profile in @question.struck {
-    for id in profile.wordings.flat_map(words => words.cited) {
-      if @question.holders.get(id) is some(holder) {
-        held.get_or_insert(holder, []).push_unique(id)
+  var cited_ids = Map<Address, List<Id>>(), edges = List<(Address, Address)>()
+  for _, profile in @candidates.struck {
+    for id in profile.templates.flat_map(words => words.cited) {
+      if @candidates.in_force.get(id) is some(address) {
+        cited_ids.get_or_insert(address, []).push_unique(id)
       }
     }
   }
 
-  for address, profile in @question.new {
-    for cited in profile.own_words().cited {
+  for address, profile in @candidates.new {
+    for cited in profile.own_template().cited {
       edges.push((address, cited))
-      if not held.has(cited) { @citers.get_or_insert(cited, []).push(address) }
+      if not cited_ids.has(cited) { @citers.get_or_insert(cited, []).push(address) }
     }
   }
 
-  nodes = Set.of(@question.new.keys().reversed() + edges.map(edge => edge.1)).keys()
+  nodes = Set.of(@candidates.new.keys().reversed() + edges.map(edge => edge.1)).keys()
   order = graph.strongly_connected_components(nodes, edges).flat_map(circle => circle)
   for address in order {
-    var ids: List<Id> = copy held.get(address) else []
-    if @question.new.get(address) is some(profile) {
-      ids.extend(@options(profile.own_words(), @only_id).first_items(2))
+    var ids: List<Id> = copy cited_ids.get(address) else []
+    if @candidates.new.get(address) is some(profile) {
+      ids.extend(@options(profile.own_template(), @only_id).first_items(2))
     }
 
     if ids.is_empty() { @rule_out(address) }
     if ids is [id] { @only_id[address] = id }
   }
 
-  order.filter(address => @question.new.has(address))
+  order.filter(address => @candidates.new.has(address))
 }
 
 fn Search.with_citers(self, addresses: [Address]) -> Set<Address> {
@@ -183,12 +157,12 @@ fn Search.rule_out(edit self, address: Address) { @ruled_out.add_all(@with_citer
 
 fn Search.choose_favorites(edit self) {
   // A part was guessed from its clause, so it's in doubt if that is.
-  wrong = Set.of(@question.wrong_guesses(Map()))
+  wrong = Set.of(@candidates.wrong_guesses(Map()))
   doubtful = @with_citers(
-    @question.new.keys().filter(address => wrong.has(address) or wrong.has(address.whole()))
+    @candidates.new.keys().filter(address => wrong.has(address) or wrong.has(address.whole()))
   )
-  for address, _ in @question.new {
-    id = @question.guess.get(address) else continue
+  for address, _ in @candidates.new {
+    id = @candidates.guess.get(address) else continue
     if doubtful.has(address) or @ruled_out.has(address) { continue }
     @favorites[address] = id
     @favored[id] = address
@@ -196,29 +170,29 @@ fn Search.choose_favorites(edit self) {
 }
 
 // Looks for a struck one with these words, and pairs all that they cite.
-fn Search.settle(edit self, address: Address, words: Words) {
+fn Search.settle(edit self, address: Address, words: Template) {
   if @ruled_out.has(address) { return }
 
-  likeliest = [@found_origins.get(address), @question.guess.get(address)].filter_map(id => id)
+  likeliest = [@found_origins.get(address), @candidates.guess.get(address)].filter_map(id => id)
   pairs = @first_match(address, words, likeliest)
-    else @first_match(address, words, @options(words, @question.guess))
+    else @first_match(address, words, @options(words, @candidates.guess))
     else @first_match(address, words, @options(words, @only_id)) else {
-      if words == @question.new[address].own_words() { @rule_out(address) }
+      if words == @candidates.new[address].own_template() { @rule_out(address) }
       return
     }
 
-  for id, holder in pairs {
-    @found[id] = holder
-    if not @question.struck[id].is_added { @found_origins[holder] = id }
+  for id, its_address in pairs {
+    @found[id] = its_address
+    if not @candidates.struck[id].is_added { @found_origins[its_address] = id }
   }
 }
 
-fn Search.first_match(self, address: Address, words: Words, options: [Id]) -> Holders? {
+fn Search.first_match(self, address: Address, words: Template, options: [Id]) -> AddressesById? {
   for id in options {
-    if @found.get(id) is some(holder) and holder != address { continue }
+    if @found.get(id) is some(paired) and paired != address { continue }
     for choice in Choice.all {
       pairs = @follow(address, words, id, choice) else continue
-      if not pairs.any((cited, holder) => @is_outranked(holder, cited)) { return pairs }
+      if not pairs.any((cited, its_address) => @is_outranked(its_address, cited)) { return pairs }
     }
   }
 
@@ -227,11 +201,12 @@ fn Search.first_match(self, address: Address, words: Words, options: [Id]) -> Ho
 
 // A reference only decides among those that are as good as each other.
 fn Search.is_outranked(self, address: Address, id: Id) -> Bool {
-  (new, struck) = (@question.new[address], @question.struck[id])
+  (new, struck) = (@candidates.new[address], @candidates.struck[id])
   if struck.is_added { return false }
 
-  (@favorites.get(address) is some(other) and fit(new, @question.struck[other]) > fit(new, struck))
-    or (@favored.get(id) is some(rival) and fit(@question.new[rival], struck) > fit(new, struck))
+  (@favorites.get(address) is some(other)
+      and fit(new, @candidates.struck[other]) > fit(new, struck))
+    or (@favored.get(id) is some(rival) and fit(@candidates.new[rival], struck) > fit(new, struck))
 }
 
 // A struck one's first and last words may differ only in what they cite. Trying both for each
@@ -241,25 +216,31 @@ type Choice = as_guessed | first_words | last_words
 // The pairs that follow from one, and those that have yet to be looked at.
 type Trial {
   choice: Choice,
-  pairs: Holders = Map(),
+  pairs: AddressesById = Map(),
   origins: Origins = Map(),
   pending: List<(Address, Id)> = [],
 }
 
 // Returns the pairs that it takes for `start` to be `start_id`, or none if it can't be. They
 // include that pair itself only if it's cited in turn.
-fn Search.follow(self, start: Address, words: Words, start_id: Id, choice: Choice) -> Holders? {
+fn Search.follow(
+  self,
+  start: Address,
+  words: Template,
+  start_id: Id,
+  choice: Choice,
+) -> AddressesById? {
   var trial = Trial { choice }, is_start_cited = false
   if not @pair(edit trial, start, words, start_id) { return none }
 
   while trial.pending.pop() is some((address, id)) {
     if id == start_id { is_start_cited = true }
-    if @holder(trial, id) is some(holder) {
-      if holder != address { return none }
+    if @address_of(trial, id) is some(paired) {
+      if paired != address { return none }
       continue
     }
 
-    if not @pair(edit trial, address, (try @question.new.get(address)).own_words(), id) {
+    if not @pair(edit trial, address, (try @candidates.new.get(address)).own_template(), id) {
       return none
     }
 
@@ -273,27 +254,27 @@ fn Search.follow(self, start: Address, words: Words, start_id: Id, choice: Choic
   trial.pairs
 }
 
-fn Search.holder(self, trial: Trial, id: Id) -> Address? {
-  @question.holders.get(id) else @found.get(id) else trial.pairs.get(id)
+fn Search.address_of(self, trial: Trial, id: Id) -> Address? {
+  @candidates.in_force.get(id) else @found.get(id) else trial.pairs.get(id)
 }
 
 fn Search.is_at_home(self, address: Address) -> Bool {
   id = @favorites.get(address) else return false
-  address.is_part() and @question.guess.get(address.whole()) == id.whole()
+  address.is_part() and @candidates.guess.get(address.whole()) == id.whole()
 }
 
 // Adds a pair, and leaves what the two cite pending. Returns false if they can't be a pair.
-fn Search.pair(self, edit trial: Trial, address: Address, words: Words, id: Id) -> Bool {
-  struck = @question.struck[id]
+fn Search.pair(self, edit trial: Trial, address: Address, words: Template, id: Id) -> Bool {
+  struck = @candidates.struck[id]
   trial.pairs[id] = address
   if not struck.is_added {
     origin = @found_origins.get(address) else trial.origins.get_or_insert(address, id)
     if origin != id { return false }
   }
 
-  count = struck.wordings.size
+  count = struck.templates.size
   for turn in 0..count {
-    wording = struck.wordings[if trial.choice is :last_words { count - 1 - turn } else { turn }]
+    wording = struck.templates[if trial.choice is :last_words { count - 1 - turn } else { turn }]
     if @may_match(trial, words, wording) {
       for at, cited in words.cited { trial.pending.push((cited, wording.cited[at])) }
       return true
@@ -303,12 +284,12 @@ fn Search.pair(self, edit trial: Trial, address: Address, words: Words, id: Id) 
   false
 }
 
-fn Search.may_match(self, trial: Trial, new: Words, struck: Words) -> Bool {
+fn Search.may_match(self, trial: Trial, new: Template, struck: Template) -> Bool {
   if new.shape != struck.shape { return false }
 
   for at, address in new.cited {
     id = struck.cited[at]
-    if @holder(trial, id) is some(holder) and holder != address { return false }
+    if @address_of(trial, id) is some(paired) and paired != address { return false }
     if @only_id.get(address) is some(only) and only != id { return false }
     if trial.choice is :as_guessed and @upsets_favorite(address, id) { return false }
   }
@@ -317,7 +298,7 @@ fn Search.may_match(self, trial: Trial, new: Words, struck: Words) -> Bool {
 }
 
 fn Search.upsets_favorite(self, address: Address, id: Id) -> Bool {
-  @question.struck.get(id)?.is_added == false
+  @candidates.struck.get(id)?.is_added == false
     and @favorites.get(address) != id
     and (@favorites.has(address) or @favored.has(id))
 }

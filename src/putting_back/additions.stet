@@ -1,12 +1,14 @@
 // Follows the clauses and parts that amendments added. They have no row to take back, but a struck
 // clause may have cited one, and it's the same clause again only if it cites that very one.
-import ./addressing { Address }
-import ./proposal { Origins, Proposal }
-import ./together { Holders, Id, Profile, Words }
+import ../addressing { Address }
+import ../proposal { Origins, Proposal }
+import ./by_references { Profile }
+import ./ids { AddressesById, Id, IdsByAddress }
+import ./template { Template }
 
 // `ids` has those that are in force. `profiles` has each one's first words and its last.
 pub type Additions {
-  pub readonly ids: Origins,
+  pub readonly ids: IdsByAddress,
   pub readonly profiles: Map<Id, Profile>,
   first_number: Int,
 }
@@ -19,20 +21,20 @@ pub fn Additions.id_of(self, address: Address, origins: Origins) -> Id {
   origins.get(address) else @ids[address]
 }
 
-fn Additions.words_at(self, text: Proposal, address: Address, origins: Origins) -> Words {
-  words = Words(text, [address])
-  Words { shape: words.shape, cited: words.cited.map(cited => @id_of(cited, origins)) }
+fn Additions.words_at(self, text: Proposal, address: Address, origins: Origins) -> Template {
+  words = Template(text, [address])
+  Template { shape: words.shape, cited: words.cited.map(cited => @id_of(cited, origins)) }
 }
 
 // Remembers the words of those that an amendment strikes, and follows the rest.
 pub fn Additions.record(edit self, in_force: Proposal, origins: Origins, old_addresses: Origins) {
   new_addresses = Map.of_pairs(old_addresses.map((address, old_address) => (old_address, address)))
-  var kept = Origins()
+  var kept = IdsByAddress()
   for address, id in @ids {
     if new_addresses.get(address) is some(new_address) {
       kept[new_address] = id
     } else {
-      @profiles[id].wordings[1] = @words_at(in_force, address, origins)
+      @profiles[id].templates[1] = @words_at(in_force, address, origins)
     }
   }
 
@@ -46,7 +48,7 @@ pub fn Additions.admit(
   current: Proposal,
   inserted: [Address],
   origins: Origins,
-  returned: Holders,
+  returned: AddressesById,
 ) {
   if inserted.is_empty() { return }
 
@@ -54,18 +56,18 @@ pub fn Additions.admit(
     if @profiles.has(id) { @ids[address] = id }
   }
 
-  var holders = @holders(origins), struck = Map<Words, List<Id>>(), fresh = List<Address>()
+  var addresses = @addresses(origins), struck = Map<Template, List<Id>>(), fresh = List<Address>()
   for id in reverse @profiles.keys() {
-    if holders.has(id) { continue }
-    for words in @profiles[id].wordings.filter_map(each => each.in_force(holders)) {
+    if addresses.has(id) { continue }
+    for words in @profiles[id].templates.filter_map(each => each.in_force(addresses)) {
       struck.get_or_insert(words, []).push(id)
     }
   }
 
   for address in inserted.sorted_by(each => origins.has(each)) {
-    edit alike = struck.get_or_insert(Words(current, [address]), [])
+    edit alike = struck.get_or_insert(Template(current, [address]), [])
     while not @ids.has(address) and alike.pop() is some(id) {
-      if holders.get_or_insert(id, address) == address { @ids[address] = id }
+      if addresses.get_or_insert(id, address) == address { @ids[address] = id }
     }
 
     if @ids.has(address) or origins.has(address) { continue }
@@ -75,14 +77,14 @@ pub fn Additions.admit(
 
   for address in fresh {
     words = @words_at(current, address, origins)
-    @profiles[@ids[address]] = Profile { wordings: [words, words], is_added: true }
+    @profiles[@ids[address]] = Profile { templates: [words, words], is_added: true }
   }
 }
 
 // Returns the address of each clause and part in force, whether it's original or added.
-pub fn Additions.holders(self, origins: Origins) -> Holders {
-  var holders = Holders()
-  for address, id in origins { holders[id] = address }
-  for address, id in @ids { holders[id] = address }
-  holders
+pub fn Additions.addresses(self, origins: Origins) -> AddressesById {
+  var addresses = AddressesById()
+  for address, id in origins { addresses[id] = address }
+  for address, id in @ids { addresses[id] = address }
+  addresses
 }
