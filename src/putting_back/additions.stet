@@ -2,19 +2,19 @@
 // clause may have cited one, and it's the same clause again only if it cites that very one.
 import ../addressing { Address }
 import ../proposal { Origins, Proposal }
-import ./by_references { Profile }
+import ./candidates { StruckCandidate, Templates, Version }
 import ./ids { AddressesById, Id, IdsByAddress }
 import ./template { Template }
 
-// `ids` has those that are in force. `profiles` has each one's first words and its last.
+// `ids` has those that are in force. `words` has each one's first words and its last.
 pub type Additions {
   pub readonly ids: IdsByAddress,
-  pub readonly profiles: Map<Id, Profile>,
+  pub readonly words: Map<Id, StruckCandidate>,
   first_number: Int,
 }
 
 pub fn Additions.new(original: Proposal) -> Additions {
-  Additions { ids: Map(), profiles: Map(), first_number: original.clauses.size + 1 }
+  Additions { ids: Map(), words: Map(), first_number: original.clauses.size + 1 }
 }
 
 pub fn Additions.id_of(self, address: Address, origins: Origins) -> Id {
@@ -22,7 +22,7 @@ pub fn Additions.id_of(self, address: Address, origins: Origins) -> Id {
 }
 
 fn Additions.words_at(self, text: Proposal, address: Address, origins: Origins) -> Template {
-  words = Template(text, [address])
+  words = Template(text, address)
   Template { shape: words.shape, cited: words.cited.map(cited => @id_of(cited, origins)) }
 }
 
@@ -34,7 +34,7 @@ pub fn Additions.record(edit self, in_force: Proposal, origins: Origins, old_add
     if new_addresses.get(address) is some(new_address) {
       kept[new_address] = id
     } else {
-      @profiles[id].templates[1] = @words_at(in_force, address, origins)
+      @words[id].last.alone = @words_at(in_force, address, origins)
     }
   }
 
@@ -53,31 +53,32 @@ pub fn Additions.admit(
   if inserted.is_empty() { return }
 
   for id, address in returned {
-    if @profiles.has(id) { @ids[address] = id }
+    if @words.has(id) { @ids[address] = id }
   }
 
   var addresses = @addresses(origins), struck = Map<Template, List<Id>>(), fresh = List<Address>()
-  for id in reverse @profiles.keys() {
+  for id in reverse @words.keys() {
     if addresses.has(id) { continue }
-    for words in @profiles[id].templates.filter_map(each => each.in_force(addresses)) {
+    for version in Version.all {
+      words = @words[id].templates(version).alone.renamed(cited => addresses.get(cited))
       struck.get_or_insert(words, []).push(id)
     }
   }
 
   for address in inserted.sorted_by(each => origins.has(each)) {
-    edit alike = struck.get_or_insert(Template(current, [address]), [])
+    edit alike = struck.get_or_insert(Template(current, address), [])
     while not @ids.has(address) and alike.pop() is some(id) {
       if addresses.get_or_insert(id, address) == address { @ids[address] = id }
     }
 
     if @ids.has(address) or origins.has(address) { continue }
-    @ids[address] = Address { ..address, clause: @first_number + @profiles.size + fresh.size }
+    @ids[address] = Address { ..address, clause: @first_number + @words.size + fresh.size }
     fresh.push(address)
   }
 
   for address in fresh {
-    words = @words_at(current, address, origins)
-    @profiles[@ids[address]] = Profile { templates: [words, words], is_added: true }
+    first = Templates { alone: @words_at(current, address, origins), with_parts: none }
+    @words[@ids[address]] = StruckCandidate { first, last: first, gap: none, is_added: true }
   }
 }
 

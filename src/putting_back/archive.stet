@@ -6,9 +6,10 @@ import ../addressing { Address }
 import ../numbering
 import ../proposal { Origins, Proposal, are_origins, keeps_origins }
 import ./additions { Additions }
-import ./by_references { Candidates, Profile }
+import ./by_references
 import ./by_words
-import ./ids { AddressesById }
+import ./candidates { Candidates, NewCandidate, StruckCandidate, Templates }
+import ./ids { AddressesById, Id }
 import ./template { Template }
 
 // The original's words at first, and as each clause and part was last struck. References name ids.
@@ -59,11 +60,11 @@ pub fn Archive.reinstate(
 
   if eligible.all(address => origins.has(address)) { return Map() }
 
+  candidates = @candidates(current, eligible, origins)
   var guess = origins
-  by_words.match_all(@first, @last, current, eligible, :loosely, edit guess)
-  candidates = @candidates(current, eligible, origins, guess)
-  returned = candidates.cited_returns()
-  if candidates.wrong_guesses(returned).is_empty()
+  by_words.match_all(candidates, :loosely, edit guess)
+  returned = by_references.cited_returns(candidates, guess)
+  if by_references.wrong_guesses(candidates, guess, returned).is_empty()
       and returned.all((id, address) => not @first.has(id) or guess.get(address) == id) {
     origins = guess
     return returned
@@ -73,7 +74,7 @@ pub fn Archive.reinstate(
   var addresses = candidates.in_force
   for id, address in returned { addresses[id] = address }
   adopt(returned.filter((id, _) => @first.has(id)), @first, current, eligible, edit origins)
-  by_words.match_all(@first, @last, current, eligible, :exactly(addresses), edit origins)
+  by_words.match_all(candidates, :exactly(addresses), edit origins)
   returned
 }
 
@@ -82,48 +83,42 @@ fn Archive.candidates(
   current: Proposal,
   eligible: Set<Address>,
   origins: Origins,
-  guess: Origins,
 ) -> Candidates {
-  var candidates = Candidates {
-    new: Map(),
-    struck: Map(),
-    in_force: @additions.addresses(origins),
-    guess,
+  from self, current
+  claim result.original == @first and result.current == current
+  claim every address, _ in result.new { eligible.has(address) }
+
+  var new = Map<Address, NewCandidate>(), ineligible = Map<Address, Templates>()
+  for address, gap in gaps(current, address => origins.get(address)) {
+    templates = Templates(current, address, each => Template(current, each))
+    if eligible.has(address) {
+      new[address] = NewCandidate { templates, gap }
+    } else {
+      ineligible[address] = templates
+    }
   }
 
-  for address, gap in gaps(current, origins) {
-    if not eligible.has(address) { continue }
-    templates = extents(current, address).map(extent => Template(current, extent))
-    candidates.new[address] = Profile { templates, gap }
+  var struck = Map<Id, StruckCandidate>()
+  remaining = Set.of(origins.values())
+  for id, gap in gaps(@first, id => if remaining.has(id) { id } else { none }) {
+    first = Templates(@first, id, each => Template(@first, each))
+    last = Templates(@first, id, each => Template(@last, each))
+    struck[id] = StruckCandidate { first, last, gap, is_added: false }
   }
 
-  for id, gap in gaps(@first, Map.of(origins.values(), origin => (origin, origin))) {
-    templates =
-      extents(@first, id).flat_map(extent => [Template(@first, extent), Template(@last, extent)])
-    candidates.struck[id] = Profile { templates, gap }
+  in_force = @additions.addresses(origins)
+  for id, added in @additions.words {
+    if not in_force.has(id) { struck[id] = added }
   }
 
-  for id, profile in @additions.profiles {
-    if not candidates.in_force.has(id) { candidates.struck[id] = profile }
-  }
-
-  candidates
-}
-
-// Returns what may be compared: a clause with any parts that it has, and then its opening alone.
-fn extents(text: Proposal, address: Address) -> List<List<Address>> {
-  if text.has_parts(address) {
-    [[address] + text.parts_of(address), [address]]
-  } else {
-    [[address]]
-  }
+  Candidates { original: @first, current, new, ineligible, struck, in_force }
 }
 
 // For each clause and part that has no origin, returns the origin of the one that it comes after.
-fn gaps(text: Proposal, origins: Origins) -> Map<Address, Address?> {
+fn gaps(text: Proposal, origin_of: fn(Address) -> Id?) -> Map<Address, Address?> {
   var found = Map<Address, Address?>(), last: Address? = none, last_clause: Address? = none
   for address in text.addresses() {
-    if origins.get(address) is some(origin) {
+    if origin_of(address) is some(origin) {
       last = origin
       if not origin.is_part() { last_clause = origin }
     } else {

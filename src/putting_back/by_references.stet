@@ -5,75 +5,64 @@
 import graph
 import ../addressing { Address }
 import ../proposal { Origins }
+import ./candidates { Candidates, Extent, Preference, Version, fit }
 import ./ids { AddressesById, Id, IdsByAddress }
 import ./template { Template }
 
-// `templates` are the ways to match it, best first, so any that take in a clause's parts come
-// before those of its opening. A struck one's cite ids. `gap` is the remaining one that it comes
-// after.
-pub data Profile { templates: List<Template>, gap: Id? = none, is_added: Bool = false }
-
-fn Profile.own_template(self) -> read Template { @templates[@templates.size - 1] }
-
-// A pair is better for matching in a better way, and then for being in the same place.
-fn fit(new: Profile, struck: Profile) -> (Int, Bool) {
-  best = struck.templates.find_where(words => new.templates.any(each => each.shape == words.shape))
-  (struck.templates.size - (best else panic("a pair has words in common")), new.gap == struck.gap)
-}
-
-// The new ones that may be taken for struck ones. `guess` pairs them as if all that isn't in force
-// were one clause, so it knows their places and parts, but may be wrong about what they cite.
-pub data Candidates {
-  new: Map<Address, Profile>,
-  struck: Map<Id, Profile>,
-  in_force: AddressesById,
-  guess: Origins,
-}
-
-// Returns the new ones whose references don't bear out the guess, even with those `found`.
-pub fn Candidates.wrong_guesses(self, found: AddressesById) -> List<Address> {
-  var addresses = @in_force
-  for address, id in @guess { addresses[id] = address }
-  for id, address in found { addresses[id] = address }
-
-  @new.keys().filter(address => {
-    id = @guess.get(address) else return false
-    @new[address].templates.any(words => {
-      alike = @struck[id].templates.filter(each => each.shape == words.shape)
-      alike.size > 0 and not alike.any(each => each.in_force(addresses) == words)
-    })
-  })
-}
-
-// Returns the struck ones that are back, and that another which is back cites.
-pub fn Candidates.cited_returns(self) -> AddressesById {
-  var search = Search { candidates: self }
+// Returns the struck ones that are back, and that another which is back cites. `guess` pairs them
+// by their words, so it knows their places and parts, but may be wrong about what they cite.
+pub fn cited_returns(candidates: Candidates, guess: Origins) -> AddressesById {
+  var search = Search { candidates, guess }
   search.index_struck()
   order = search.narrow_down()
   search.choose_favorites()
 
   // Where there's a choice it's made once, so those with the least choice go first, and then those
   // that lead to the most.
-  var citing = List<(Address, Template)>()
+  var starts = List<Start>()
   for address in reverse order {
-    for words in @new[address].templates {
-      if words.cited.any(cited => @new.has(cited)) { citing.push((address, words)) }
+    for extent in Extent.all {
+      words = candidates.new[address].templates.at(extent) else continue
+      if words.cited.any(cited => candidates.new.has(cited)) {
+        starts.push(Start { address, extent, choices: search.options(words, search.only_id).size })
+      }
     }
   }
 
-  keys = citing.map(((address, words)) => {
-    (search.options(words, search.only_id).size, words == @new[address].own_template())
-  })
-
-  for at in List.filled_by(citing.size, at => at).sorted_by(at => keys[at]) {
-    search.settle(citing[at].0, citing[at].1)
-  }
-
+  starts.sort_by(start => (start.choices, start.extent is :alone))
+  for start in starts { search.settle(start.address, start.extent) }
   search.found
+}
+
+// A new one that cites another, and how many struck ones it may be.
+data Start { address: Address, extent: Extent, choices: Size }
+
+// Returns the new ones whose references don't bear out the guess, even with those `found`.
+pub fn wrong_guesses(
+  candidates: Candidates,
+  guess: Origins,
+  found: AddressesById,
+) -> List<Address> {
+  var addresses = candidates.in_force
+  for address, id in guess { addresses[id] = address }
+  for id, address in found { addresses[id] = address }
+
+  candidates.new.keys().filter(address => {
+    struck = candidates.struck[guess.get(address) else return false]
+    Extent.all.any(extent => {
+      words = candidates.new[address].templates.at(extent) else return false
+      alike = Version.all.filter_map(version => {
+        (try struck.templates(version).shaped_like(words)).renamed(id => addresses.get(id))
+      })
+
+      not alike.is_empty() and not alike.has(words)
+    })
+  })
 }
 
 type Search {
   candidates: read Candidates,
+  guess: read Origins,
 
   // The struck ones that have each shape and cite a given id, or under none, all that have it.
   alike: Map<Text, Map<Id?, List<Id>>> = Map(),
@@ -92,8 +81,9 @@ type Search {
 }
 
 fn Search.index_struck(edit self) {
-  for id, profile in @candidates.struck {
-    for words in profile.templates {
+  for id, struck in @candidates.struck {
+    for preference in Preference.all {
+      words = struck.template(preference) else continue
       edit lists = @alike.get_or_insert(words.shape, Map())
       for at in 0..=words.cited.size {
         edit ids = lists.get_or_insert(words.cited.get(at), [])
@@ -117,16 +107,18 @@ fn Search.options(self, words: Template, ids: IdsByAddress) -> [Id] {
 // isn't followed from each of its links. Returns the new ones, each after those that it cites.
 fn Search.narrow_down(edit self) -> List<Address> {
   var cited_ids = Map<Address, List<Id>>(), edges = List<(Address, Address)>()
-  for _, profile in @candidates.struck {
-    for id in profile.templates.flat_map(words => words.cited) {
-      if @candidates.in_force.get(id) is some(address) {
+  for _, struck in @candidates.struck {
+    for preference in Preference.all {
+      words = struck.template(preference) else continue
+      for id in words.cited {
+        address = @candidates.in_force.get(id) else continue
         cited_ids.get_or_insert(address, []).push_unique(id)
       }
     }
   }
 
-  for address, profile in @candidates.new {
-    for cited in profile.own_template().cited {
+  for address, new in @candidates.new {
+    for cited in new.templates.alone.cited {
       edges.push((address, cited))
       if not cited_ids.has(cited) { @citers.get_or_insert(cited, []).push(address) }
     }
@@ -136,8 +128,8 @@ fn Search.narrow_down(edit self) -> List<Address> {
   order = graph.strongly_connected_components(nodes, edges).flat_map(circle => circle)
   for address in order {
     var ids: List<Id> = copy cited_ids.get(address) else []
-    if @candidates.new.get(address) is some(profile) {
-      ids.extend(@options(profile.own_template(), @only_id).first_items(2))
+    if @candidates.new.get(address) is some(new) {
+      ids.extend(@options(new.templates.alone, @only_id).first_items(2))
     }
 
     if ids.is_empty() { @rule_out(address) }
@@ -157,27 +149,28 @@ fn Search.rule_out(edit self, address: Address) { @ruled_out.add_all(@with_citer
 
 fn Search.choose_favorites(edit self) {
   // A part was guessed from its clause, so it's in doubt if that is.
-  wrong = Set.of(@candidates.wrong_guesses(Map()))
+  wrong = Set.of(wrong_guesses(@candidates, @guess, Map()))
   doubtful = @with_citers(
     @candidates.new.keys().filter(address => wrong.has(address) or wrong.has(address.whole()))
   )
   for address, _ in @candidates.new {
-    id = @candidates.guess.get(address) else continue
+    id = @guess.get(address) else continue
     if doubtful.has(address) or @ruled_out.has(address) { continue }
     @favorites[address] = id
     @favored[id] = address
   }
 }
 
-// Looks for a struck one with these words, and pairs all that they cite.
-fn Search.settle(edit self, address: Address, words: Template) {
+// Looks for a struck one with a new one's words, and pairs all that they cite.
+fn Search.settle(edit self, address: Address, extent: Extent) {
   if @ruled_out.has(address) { return }
 
-  likeliest = [@found_origins.get(address), @candidates.guess.get(address)].filter_map(id => id)
+  words = @candidates.new[address].templates.at(extent) else panic("it has that extent")
+  likeliest = [@found_origins.get(address), @guess.get(address)].filter_map(id => id)
   pairs = @first_match(address, words, likeliest)
-    else @first_match(address, words, @options(words, @candidates.guess))
+    else @first_match(address, words, @options(words, @guess))
     else @first_match(address, words, @options(words, @only_id)) else {
-      if words == @candidates.new[address].own_template() { @rule_out(address) }
+      if extent is :alone { @rule_out(address) }
       return
     }
 
@@ -211,7 +204,11 @@ fn Search.is_outranked(self, address: Address, id: Id) -> Bool {
 
 // A struck one's first and last words may differ only in what they cite. Trying both for each
 // clause could take forever, so a trial chooses in the same way wherever both would do.
-type Choice = as_guessed | first_words | last_words
+table Choice  | preferred: Version | other: Version {
+  as_guessed  | :first             | :last
+  first_words | :first             | :last
+  last_words  | :last              | :first
+}
 
 // The pairs that follow from one, and those that have yet to be looked at.
 type Trial {
@@ -240,7 +237,7 @@ fn Search.follow(
       continue
     }
 
-    if not @pair(edit trial, address, (try @candidates.new.get(address)).own_template(), id) {
+    if not @pair(edit trial, address, (try @candidates.new.get(address)).templates.alone, id) {
       return none
     }
 
@@ -260,7 +257,7 @@ fn Search.address_of(self, trial: Trial, id: Id) -> Address? {
 
 fn Search.is_at_home(self, address: Address) -> Bool {
   id = @favorites.get(address) else return false
-  address.is_part() and @candidates.guess.get(address.whole()) == id.whole()
+  address.is_part() and @guess.get(address.whole()) == id.whole()
 }
 
 // Adds a pair, and leaves what the two cite pending. Returns false if they can't be a pair.
@@ -272,11 +269,10 @@ fn Search.pair(self, edit trial: Trial, address: Address, words: Template, id: I
     if origin != id { return false }
   }
 
-  count = struck.templates.size
-  for turn in 0..count {
-    wording = struck.templates[if trial.choice is :last_words { count - 1 - turn } else { turn }]
-    if @may_match(trial, words, wording) {
-      for at, cited in words.cited { trial.pending.push((cited, wording.cited[at])) }
+  for version in [trial.choice.preferred, trial.choice.other] {
+    old_words = struck.templates(version).shaped_like(words) else continue
+    if @may_match(trial, words, old_words) {
+      for at, cited in words.cited { trial.pending.push((cited, old_words.cited[at])) }
       return true
     }
   }
@@ -284,9 +280,8 @@ fn Search.pair(self, edit trial: Trial, address: Address, words: Template, id: I
   false
 }
 
+// Whether the references of two templates that have one shape may name the same clauses.
 fn Search.may_match(self, trial: Trial, new: Template, struck: Template) -> Bool {
-  if new.shape != struck.shape { return false }
-
   for at, address in new.cited {
     id = struck.cited[at]
     if @address_of(trial, id) is some(paired) and paired != address { return false }

@@ -1,126 +1,150 @@
-// Pairs new clauses and parts with struck ones that have their words, in the order of preference.
+// Pairs new clauses and parts with struck originals that have their words.
+//
+// There's a pass for each preference. Each lines up the original with the current text, so among
+// those that are alike it favors one that's in its old place, and keeps their order.
 import diff
 import ../addressing { Address }
-import ../numbering
-import ../proposal { Origins, Proposal, are_origins, keeps_origins }
-import ./ids { AddressesById }
+import ../proposal { Origins, are_origins, keeps_origins }
+import ./candidates { Candidates, Preference, Templates }
+import ./ids { AddressesById, Id }
+import ./template { Template }
 
-// How references are compared. Loosely, all that name a struck or a new clause are alike.
+// How references are compared. Loosely, all that name a struck or a new clause are alike. Exactly,
+// each id has to be at the address that's given here.
 pub type Citing = loosely | exactly(AddressesById)
 
-fn Citing.struck_name(self, id: Address, remaining: Origins) -> Address? {
-  if self is :exactly(by_id) { by_id.get(id) } else { remaining.get(id) }
-}
+pub fn match_all(candidates: Candidates, citing: Citing, edit origins: Origins) {
+  proved require are_origins(origins, candidates.current, candidates.original)
+  claim are_origins(origins, candidates.current, candidates.original)
+  claim keeps_origins(origins, old origins)
+  claim every address, _ in origins { (old origins).has(address) or candidates.new.has(address) }
 
-fn Citing.new_name(self, address: Address, origins: Origins) -> Address? {
-  if self is :exactly(_) { address } else { origins.get(address) }
-}
+  // Clauses come first, so that their parts can tell where they belong.
+  for preference in Preference.all {
+    match_up(candidates, Pass { preference, scope: :clauses }, citing, edit origins)
+  }
 
-pub fn match_all(
-  first: Proposal,
-  last: Proposal,
-  current: Proposal,
-  eligible: Set<Address>,
-  citing: Citing,
-  edit origins: Origins,
-) {
-  proved require every address: Address { last.has(address) == first.has(address) }
-  proved require are_origins(origins, current, first)
-  claim are_origins(origins, current, first) and keeps_origins(origins, old origins)
-  claim every address, _ in origins { (old origins).has(address) or eligible.has(address) }
-
-  for pass in Pass.all {
-    earlier = if pass.is_by_first_words { first } else { last }
-    match_up(earlier, pass.likeness, citing, current, eligible, edit origins)
+  for preference in Preference.all {
+    match_up(candidates, Pass { preference, scope: :parts_at_home }, citing, edit origins)
+    match_up(candidates, Pass { preference, scope: :parts_anywhere }, citing, edit origins)
   }
 }
 
-// What has to match. The stricter kinds only decide among several that have the same words.
-type Likeness = opening_and_parts | opening | part_in_its_clause | part
+// A part is at home in the clause that it was struck from.
+type Scope = clauses | parts_at_home | parts_anywhere
 
-// In order of preference. Clauses come first, so that their parts can tell where they belong.
-table Pass        | likeness: Likeness  | is_by_first_words: Bool {
-  first_whole     | :opening_and_parts  | true
-  last_whole      | :opening_and_parts  | false
-  first_opening   | :opening            | true
-  last_opening    | :opening            | false
-  first_at_home   | :part_in_its_clause | true
-  first_elsewhere | :part               | true
-  last_at_home    | :part_in_its_clause | false
-  last_elsewhere  | :part               | false
+data Pass { preference: Preference, scope: Scope }
+
+fn Pass.suits(self, address: Address, templates: Templates) -> Bool {
+  address.is_part() != (@scope is :clauses) and templates.at(@preference.extent) is not none
 }
 
-fn Likeness.suits(self, text: Proposal, address: Address) -> Bool {
-  match self {
-    :opening_and_parts => text.has_parts(address)
-    :opening => not address.is_part()
-    :part_in_its_clause | :part => address.is_part()
-  }
-}
+fn match_up(candidates: Candidates, pass: Pass, citing: Citing, edit origins: Origins) {
+  proved require are_origins(origins, candidates.current, candidates.original)
+  claim are_origins(origins, candidates.current, candidates.original)
+  claim keeps_origins(origins, old origins)
+  claim every address, _ in origins { (old origins).has(address) or candidates.new.has(address) }
 
-type Identity =
-  | remaining(Address)
-  | clause(opening: Text, parts: List<Text>)
-  | part(words: Text, clause: Address?)
-  | ineligible
+  seeking = Set.of(candidates.new.keys().filter(address => {
+    not origins.has(address) and pass.suits(address, candidates.new[address].templates)
+  }))
 
-fn match_up(
-  earlier: Proposal,
-  likeness: Likeness,
-  citing: Citing,
-  current: Proposal,
-  eligible: Set<Address>,
-  edit origins: Origins,
-) {
-  proved require are_origins(origins, current, earlier)
-  claim are_origins(origins, current, earlier) and keeps_origins(origins, old origins)
-  claim every address, _ in origins { (old origins).has(address) or eligible.has(address) }
+  if seeking.is_empty() { return }
 
-  candidates = Set.of(
-    eligible.keys().filter(address => likeness.suits(current, address) and not origins.has(address))
-  )
-  if candidates.is_empty() { return }
+  var remaining = Set<Id>()
+  for _, origin in origins { remaining.add(origin) }
 
-  var remaining = Origins()
-  for _, origin in origins { remaining[origin] = origin }
-
-  (old_addresses, addresses) = (earlier.addresses(), current.addresses())
-  before = old_addresses.map(address => {
-    identity(earlier, address, remaining, likeness, id => citing.struck_name(id, remaining))
-  })
-
-  var after = addresses.map(address => {
-    identity(current, address, origins, likeness, cited => citing.new_name(cited, origins))
-  })
+  (ids, addresses) = (candidates.original.addresses(), candidates.current.addresses())
+  before = ids.map(id => pass.original_identity(id, candidates, citing, remaining))
+  var after = addresses.map(address => pass.current_identity(address, candidates, citing, origins))
 
   var wanted = Set<Identity>()
   for at, address in addresses {
-    if candidates.has(address) { wanted.add(after[at]) }
+    if seeking.has(address) { wanted.add(after[at]) }
   }
 
   shared = enough_for_all(before, after, wanted)
   for at, address in addresses {
-    if not origins.has(address) and not candidates.has(address) and not shared.has(after[at]) {
+    if not origins.has(address) and not seeking.has(address) and not shared.has(after[at]) {
       after[at] = :ineligible
     }
   }
 
   for (old_index, index) in pairs(before, after) {
     invariant every _, origin in origins { remaining.has(origin) }
-    invariant are_origins(origins, current, earlier) and keeps_origins(origins, old origins)
-    invariant every address, _ in origins { (old origins).has(address) or eligible.has(address) }
+    invariant are_origins(origins, candidates.current, candidates.original)
+    invariant keeps_origins(origins, old origins)
+    invariant every address, _ in origins {
+      (old origins).has(address) or candidates.new.has(address)
+    }
 
-    (origin, address) = (old_addresses[old_index], addresses[index])
-    if candidates.has(address) and not origins.has(address) {
+    (origin, address) = (ids[old_index], addresses[index])
+    if seeking.has(address) and not origins.has(address) {
       // The pairs come from a diff, which isn't proved.
       if before[old_index] != after[index] or remaining.has(origin) {
         panic("a new clause is paired with a struck one that has its words, and only once")
       }
 
-      remaining[origin] = origin
+      remaining.add(origin)
       origins[address] = origin
     }
   }
+}
+
+// What a pass sees of a clause or a part. Two may be paired if they have the same identity.
+type Identity = remaining(Id) | clause(Template) | part(Template, home: Id?) | ineligible
+
+fn Pass.original_identity(
+  self,
+  id: Id,
+  candidates: Candidates,
+  citing: Citing,
+  remaining: Set<Id>,
+) -> Identity {
+  claim (result is :remaining(_)) == remaining.has(id)
+  claim remaining.has(id) or (result is :part(_, _)) == id.is_part()
+
+  if remaining.has(id) { return :remaining(id) }
+
+  words = @compared(candidates.struck[id].templates(@preference.version))
+    .renamed(cited => match citing {
+      :loosely => if remaining.has(cited) { cited } else { none }
+      :exactly(addresses) => addresses.get(cited)
+    })
+
+  @unpaired_identity(id, words, if remaining.has(id.whole()) { id.whole() } else { none })
+}
+
+fn Pass.current_identity(
+  self,
+  address: Address,
+  candidates: Candidates,
+  citing: Citing,
+  origins: Origins,
+) -> Identity {
+  claim (result is :remaining(_)) == origins.has(address)
+  claim origins.has(address) or (result is :part(_, _)) == address.is_part()
+
+  if origins.get(address) is some(origin) { return :remaining(origin) }
+
+  templates = candidates.new.get(address)?.templates else candidates.ineligible[address]
+  words = @compared(templates).renamed(cited => match citing {
+    :loosely => origins.get(cited)
+    :exactly(_) => cited
+  })
+
+  @unpaired_identity(address, words, origins.get(address.whole()))
+}
+
+fn Pass.compared(self, templates: Templates) -> read Template {
+  from templates
+
+  templates.at(@preference.extent) else templates.alone
+}
+
+fn Pass.unpaired_identity(self, address: Address, take words: Template, clause: Id?) -> Identity {
+  if not address.is_part() { return :clause(words) }
+  :part(words, if @scope is :parts_at_home { clause } else { none })
 }
 
 // Returns the `wanted` identities that `after` has no more of than `before` does. A new clause with
@@ -137,38 +161,6 @@ fn enough_for_all(before: [Identity], after: [Identity], wanted: Set<Identity>) 
   }
 
   Set.of(spare.filter((_, count) => count >= 0).keys())
-}
-
-fn identity(
-  text: Proposal,
-  address: Address,
-  origins: Origins,
-  likeness: Likeness,
-  name_of: fn(Address) -> Address?,
-) -> Identity {
-  claim (result is :remaining(_)) == origins.has(address)
-  claim origins.has(address) or (result is :part(_, _)) == address.is_part()
-
-  if origins.get(address) is some(origin) { return :remaining(origin) }
-
-  words = wording(text, address, name_of)
-  if address.is_part() {
-    return :part(
-      words,
-      if likeness is :part_in_its_clause { origins.get(address.whole()) } else { none },
-    )
-  }
-
-  parts = if likeness is :opening_and_parts { text.parts_of(address) } else { List<Address>() }
-  :clause(words, parts.map(part => wording(text, part, name_of)))
-}
-
-// Returns the words at `address`, with their references renamed, or as 0 or 0(a) if they have no
-// name.
-fn wording(text: Proposal, address: Address, name_of: fn(Address) -> Address?) -> Text {
-  numbering.rename_text(text.words_at(address), cited => {
-    "{name_of(cited) else Address { clause: 0, part: min(cited.part, 1) }}"
-  })
 }
 
 // Pairs the indexes of equal items. Of several that are alike, one that's in its old place is

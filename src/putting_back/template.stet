@@ -1,27 +1,38 @@
-// The form in which the words of a struck clause and a new one are compared.
+// The one form in which the words of a struck clause and a new one are compared.
 import ../addressing { Address }
 import ../numbering
 import ../proposal { Proposal }
-import ./ids { AddressesById }
 
-// Some words apart from their references, and what those references name.
+// Some words apart from their references, and what those references name. A range is just its two
+// ends. `shape` is only ever compared, and never read again.
 pub data Template { shape: Text, cited: List<Address> }
 
-pub fn Template.new(text: Proposal, addresses: [Address]) -> Template {
-  var shape = "", cited = List<Address>()
-  for address in addresses {
-    if address.is_part() { shape.add("\n") }
-    shape.add(numbering.rename_text(text.words_at(address), each => {
-      cited.push(each)
-      if each.is_part() { "0(a)" } else { "0" }
-    }))
-  }
+// No clause has this address, so a reference that's given it matches no real one.
+const nowhere = Address { clause: 0 }
 
-  Template { shape, cited }
+// Returns the template of an opening or a part. A part's shape starts with a line break, so it's
+// never like an opening's, and the joins still show in `followed_by`.
+pub fn Template.new(text: Proposal, address: Address) -> Template {
+  var cited = List<Address>()
+  blanked = numbering.rename_text(text.words_at(address), each => {
+    cited.push(each)
+    if each.is_part() { "0(a)" } else { "0" }
+  })
+
+  Template { shape: if address.is_part() { "\n{blanked}" } else { blanked }, cited }
 }
 
-// Returns a struck one's words in the current numbering, if all that they cite is in force.
-pub fn Template.in_force(self, addresses: AddressesById) -> Template? {
-  cited = @cited.filter_map(id => addresses.get(id))
-  if cited.size == @cited.size { Template { shape: @shape, cited } } else { none }
+pub fn Template.followed_by(self, parts: [Template]) -> Template {
+  var whole = copy self
+  for part in parts {
+    whole.shape.add(part.shape)
+    whole.cited.extend(part.cited)
+  }
+
+  whole
+}
+
+// Gives each reference another name. All those that get none are alike.
+pub fn Template.renamed(self, name_of: fn(Address) -> Address?) -> Template {
+  Template { shape: @shape, cited: @cited.map(each => name_of(each) else nowhere) }
 }
