@@ -4,6 +4,7 @@ import ./amendment { Instruction }
 import ./moves { Trail }
 import ./order
 import ./proposal { Origins, Proposal, are_origins, keeps_origins }
+import ./putting_back
 import ./putting_back/archive { Archive }
 import ./revision { Revision }
 
@@ -22,7 +23,7 @@ pub type History {
   // No two current clauses or parts are said to come from the same original one.
   claim are_origins(@origins, @current, @original)
   claim are_origins(@lineage, @current, @original) and keeps_origins(@origins, @lineage)
-  claim @archive.first == @original
+  claim @archive.original == @original
 
 pub fn History.new(original: Proposal) -> History {
   claim result.original == original and result.current == original
@@ -80,13 +81,14 @@ pub fn History.amend(edit self, instructions: [Instruction]) {
   // A clause that's put back may be in another place.
   addresses = @current.addresses()
   inserted = addresses.filter(address => not revised.old_addresses.has(address))
-  @archive.put_back(@current, inserted, edit @lineage)
+  putting_back.put_back(edit @archive, @current, inserted, edit @lineage)
   arrivals += inserted.filter_map(address => @lineage.get(address))
   @clause_trail.update(clause_order(@current, @lineage), clause_numbers(arrivals))
   @part_trail.update(part_order(@original, @current, @lineage), part_keys(arrivals))
 
+  // Any other new clause may stand in, but only until the next amendment, when it's asked again.
   @origins = @lineage
-  _ = @archive.reinstate(@current, Set.of(addresses), edit @origins)
+  _ = putting_back.reinstate(@archive, @current, Set.of(addresses), edit @origins)
 }
 
 fn History.revise(self, instructions: [Instruction]) -> Revision {

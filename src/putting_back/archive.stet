@@ -1,91 +1,117 @@
-// Recognizes a struck clause or part when it's put back, so that the two changes cancel out.
+// Remembers the words of the clauses and parts that were struck.
 //
-// Two templates match if they have the same words and refer to the same clauses and parts, which
-// may be put back along with them. A range is compared by its two ends.
+// It also follows those that amendments added. They have no row to take back, but a struck clause
+// may have cited one, and it's the same clause again only if it cites that very one.
 import ../addressing { Address }
-import ../numbering
-import ../proposal { Origins, Proposal, are_origins, keeps_origins }
-import ./additions { Additions }
-import ./by_references
-import ./by_words
-import ./candidates { Candidates, NewCandidate, StruckCandidate, Templates }
-import ./ids { AddressesById, Id }
+import ../proposal { Origins, Proposal }
+import ./candidates { Candidates, NewCandidate, StruckCandidate, Templates, Version }
+import ./ids { AddressesById, Id, IdsByAddress }
 import ./template { Template }
 
-// The original's words at first, and as each clause and part was last struck. References name ids.
-pub type Archive { pub readonly first: Proposal, last: Proposal, additions: Additions }
-  claim every address: Address { @last.has(address) == @first.has(address) }
-
-pub fn Archive.new(original: Proposal) -> Archive {
-  Archive { first: original, last: original, additions: Additions(original) }
+// The templates here cite ids.
+pub type Archive {
+  pub readonly original: Proposal,
+  added_ids: IdsByAddress = Map(),         // of the additions that are in force
+  added_words: Map<Id, Template> = Map(),  // as each addition was first inserted
+  last_words: Map<Id, Template> = Map(),   // as each original or addition was last struck
 }
 
-// Remembers the words of the clauses and parts that an amendment strikes.
+pub fn Archive.new(original: Proposal) -> Archive { Archive { original } }
+
+// One that was never struck has only its first words.
+fn Archive.template(self, id: Id, version: Version) -> Template {
+  if version is :last and @last_words.get(id) is some(words) { return words }
+  if @original.has(id) { Template(@original, id) } else { @added_words[id] }
+}
+
+// Returns the words at `address`, with the id of each clause and part that they cite.
+fn Archive.with_ids(self, text: Proposal, address: Address, origins: Origins) -> Template {
+  Template(text, address).renamed(cited => origins.get(cited) else @added_ids[cited])
+}
+
+// Returns the address of each clause and part in force, whether it's original or added.
+fn Archive.in_force(self, origins: Origins) -> AddressesById {
+  var addresses = AddressesById()
+  for address, id in origins { addresses[id] = address }
+  for address, id in @added_ids { addresses[id] = address }
+  addresses
+}
+
+// Remembers the words of all that an amendment strikes, and follows the additions that it leaves.
 pub fn Archive.record(edit self, in_force: Proposal, origins: Origins, old_addresses: Origins) {
-  claim @first == old @first
+  claim @original == old @original
 
-  kept = Set.of(old_addresses.values())
-  for address, origin in origins {
-    if kept.has(address) { continue }
-    text = in_force.words_at(address)
-    words = numbering.rename_text(text, cited => "{@additions.id_of(cited, origins)}")
-    @last.set_words(origin, words)
+  new_addresses = Map.of_pairs(old_addresses.map((address, old_address) => (old_address, address)))
+  for address, id in origins {
+    if not new_addresses.has(address) { @last_words[id] = @with_ids(in_force, address, origins) }
   }
 
-  @additions.record(in_force, origins, old_addresses)
+  var kept = IdsByAddress()
+  for address, id in @added_ids {
+    if new_addresses.get(address) is some(new_address) {
+      kept[new_address] = id
+    } else {
+      @last_words[id] = @with_ids(in_force, address, origins)
+    }
+  }
+
+  @added_ids = kept
 }
 
-// Gives each of the `inserted` that matches a struck one its origin, for good.
-pub fn Archive.put_back(edit self, current: Proposal, inserted: [Address], edit origins: Origins) {
-  proved require are_origins(origins, current, @first)
-  claim @first == old @first
-  claim are_origins(origins, current, @first) and keeps_origins(origins, old origins)
-  claim every address, _ in origins { (old origins).has(address) or inserted.has(address) }
-
-  returned = @reinstate(current, Set.of(inserted), edit origins)
-  @additions.admit(current, inserted, origins, returned)
-}
-
-// Gives each eligible new clause or part that matches a struck one its origin. Returns those that
-// came back along with one that cites them, including any that aren't the original's.
-pub fn Archive.reinstate(
-  self,
+// Gives each of the `inserted` the id of a struck addition that has its words, or else a new one if
+// it has no origin. Those that `returned` along with one that cites them are already known.
+pub fn Archive.admit(
+  edit self,
   current: Proposal,
-  eligible: Set<Address>,
-  edit origins: Origins,
-) -> AddressesById {
-  proved require are_origins(origins, current, @first)
-  claim are_origins(origins, current, @first) and keeps_origins(origins, old origins)
-  claim every address, _ in origins { (old origins).has(address) or eligible.has(address) }
+  inserted: [Address],
+  origins: Origins,
+  returned: AddressesById,
+) {
+  claim @original == old @original
 
-  if eligible.all(address => origins.has(address)) { return Map() }
+  if inserted.is_empty() { return }
 
-  candidates = @candidates(current, eligible, origins)
-  var guess = origins
-  by_words.match_all(candidates, :loosely, edit guess)
-  returned = by_references.cited_returns(candidates, guess)
-  if by_references.wrong_guesses(candidates, guess, returned).is_empty()
-      and returned.all((id, address) => not @first.has(id) or guess.get(address) == id) {
-    origins = guess
-    return returned
+  for id, address in returned {
+    if @added_words.has(id) { @added_ids[address] = id }
   }
 
-  // Now that it's known what each reference names, the rest can be compared exactly.
-  var addresses = candidates.in_force
-  for id, address in returned { addresses[id] = address }
-  adopt(returned.filter((id, _) => @first.has(id)), @first, current, eligible, edit origins)
-  by_words.match_all(candidates, :exactly(addresses), edit origins)
-  returned
+  var in_force = @in_force(origins), struck = Map<Template, List<Id>>(), fresh = List<Address>()
+  for id in reverse @added_words.keys() {
+    if in_force.has(id) { continue }
+    for version in Version.all {
+      words = @template(id, version).renamed(cited => in_force.get(cited))
+      struck.get_or_insert(words, []).push(id)
+    }
+  }
+
+  // Those with no origin choose first, since they have no other id.
+  first_free = @original.clauses.size + @added_words.size + 1
+  for address in inserted.sorted_by(each => origins.has(each)) {
+    edit alike = struck.get_or_insert(Template(current, address), [])
+    while not @added_ids.has(address) and alike.pop() is some(id) {
+      if in_force.get_or_insert(id, address) == address { @added_ids[address] = id }
+    }
+
+    if @added_ids.has(address) or origins.has(address) { continue }
+    @added_ids[address] = Address { ..address, clause: first_free + fresh.size }
+    fresh.push(address)
+  }
+
+  // These may cite each other, so their words have to wait for all of their ids.
+  for address in fresh {
+    @added_words[@added_ids[address]] = @with_ids(current, address, origins)
+  }
 }
 
-fn Archive.candidates(
+// Returns all that's struck, and all in `current` that has no origin.
+pub fn Archive.candidates(
   self,
   current: Proposal,
   eligible: Set<Address>,
   origins: Origins,
 ) -> Candidates {
   from self, current
-  claim result.original == @first and result.current == current
+  claim result.original == @original and result.current == current
   claim every address, _ in result.new { eligible.has(address) }
 
   var new = Map<Address, NewCandidate>(), ineligible = Map<Address, Templates>()
@@ -99,24 +125,31 @@ fn Archive.candidates(
   }
 
   var struck = Map<Id, StruckCandidate>()
-  remaining = Set.of(origins.values())
-  for id, gap in gaps(@first, id => if remaining.has(id) { id } else { none }) {
-    first = Templates(@first, id, each => Template(@first, each))
-    last = Templates(@first, id, each => Template(@last, each))
-    struck[id] = StruckCandidate { first, last, gap, is_added: false }
+  in_force = @in_force(origins)
+  for id, gap in gaps(@original, id => if in_force.has(id) { id } else { none }) {
+    struck[id] = @struck_candidate(id, gap)
   }
 
-  in_force = @additions.addresses(origins)
-  for id, added in @additions.words {
-    if not in_force.has(id) { struck[id] = added }
+  for id, _ in @added_words {
+    if not in_force.has(id) { struck[id] = @struck_candidate(id, none) }
   }
 
-  Candidates { original: @first, current, new, ineligible, struck, in_force }
+  Candidates { original: @original, current, new, ineligible, struck, in_force }
+}
+
+// An addition has no parts in the original, so it's only ever compared alone.
+fn Archive.struck_candidate(self, id: Id, gap: Id?) -> StruckCandidate {
+  StruckCandidate {
+    first: Templates(@original, id, each => @template(each, :first)),
+    last: Templates(@original, id, each => @template(each, :last)),
+    gap,
+    is_added: not @original.has(id),
+  }
 }
 
 // For each clause and part that has no origin, returns the origin of the one that it comes after.
-fn gaps(text: Proposal, origin_of: fn(Address) -> Id?) -> Map<Address, Address?> {
-  var found = Map<Address, Address?>(), last: Address? = none, last_clause: Address? = none
+fn gaps(text: Proposal, origin_of: fn(Address) -> Id?) -> Map<Address, Id?> {
+  var found = Map<Address, Id?>(), last: Id? = none, last_clause: Id? = none
   for address in text.addresses() {
     if origin_of(address) is some(origin) {
       last = origin
@@ -127,32 +160,4 @@ fn gaps(text: Proposal, origin_of: fn(Address) -> Id?) -> Map<Address, Address?>
   }
 
   found
-}
-
-// Adds the origins that a search found. It isn't proved, so they're checked here.
-fn adopt(
-  found: AddressesById,
-  original: Proposal,
-  current: Proposal,
-  eligible: Set<Address>,
-  edit origins: Origins,
-) {
-  proved require are_origins(origins, current, original)
-  claim are_origins(origins, current, original) and keeps_origins(origins, old origins)
-  claim every address, _ in origins { (old origins).has(address) or eligible.has(address) }
-
-  var taken = Set<Address>()
-  for _, origin in origins { taken.add(origin) }
-  for origin, address in found {
-    invariant every _, other in origins { taken.has(other) }
-
-    is_new = current.has(address) and eligible.has(address) and not origins.has(address)
-    is_struck = original.has(origin) and not taken.has(origin)
-    if not (is_new and is_struck and address.is_part() == origin.is_part()) {
-      panic("a new clause is paired with a struck one of its own kind, and only once")
-    }
-
-    taken.add(origin)
-    origins[address] = origin
-  }
 }
