@@ -52,7 +52,11 @@ fn match_up(candidates: Candidates, pass: Pass, citing: Citing, edit origins: Or
   if seeking.is_empty() { return }
 
   var remaining = Set<Id>()
-  for _, origin in origins { remaining.add(origin) }
+  for _, origin in origins {
+    invariant every address, other in origins { _rest.has(address) or remaining.has(other) }
+
+    remaining.add(origin)
+  }
 
   (ids, addresses) = (candidates.original.addresses(), candidates.current.addresses())
   before = ids.map(id => pass.original_identity(id, candidates, citing, remaining))

@@ -22,17 +22,17 @@ pub fn Template.new(text: Proposal, address: Address) -> Template {
   Template { shape: if address.is_part() { "\n{blanked}" } else { blanked }, cited }
 }
 
-pub fn Template.followed_by(self, parts: [Template]) -> Template {
-  var whole = copy self
+pub fn Template.followed_by(take self, parts: [Template]) -> Template {
   for part in parts {
-    whole.shape.add(part.shape)
-    whole.cited.extend(part.cited)
+    @shape.add(part.shape)
+    @cited.extend(part.cited)
   }
 
-  whole
+  self
 }
 
 // Gives each reference another name. All those that get none are alike.
-pub fn Template.renamed(self, name_of: fn(Address) -> Address?) -> Template {
-  Template { shape: @shape, cited: @cited.map(each => name_of(each) else nowhere) }
+pub fn Template.renamed(take self, name_of: fn(Address) -> Address?) -> Template {
+  for edit each in @cited { each = name_of(each) else nowhere }
+  self
 }
