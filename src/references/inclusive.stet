@@ -2,7 +2,7 @@
 //
 // Reading a citation stops at that word, so it would hide what comes next, such as the range's
 // owner or more numbers. The two checks here look past it.
-import ./citations { link_at, range_ends, skip_asides }
+import ./citations { Citation, link_at, range_ends, skip_asides }
 import ./doubts { Unclear, unclear }
 import ./stepping { is_name, skip_comma, skip_space, skip_words, word_at }
 
@@ -15,9 +15,8 @@ data Inclusive {
   hides_number: Bool,  // With no space, as in "inclusive,6", a number is in the same token.
 }
 
-fn inclusive_at(tokens: [Str], head: Size) -> Inclusive? {
-  (_, last) = try range_ends(tokens, head)
-  next = skip_asides(tokens, last + 1)
+// `next` is the position of what follows the range at `head`.
+fn inclusive_at(tokens: [Str], head: Size, next: Int) -> Inclusive? {
   first = skip_comma(tokens, next)
   word = skip_words(tokens, first, ["both"]) else first
   ("inclusive", number) = word_at(tokens, word).cut(',') else return none
@@ -33,22 +32,23 @@ fn inclusive_at(tokens: [Str], head: Size) -> Inclusive? {
 
 fn Inclusive.refusal(self, tokens: [Str]) -> Unclear { unclear(tokens[@head..@end], :inclusive) }
 
-// Checks that "inclusive" alone, after the range at `head`, doesn't lead on to a number. That's
+// Checks that "inclusive" alone, after one of our ranges, doesn't lead on to a number. That's
 // stricter than `check_each_without`, which lets a quantity follow.
-pub fn check_no_number_follows(tokens: [Str], head: Size) {
-  found = inclusive_at(tokens, head) else return
+pub fn check_no_number_follows(tokens: [Str], range: Citation) {
+  found = inclusive_at(tokens, range.head, range.end) else return
   if found.has_both or found.hides_number { return }
   if link_at(tokens, skip_space(tokens, found.end)) is some((_, at)) and is_name(tokens, at) {
     fail found.refusal(tokens)
   }
 }
 
-// Checks that each range would still be ours without its "inclusive". `is_ours` is given other
-// tokens, and the range's head among those.
-pub fn check_each_without(tokens: [Str], is_ours: fn([Str], Size) -> Bool) {
+// Checks that each of the ranges at `heads` would still be ours without its "inclusive". `is_ours`
+// is given other tokens, and the range's head among those.
+pub fn check_each_without(tokens: [Str], heads: [Size], is_ours: fn([Str], Size) -> Bool) {
   var found = List<Inclusive>()
-  for head in 0..tokens.size {
-    each = inclusive_at(tokens, head) else continue
+  for head in heads {
+    (_, last) = range_ends(tokens, head) else continue
+    each = inclusive_at(tokens, head, skip_asides(tokens, last + 1)) else continue
     if each.hides_number { fail each.refusal(tokens) }
     found.push(each)
   }

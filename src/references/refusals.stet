@@ -13,23 +13,25 @@ import ./stepping {
 
 // Returns the position of each name of one of our clauses or parts, unless some wording is refused.
 pub fn accepted_names(tokens: [Str], context: Context) -> List<Int> {
-  var names = List<Int>()
+  var names = List<Int>(), range_heads = List<Size>()
   for head in 0..tokens.size {
     check_paragraph(tokens, head, context.own_title)
-    if our_citation(tokens, head, context) is some(citation) { names += citation.names }
+    citation = citation_at(tokens, head) else continue
+    if citation.has_range() { range_heads.push(head) }
+    if accepts(tokens, citation, context) { names += citation.names }
   }
 
-  inclusive.check_each_without(tokens, (rest, head) => {
-    (our_citation(rest, head, context) is not none) catch _ { false }
+  inclusive.check_each_without(tokens, range_heads, (rest, head) => {
+    citation_at(rest, head) is some(citation)
+      and (accepts(rest, citation, context) catch _ { false })
   })
 
   names
 }
 
-// Returns the citation at `head`, unless there's none or it's another document's.
-fn our_citation(tokens: [Str], head: Size, context: Context) -> Citation? {
-  citation = try citation_at(tokens, head)
-  if not is_ours(tokens, citation, context.own_title) { return none }
+// Returns false for another document's citation, and true for one of ours that passes every check.
+fn accepts(tokens: [Str], citation: Citation, context: Context) -> Bool {
+  if not is_ours(tokens, citation, context.own_title) { return false }
 
   check_letters(tokens, citation, context)
   check_range_form(tokens, citation, context)
@@ -40,10 +42,10 @@ fn our_citation(tokens: [Str], head: Size, context: Context) -> Citation? {
   check_continuation(tokens, citation)
   if citation.has_range() {
     check_range_owner(tokens, citation)
-    inclusive.check_no_number_follows(tokens, head)
+    inclusive.check_no_number_follows(tokens, citation)
   }
 
-  citation
+  true
 }
 
 // An unknown owner is shown as far as the two words after "of", with their spaces.
