@@ -1,11 +1,42 @@
 # amend
 
-Combines successive amendments to a numbered proposal into one. It prints that amendment, the final
-text, and a table of old and new clause numbers.
+A consultation office may revise a numbered proposal several times, and residents then need one
+clear account of what changed. `amend` is a command that combines those successive amendments into
+one. It follows each clause and cross-reference as the numbers change, and it leaves out changes
+that were later undone. It prints the combined amendment, the final text, and a table of old and new
+clause numbers.
 
-Build it with `stet build`, which writes `tmp/main`. Give it the proposal and then the amendments,
-oldest first. In [example/](example), the fee is changed twice and the opening time is changed back:
+## Running it
+Build the command with `stet build`, which writes `tmp/main`. The folder [example/](example) has a
+proposal and two amendments. Between them, the fee is changed twice and the opening time is changed
+back.
+```
+$ cat example/proposal.txt
+Saturday Market
 
+1. Stalls open at 8 am.
+2. Traders must pay the fee in clause 4
+   before they set up.
+3. Dogs are not allowed.
+4. The fee is £5 a day.
+5. Music is not allowed.
+```
+```
+$ cat example/first.txt
+# First reading
+In clause 1, replace "8 am" with "7 am"
+Move clause 4 to the start
+In clause 4, replace "£5" with "£8"
+Strike clause 5
+```
+```
+$ cat example/second.txt
+# Second reading. The fee is now clause 1.
+In clause 1, replace "£8" with "£6"
+In clause 2, replace "7 am" with "8 am"
+Insert after clause 3: "Clause 3 does not apply to charities."
+```
+Give the command the proposal and then the amendments, oldest first:
 ```
 $ tmp/main example/proposal.txt example/first.txt example/second.txt
 Combined amendment, in the original numbering
@@ -36,13 +67,14 @@ Old       New
 inserted  4
 ```
 
-`--only amendment`, `--only text` or `--only numbers` prints one part. The first two can be saved
-and given to the command again, except for a final text with no clauses.
+To print just one of those sections, add `--only amendment`, `--only text` or `--only numbers`. The
+first two can be saved and given to the command again, except for a final text with no clauses.
 
-A rejected file is reported with its name and line, no result is printed, and the exit code is 1.
-It's 2 for a wrong command line or an unreadable file, and 3 if the output couldn't be written.
+If a file is rejected, the command reports its name and line, prints no result, and exits with 1. It
+exits with 2 for a wrong command line or an unreadable file, and with 3 if the output couldn't be
+written.
 
-## A proposal
+## Writing a proposal
 A proposal is UTF-8 text: an optional heading, and then clauses that start at the margin with `1.`,
 `2.` and so on. Indent a clause's further lines. Line breaks and extra spaces in a clause aren't
 kept. An indented line that starts with the next clause's number and a point is rejected.
@@ -77,8 +109,69 @@ renumbered, and the words around it are read as for any reference. It's rejected
 exist, or if its first number isn't lower than its second. Another document's list may have ranges
 anywhere, so `clauses 2 to 4 and 6 of the Roads Act` is ordinary words.
 
-These are rejected too, in the heading, in a clause, in new words and in the words that a
-replacement leaves:
+A reference that might mean two things is rejected, and the message says what to write instead.
+[Wordings that are rejected](#wordings-that-are-rejected) lists them.
+
+## Writing an amendment
+An amendment is a text file of instructions. Each can insert, move, strike or reword a clause, or
+replace some of its words:
+```
+# A comment
+Insert after clause 2: "Words of a new clause."
+Insert clause 5A at the end: "A label lets this amendment refer to a new clause."
+Move clause 4 to the start
+Strike clause 5
+Reword clause 3: "Dogs are allowed under clause 5A."
+In clause 1, replace "8 am" with "7 am"
+```
+A place is `before clause N`, `after clause N`, the start or the end. To delete words, replace them
+with `""`. Inside quotes, write `\"` for a quote and `\\` for a backslash. Curly quotes may be
+used instead, and they nest.
+
+Every number, letter and quotation in an amendment, even in its new words, refers to the text as it
+stood **before that amendment**. Quoted words have to occur in their clause exactly once, as whole
+words and in the same case. Straight and curly apostrophes are different, so `can't` doesn't find
+`can’t`. One small letter in brackets that touch a number, as in `clause 1(a)` or `section 3(a)`, is
+found only by a quotation that takes in both brackets. So `(a)` finds it, and `a` doesn't.
+
+### Parts
+An instruction may name a part wherever it names a clause:
+```
+Insert clause 2A after clause 2(a): "a new part, which this amendment may cite as clause 2A;"
+Move clause 2(c) to the end of clause 5A
+Strike clause 3(b)
+Reword clause 2(b): "pay the clerk;"
+Reword the opening of clause 2: "Every trader must:"
+```
+- A part's place is beside a part, or `the start of clause N` or `the end of clause N`. Those two
+  may name a new clause by its label. A part can't go to a clause's place, or the reverse.
+- A moved clause takes along its parts, and any that are sent into it. Striking a clause strikes
+  each part that the amendment doesn't move out, and no part may be sent into it.
+- `In clause 2, replace` searches the opening and each part separately, and needs one match in all.
+  Plain `Reword clause 2` is rejected if it has parts.
+
+The combined amendment names the part that changed, in the original lettering. It leaves out a part
+that was only relettered, or that only moved or was struck with its clause.
+
+### Ranges
+**A range keeps its clauses.** An amendment is rejected if it moves a clause into or out of a range,
+inserts or strikes one inside it, or moves an end past another of its clauses. To do any of those,
+have the same amendment write the range again, by a rewording or a replacement:
+```
+Insert after clause 2: "Traders need insurance."
+In clause 6, replace "Clauses 2 to 4" with "Clauses 2 to 4"
+```
+That gives `Clauses 2 to 5`, since a range in new words covers whatever is between its ends
+**after** the amendment. Either end may be a new clause's label, and the first has to come before
+the second by then. The combined amendment leaves out a range that was only renumbered.
+
+**Careful: any rewording writes its ranges again,** even one that's only meant to change another
+word. So does a replacement whose quotation takes in both of a range's ends. If the same amendment
+moves, inserts or strikes a clause between those ends, the range gains or loses it with no warning.
+
+## Wordings that are rejected
+These are rejected wherever they appear: in the heading, in a clause, in new words and in the words
+that a replacement leaves.
 - **Another form of range:** `clauses 2-4`, `clauses 2 through 4`, `clause 2 to 4`,
   `clause 2 to clause 4`, one with a part as an end, and one inside a list, as in
   `clauses 1 and 3 to 5`. Write `clauses 2 to 4` or `clause 1 and clauses 3 to 5`, or list them.
@@ -109,70 +202,22 @@ Other letters are ordinary words, and **aren't relettered** or warned of. That i
 `clause 2(b)(i)`. The 6 in `clauses 2 to 4, 6 apply` is taken for a quantity, as the 30 is in
 `under clauses 2 to 4, 30 stalls open`.
 
-## An amendment
-```
-# A comment
-Insert after clause 2: "Words of a new clause."
-Insert clause 5A at the end: "A label lets this amendment refer to a new clause."
-Move clause 4 to the start
-Strike clause 5
-Reword clause 3: "Dogs are allowed under clause 5A."
-In clause 1, replace "8 am" with "7 am"
-```
-A place is `before clause N`, `after clause N`, the start or the end. To delete words, replace them
-with `""`. Inside quotes, write `\"` for a quote and `\\` for a backslash. Curly quotes may be
-used instead, and they nest.
-
-An instruction may name a part wherever it names a clause:
-```
-Insert clause 2A after clause 2(a): "a new part, which this amendment may cite as clause 2A;"
-Move clause 2(c) to the end of clause 5A
-Strike clause 3(b)
-Reword clause 2(b): "pay the clerk;"
-Reword the opening of clause 2: "Every trader must:"
-```
-- A part's place is beside a part, or `the start of clause N` or `the end of clause N`. Those two
-  may name a new clause by its label. A part can't go to a clause's place, or the reverse.
-- A moved clause takes along its parts, and any that are sent into it. Striking a clause strikes
-  each part that the amendment doesn't move out, and no part may be sent into it.
-- `In clause 2, replace` searches the opening and each part separately, and needs one match in all.
-  Plain `Reword clause 2` is rejected if it has parts.
-
-The combined amendment names the part that changed, in the original lettering. It leaves out a part
-that was only relettered, or that only moved or was struck with its clause.
-
-Every number, letter and quotation in an amendment, even in its new words, refers to the text as it
-stood **before that amendment**. Quoted words have to occur in their clause exactly once, as whole
-words and in the same case. Straight and curly apostrophes are different, so `can't` doesn't find
-`can’t`. One small letter in brackets that touch a number, as in `clause 1(a)` or `section 3(a)`, is
-found only by a quotation that takes in both brackets. So `(a)` finds it, and `a` doesn't.
-
-**A range keeps its clauses.** An amendment is rejected if it moves a clause into or out of a range,
-inserts or strikes one inside it, or moves an end past another of its clauses. To do any of those,
-have the same amendment write the range again, by a rewording or a replacement:
-```
-Insert after clause 2: "Traders need insurance."
-In clause 6, replace "Clauses 2 to 4" with "Clauses 2 to 4"
-```
-That gives `Clauses 2 to 5`, since a range in new words covers whatever is between its ends
-**after** the amendment. Either end may be a new clause's label, and the first has to come before
-the second by then. The combined amendment leaves out a range that was only renumbered.
-
-**Careful: any rewording writes its ranges again,** even one that's only meant to change another
-word. So does a replacement whose quotation takes in both of a range's ends. If the same amendment
-moves, inserts or strikes a clause between those ends, the range gains or loses it with no warning.
-
 ## What's proved, checked and tested
-**Checked on every run that prints the combined amendment:** it's first read back and applied to the
-original, and has to give exactly the final text and the same table. If it didn't, the command would
-stop and print no result.
+A rule that's *proved* holds for every input. One that's *checked* is verified as the command runs,
+and the command stops with no result if it fails. One that's *tested* has only been tried on
+examples and on random inputs.
 
-**Checked whenever a new clause or part counts as a struck one:** it has the words that were
-recorded for that one, apart from its references, and no other already stands for it. For a clause,
-only the opening has to match. That its references name the same clauses is only tested.
+### Checked as it runs
+Before the combined amendment is printed, it's read back and applied to the original. It has to give
+exactly the final text and the same table.
 
-**Proved,** from the instructions as they were parsed. It isn't proved that the command never
-crashes, and these rules say nothing about a run that does.
+Whenever a new clause or part counts as a struck one, it has to have the words that were recorded
+for that one, apart from its references, and no other may already stand for it. For a clause, only
+the opening has to match. That its references name the same clauses is only tested.
+
+### Proved
+These rules are proved from the instructions as they were parsed. It isn't proved that the command
+never crashes, and they say nothing about a run that does.
 - **Order.** After an amendment, each clause and part appears exactly once unless it's struck, by
   name or with its clause. Each new one appears once, and there are no others. A part stays in its
   own clause unless it's moved. What's moved or new lands where it was sent, and the rest keep their
@@ -209,13 +254,14 @@ crashes, and these rules say nothing about a run that does.
   and parsed, and every amendment applied. A proposal file is accepted only if it has a clause.
   Where each clause and part starts is only tested.
 
+### Only tested
 **Finding references and ranges is only tested,** and so is finding the same ones again after
 renumbering. The proofs still hold if one of ours is missed, or if another document's is taken for
 ours. NOTES.md has wordings where that happens.
 
-**Only tested:** everything else. That includes the file formats, the exit codes, the other reasons
-to reject an amendment, that a valid one passes every step, that the files are taken in the order
-given, and that the printed final text is the one that was worked out.
+Everything else is only tested too. That includes the file formats, the exit codes, the other
+reasons to reject an amendment, that a valid one passes every step, that the files are taken in the
+order given, and that the printed final text is the one that was worked out.
 - Random series of amendments are compared with a plain model, which has a heading, punctuation,
   lists of references and several changes to one clause. A second model has parts, and a third
   has ranges.
@@ -233,3 +279,16 @@ given, and that the printed final text is the one that was worked out.
 - A script runs 10 amendments that each move all of 20,000 clauses, 10 that move 26,000 parts, and
   10 on 20,000 ranges that each cover 20,000 clauses. It also puts back 20,000 that each cite the
   next.
+
+## Working on the code
+`stet test --scripts` runs the tests, and `stet prove` proves the claims. [NOTES.md](NOTES.md) has
+the finer rules and the known limits. The code in [src/](src) works in this order:
+
+| Job | Where it starts | What it uses |
+|-|-|-|
+| Read the files | main.stet | source, proposal, amendment |
+| Find the references in some words | references.stet | references/, words |
+| Apply one amendment | revision.stet | order, aiming, editing, replacing, renaming, coverage |
+| Follow the original through them all | history.stet | moves |
+| Recognize what's put back | putting_back.stet | putting_back/ |
+| Print the result | report.stet | combine, differences |
